@@ -1,0 +1,87 @@
+// A rhythm is what the teacher writes: three tracks of tissue, and the impulses placed on them.
+// Every time is a whole number of milliseconds.
+import json { Json }
+
+pub table Tier | label: Str       | place: Str           | letters: Str {
+  atria        | "Upper chambers" | "the upper chambers" | "A"
+  junction     | "Junction"       | "the junction"       | "AV"
+  ventricles   | "Lower chambers" | "the lower chambers" | "V"
+}
+
+pub data PerTier<T> { atria: T, junction: T, ventricles: T }
+
+pub fn PerTier.of(self, tier: Tier) -> edit T {
+  match tier {
+    :atria => @atria
+    :junction => @junction
+    :ventricles => @ventricles
+  }
+}
+
+pub const least_delay = 20
+pub const most_delay = 400
+pub const least_recovery = 40
+pub const most_recovery = 1500
+pub const most_slowing = 300
+pub const least_wait = 200
+pub const most_wait = 3000
+pub const most_impulses = 120
+
+pub type Time = Int where 0 <= it < 10_000
+pub type Delay = Int where least_delay <= it <= most_delay
+pub type Recovery = Int where least_recovery <= it <= most_recovery
+pub type Slowing = Int where 0 <= it <= most_slowing
+pub type Wait = Int where least_wait <= it <= most_wait
+
+pub data Track {
+  delay: Delay,          // How long an impulse takes to cross rested tissue.
+  recovery: Recovery,    // How long the tissue can't be activated once it has been crossed.
+  slowing: Slowing = 0,  // What's added to the delay when the tissue has only just recovered.
+  wait: Wait,            // How long the pacemaker waits after the tissue was last activated.
+  has_pacemaker: Bool = true,
+}
+
+// Which impulses may pass between the upper chambers and the junction.
+pub table Gate | label: Str {
+  both_ways    | "Both ways"
+  down_only    | "Down only"
+  closed       | "Neither way"
+}
+
+// Where in the upper chambers a placed impulse starts. That changes its name and its wave on the
+// trace, and not how it travels.
+pub table Focus | label: Str {
+  ectopic       | "An ectopic focus"
+  sinus         | "The sinus node"
+  fibrillation  | "Fibrillating muscle"
+}
+
+// One impulse's own timing on one track. Whatever is none follows the track.
+pub data Trim { delay: Delay? = none, recovery: Recovery? = none }
+
+pub const untrimmed = PerTier { atria: Trim {}, junction: Trim {}, ventricles: Trim {} }
+
+pub data Impulse { tier: Tier, at: Time, focus: Focus = :ectopic, trims: PerTier<Trim> = untrimmed }
+
+pub table Length | ms: Int {
+  six            | 6000
+  eight          | 8000
+  ten            | 10_000
+}
+
+pub const healthy_tracks = PerTier {
+  atria: Track { delay: 80, recovery: 160, wait: 800 },
+  junction: Track { delay: 80, recovery: 300, wait: 1400 },
+  ventricles: Track { delay: 80, recovery: 280, wait: 2000 },
+}
+
+pub data Rhythm {
+  title: Text = "",
+  note: Text = "",
+  length: Length = :six,
+  tracks: PerTier<Track> = healthy_tracks,
+  gate: Gate = :both_ways,
+  impulses: List<Impulse> = [],
+} where impulses.size <= most_impulses
+
+pub Rhythm is Json

@@ -1,0 +1,108 @@
+// A timeline records what a rhythm does to the heart. Its claims are the page's three rules. Only
+// this file can add to a timeline, and everything that's drawn is drawn from one.
+import ./rhythm { Gate, Rhythm, Tier, Trim }
+
+// Tissue that has rested for this long since it recovered isn't slowed at all.
+pub const full_rest = 400
+
+// An impulse that starts in the lower chambers misses their fast fibers, and takes this much
+// longer.
+pub const muscle_delay = 70
+
+// `placed` has a position in the rhythm's impulses, and `conducted` has a position in the
+// timeline's activations.
+pub type Source = pacemaker | placed(Int) | conducted(Int)
+
+// An impulse that reaches a tier, which may or may not answer it.
+pub data Arrival { tier: Tier, at: Int, source: Source }
+
+// An impulse crosses a tier from `start` until `crossed`, and the tissue then recovers until
+// `recovered`. `origin` is the position of the activation that the impulse began with.
+pub data Activation {
+  tier: Tier,
+  start: Int,
+  crossed: Int,
+  recovered: Int,
+  source: Source,
+  origin: Int,
+}
+
+// `recovering` has the position of the activation that the tissue is recovering from.
+pub type Obstacle = recovering(Int) | gate
+
+pub data Stall { arrival: Arrival, obstacle: Obstacle }
+
+pub type Timeline {
+  pub readonly rhythm: Rhythm,
+  pub readonly activations: List<Activation> = [],
+  pub readonly stalls: List<Stall> = [],
+}
+
+pub fn Timeline.new(take rhythm: Rhythm) -> Timeline { Timeline { rhythm } }
+
+fn Timeline.latest(self, tier: Tier) -> Int? {
+  @activations.find_last_where(activation => activation.tier == tier)
+}
+
+// When a tier's pacemaker will fire, unless something activates the tier first. The wait is counted
+// from the start of the last activation, and the pacemaker also holds back until that has worn off.
+pub fn Timeline.due(self, tier: Tier) -> Int? {
+  track = @rhythm.tracks.of(tier)
+  if not track.has_pacemaker { return none }
+  last = @activations[@latest(tier) else return track.wait]
+  max(last.start + track.wait, last.recovered)
+}
+
+// Records what comes of an arrival, and returns whether it activated its tier.
+pub fn Timeline.receive(edit self, arrival: Arrival) -> Bool {
+  if @obstacle_to(arrival) is some(obstacle) {
+    @stalls.push(Stall { arrival, obstacle })
+    return false
+  }
+
+  @activations.push(@activation_by(arrival))
+  true
+}
+
+fn Timeline.obstacle_to(self, arrival: Arrival) -> Obstacle? {
+  if arrival.source is :conducted(parent) {
+    if is_shut(@rhythm.gate, @activations[parent].tier, arrival.tier) { return :gate }
+  }
+
+  latest = try @latest(arrival.tier)
+  if arrival.at < @activations[latest].recovered { :recovering(latest) } else { none }
+}
+
+table is_shut(gate: Gate, from: Tier, to: Tier) -> Bool {
+  :closed               | :atria    | :junction => true
+  :closed or :down_only | :junction | :atria    => true
+  _                     | _         | _         => false
+}
+
+fn Timeline.activation_by(self, arrival: Arrival) -> Activation {
+  Arrival { tier, at, source } = arrival
+  origin = if source is :conducted(parent) {
+    @activations[parent].origin
+  } else {
+    @activations.size
+  }
+
+  first_source = if source is :conducted(_) { @activations[origin].source } else { source }
+  trim = trim_for(@rhythm, first_source, tier)
+  track = @rhythm.tracks.of(tier)
+  detour = if tier == :ventricles and source is not :conducted(_) { muscle_delay } else { 0 }
+  crossed = at + (trim.delay else track.delay) + @slowing(tier, at) + detour
+  recovered = crossed + (trim.recovery else track.recovery)
+  Activation { tier, start: at, crossed, recovered, source, origin }
+}
+
+// Only a placed impulse has trims of its own.
+pub fn trim_for(rhythm: Rhythm, first_source: Source, tier: Tier) -> Trim {
+  if first_source is :placed(index) { rhythm.impulses[index].trims.of(tier) } else { Trim {} }
+}
+
+// The less that tissue has rested, the slower it conducts. That's what makes a Wenckebach rhythm.
+fn Timeline.slowing(self, tier: Tier, at: Int) -> Int {
+  rest = at - @activations[@latest(tier) else return 0].recovered
+  @rhythm.tracks.of(tier).slowing * max(full_rest - rest, 0) / full_rest
+}
