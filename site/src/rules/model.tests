@@ -1,0 +1,96 @@
+// A slow, plain heart that looks at every millisecond in turn. It shares no code with the real one.
+import ./conduction { conduct }
+import ./rhythm { Gate, Impulse, PerTier, Rhythm, Tier, Track, Trim, untrimmed }
+
+// `first` is the tier and the time at which the impulse began.
+data Wave { first: (Int, Int), trims: PerTier<Trim>, came_from: Int? }
+data Tissue { wave: Wave? = none, started: Int = 0, crossed: Int = -1, recovered: Int = -1000 }
+
+data Heart {
+  tissues: List<Tissue> = List.filled(3, Tissue {}),
+  activations: List<(Int, Int, Int, Int, (Int, Int))> = [],
+  stalls: List<(Int, Int)> = [],
+}
+
+fn Heart.touch(edit self, rhythm: Rhythm, level: Int, now: Int, wave: Wave) {
+  rest = now - @tissues[level].recovered
+  is_gated = match (wave.came_from else -1, level) {
+    (0, 1) => rhythm.gate == :closed
+    (1, 0) => rhythm.gate != :both_ways
+    else => false
+  }
+
+  if rest < 0 or is_gated { return @stalls.push((now, level)) }
+  (track, trim) = (rhythm.tracks.of(Tier.all[level]), wave.trims.of(Tier.all[level]))
+  var crossed: Int = now + (trim.delay else track.delay)
+  if rest < 400 { crossed += track.slowing * (400 - rest) / 400 }
+  if level == 2 and wave.came_from is none { crossed += 70 }
+  recovered = crossed + (trim.recovery else track.recovery)
+  @tissues[level] = Tissue { wave, started: now, crossed, recovered }
+  @activations.push((now, level, crossed, recovered, wave.first))
+}
+
+fn Heart.tick(edit self, rhythm: Rhythm, level: Int, now: Int) {
+  for beside in [level - 1, level + 1] {
+    if not (0 <= beside <= 2) or @tissues[beside].crossed != now { continue }
+    wave = copy @tissues[beside].wave else continue
+    if wave.came_from != level {
+      @touch(rhythm, level, now, Wave { ..wave, came_from: beside })
+    }
+  }
+
+  for impulse in rhythm.impulses {
+    if impulse.at != now or Int(impulse.tier) != level { continue }
+    @touch(rhythm, level, now, Wave { first: (level, now), trims: impulse.trims, came_from: none })
+  }
+
+  track = rhythm.tracks.of(Tier.all[level])
+  has_waited = now - @tissues[level].started >= track.wait and now >= @tissues[level].recovered
+  if track.has_pacemaker and has_waited {
+    @touch(rhythm, level, now, Wave { first: (level, now), trims: untrimmed, came_from: none })
+  }
+}
+
+fn expect_agreement(rhythm: Rhythm) {
+  var heart = Heart {}
+  for now in 0..rhythm.length.ms {
+    for level in 0..3 { heart.tick(rhythm, level, now) }
+  }
+
+  timeline = conduct(rhythm)
+  activations = timeline.activations.map(it => {
+    first = timeline.activations[it.origin]
+    (it.start, Int(it.tier), it.crossed, it.recovered, (Int(first.tier), first.start))
+  })
+
+  expect activations.sorted() == heart.activations
+  expect timeline.stalls.map(it => (it.arrival.at, Int(it.arrival.tier))).sorted() == heart.stalls
+}
+
+test "any rhythm is conducted as the plain heart conducts it" (rhythm: Rhythm) {
+  set_time_limit(120s)
+  expect_agreement(rhythm)
+}
+
+// Every time here is a multiple of 80 ms, so impulses, recoveries and pacemakers often coincide.
+type Slot = Int where 0 <= it < 30
+type Steps = Int where 1 <= it <= 4
+
+test "so is a rhythm that's full of ties" (
+  places: List<(Tier, Slot)>,
+  timings: [(Steps, Steps); 3],
+  gate: Gate,
+) {
+  set_time_limit(120s)
+  var rhythm = Rhythm { gate }
+  for level, (delay, recovery) in timings {
+    wait = 80 * (delay + recovery + 2 * level + 1)
+    rhythm.tracks.of(Tier.all[level]) = Track { delay: 80 * delay, recovery: 80 * recovery, wait }
+  }
+
+  for (tier, slot) in places[..min(places.size, 40)] {
+    rhythm.impulses.push(Impulse { tier, at: 80 * slot })
+  }
+
+  expect_agreement(rhythm)
+}
