@@ -1,11 +1,64 @@
 // Runs a rhythm from the start of its strip to the end, one arrival at a time.
+import ./laws { has_cause, is_answered, leads_to }
 import ./rhythm { Rhythm, Tier }
 import ./timeline { Arrival, Timeline }
 
 pub fn conduct(rhythm: Rhythm) -> Timeline {
+  claim identical(result.rhythm, rhythm)
+  claim every it in result.activations { it.start < rhythm.length.ms }
+
+  // No impulse is lost. Until the strip ends, each one that's placed or handed on activates its
+  // tier or stalls, and no pacemaker is left overdue.
+  claim every index, it in rhythm.impulses {
+    it.at >= rhythm.length.ms or is_answered(result, it.tier, :placed(index))
+  }
+
+  claim every index, it in result.activations {
+    every tier: Tier {
+      if it.crossed < rhythm.length.ms and leads_to(result.activations, index, tier) {
+        is_answered(result, tier, :conducted(index))
+      }
+    }
+  }
+
+  claim every tier: Tier {
+    if result.due(tier) is some(at) { at >= rhythm.length.ms }
+  }
+
   var timeline = Timeline(rhythm)
   var pending = placed_arrivals(rhythm)
   loop {
+    invariant identical(timeline.rhythm, rhythm)
+    invariant every it in pending {
+      has_cause(rhythm, timeline.activations, timeline.activations.size, it.tier, it.at, it.source)
+        and it.source != :pacemaker
+    }
+
+    invariant every done in timeline.activations {
+      every it in pending { done.start <= it.at }
+    }
+
+    invariant every done in timeline.activations {
+      every tier: Tier {
+        if timeline.due(tier) is some(at) { done.start <= at }
+      }
+    }
+
+    invariant every it in timeline.activations { it.start < rhythm.length.ms }
+    invariant every index, it in rhythm.impulses {
+      pending.has(Arrival { tier: it.tier, at: it.at, source: :placed(index) })
+        or is_answered(timeline, it.tier, :placed(index))
+    }
+
+    invariant every index, it in timeline.activations {
+      every tier: Tier {
+        if leads_to(timeline.activations, index, tier) {
+          pending.has(Arrival { tier, at: it.crossed, source: :conducted(index) })
+            or is_answered(timeline, tier, :conducted(index))
+        }
+      }
+    }
+
     arrival = next_arrival(timeline, pending) else break
     if arrival.at >= rhythm.length.ms { break }
     pending.retain(other => other != arrival)

@@ -1,5 +1,6 @@
 // A timeline records what a rhythm does to the heart. Its claims are the page's three rules. Only
 // this file can add to a timeline, and everything that's drawn is drawn from one.
+import ./laws { has_cause, is_gated, is_justified, recovery_set }
 import ./rhythm { Gate, Rhythm, Tier, Trim }
 
 // Tissue that has rested for this long since it recovered isn't slowed at all.
@@ -37,6 +38,43 @@ pub type Timeline {
   pub readonly activations: List<Activation> = [],
   pub readonly stalls: List<Stall> = [],
 }
+  // Every activation has a cause, and shares the origin of the one that handed it on.
+  claim every j, it in @activations {
+    has_cause(@rhythm, @activations, j, it.tier, it.start, it.source)
+      and 0 <= it.origin <= j
+      and it.origin == if it.source is :conducted(parent) { @activations[parent].origin } else { j }
+  }
+  // No impulse activates tissue that is still recovering.
+  claim every j, later in @activations {
+    every i in 0..j {
+      if @activations[i].tier == later.tier { @activations[i].recovered <= later.start }
+    }
+  }
+  // Recovery follows the crossing, and lasts just as long as the teacher said.
+  claim every it in @activations {
+    0 <= it.start < it.crossed < it.recovered
+      and it.recovered - it.crossed
+        == recovery_set(@rhythm, @activations[it.origin].source, it.tier)
+  }
+  // A pacemaker fires only after its full waiting time has passed without another activation.
+  claim every j, later in @activations {
+    every i in 0..j {
+      if later.source == :pacemaker and @activations[i].tier == later.tier {
+        @activations[i].start + @rhythm.tracks.of(later.tier).wait <= later.start
+      }
+    }
+  }
+  // No impulse passes a shut gate.
+  claim every it in @activations {
+    if it.source is :conducted(parent) { not is_gated(@rhythm, @activations[parent].tier, it.tier) }
+  }
+  // Every stall has a cause too, and nothing stalls without a reason.
+  claim every stall in @stalls {
+    has_cause(
+      @rhythm, @activations, @activations.size, stall.arrival.tier, stall.arrival.at,
+      stall.arrival.source,
+    ) and is_justified(@rhythm, @activations, stall)
+  }
 
 pub fn Timeline.new(take rhythm: Rhythm) -> Timeline { Timeline { rhythm } }
 
@@ -55,6 +93,12 @@ pub fn Timeline.due(self, tier: Tier) -> Int? {
 
 // Records what comes of an arrival, and returns whether it activated its tier.
 pub fn Timeline.receive(edit self, arrival: Arrival) -> Bool {
+  proved require has_cause(
+    @rhythm, @activations, @activations.size, arrival.tier, arrival.at, arrival.source,
+  )
+  proved require every it in @activations { it.start <= arrival.at }
+  proved require if arrival.source == :pacemaker { @due(arrival.tier) == arrival.at }
+
   if @obstacle_to(arrival) is some(obstacle) {
     @stalls.push(Stall { arrival, obstacle })
     return false

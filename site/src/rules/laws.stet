@@ -1,0 +1,102 @@
+// The words in which a timeline's claims are stated, and what follows from those claims. Nothing
+// here runs, and nothing here calls the code that it judges.
+import ./rhythm { Rhythm, Tier }
+import ./timeline { Activation, Arrival, Source, Stall, Timeline }
+
+pub spec fn are_neighbors(a: Tier, b: Tier) -> Bool { (a == :junction) != (b == :junction) }
+
+// An activation hands its impulse on to a neighboring tier, but never back where it came from.
+pub spec fn leads_to(activations: [Activation], parent: Int, tier: Tier) -> Bool {
+  are_neighbors(activations[parent].tier, tier) and match activations[parent].source {
+    :conducted(before) => 0 <= before < parent and activations[before].tier != tier
+    else => true
+  }
+}
+
+// Whether an impulse from this source may reach this tier at this time, after the first `count`
+// activations. For a pacemaker, all that this asks is that it's switched on.
+pub spec fn has_cause(
+  rhythm: Rhythm,
+  activations: [Activation],
+  count: Int,
+  tier: Tier,
+  at: Int,
+  source: Source,
+) -> Bool {
+  match source {
+    :pacemaker => rhythm.tracks.of(tier).has_pacemaker and at >= rhythm.tracks.of(tier).wait
+    :placed(index) => 0 <= index < rhythm.impulses.size
+      and rhythm.impulses[index].tier == tier
+      and rhythm.impulses[index].at == at
+    :conducted(parent) => 0 <= parent < count
+      and activations[parent].crossed == at
+      and leads_to(activations, parent, tier)
+  }
+}
+
+// The recovery period that the teacher set, for an impulse that began at `first_source`.
+pub spec fn recovery_set(rhythm: Rhythm, first_source: Source, tier: Tier) -> Int {
+  usual = rhythm.tracks.of(tier).recovery
+  match first_source {
+    :placed(index) => rhythm.impulses[index].trims.of(tier).recovery else usual
+    else => usual
+  }
+}
+
+// Whether the gate stops an impulse on its way from one tier to another.
+pub spec fn is_gated(rhythm: Rhythm, from: Tier, to: Tier) -> Bool {
+  (from == :atria and rhythm.gate == :closed) or (to == :atria and rhythm.gate != :both_ways)
+}
+
+// An impulse stalls only at tissue that's busy at that moment, or at a shut gate.
+pub spec fn is_justified(rhythm: Rhythm, activations: [Activation], stall: Stall) -> Bool {
+  Arrival { tier, at, source } = stall.arrival
+  match stall.obstacle {
+    :recovering(index) => 0 <= index < activations.size
+      and activations[index].tier == tier
+      and activations[index].start <= at < activations[index].recovered
+    :gate => source is :conducted(parent) and is_gated(rhythm, activations[parent].tier, tier)
+  }
+}
+
+// Whether the timeline says what came of an arrival: it either activated its tier or stalled.
+pub spec fn is_answered(timeline: Timeline, tier: Tier, source: Source) -> Bool {
+  (any it in timeline.activations { it.tier == tier and it.source == source })
+    or (any it in timeline.stalls { it.arrival.tier == tier and it.arrival.source == source })
+}
+
+// Follows the ladder's lines back from an activation, for as far as they go.
+spec fn traced_back(activations: [Activation], index: Int) -> Int {
+  require 0 <= index < activations.size
+  decreases index
+
+  match activations[index].source {
+    :conducted(parent) if 0 <= parent < index => traced_back(activations, parent)
+    else => index
+  }
+}
+
+// The lines from any activation end at its origin, which is a placed impulse or a pacemaker's.
+pub proof fn leads_back(timeline: Timeline, index: Int) {
+  require 0 <= index < timeline.activations.size
+
+  spec origin = timeline.activations[index].origin
+  claim traced_back(timeline.activations, index) == origin
+  claim timeline.activations[origin].source is not :conducted(_)
+  claim timeline.activations[origin].origin == origin
+
+  decreases index
+
+  if timeline.activations[index].source is :conducted(parent) { leads_back(timeline, parent) }
+}
+
+// Students are never shown a beat that nobody caused: one impulse can't make a tier beat twice,
+// whether by an echo or by firing again.
+pub proof fn beats_once(timeline: Timeline, i: Int, j: Int) {
+  require 0 <= i < j < timeline.activations.size
+
+  spec first = timeline.activations[i]
+  spec second = timeline.activations[j]
+  claim first.origin != second.origin or first.tier != second.tier
+  claim if first.source is :placed(_) { first.source != second.source }
+}
