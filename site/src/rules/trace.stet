@@ -1,0 +1,111 @@
+// The trace that students see: a schematic lead II, made of one wave for each thing that the
+// chambers do. A P wave or a QRS is as wide as its activation takes, and a T wave ends when the
+// lower chambers have recovered. The junction is too small to leave a mark.
+import math { pi }
+import ./journeys { kind_of }
+import ./timeline { Activation, Timeline }
+
+pub const sample_ms = 2
+pub const wide_qrs_ms = 120
+const widest_t_wave = 220
+
+pub type Shape =
+  | sinus_p
+  | ectopic_p
+  | inverted_p
+  | flutter
+  | fibrillation
+  | narrow_qrs
+  | wide_qrs
+  | ventricular_qrs
+  | upright_t
+  | inverted_t
+  | deep_t
+
+// `origin` is the impulse that the wave leads back to, as in an Activation.
+pub data Wave { shape: Shape, from: Int, to: Int, origin: Int }
+
+pub fn waves(timeline: Timeline) -> List<Wave> {
+  var found = List<Wave>()
+  for activation in timeline.activations {
+    match activation.tier {
+      :atria => found.push(atrial_wave(timeline, activation))
+      :junction => {}
+      :ventricles => {
+        found.push(qrs(activation))
+        found.push(t_wave(activation))
+      }
+    }
+  }
+
+  found
+}
+
+fn atrial_wave(timeline: Timeline, activation: Activation) -> Wave {
+  Activation { start, crossed, recovered, source, origin, .. } = activation
+  wave = Wave { shape: :inverted_p, from: start, to: crossed, origin }
+  if source is :conducted(_) { return wave }
+
+  // Flutter and fibrillation leave no flat line between their waves.
+  match kind_of(timeline.rhythm, :atria, source) {
+    :sinus => Wave { ..wave, shape: :sinus_p }
+    :flutter => Wave { ..wave, shape: :flutter, to: start + timeline.rhythm.tracks.atria.wait }
+    :fibrillation => Wave { ..wave, shape: :fibrillation, to: recovered }
+    else => Wave { ..wave, shape: :ectopic_p }
+  }
+}
+
+fn qrs(activation: Activation) -> Wave {
+  Activation { start, crossed, source, origin, .. } = activation
+  wave = Wave { shape: :ventricular_qrs, from: start, to: crossed, origin }
+  if source is not :conducted(_) { return wave }
+  Wave { ..wave, shape: if crossed - start < wide_qrs_ms { :narrow_qrs } else { :wide_qrs } }
+}
+
+fn t_wave(activation: Activation) -> Wave {
+  Activation { crossed, recovered, origin, .. } = activation
+  from = max(crossed, recovered - widest_t_wave)
+  match qrs(activation).shape {
+    :narrow_qrs => Wave { shape: :upright_t, from, to: recovered, origin }
+    :wide_qrs => Wave { shape: :inverted_t, from, to: recovered, origin }
+    else => Wave { shape: :deep_t, from: crossed, to: recovered, origin }
+  }
+}
+
+// Each corner is a percentage of the wave's width, and the microvolts there.
+table corners(shape: Shape) -> List<(Int, Int)> {
+  :sinus_p         => [(0, 0), (50, 170), (100, 0)]
+  :ectopic_p       => [(0, 0), (35, 230), (75, -70), (100, 0)]
+  :inverted_p      => [(0, 0), (50, -170), (100, 0)]
+  :flutter         => [(0, 0), (55, -200), (78, 70), (100, 0)]
+  :fibrillation    => [(0, 0), (20, 60), (45, -45), (65, 25), (85, -20), (100, 0)]
+  :narrow_qrs      => [(0, 0), (15, -90), (45, 1100), (75, -260), (100, 0)]
+  :wide_qrs        => [(0, 0), (25, 800), (45, 560), (65, 900), (90, -120), (100, 0)]
+  :ventricular_qrs => [(0, 0), (40, 1300), (54, 1050), (64, 1120), (100, 0)]
+  :upright_t       => [(0, 0), (60, 290), (100, 0)]
+  :inverted_t      => [(0, 0), (60, -220), (100, 0)]
+  :deep_t          => [(0, 0), (8, -220), (55, -540), (100, 0)]
+}
+
+fn Wave.microvolts_at(self, time: Int) -> F64 {
+  percent = 100.0 * F64(time - @from) / F64(@to - @from)
+  outline = corners(@shape)
+  next = outline.find_where(corner => F64(corner.0) > percent) else return 0.0
+  ((left, low), (right, high)) = (outline[next - 1], outline[next])
+  part = (percent - F64(left)) / F64(right - left)
+  eased = if @shape is :narrow_qrs | :wide_qrs { part } else { (1.0 - (part * pi).cos()) / 2.0 }
+  F64(low) + F64(high - low) * eased
+}
+
+// The microvolts at every `sample_ms` from 0 to `length`. Waves that overlap are added up, which is
+// how a P wave comes to hide in a T wave.
+pub fn samples(waves: [Wave], length: Int) -> List<F64> {
+  var microvolts = List.filled(length / sample_ms + 1, 0.0)
+  for wave in waves {
+    for i in wave.from.ceil_div(sample_ms)..=min(wave.to, length) / sample_ms {
+      microvolts[i] += wave.microvolts_at(i * sample_ms)
+    }
+  }
+
+  microvolts
+}

@@ -1,0 +1,37 @@
+import ./conduction { conduct }
+import ./rhythm { Impulse, Rhythm, Tier }
+
+fn waves_of(tier: Tier) -> List<(Shape, Int, Int)> {
+  timeline = conduct(Rhythm { impulses: [Impulse { tier, at: 100 }] })
+  waves(timeline).filter(it => it.origin == 0).map(it => (it.shape, it.from, it.to))
+}
+
+test "where an impulse starts decides the order and the shape of its waves" {
+  expect waves_of(:atria)
+    == [(Shape.ectopic_p, 100, 180), (Shape.narrow_qrs, 260, 340), (Shape.upright_t, 400, 620)]
+  expect waves_of(:junction)
+    == [(Shape.inverted_p, 180, 260), (Shape.narrow_qrs, 180, 260), (Shape.upright_t, 320, 540)]
+  expect waves_of(:ventricles)
+    == [(Shape.ventricular_qrs, 100, 250), (Shape.deep_t, 250, 530), (Shape.inverted_p, 330, 410)]
+}
+
+test "a conducted QRS looks wide from 120 ms on" {
+  var rhythm = Rhythm {}
+  rhythm.tracks.ventricles.delay = 119
+  expect waves(conduct(rhythm))[1].shape == :narrow_qrs
+  rhythm.tracks.ventricles.delay = 120
+  expect waves(conduct(rhythm))[1].shape == :wide_qrs
+}
+
+test "waves that overlap are added up" {
+  p_wave = Wave { shape: :sinus_p, from: 20, to: 100, origin: 0 }
+  t_wave = Wave { shape: :upright_t, from: 0, to: 100, origin: 0 }
+  expect samples([p_wave, t_wave], 200)[30] == 170.0 + 290.0
+}
+
+test "the trace is flat wherever there's no wave" (rhythm: Rhythm) {
+  drawn = waves(conduct(rhythm))
+  for i, microvolts in samples(drawn, rhythm.length.ms) {
+    expect microvolts == 0.0 or drawn.any(wave => wave.from < i * sample_ms < wave.to)
+  }
+}
