@@ -5,7 +5,6 @@ import math { pi }
 import ./journeys { kind_of }
 import ./timeline { Activation, Timeline }
 
-pub const sample_ms = 2
 pub const wide_qrs_ms = 120
 const widest_t_wave = 220
 
@@ -97,14 +96,12 @@ fn Wave.microvolts_at(self, time: Int) -> F64 {
   F64(low) + F64(high - low) * eased
 }
 
-// The microvolts at every `sample_ms` from 0 to `length`. Waves that overlap are added up, which is
+// The microvolts at every millisecond from 0 to `length`. Waves that overlap are added up, which is
 // how a P wave comes to hide in a T wave.
 pub fn samples(waves: [Wave], length: Int) -> List<F64> {
-  var microvolts = List.filled(length / sample_ms + 1, 0.0)
+  var microvolts = List.filled(length + 1, 0.0)
   for wave in waves {
-    for i in wave.from.ceil_div(sample_ms)..=min(wave.to, length) / sample_ms {
-      microvolts[i] += wave.microvolts_at(i * sample_ms)
-    }
+    for time in wave.from..=min(wave.to, length) { microvolts[time] += wave.microvolts_at(time) }
   }
 
   microvolts

@@ -26,12 +26,12 @@ test "a conducted QRS looks wide from 120 ms on" {
 test "waves that overlap are added up" {
   p_wave = Wave { shape: :sinus_p, from: 20, to: 100, origin: 0 }
   t_wave = Wave { shape: :upright_t, from: 0, to: 100, origin: 0 }
-  expect samples([p_wave, t_wave], 200)[30] == 170.0 + 290.0
+  expect samples([p_wave, t_wave], 200)[60] == 170.0 + 290.0
 }
 
 test "the trace is flat wherever there's no wave" (rhythm: Rhythm) {
   drawn = waves(conduct(rhythm))
-  for i, microvolts in samples(drawn, rhythm.length.ms) {
-    expect microvolts == 0.0 or drawn.any(wave => wave.from < i * sample_ms < wave.to)
+  for time, microvolts in samples(drawn, rhythm.length.ms) {
+    expect microvolts == 0.0 or drawn.any(wave => wave.from < time < wave.to)
   }
 }

@@ -1,0 +1,43 @@
+// Helpers that read the drawings back from a page, as times in milliseconds.
+import test_tabs { BrowserTab, css }
+
+// The time at some part of the way across each element that matches, as Chromium has laid it out.
+fn times(tab: BrowserTab, selector: Str, part: F64, length: Int) -> List<Int> {
+  strip = tab.bounding_box(css(".paper .ground"))
+  tab.bounding_boxes(css(selector)).map(box => {
+    ((box.x + box.width * part - strip.x) * F64(length) / strip.width).round().to_int_clamped()
+  })
+}
+
+pub fn starts(tab: BrowserTab, selector: Str, length: Int = 6000) -> List<Int> {
+  times(tab, selector, 0.0, length)
+}
+
+pub fn middles(tab: BrowserTab, selector: Str, length: Int = 6000) -> List<Int> {
+  times(tab, selector, 0.5, length)
+}
+
+pub fn ends(tab: BrowserTab, selector: Str, length: Int = 6000) -> List<Int> {
+  times(tab, selector, 1.0, length)
+}
+
+// When each tall peak of the trace comes. That's 36 ms into a narrow QRS of 80 ms, and 60 ms into a
+// ventricular one of 150 ms.
+pub fn peaks(tab: BrowserTab) -> List<Int> {
+  points = tab.attribute(css(".trace"), "points") else panic("there's no trace")
+  var found = List<Int>(), tall = List<(Int, Int)>()
+  for point in points.split(' ') {
+    (x, y) = point.cut(',')
+    (time, height) = (x.to_int() else panic("bad x"), y?.to_int() else panic("bad y"))
+    if height < 400 {
+      tall.push((height, time))
+    } else if not tall.is_empty() {
+      // Heights are rounded, so a smooth peak is level for a moment before it turns.
+      (_, top) = tall.min_by(it => (it.0, -it.1)) else panic("no peak")
+      found.push(top)
+      tall.clear()
+    }
+  }
+
+  found
+}

@@ -1,0 +1,146 @@
+// The ladder diagram: three tiers, the hatched recovery periods, and the lines of each journey.
+import ../rules/journeys { Journey, Key }
+import ../rules/rhythm { Tier }
+import ../rules/timeline { Activation, Stall }
+import ./geometry { across, band, down, entrance, exits }
+
+pub view Ladder(journeys: [Journey], length: Int, selected: Key? = none) {
+  <svg class="ladder" role="img" aria-label="The ladder" class.has-selection={selected is not none}>
+    <defs>
+      <pattern
+        id="hatch"
+        width="6"
+        height="6"
+        patternUnits="userSpaceOnUse"
+        patternTransform="rotate(45)"
+      >
+        <rect class="hatch-ground" width="6" height="6"/>
+        <rect class="hatch-line" width="1" height="6"/>
+      </pattern>
+    </defs>
+    <Rails length={length}/>
+    // The inner drawing cuts off whatever runs past the end of the strip.
+    <svg>
+      for i, journey in journeys key i {
+        for j, activation in journey.activations key j {
+          <Recovery activation={activation} length={length} is_selected={journey.id == selected}/>
+        }
+      }
+      for i, journey in journeys key i {
+        <Lines journey={journey} length={length} is_selected={journey.id == selected}/>
+      }
+    </svg>
+    for i, journey in journeys key i {
+      <Origin
+        journey={journey}
+        number={i + 1}
+        length={length}
+        is_selected={journey.id == selected}
+      />
+    }
+  </svg>
+}
+
+view Rails(length: Int) {
+  for time in 0..=length by 200 {
+    x = across(time, length)
+    <line
+      class="tick"
+      class.second={time % 1000 == 0}
+      x1="{x}%"
+      x2="{x}%"
+      y1="{down(band(:atria).top)}%"
+      y2="{down(band(:ventricles).bottom)}%"
+    />
+  }
+  for y in Tier.all.map(tier => band(tier).top) + [band(:ventricles).bottom] {
+    <line class="rail" x1="0" x2="100%" y1="{down(y)}%" y2="{down(y)}%"/>
+  }
+}
+
+view Recovery(activation: Activation, length: Int, is_selected: Bool) {
+  Activation { tier, start, recovered, .. } = activation
+
+  <rect
+    class="recovery in-{tier.name}"
+    class.selected={is_selected}
+    x="{across(start, length)}%"
+    width="{across(recovered - start, length)}%"
+    y="{down(band(tier).top)}%"
+    height="{down(band(tier).bottom - band(tier).top)}%"
+    fill="url(#hatch)"
+  />
+}
+
+view Lines(journey: Journey, length: Int, is_selected: Bool) {
+  <g class="journey {journey.tier.name}" class.selected={is_selected}>
+    for i, activation in journey.activations key i {
+      for exit in exits(journey.tier, activation.tier) {
+        <line
+          class="crossing in-{activation.tier.name}"
+          x1="{across(activation.start, length)}%"
+          y1="{down(entrance(journey.tier, activation.tier))}%"
+          x2="{across(activation.crossed, length)}%"
+          y2="{down(exit)}%"
+        />
+      }
+    }
+    for i, stall in journey.stalls key i {
+      if stall.arrival.tier != journey.tier {
+        <Stop first={journey.tier} stall={stall} length={length}/>
+      }
+    }
+    if journey.activation_of(:junction) is some(crossing) {
+      <text
+        class="delay"
+        x="{across((crossing.start + crossing.crossed) / 2, length)}%"
+        y="{down(band(:junction).middle())}%"
+        dx={if journey.tier == :junction { 14 } else { 7 }}
+      >
+        "{crossing.crossed - crossing.start}"
+      </text>
+    }
+  </g>
+}
+
+// A stall is drawn in the usual way, as a stub that ends in a bar. At the gate, the bar lies on the
+// rail.
+view Stop(first: Tier, stall: Stall, length: Int) {
+  tier = stall.arrival.tier
+  depth = if stall.obstacle == :gate { 0 } else { 15 }
+  reach = if Int(tier) > Int(first) { depth } else { -depth }
+
+  <svg
+    class="stall in-{tier.name}"
+    x="{across(stall.arrival.at, length)}%"
+    y="{down(entrance(first, tier))}%"
+  >
+    <path class="stub" d="M0 0L{depth / 4} {reach}"/>
+    <path class="bar" d="M{depth / 4 - 6} {reach}h12"/>
+  </svg>
+}
+
+// A pacemaker's impulse is a ring, and a placed one is a solid diamond.
+view Origin(journey: Journey, number: Int, length: Int, is_selected: Bool) {
+  <svg
+    class="origin {journey.tier.name}"
+    class.selected={is_selected}
+    class.false-start={journey.origin is none}
+    x="{across(journey.at, length)}%"
+    y="{down(entrance(journey.tier, journey.tier))}%"
+  >
+    match journey.id {
+      :placed(_) => <rect
+        class="placed"
+        x="-9"
+        y="-9"
+        width="18"
+        height="18"
+        rx="3"
+        transform="rotate(45)"
+      />
+      :natural(_, _) => <circle class="natural" r="9.5"/>
+    }
+    <text>"{number}"</text>
+  </svg>
+}

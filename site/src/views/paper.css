@@ -1,0 +1,6 @@
+.paper { display: block; width: 100%; height: auto; max-width: none }
+.paper * { vector-effect: non-scaling-stroke }
+.ground { fill: var(--paper) }
+.small-squares { stroke: var(--small-squares); stroke-width: 0.6 }
+.large-squares { stroke: var(--large-squares); stroke-width: 0.8 }
+.trace { fill: none; stroke: var(--trace); stroke-width: 1.7; stroke-linejoin: round }

@@ -1,0 +1,41 @@
+// The trace on its ruled paper. One unit across is a millisecond, and the squares are the usual
+// ones: a small square is 40 ms wide and 0.1 mV high.
+import ../rules/timeline { Timeline }
+import ../rules/trace
+
+pub const paper_height = 1000
+const baseline = 660.0
+const small_square = 40
+const large_square = 200
+
+pub fn height_of(microvolts: F64) -> F64 { baseline - microvolts * F64(small_square) / 100.0 }
+
+pub fn outline(timeline: Timeline) -> Text {
+  samples = trace.samples(trace.waves(timeline), timeline.rhythm.length.ms)
+  heights = samples.map(microvolts => height_of(microvolts).round().to_int_clamped())
+  var points = List<Text>()
+  for i, height in heights {
+    is_level = 0 < i < heights.size - 1 and heights[i - 1] == height == heights[i + 1]
+    if not is_level { points.push("{i},{height}") }
+  }
+
+  points.join(" ")
+}
+
+fn ruling(length: Int, gap: Int) -> Text {
+  var path = ""
+  for x in 0..=length by gap { path.add("M{x} 0V{paper_height}") }
+  for y in 0..=paper_height by gap { path.add("M0 {y}H{length}") }
+  path
+}
+
+pub view Paper(timeline: Timeline) {
+  live length = timeline.rhythm.length.ms
+
+  <svg class="paper" viewBox="0 0 {@length} {paper_height}" role="img" aria-label="The trace">
+    <rect class="ground" width={@length} height={paper_height}/>
+    <path class="small-squares" d={ruling(@length, small_square)}/>
+    <path class="large-squares" d={ruling(@length, large_square)}/>
+    <polyline class="trace" points={outline(timeline)}/>
+  </svg>
+}
