@@ -16,3 +16,10 @@
 .atria { --tier: light-dark(#1f62c9, #7db4ff) }
 .junction { --tier: light-dark(#a85d00, #f5b556) }
 .ventricles { --tier: light-dark(#8a35b8, #d7a0f7) }
+
+@media screen {
+  body { background: light-dark(#f2f5f5, #0f1415) }
+}
+
+.panel { padding: 0.75rem 1rem; border: 1px solid var(--border); border-radius: 0.75rem; background: var(--card) }
+.panel h2 { margin: 0; font-size: 0.9375rem }

@@ -1,27 +1,30 @@
-import ./rules/conduction { conduct }
-import ./rules/examples
-import ./rules/journeys { journeys }
-import ./views/ladder { Ladder }
-import ./views/paper { Paper }
-import ./views/strip
-
-live timeline = conduct(examples.early_beats())
+import icons { Icon }
+import ./state/editor
+import ./views/workbench { Workbench }
 
 view Page() {
-  live length = @timeline.rhythm.length.ms
-
-  <main class="flow">
-    <h1>{@timeline.rhythm.title}</h1>
-    <div>
-      <strip.Row>
-        view label() { "Lead II" }
-        <strip.Seconds length={@length}/>
-        <Paper timeline={@timeline}/>
-      </strip.Row>
-      <strip.Row>
-        view label() { <strip.TierNames/> }
-        <Ladder journeys={journeys(@timeline)} length={@length}/>
-      </strip.Row>
-    </div>
-  </main>
+  <div class="app">
+    <header class="bar">
+      <h1><Icon name={icons.heart_pulse}/>"Heart Rhythm Ladder Editor"</h1>
+      <div class="actions">
+        <button
+          class="ghost icon"
+          aria-label="Undo"
+          disabled={not editor.can_undo}
+          on.click={editor.undo()}
+        >
+          <Icon name={icons.undo_2}/>
+        </button>
+        <button
+          class="ghost icon"
+          aria-label="Redo"
+          disabled={not editor.can_redo}
+          on.click={editor.redo()}
+        >
+          <Icon name={icons.redo_2}/>
+        </button>
+      </div>
+    </header>
+    <main><Workbench/></main>
+  </div>
 }

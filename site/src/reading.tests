@@ -1,5 +1,17 @@
-// Helpers that read the drawings back from a page, as times in milliseconds.
-import test_tabs { BrowserTab, css }
+// Helpers that open the page, and read its drawings back as times in milliseconds.
+import json
+import test_tabs { BrowserTab, css, open_blank_tab }
+import ./rules/rhythm { Rhythm }
+
+pub fn open_with(rhythm: Rhythm) -> BrowserTab {
+  tab = open_blank_tab()
+  tab.store(:local, "rhythm", json.encode(rhythm))
+  tab.visit("/")
+  tab
+}
+
+// Its sinus beats come every 800 ms, and take 80 ms to cross each tier.
+pub fn open_healthy() -> BrowserTab { open_with(Rhythm {}) }
 
 // The time at some part of the way across each element that matches, as Chromium has laid it out.
 fn times(tab: BrowserTab, selector: Str, part: F64, length: Int) -> List<Int> {

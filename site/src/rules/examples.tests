@@ -1,10 +1,10 @@
 // Each example has to show what its title and its note say.
 import ./conduction { conduct }
-import ./journeys { Journey, journeys }
+import ./journeys { Journey, find_journeys }
 
 // A letter for each impulse's tier, which is a capital if it made the lower chambers beat.
 fn pattern(rhythm: Rhythm) -> Text {
-  letters = journeys(conduct(rhythm)).map(journey => {
+  letters = find_journeys(conduct(rhythm)).map(journey => {
     letter = ["a", "j", "v"][Int(journey.tier)]
     if journey.activation_of(:ventricles) is none { "{letter}" } else { letter.upper_ascii() }
   })
@@ -13,7 +13,7 @@ fn pattern(rhythm: Rhythm) -> Text {
 }
 
 fn pr_intervals(rhythm: Rhythm) -> List<Int> {
-  journeys(conduct(rhythm)).filter_map(Journey.pr_interval)
+  find_journeys(conduct(rhythm)).filter_map(Journey.pr_interval)
 }
 
 fn starts(rhythm: Rhythm, tier: Tier) -> List<Int> {

@@ -37,7 +37,7 @@ pub data Journey {
 }
 
 // Every originating impulse, in the order of time.
-pub fn journeys(timeline: Timeline) -> List<Journey> {
+pub fn find_journeys(timeline: Timeline) -> List<Journey> {
   var found = List<Journey>()
   for index, activation in timeline.activations {
     if activation.origin == index { found.push(journey_from(timeline, index)) }

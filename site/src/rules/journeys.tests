@@ -6,7 +6,7 @@ test "journeys come in the order of time, and include an impulse that never got 
     Impulse { tier: :ventricles, at: 2130 },
     Impulse { tier: :atria, at: 900 },
   ]
-  found = journeys(conduct(Rhythm { impulses }))[..5]
+  found = find_journeys(conduct(Rhythm { impulses }))[..5]
   expect found.map(it => (it.at, it.id)) == [
     (800, Key.natural(:atria, 0)), (900, Key.placed(1)), (1600, Key.natural(:atria, 1)),
     (2130, Key.placed(0)), (3160, Key.natural(:atria, 2)),
@@ -32,7 +32,7 @@ test "a pacemaker's beats are named by how long it waits" {
 
 test "every activation and every stall is in just one journey" (rhythm: Rhythm) {
   timeline = conduct(rhythm)
-  found = journeys(timeline)
+  found = find_journeys(timeline)
   expect Set.of(found.map(it => it.id)).size == found.size
   for activation in timeline.activations {
     expect found.count(it => it.activations.has(activation)) == 1

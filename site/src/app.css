@@ -1,0 +1,4 @@
+.app { max-width: 110rem; margin-inline: auto; padding: 0 1rem 2rem }
+.bar { display: flex; flex-wrap: wrap; align-items: center; gap: 0.25rem 1.5rem; padding-block: 0.5rem }
+h1 { display: flex; align-items: center; gap: 0.5rem; margin: 0; color: var(--primary-text); font-size: 1.05rem }
+.actions { display: flex; flex-wrap: wrap; align-items: center; gap: 0.25rem; margin-left: auto }

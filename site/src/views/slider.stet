@@ -1,0 +1,34 @@
+// A slider for a number of milliseconds. One pull of it is one step to undo.
+import ../state/editor
+
+// `owner` completes the name for a screen reader, since several sliders share each label.
+pub view Slider(
+  label: Str,
+  owner: Str,
+  ms: Int,
+  least: Int,
+  most: Int,
+  detail: Str = "",
+  is_disabled: Bool = false,
+  on.slide: Int,
+) {
+  <label class="slider" class.disabled={is_disabled}>
+    <span>{label}</span>
+    <span class="reading">
+      if not detail.is_empty() { <small>"{detail} "</small> }
+      <b>"{ms} ms"</b>
+    </span>
+    <input
+      type="range"
+      aria-label="{owner}: {label}"
+      aria-valuetext="{ms} ms"
+      min={least}
+      max={most}
+      step="10"
+      disabled={is_disabled}
+      value={ms}
+      on.input={on.slide(value.clamp(least, most))}
+      on.change={editor.end_run()}
+    />
+  </label>
+}

@@ -1,0 +1,83 @@
+import test_tabs { css, open_tab }
+import ../reading { open_healthy, peaks }
+
+with test_tabs
+
+test "each slider changes its own setting of its own track" {
+  tab = open_healthy()
+  tab.type("Upper chambers: Pacemaker waits", "1300")
+  expect peaks(tab) == [1496, 2796, 4096, 5396]
+  expect tab.texts(css(".atria .reading"))[0] == "46/min 1300 ms"
+
+  // The first impulse now reaches the junction at 1420, just after its backup has fired.
+  tab.type("Upper chambers: Conduction delay", "120")
+  expect peaks(tab)[0] == 1516 and tab.count(css(".origin.junction")) > 0
+
+  tab.type("Junction: Pacemaker waits", "3000")
+  tab.type("Junction: Conduction delay", "200")
+  expect peaks(tab) == [1656, 2956, 4256, 5556]
+
+  // The second impulse finds 200 ms of rest, and gets half of the slowing.
+  tab.type("Junction: Recovery period", "900")
+  tab.type("Junction: Slowing when tired", "100")
+  expect tab.texts(css(".delay"))[..2] == ["200", "250"]
+}
+
+test "with the gate closed, each pacemaker that's switched off leaves the job to the next" {
+  tab = open_healthy()
+  tab.type("A–AV gate", "Neither way")
+  expect peaks(tab) == [1516, 2916, 4316, 5716]
+
+  // A P wave that falls on a QRS would shift its peak.
+  tab.click("Upper chambers: Pacemaker")
+  tab.click("Junction: Pacemaker")
+  expect peaks(tab) == [2060, 4060] and tab.is_disabled("Junction: Pacemaker waits")
+  tab.type("Length", "10 s")
+  expect peaks(tab) == [2060, 4060, 6060, 8060]
+  tab.click("Lower chambers: Pacemaker")
+  expect peaks(tab).is_empty()
+}
+
+test "one pull of a slider is one step to undo, and so is one spell of typing" {
+  tab = open_healthy()
+  expect tab.is_disabled("Undo")
+  slider = tab.bounding_box("Junction: Conduction delay")
+  tab.point_at("Junction: Conduction delay", slider.width / 2.0, 10.0)
+  tab.pointer_down()
+  for part in [0.6, 0.8, 0.999] {
+    tab.point_at("Junction: Conduction delay", slider.width * part, 10.0)
+  }
+
+  tab.pointer_up()
+  tab.type("Junction: Conduction delay", "200")
+  tab.type("Title", "Slow")
+  tab.type("Title", "Slow junction")
+
+  tab.click("Undo")
+  expect tab.value("Title") == "" and tab.value("Junction: Conduction delay") == "200"
+  tab.click("Undo")
+  expect tab.value("Junction: Conduction delay") == "400"
+  tab.click("Undo")
+  expect tab.value("Junction: Conduction delay") == "80" and tab.is_disabled("Undo")
+  tab.click("Redo")
+  expect tab.value("Junction: Conduction delay") == "400"
+}
+
+test "the rhythm outlasts a reload, and Undo can't erase another tab's work" {
+  tab = open_healthy()
+  tab.type("Title", "Mine")
+  tab.reload()
+  tab.type("Junction: Conduction delay", "200")
+  expect tab.value("Title") == "Mine" and tab.is_enabled("Undo")
+
+  open_tab("/").type("Title", "Theirs")
+  expect tab.value("Title") == "Theirs" and tab.is_disabled("Undo")
+}
+
+test "editing goes on when the browser's storage is full" {
+  tab = open_healthy()
+  tab.set_storage_full(true)
+  tab.type("Junction: Conduction delay", "200")
+  tab.type("Upper chambers: Conduction delay", "100")
+  expect peaks(tab)[0] == 1136
+}

@@ -1,0 +1,9 @@
+.workbench { display: grid; grid-template-columns: minmax(0, 1fr); gap: 0.75rem }
+
+.timeline > header { display: flex; flex-wrap: wrap; align-items: center; gap: 0.5rem 1rem; margin-bottom: 0.25rem }
+.title { flex: 1 1 16rem; width: auto; margin-left: -0.5rem; padding-inline: 0.5rem; background: none; box-shadow: none; font-size: 1.3rem; font-weight: 650 }
+.title:not(:hover, :focus) { border-color: transparent }
+
+.scroller { overflow-x: auto; margin-right: -1rem }
+.strips { position: relative; min-width: 48rem; margin-right: 1rem }
+.lead { position: absolute; top: 50%; padding-right: 1rem }

@@ -1,0 +1,41 @@
+// The editor's screen.
+import ../state/editor
+import ./ladder { Ladder }
+import ./paper { Paper }
+import ./strip
+import ./tracks { GateChoice, LengthChoice, Tracks }
+
+pub view Workbench() {
+  <div class="workbench">
+    <section class="panel timeline" aria-label="Timeline">
+      <header>
+        <input
+          class="title"
+          aria-label="Title"
+          placeholder="Untitled rhythm"
+          dir="auto"
+          maxlength="100"
+          value={editor.rhythm.title}
+          on.input={editor.change(it => it.title = copy value, run: "title")}
+          on.blur={editor.end_run()}
+        />
+        <GateChoice/>
+        <LengthChoice/>
+      </header>
+      <div class="scroller">
+        <div class="strips">
+          <strip.Row>
+            view label() { <span class="lead">"What students see"</span> }
+            <strip.Seconds length={editor.length}/>
+            <Paper timeline={editor.timeline}/>
+          </strip.Row>
+          <strip.Row>
+            view label() { <strip.TierNames/> }
+            <Ladder journeys={editor.journeys} length={editor.length}/>
+          </strip.Row>
+        </div>
+      </div>
+    </section>
+    <Tracks/>
+  </div>
+}
