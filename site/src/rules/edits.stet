@@ -1,0 +1,99 @@
+// The changes that a teacher can make to the impulses of a rhythm.
+import ./journeys { Key }
+import ./rhythm {
+  Delay, Impulse, Recovery, Rhythm, Tier, Time, least_delay, least_recovery, most_delay,
+  most_impulses, most_recovery,
+}
+
+// Whatever is placed or dragged lands on a multiple of this many milliseconds.
+pub const step = 10
+
+// What a drag or an arrow key takes hold of. `space` is an empty spot on a track, and `natural` is
+// a pacemaker's beat. `delay` and `recovery` are the handles that an impulse has in each tier.
+pub type Grip =
+  | space(Tier, Int)
+  | natural(Tier, Int)
+  | placed(Int)
+  | delay(Key, Tier)
+  | recovery(Key, Tier)
+
+fn snapped(ms: Int) -> Int { (ms + step / 2).floor_div(step) * step }
+
+pub fn nearest_time(rhythm: Rhythm, ms: Int) -> Time {
+  claim result < rhythm.length.ms and result % step == 0
+  claim if 0 <= ms <= rhythm.length.ms - step { (result - ms).abs() <= step / 2 }
+
+  snapped(ms).clamp(0, rhythm.length.ms - step)
+}
+
+pub fn is_full(rhythm: Rhythm) -> Bool { rhythm.impulses.size == most_impulses }
+
+// Does nothing if the rhythm is full.
+pub fn place(edit rhythm: Rhythm, tier: Tier, at: Int) {
+  if is_full(rhythm) { return }
+  rhythm.impulses.push(Impulse { tier, at: nearest_time(rhythm, at) })
+}
+
+// Copies an impulse at regular gaps to the end of the strip, except where that track has one
+// already. Returns false if it had to stop because the rhythm was full.
+pub fn repeat(edit rhythm: Rhythm, index: Int, gap: Int) -> Bool {
+  require gap > 0
+
+  original = copy rhythm.impulses[index]
+  for at in original.at + gap..rhythm.length.ms by gap {
+    if rhythm.impulses.any(other => other.tier == original.tier and other.at == at) { continue }
+    if is_full(rhythm) { return false }
+    rhythm.impulses.push(Impulse { ..original, at })
+  }
+
+  true
+}
+
+pub fn delay_of(rhythm: Rhythm, id: Key, tier: Tier) -> Delay {
+  usual = rhythm.tracks.of(tier).delay
+  if id is :placed(index) { rhythm.impulses[index].trims.of(tier).delay else usual } else { usual }
+}
+
+pub fn recovery_of(rhythm: Rhythm, id: Key, tier: Tier) -> Recovery {
+  usual = rhythm.tracks.of(tier).recovery
+  if id is :placed(index) {
+    rhythm.impulses[index].trims.of(tier).recovery else usual
+  } else {
+    usual
+  }
+}
+
+// A placed impulse is trimmed by itself. A pacemaker's beat has no timing of its own, so trimming
+// one trims its track.
+pub fn set_delay(edit rhythm: Rhythm, id: Key, tier: Tier, delay: Delay) {
+  match id {
+    :placed(index) => rhythm.impulses[index].trims.of(tier).delay = delay
+    :natural(_, _) => rhythm.tracks.of(tier).delay = delay
+  }
+}
+
+pub fn set_recovery(edit rhythm: Rhythm, id: Key, tier: Tier, recovery: Recovery) {
+  match id {
+    :placed(index) => rhythm.impulses[index].trims.of(tier).recovery = recovery
+    :natural(_, _) => rhythm.tracks.of(tier).recovery = recovery
+  }
+}
+
+// Moves what's gripped by some milliseconds. A pacemaker can't be told when to fire, so moving one
+// of its beats places an impulse at the new time.
+pub fn shift(edit rhythm: Rhythm, grip: Grip, ms: Int) {
+  if snapped(ms) == 0 and grip is not :space(_, _) { return }
+  match grip {
+    :space(tier, at) | :natural(tier, at) => place(edit rhythm, tier, at + ms)
+    :placed(index) =>
+      rhythm.impulses[index].at = nearest_time(rhythm, rhythm.impulses[index].at + ms)
+    :delay(id, tier) => {
+      delay = snapped(delay_of(rhythm, id, tier) + ms).clamp(least_delay, most_delay)
+      set_delay(edit rhythm, id, tier, delay)
+    }
+    :recovery(id, tier) => {
+      recovery = snapped(recovery_of(rhythm, id, tier) + ms).clamp(least_recovery, most_recovery)
+      set_recovery(edit rhythm, id, tier, recovery)
+    }
+  }
+}
