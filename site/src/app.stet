@@ -1,4 +1,5 @@
 import icons { Icon }
+import widgets/toasts
 import ./state/editor
 import ./views/workbench { Workbench }
 
@@ -26,5 +27,6 @@ view Page() {
       </div>
     </header>
     <main><Workbench/></main>
+    <toasts.ToastList/>
   </div>
 }

@@ -53,3 +53,23 @@ pub fn peaks(tab: BrowserTab) -> List<Int> {
 
   found
 }
+
+// Moves the pointer to a time on the ladder. `y` is in pixels, and the middles of the three tiers
+// are at 47, 116 and 185.
+pub fn point_at_time(tab: BrowserTab, time: Int, y: F64) {
+  width = tab.bounding_box(css("#ladder")).width
+  tab.point_at(css("#ladder"), width * F64(time) / 6000.0, y)
+}
+
+// Presses at one time and moves to another, without letting go.
+pub fn pull(tab: BrowserTab, from: Int, to: Int, y: F64) {
+  point_at_time(tab, from, y)
+  tab.pointer_down()
+  point_at_time(tab, (from + to) / 2, y)
+  point_at_time(tab, to, y)
+}
+
+pub fn drag(tab: BrowserTab, from: Int, to: Int, y: F64) {
+  pull(tab, from, to, y)
+  tab.pointer_up()
+}

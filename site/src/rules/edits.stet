@@ -1,5 +1,5 @@
 // The changes that a teacher can make to the impulses of a rhythm.
-import ./journeys { Key }
+import ./journeys { Journey, Key }
 import ./rhythm {
   Delay, Impulse, Recovery, Rhythm, Tier, Time, least_delay, least_recovery, most_delay,
   most_impulses, most_recovery,
@@ -96,4 +96,9 @@ pub fn shift(edit rhythm: Rhythm, grip: Grip, ms: Int) {
       set_recovery(edit rhythm, id, tier, recovery)
     }
   }
+}
+
+// What's taken hold of when an impulse is picked up.
+pub fn grip_on(journey: Journey) -> Grip {
+  if journey.id is :placed(index) { :placed(index) } else { :natural(journey.tier, journey.at) }
 }

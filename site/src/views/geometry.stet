@@ -28,3 +28,13 @@ pub fn exits(first: Tier, tier: Tier) -> List<Int> {
 // These give percentages, so that a drawing fits any width without stretching its text.
 pub fn across(time: Int, length: Int) -> F64 { (100.0 * F64(time) / F64(length)).round_to(3) }
 pub fn down(pixels: Int) -> F64 { (100.0 * F64(pixels) / F64(ladder_height)).round_to(3) }
+
+// The time and the tier under a pointer, for an event of an element that covers the ladder.
+pub fn time_under(event: PointerEvent, length: Int) -> Int {
+  (event.x * F64(length) / event.width).round().to_int_clamped(-length, 2 * length)
+}
+
+pub fn tier_under(event: PointerEvent) -> Tier {
+  y = event.y * F64(ladder_height) / event.height
+  Tier.all.first_where(tier => y < F64(band(tier).bottom)) else :ventricles
+}

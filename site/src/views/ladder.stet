@@ -4,7 +4,7 @@ import ../rules/rhythm { Tier }
 import ../rules/timeline { Activation, Stall }
 import ./geometry { across, band, down, entrance, exits }
 
-pub view Ladder(journeys: [Journey], length: Int, selected: Key? = none) {
+pub view Ladder(journeys: [Journey], length: Int, selected: Key? = none, on.grab: Journey) {
   <svg class="ladder" role="img" aria-label="The ladder" class.has-selection={selected is not none}>
     <defs>
       <pattern
@@ -27,7 +27,12 @@ pub view Ladder(journeys: [Journey], length: Int, selected: Key? = none) {
         }
       }
       for i, journey in journeys key i {
-        <Lines journey={journey} length={length} is_selected={journey.id == selected}/>
+        <Lines
+          on.grab={on.grab(journey)}
+          journey={journey}
+          length={length}
+          is_selected={journey.id == selected}
+        />
       }
     </svg>
     for i, journey in journeys key i {
@@ -72,17 +77,20 @@ view Recovery(activation: Activation, length: Int, is_selected: Bool) {
   />
 }
 
-view Lines(journey: Journey, length: Int, is_selected: Bool) {
-  <g class="journey {journey.tier.name}" class.selected={is_selected}>
+view Lines(journey: Journey, length: Int, is_selected: Bool, on.grab) {
+  <g on.pointerdown={on.grab()} class="journey {journey.tier.name}" class.selected={is_selected}>
     for i, activation in journey.activations key i {
       for exit in exits(journey.tier, activation.tier) {
+        (x1, x2) = (across(activation.start, length), across(activation.crossed, length))
+        (y1, y2) = (down(entrance(journey.tier, activation.tier)), down(exit))
         <line
           class="crossing in-{activation.tier.name}"
-          x1="{across(activation.start, length)}%"
-          y1="{down(entrance(journey.tier, activation.tier))}%"
-          x2="{across(activation.crossed, length)}%"
-          y2="{down(exit)}%"
+          x1="{x1}%"
+          y1="{y1}%"
+          x2="{x2}%"
+          y2="{y2}%"
         />
+        <line class="reach" x1="{x1}%" y1="{y1}%" x2="{x2}%" y2="{y2}%"/>
       }
     }
     for i, stall in journey.stalls key i {

@@ -1,6 +1,6 @@
 // The editor's screen.
 import ../state/editor
-import ./ladder { Ladder }
+import ./ladder_editor { LadderEditor }
 import ./paper { Paper }
 import ./strip
 import ./tracks { GateChoice, LengthChoice, Tracks }
@@ -31,7 +31,7 @@ pub view Workbench() {
           </strip.Row>
           <strip.Row>
             view label() { <strip.TierNames/> }
-            <Ladder journeys={editor.journeys} length={editor.length}/>
+            <LadderEditor/>
           </strip.Row>
         </div>
       </div>

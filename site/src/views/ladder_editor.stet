@@ -1,0 +1,129 @@
+// The ladder with everything on it that can be pressed or dragged.
+import ../rules/edits { Grip, grip_on, nearest_time }
+import ../rules/journeys { Journey }
+import ../rules/rhythm { Tier }
+import ../state/editor
+import ./geometry { across, band, down, entrance, exits, tier_under, time_under }
+import ./ladder { Ladder }
+
+// A press that wanders less than this many pixels is a click.
+const wobble = 4.0
+
+data Press { pointer: Int, x: F64, time: Int, has_moved: Bool = false }
+
+// The outermost element follows the pointer, since what was pressed may vanish during the drag. A
+// piece hears the press first, and leaves its grip in `grabbed`.
+pub view LadderEditor() {
+  var grabbed: Grip? = none
+  var press: Press? = none
+  var hovered: (Tier, Int)? = none
+
+  fn grab(journey: Journey) {
+    if editor.is_dragging { return }
+    editor.select(journey.id)
+    @grabbed = grip_on(journey)
+  }
+
+  fn begin(event: PointerEvent) {
+    time = time_under(event, editor.length)
+    grip = @grabbed.take() else :space(tier_under(event), time)
+    if event.button != 0 or event.ctrl or editor.is_dragging { return }
+    @press = Press { pointer: event.id, x: event.x, time }
+    editor.start_drag(grip)
+  }
+
+  fn follow(event: PointerEvent) {
+    time = time_under(event, editor.length)
+    @hovered = if event.touch {
+      none
+    } else {
+      (tier_under(event), nearest_time(editor.rhythm, time))
+    }
+
+    if edit @press is some(press) and press.pointer == event.id {
+      if (event.x - press.x).abs() >= wobble { press.has_moved = true }
+      if press.has_moved { editor.drag_by(time - press.time) }
+    }
+  }
+
+  fn finish(event: PointerEvent) {
+    if @press?.pointer != event.id { return }
+    @press = none
+    editor.drop()
+  }
+
+  <div
+    id="ladder"
+    class="ladder-editor"
+    class.dragging={editor.is_dragging}
+    tabindex="-1"
+    on.pointerdown={begin(event)}
+    on.pointermove={follow(event)}
+    on.pointerup={finish(event)}
+    on.pointercancel={editor.cancel_drag()}
+    on.pointerleave={@hovered = none}
+  >
+    <Ladder
+      journeys={editor.journeys}
+      length={editor.length}
+      selected={editor.selected?.id}
+      on.grab={grab(value)}
+    />
+    if @hovered is some((tier, time)) and not editor.is_dragging {
+      <Ghost tier={tier} time={time}/>
+    }
+    for i, journey in editor.journeys key journey.id {
+      <Marker journey={journey} number={i + 1} on.grab={grab(journey)}/>
+    }
+    if editor.selected is some(journey) { <Handles journey={journey} on.grab={@grabbed = value}/> }
+  </div>
+}
+
+// Shows where a click would place an impulse.
+view Ghost(tier: Tier, time: Int) {
+  <div
+    class="ghost-impulse {tier.name}"
+    style.left="{across(time, editor.length)}%"
+    style.top="{down(band(tier).middle())}%"
+    aria-hidden="true"
+  >
+    <span>"{time} ms"</span>
+  </div>
+}
+
+view Marker(journey: Journey, number: Int, on.grab) {
+  <button
+    class="plain marker {journey.tier.name}"
+    aria-label="{number}. {journey.kind.label} at {journey.at} ms"
+    aria-pressed={editor.selected?.id == journey.id}
+    style.left="{across(journey.at, editor.length)}%"
+    style.top="{down(entrance(journey.tier, journey.tier))}%"
+    on.pointerdown={on.grab()}
+    on.click={if event.click_count == 0 { editor.select(journey.id) }}
+  ></button>
+}
+
+// The sliders do the same jobs for the keyboard.
+view Handles(journey: Journey, on.grab: Grip) {
+  for activation in journey.activations key activation.tier {
+    tier = activation.tier
+    if activation.crossed <= editor.length {
+      <span
+        class="handle for-delay in-{tier.name} {journey.tier.name}"
+        data-tip="Drag to trim the delay in {tier.place}"
+        style.left="{across(activation.crossed, editor.length)}%"
+        style.top="{down(exits(journey.tier, tier)[0])}%"
+        on.pointerdown={on.grab(:delay(journey.id, tier))}
+      ></span>
+    }
+    if activation.recovered <= editor.length {
+      <span
+        class="handle for-recovery in-{tier.name} {journey.tier.name}"
+        data-tip="Drag to trim the recovery of {tier.place}"
+        style.left="{across(activation.recovered, editor.length)}%"
+        style.top="{down(band(tier).middle())}%"
+        on.pointerdown={on.grab(:recovery(journey.id, tier))}
+      ></span>
+    }
+  }
+}
