@@ -51,9 +51,9 @@ pub table Gate | label: Str {
 // Where in the upper chambers a placed impulse starts. That changes its name and its wave on the
 // trace, and not how it travels.
 pub table Focus | label: Str {
-  ectopic       | "An ectopic focus"
-  sinus         | "The sinus node"
-  fibrillation  | "Fibrillating muscle"
+  ectopic       | "Ectopic focus"
+  sinus         | "Sinus node"
+  fibrillation  | "Fibrillation"
 }
 
 // One impulse's own timing on one track. Whatever is none follows the track.

@@ -115,6 +115,12 @@ pub fn remove_selected() {
   change(it => _ = it.impulses.remove(index))
 }
 
+pub fn repeat(index: Int, gap: Int) {
+  var did_fit = true
+  change(it => did_fit = edits.repeat(edit it, index, gap))
+  if not did_fit { report_full() }
+}
+
 fn report_full() {
   toasts.show("A rhythm can have at most {most_impulses} placed impulses.", kind: :warning)
 }

@@ -1,4 +1,5 @@
 // The settings of the three tracks.
+import ../rules/measurements { per_minute }
 import ../rules/rhythm {
   Gate, Tier, Track, least_delay, least_recovery, least_wait, most_delay, most_recovery,
   most_slowing, most_wait,
@@ -39,7 +40,7 @@ view Settings(tier: Tier, track: Track) {
       ms={track.wait}
       least={least_wait}
       most={most_wait}
-      detail="{(60_000 + track.wait / 2) / track.wait}/min"
+      detail="{per_minute(1, track.wait)}/min"
       is_disabled={not track.has_pacemaker}
       on.slide={slide("wait", it => it.wait = value)}
     />

@@ -1,4 +1,11 @@
 .workbench { display: grid; grid-template-columns: minmax(0, 1fr); gap: 0.75rem }
+aside { display: grid; grid-template-columns: repeat(auto-fit, minmax(17rem, 1fr)); gap: 0.75rem }
+
+@media (min-width: 72rem) {
+  .workbench { grid-template: auto 1fr auto / minmax(0, 1fr) 21rem }
+  aside { grid-area: 1 / 2 / 3; grid-template: auto 1fr / minmax(0, 1fr) }
+  .account { grid-column: 1 / -1 }
+}
 
 .timeline > header { display: flex; flex-wrap: wrap; align-items: center; gap: 0.5rem 1rem; margin-bottom: 0.25rem }
 .title { flex: 1 1 16rem; width: auto; margin-left: -0.5rem; padding-inline: 0.5rem; background: none; box-shadow: none; font-size: 1.3rem; font-weight: 650 }
@@ -7,3 +14,7 @@
 .scroller { overflow-x: auto; margin-right: -1rem }
 .strips { position: relative; min-width: 48rem; margin-right: 1rem }
 .lead { position: absolute; top: 50%; padding-right: 1rem }
+
+.account { display: grid; grid-template-columns: minmax(0, 1fr); gap: 0.75rem }
+.account > header { display: flex; flex-wrap: wrap; align-items: center; justify-content: space-between; gap: 0.5rem 2rem }
+.account textarea { min-height: 2.5rem }

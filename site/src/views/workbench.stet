@@ -1,5 +1,7 @@
 // The editor's screen.
 import ../state/editor
+import ./explanation { Explanation, Measurements }
+import ./inspector { Inspector }
 import ./ladder_editor { LadderEditor }
 import ./paper { Paper }
 import ./strip
@@ -36,6 +38,22 @@ pub view Workbench() {
         </div>
       </div>
     </section>
+    <aside>
+      <Inspector/>
+    </aside>
     <Tracks/>
+    <section class="panel account" aria-label="Explanation">
+      <header><h2>"Explanation"</h2><Measurements/></header>
+      <textarea
+        aria-label="Teacher's note"
+        placeholder="Add a note of your own. It's printed with the explanation."
+        dir="auto"
+        maxlength="1000"
+        value={editor.rhythm.note}
+        on.input={editor.change(it => it.note = copy value, run: "note")}
+        on.blur={editor.end_run()}
+      ></textarea>
+      <Explanation can_select={true}/>
+    </section>
   </div>
 }

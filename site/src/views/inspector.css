@@ -1,0 +1,15 @@
+.inspector { display: grid; grid-template-columns: minmax(0, 1fr); gap: 0.45rem; align-content: start; outline: none; font-size: 0.8125rem }
+header { display: flex; align-items: center; justify-content: space-between; gap: 0.5rem }
+h2 { color: var(--tier, inherit) }
+p { margin: 0 }
+
+/* The account keeps its room as it changes, so the sliders stay under the pointer. */
+.account { height: 4lh; overflow-y: auto }
+
+.tips { display: grid; gap: 0.5rem; margin: 0; padding: 0; list-style: none; font-size: 0.875rem }
+.pair { display: grid; grid-template-columns: minmax(0, 1fr) minmax(0, 1.15fr); gap: 0.75rem }
+.pair select { font-size: inherit }
+
+.repeat, .repeat label, footer { display: flex; flex-flow: row wrap; align-items: center; gap: 0.4rem; font-size: inherit; font-weight: 400 }
+.repeat input { width: 4rem; min-height: 0; padding-block: 0.2rem; font-size: inherit }
+footer { justify-content: space-between }

@@ -1,0 +1,132 @@
+// Explains the selected impulse, and has the controls that change just that one.
+import icons { Icon }
+import ../rules/edits { delay_of, recovery_of, set_delay, set_recovery, step }
+import ../rules/journeys { Journey }
+import ../rules/rhythm {
+  Focus, Impulse, Tier, least_delay, least_recovery, most_delay, most_recovery, untrimmed,
+}
+import ../rules/story { story }
+import ../state/editor
+import ./explanation { OutcomeBadge, pacemakers_reset }
+import ./slider { Slider }
+
+type Gap = Int where 100 <= it <= 5000, "Give a gap from 100 to 5000 ms."
+
+pub view Inspector() {
+  <section class="panel inspector" aria-label="Selected impulse" tabindex="-1">
+    if editor.selected is some(journey) { <Selected journey={journey}/> } else { <Welcome/> }
+  </section>
+}
+
+view Welcome() {
+  <h2>"Try it"</h2>
+  <ul class="tips">
+    <li><b>"Drag a beat"</b>" into the hatching, and watch it stall."</li>
+    <li><b>"Click a track"</b>" to place an impulse there."</li>
+    <li>
+      <b>"Click a beat"</b>" to see why it behaves as it does, and to trim its delay and recovery."
+    </li>
+  </ul>
+}
+
+view Selected(journey: Journey) {
+  <header class={journey.tier.name}>
+    <h2>"{journey.kind.label} at {journey.at} ms"</h2>
+    <OutcomeBadge journey={journey}/>
+  </header>
+  <p class="account">
+    {story(editor.timeline, editor.journeys, journey)}
+    <span class="muted">" Pacemakers reset: {pacemakers_reset(journey)}."</span>
+  </p>
+  if journey.id is :placed(index) and editor.rhythm.impulses.get(index) is some(impulse) {
+    <Placed key={index} index={index} impulse={impulse}/>
+  } else {
+    <p class="muted">
+      "A pacemaker fired this beat, so its handles trim the whole track. Drag it earlier to put an ectopic impulse in its place."
+    </p>
+  }
+}
+
+view Placed(index: Int, impulse: Impulse) {
+  <Slider
+    label="Time"
+    owner="This impulse"
+    ms={impulse.at}
+    least={0}
+    most={editor.length - step}
+    on.slide={editor.change(it => it.impulses[index].at = value, run: "time {index}")}
+  />
+  <div class="pair">
+    <select
+      aria-label="This impulse: Track"
+      value={impulse.tier}
+      on.change={editor.change(it => it.impulses[index].tier = value)}
+    >
+      for tier in Tier.all { <option value={tier.name}>{tier.label}</option> }
+    </select>
+    if impulse.tier == :atria {
+      <select
+        aria-label="This impulse: Starts in"
+        value={impulse.focus}
+        on.change={editor.change(it => it.impulses[index].focus = value)}
+      >
+        for focus in Focus.all { <option value={focus.name}>{focus.label}</option> }
+      </select>
+    }
+  </div>
+  for tier in Tier.all { <Trims index={index} tier={tier}/> }
+  <Repeat index={index}/>
+  <footer>
+    <button
+      class="small"
+      disabled={impulse.trims == untrimmed}
+      on.click={editor.change(it => it.impulses[index].trims = untrimmed)}
+    >
+      "Clear trims"
+    </button>
+    <button class="small" on.click={editor.remove_selected()}>
+      <Icon name={icons.trash_2}/>"Delete"
+    </button>
+  </footer>
+}
+
+view Trims(index: Int, tier: Tier) {
+  <div class="pair {tier.name}">
+    <Slider
+      label="{tier.letters} delay"
+      owner="This impulse"
+      ms={delay_of(editor.rhythm, :placed(index), tier)}
+      least={least_delay}
+      most={most_delay}
+      on.slide={editor.change(
+        it => set_delay(edit it, :placed(index), tier, value),
+        run: "delay {index} {tier.name}",
+      )}
+    />
+    <Slider
+      label="{tier.letters} recovery"
+      owner="This impulse"
+      ms={recovery_of(editor.rhythm, :placed(index), tier)}
+      least={least_recovery}
+      most={most_recovery}
+      on.slide={editor.change(
+        it => set_recovery(edit it, :placed(index), tier, value),
+        run: "recovery {index} {tier.name}",
+      )}
+    />
+  </div>
+}
+
+view Repeat(index: Int) {
+  var gap: Gap? = 1600
+
+  <form class="repeat" on.submit={if @gap is some(gap) { editor.repeat(index, gap) }}>
+    <button class="small" disabled={@gap is none}>"Repeat"</button>
+    <label>
+      "every" <input aria-label="Gap between repeats" inputmode="numeric" value={edit @gap}/> "ms"
+    </label>
+    if @gap is none {
+      <small class="danger">"Give a gap from 100 to 5000 ms."</small>
+    }
+  </form>
+}

@@ -1,0 +1,72 @@
+import test_tabs { BrowserTab, css, open_tab }
+import ../reading { open_with, peaks }
+import ../rules/rhythm { Impulse, Rhythm }
+
+with test_tabs
+
+fn open_selected() -> BrowserTab {
+  tab = open_with(Rhythm { impulses: [Impulse { tier: :atria, at: 100 }] })
+  tab.click("Select impulse 1, Atrial ectopic")
+  tab
+}
+
+test "the sliders move and trim the selected impulse, and Clear trims puts it back on the tracks" {
+  tab = open_selected()
+  tab.type("This impulse: Time", "200")
+  tab.type("This impulse: A delay", "100")
+  tab.type("This impulse: AV delay", "200")
+  tab.type("This impulse: V recovery", "700")
+
+  // The next sinus beat reaches the lower chambers at 1160, and they recover at 1280.
+  expect peaks(tab)[..2] == [536, 1996]
+  expect tab.texts(css(".inspector h2")) == ["Atrial ectopic at 200 ms"]
+  tab.click("Clear trims")
+  expect peaks(tab)[..2] == [396, 1196] and tab.is_disabled("Clear trims")
+}
+
+test "an impulse can start elsewhere" {
+  tab = open_selected()
+  tab.type("This impulse: Starts in", "Sinus node")
+  expect tab.texts(css(".inspector h2")) == ["Sinus beat at 100 ms"]
+  tab.type("This impulse: Track", "Lower chambers")
+  expect tab.texts(css(".inspector h2")) == ["Ventricular ectopic at 100 ms"]
+  expect tab.texts(css(".inspector .account")) == [
+    "Spreads through the lower chambers, and climbs to the upper ones. Pacemakers reset: A, AV, V.",
+  ]
+}
+
+test "Repeat needs a sensible gap, and pressing it twice adds nothing" {
+  tab = open_selected()
+  for gap in ["", "0", "soon"] {
+    tab.type("Gap between repeats", "2000")
+    tab.type("Gap between repeats", gap)
+    tab.press("enter")
+    expect tab.is_disabled("Repeat") and tab.count(css(".placed")) == 1
+  }
+
+  tab.type("Gap between repeats", "2000")
+  tab.click("Repeat")
+  tab.click("Repeat")
+  expect tab.count(css(".placed")) == 3 and tab.is_visible("3. Sinus beat at 1700 ms")
+  expect tab.is_visible("4. Atrial ectopic at 2100 ms")
+  tab.click("Undo")
+  expect tab.count(css(".placed")) == 1
+}
+
+test "deleting an impulse doesn't pass the selection to another" {
+  tab = open_tab("/")
+  tab.click("Select impulse 3, Atrial ectopic")
+  tab.click("Delete")
+  expect tab.count(css(".placed")) == 1 and tab.is_visible("Try it")
+  tab.click("Select impulse 6, Ventricular ectopic")
+  tab.click("Undo")
+  expect tab.count(css(".placed")) == 2 and tab.is_visible("Try it")
+}
+
+test "a pacemaker's beat is explained, but can't be deleted" {
+  tab = open_selected()
+  expect tab.is_visible("Delete")
+  tab.click("Select impulse 2, Sinus beat")
+  expect tab.texts(css(".inspector h2")) == ["Sinus beat at 900 ms"]
+    and not tab.is_visible("Delete")
+}
