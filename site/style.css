@@ -10,6 +10,7 @@
   --stall: light-dark(#d1242f, #ff7b7b);
   --gutter: 5.5rem;
   --ladder-height: 232px;
+  --lane-height: 16px;
 }
 
 /* An impulse has the color of the tier that it began in. */

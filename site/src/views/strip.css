@@ -7,3 +7,4 @@
 
 .tier-name { position: absolute; display: grid; translate: 0 -50%; padding-right: 1rem }
 .tier-name b { color: var(--tier); font-size: 1rem }
+.caption { position: absolute; top: 50%; translate: 0 -50%; padding-right: 1.5rem }

@@ -25,3 +25,5 @@ pub view TierNames() {
     </div>
   }
 }
+
+pub view Caption(children: view()) { <span class="caption">children()</span> }

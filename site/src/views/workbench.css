@@ -13,7 +13,6 @@ aside { display: grid; grid-template-columns: repeat(auto-fit, minmax(17rem, 1fr
 
 .scroller { overflow-x: auto; margin-right: -1rem }
 .strips { position: relative; min-width: 48rem; margin-right: 1rem }
-.lead { position: absolute; top: 50%; padding-right: 1rem }
 
 .account { display: grid; grid-template-columns: minmax(0, 1fr); gap: 0.75rem }
 .account > header { display: flex; flex-wrap: wrap; align-items: center; justify-content: space-between; gap: 0.5rem 2rem }

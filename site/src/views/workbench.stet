@@ -1,5 +1,6 @@
 // The editor's screen.
 import ../state/editor
+import ./clocks { Clocks }
 import ./explanation { Explanation, Measurements }
 import ./inspector { Inspector }
 import ./ladder_editor { LadderEditor }
@@ -27,13 +28,17 @@ pub view Workbench() {
       <div class="scroller">
         <div class="strips">
           <strip.Row>
-            view label() { <span class="lead">"What students see"</span> }
+            view label() { <strip.Caption>"What students see"</strip.Caption> }
             <strip.Seconds length={editor.length}/>
             <Paper timeline={editor.timeline}/>
           </strip.Row>
           <strip.Row>
             view label() { <strip.TierNames/> }
             <LadderEditor/>
+          </strip.Row>
+          <strip.Row>
+            view label() { <strip.Caption>"Pacemakers waiting"</strip.Caption> }
+            <Clocks timeline={editor.timeline}/>
           </strip.Row>
         </div>
       </div>

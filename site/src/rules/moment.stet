@@ -1,0 +1,54 @@
+// What each tier and each pacemaker is doing at one moment of a timeline.
+import ./rhythm { Tier }
+import ./timeline { Activation, Timeline }
+
+// How long the heart goes on showing a stall, which itself takes no time.
+const stall_shows_ms = 160
+
+pub table Phase | label: Str {
+  ready         | "Ready"
+  conducting    | "Conducting"
+  recovering    | "Recovering"
+}
+
+// The activation that the tier is busy with, if any.
+pub fn busy_with(timeline: Timeline, tier: Tier, time: Int) -> Activation? {
+  timeline.activations.first_where(it => it.tier == tier and it.start <= time < it.recovered)
+}
+
+pub fn phase(timeline: Timeline, tier: Tier, time: Int) -> Phase {
+  activation = busy_with(timeline, tier, time) else return :ready
+  if time < activation.crossed { :conducting } else { :recovering }
+}
+
+pub fn has_just_stalled(timeline: Timeline, tier: Tier, time: Int) -> Bool {
+  timeline.stalls.any(it => it.arrival.tier == tier and 0 <= time - it.arrival.at < stall_shows_ms)
+}
+
+// One spell of a pacemaker's waiting. It ends when the pacemaker fires, is reset, or runs out of
+// strip.
+pub data Spell { from: Int, to: Int, did_fire: Bool }
+
+pub fn spells(timeline: Timeline, tier: Tier) -> List<Spell> {
+  if not timeline.rhythm.tracks.of(tier).has_pacemaker { return [] }
+  var found = List<Spell>(), from = 0
+  for it in timeline.activations {
+    if it.tier != tier { continue }
+    found.push(Spell { from, to: it.start, did_fire: it.source == :pacemaker })
+    from = it.start
+  }
+
+  found.push(Spell { from, to: timeline.rhythm.length.ms, did_fire: false })
+  found
+}
+
+// How much of its waiting time a pacemaker has got through, from 0 to 1. It's none if it's off.
+pub fn charge(timeline: Timeline, tier: Tier, time: Int) -> F64? {
+  spell = try spells(timeline, tier).last_where(it => it.from <= time)
+  progress(spell.from, spell.from + timeline.rhythm.tracks.of(tier).wait, time)
+}
+
+// How far `time` is through a span, from 0 to 1.
+pub fn progress(from: Int, to: Int, time: Int) -> F64 {
+  (F64(time - from) / F64(to - from)).clamp(0.0, 1.0)
+}

@@ -1,0 +1,7 @@
+.clocks { display: grid; gap: 5px; padding-block: 4px }
+.lane { position: relative; height: var(--lane-height); border-top: 1px dotted var(--border); font-size: 0.6875rem; line-height: var(--lane-height) }
+.lane b { position: absolute; right: calc(100% + 4px); color: var(--tier) }
+.off { position: absolute; left: 0.5rem; color: var(--muted-foreground) }
+svg { display: block; width: 100%; height: 100%; max-width: none }
+.ramps { fill: var(--tier); fill-opacity: 0.16; stroke: var(--tier); stroke-opacity: 0.6; vector-effect: non-scaling-stroke }
+.fired { position: absolute; top: 0; width: 7px; height: 7px; translate: -50% -50%; border: 2px solid var(--tier); border-radius: 50%; background: var(--card) }

@@ -1,0 +1,39 @@
+// A lane for each pacemaker, whose ramp climbs while it waits. A ramp that's cut short was reset.
+import ../rules/moment { Spell, progress, spells }
+import ../rules/rhythm { Tier }
+import ../rules/timeline { Timeline }
+import ./geometry { across }
+
+const full = 100
+
+pub view Clocks(timeline: Timeline) {
+  <div class="clocks" role="img" aria-label="How long each pacemaker has waited">
+    for tier in Tier.all { <Lane timeline={timeline} tier={tier}/> }
+  </div>
+}
+
+view Lane(timeline: Timeline, tier: Tier) {
+  live length = timeline.rhythm.length.ms
+  live track = timeline.rhythm.tracks.of(tier)
+  live waits = spells(timeline, tier)
+
+  <div class="lane {tier.name}">
+    <b>{tier.letters}</b>
+    if not @track.has_pacemaker { <span class="off">"Switched off"</span> }
+    <svg viewBox="0 0 {@length} {full}" preserveAspectRatio="none">
+      <polygon class="ramps" points={@waits.map(spell => ramp(spell, @track.wait)).join(" ")}/>
+    </svg>
+    for spell in @waits key spell.from {
+      if spell.did_fire {
+        <i class="fired" style.left="{across(spell.to, @length)}%"></i>
+      }
+    }
+  </div>
+}
+
+// A pacemaker that's held back by recovering tissue stays level at the top.
+fn ramp(spell: Spell, wait: Int) -> Text {
+  Spell { from, to, .. } = spell
+  top = (F64(full) * (1.0 - progress(from, from + wait, to))).to_fixed(0)
+  "{from},{full} {min(from + wait, to)},{top} {to},{top} {to},{full}"
+}
