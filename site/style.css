@@ -8,7 +8,7 @@
   --large-squares: light-dark(#eba59c, #22494a);
   --trace: light-dark(#1c2226, #7df0c2);
   --stall: light-dark(#d1242f, #ff7b7b);
-  --gutter: 5.5rem;
+  --gutter: 6rem;
   --ladder-height: 232px;
   --lane-height: 16px;
 }

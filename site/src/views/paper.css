@@ -4,3 +4,5 @@
 .small-squares { stroke: var(--small-squares); stroke-width: 0.6 }
 .large-squares { stroke: var(--large-squares); stroke-width: 0.8 }
 .trace { fill: none; stroke: var(--trace); stroke-width: 1.7; stroke-linejoin: round }
+.highlight { fill: var(--tier); opacity: 0.14 }
+.wave-name { fill: var(--tier); font-size: 84px; font-weight: 700; text-anchor: middle }

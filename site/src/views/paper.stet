@@ -1,7 +1,9 @@
 // The trace on its ruled paper. One unit across is a millisecond, and the squares are the usual
 // ones: a small square is 40 ms wide and 0.1 mV high.
+import ../rules/journeys { Journey }
+import ../rules/rhythm { Tier }
 import ../rules/timeline { Timeline }
-import ../rules/trace
+import ../rules/trace { Shape, Wave }
 
 pub const paper_height = 1000
 const baseline = 660.0
@@ -29,13 +31,39 @@ fn ruling(length: Int, gap: Int) -> Text {
   path
 }
 
-pub view Paper(timeline: Timeline) {
+pub view Paper(timeline: Timeline, highlighted: Journey? = none) {
   live length = timeline.rhythm.length.ms
 
   <svg class="paper" viewBox="0 0 {@length} {paper_height}" role="img" aria-label="The trace">
     <rect class="ground" width={@length} height={paper_height}/>
     <path class="small-squares" d={ruling(@length, small_square)}/>
     <path class="large-squares" d={ruling(@length, large_square)}/>
+    if highlighted is some(journey) {
+      for i, wave in trace.waves(timeline).filter(it => it.origin == journey.origin) key i {
+        <Highlight wave={wave} tier={journey.tier}/>
+      }
+    }
     <polyline class="trace" points={outline(timeline)}/>
   </svg>
+}
+
+view Highlight(wave: Wave, tier: Tier) {
+  <g class={tier.name}>
+    <rect class="highlight" x={wave.from} width={wave.to - wave.from} height={paper_height}/>
+    <text
+      class="wave-name"
+      x={(wave.from + wave.to) / 2}
+      y={if name_of(wave.shape) == "QRS" { 90 } else { 970 }}
+    >
+      {name_of(wave.shape)}
+    </text>
+  </g>
+}
+
+table name_of(shape: Shape) -> Str {
+  :sinus_p or :ectopic_p or :inverted_p        => "P"
+  :flutter                                     => "F"
+  :fibrillation                                => "f"
+  :narrow_qrs or :wide_qrs or :ventricular_qrs => "QRS"
+  :upright_t or :inverted_t or :deep_t         => "T"
 }

@@ -1,5 +1,5 @@
 .slider { display: grid; grid-template-columns: auto auto; gap: 0 0.5rem; font-size: 0.8125rem; font-weight: 400 }
-.slider input { grid-column: 1 / -1; width: 100%; height: 1.25rem; min-height: 0; margin: 0; --primary: var(--tier, var(--ring)); accent-color: var(--primary) }
+.slider input { grid-column: 1 / -1; width: 100%; height: 1.25rem; min-height: 0; margin: 0 }
 .reading { justify-self: end; white-space: nowrap; font-variant-numeric: tabular-nums }
 .reading small { color: var(--muted-foreground) }
 .disabled { opacity: 0.55 }

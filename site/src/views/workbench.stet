@@ -4,7 +4,7 @@ import ./clocks { Clocks }
 import ./explanation { Explanation, Measurements }
 import ./inspector { Inspector }
 import ./ladder_editor { LadderEditor }
-import ./paper { Paper }
+import ./player { Player, Playhead, ScrubbablePaper }
 import ./strip
 import ./tracks { GateChoice, LengthChoice, Tracks }
 
@@ -30,7 +30,7 @@ pub view Workbench() {
           <strip.Row>
             view label() { <strip.Caption>"What students see"</strip.Caption> }
             <strip.Seconds length={editor.length}/>
-            <Paper timeline={editor.timeline}/>
+            <ScrubbablePaper/>
           </strip.Row>
           <strip.Row>
             view label() { <strip.TierNames/> }
@@ -40,10 +40,12 @@ pub view Workbench() {
             view label() { <strip.Caption>"Pacemakers waiting"</strip.Caption> }
             <Clocks timeline={editor.timeline}/>
           </strip.Row>
+          <Playhead/>
         </div>
       </div>
     </section>
     <aside>
+      <Player/>
       <Inspector/>
     </aside>
     <Tracks/>

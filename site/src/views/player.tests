@@ -1,0 +1,79 @@
+import test_tabs { BrowserTab, css, open_tab, wait }
+import ../reading { ends, open_healthy, starts }
+
+with test_tabs
+
+fn clock(tab: BrowserTab) -> Int {
+  tab.texts(css(".clock"))[0].strip_suffix(" ms")?.to_int() else panic("the clock isn't a time")
+}
+
+fn phases_at(tab: BrowserTab, time: Int) -> List<Text> {
+  tab.type("Playhead", "{time}")
+  tab.texts(css(".phase span"))
+}
+
+test "the heart follows a beat down through its tiers" {
+  tab = open_healthy()
+  expect phases_at(tab, 700) == ["Ready", "Ready", "Ready"] and tab.count(css(".wave")) == 0
+  expect tab.attribute(css(".pacemaker.junction .charge"), "stroke-dasharray") == "50 100"
+  expect phases_at(tab, 840) == ["Conducting", "Ready", "Ready"]
+  expect tab.attribute(css(".of-atria .wave"), "r") == "82" and tab.count(css(".wave")) == 1
+  expect phases_at(tab, 900) == ["Recovering", "Conducting", "Ready"]
+  expect tab.attribute(css(".spark"), "cy") == "110"
+  expect phases_at(tab, 1000) == ["Recovering", "Recovering", "Conducting"]
+  expect phases_at(tab, 1300) == ["Ready", "Ready", "Recovering"]
+  expect tab.count(css(".of-ventricles .wave.atria")) == 1 and tab.count(css(".wave")) == 1
+}
+
+test "the heart shows a ventricular impulse climbing, and the stalls that follow" {
+  tab = open_tab("/")
+  expect phases_at(tab, 4460) == ["Ready", "Conducting", "Recovering"]
+  expect tab.count(css(".of-ventricles .wave.ventricles")) == 1
+  expect tab.attribute(css(".spark"), "cy") == "135" and tab.count(css(".barrier")) == 0
+  expect phases_at(tab, 4740) == ["Recovering", "Recovering · stall", "Ready"]
+  expect tab.count(css(".barrier.at-junction")) == 1
+}
+
+test "playing keeps to the chosen speed, pauses, and starts over at the end" {
+  tab = open_healthy()
+  tab.set_frame_rate(20)
+  tab.type("Playhead", "0")
+  tab.click("Play")
+  wait(2s)
+  tab.click("Pause")
+  paused_at = clock(tab)
+  wait(1s)
+  expect 950 <= paused_at <= 1000 and clock(tab) == paused_at
+
+  tab.type("Speed", "Real time")
+  tab.type("Playhead", "5500")
+  tab.click("Play")
+  wait(1s)
+  expect 400 <= clock(tab) <= 500
+}
+
+test "the playhead stays on a strip that's shortened under it" {
+  tab = open_healthy()
+  tab.type("Length", "10 s")
+  tab.type("Playhead", "9000")
+  tab.type("Length", "6 s")
+  expect clock(tab) == 5999
+}
+
+test "a press on the trace pauses, and moves the playhead there" {
+  tab = open_healthy()
+  tab.click("Play")
+  tab.point_at(css("#scrubber"), tab.bounding_box(css("#scrubber")).width / 2.0, 50.0)
+  tab.pointer_down()
+  tab.pointer_up()
+  tab.point_at(css("#scrubber"), 10.0, 50.0)
+  expect clock(tab) == 3000 and starts(tab, ".playhead") == [3000] and tab.is_visible("Play")
+}
+
+test "the trace marks the waves of the selected impulse" {
+  tab = open_tab("/")
+  tab.click("Select impulse 3, Atrial ectopic")
+  expect starts(tab, ".highlight") == [2120, 2345, 2485]
+    and ends(tab, ".highlight") == [2200, 2425, 2705]
+  expect tab.texts(css(".wave-name")) == ["P", "QRS", "T"]
+}
