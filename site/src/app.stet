@@ -1,32 +1,61 @@
 import icons { Icon }
+import widgets/dialog
 import widgets/toasts
+import widgets/tooltips
 import ./state/editor
+import ./state/library
+import ./views/gallery { Gallery }
 import ./views/workbench { Workbench }
 
 view Page() {
   <div class="app">
     <header class="bar">
       <h1><Icon name={icons.heart_pulse}/>"Heart Rhythm Ladder Editor"</h1>
-      <div class="actions">
-        <button
-          class="ghost icon"
-          aria-label="Undo"
-          disabled={not editor.can_undo}
-          on.click={editor.undo()}
-        >
-          <Icon name={icons.undo_2}/>
-        </button>
-        <button
-          class="ghost icon"
-          aria-label="Redo"
-          disabled={not editor.can_redo}
-          on.click={editor.redo()}
-        >
-          <Icon name={icons.redo_2}/>
-        </button>
-      </div>
+      <Actions/>
     </header>
     <main><Workbench/></main>
+    if library.is_open { <Gallery/> }
+    <dialog.ConfirmDialog/>
     <toasts.ToastList/>
+    <tooltips.Tooltips/>
+  </div>
+}
+
+view Actions() {
+  <div class="actions">
+    <button
+      class="ghost icon"
+      aria-label="Undo"
+      data-tip="Undo"
+      disabled={not editor.can_undo}
+      on.click={editor.undo()}
+    >
+      <Icon name={icons.undo_2}/>
+    </button>
+    <button
+      class="ghost icon"
+      aria-label="Redo"
+      data-tip="Redo"
+      disabled={not editor.can_redo}
+      on.click={editor.redo()}
+    >
+      <Icon name={icons.redo_2}/>
+    </button>
+    <button
+      class="ghost icon"
+      aria-label="Download"
+      data-tip="Download as a file"
+      on.click={library.download()}
+    >
+      <Icon name={icons.download}/>
+    </button>
+    <button class="ghost" disabled={library.is_saved} on.click={library.save()}>
+      if library.is_saved {
+        <Icon name={icons.check}/>"Saved"
+      } else {
+        <Icon name={icons.save}/>"Save"
+      }
+    </button>
+    <button on.click={library.show()}><Icon name={icons.library}/>"Library"</button>
   </div>
 }

@@ -85,3 +85,7 @@ pub data Rhythm {
 } where impulses.size <= most_impulses
 
 pub Rhythm is Json
+
+pub fn Rhythm.name(self) -> Text {
+  if @title.is_blank() { "Untitled rhythm" } else { @title.trim() }
+}

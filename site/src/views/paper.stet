@@ -47,6 +47,17 @@ pub view Paper(timeline: Timeline, highlighted: Journey? = none) {
   </svg>
 }
 
+pub view Thumbnail(timeline: Timeline) {
+  <svg
+    class="paper thumbnail"
+    viewBox="0 0 {timeline.rhythm.length.ms} {paper_height}"
+    preserveAspectRatio="none"
+    aria-hidden="true"
+  >
+    <polyline class="sketch" points={outline(timeline)}/>
+  </svg>
+}
+
 view Highlight(wave: Wave, tier: Tier) {
   <g class={tier.name}>
     <rect class="highlight" x={wave.from} width={wave.to - wave.from} height={paper_height}/>

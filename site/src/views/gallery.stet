@@ -1,0 +1,57 @@
+// The library's dialog, with a card for each saved rhythm and each example.
+import icons { Icon }
+import uploads
+import widgets/dialog
+import ../rules/conduction { conduct }
+import ../rules/examples { examples }
+import ../rules/rhythm { Rhythm }
+import ../state/library
+import ./paper { Thumbnail }
+
+pub view Gallery() {
+  <dialog.Dialog class="gallery" aria-label="Library" on.close={library.close()}>
+    <div class="top">
+      <h2>"Library"</h2>
+      <button on.click={library.open(Rhythm {})}><Icon name={icons.plus}/>"New rhythm"</button>
+      <uploads.FileButton
+        accept=".json,application/json"
+        multiple={false}
+        on.files={for file in value { library.open_file(file) }}
+      >
+        <Icon name={icons.folder_open}/>"Open a file"
+      </uploads.FileButton>
+      <button class="ghost icon" aria-label="Close" on.click={library.close()}>
+        <Icon name={icons.x}/>
+      </button>
+    </div>
+    <h3>"Saved in this browser"</h3>
+    if library.rhythms.is_empty() { <p class="muted">"Rhythms that you save will be here."</p> }
+    <ul class="cards saved" tabindex="-1">
+      for i, rhythm in library.rhythms key i {
+        <li>
+          <Card rhythm={rhythm} label="Open saved {rhythm.name()}"/>
+          <button
+            class="ghost icon small delete"
+            aria-label="Delete {rhythm.name()}"
+            on.click={library.delete(rhythm.name())}
+          >
+            <Icon name={icons.trash_2}/>
+          </button>
+        </li>
+      }
+    </ul>
+    <h3>"Examples to start from"</h3>
+    <ul class="cards">
+      for rhythm in examples key rhythm.title {
+        <li><Card rhythm={rhythm} label="Open {rhythm.name()}"/></li>
+      }
+    </ul>
+  </dialog.Dialog>
+}
+
+view Card(rhythm: Rhythm, label: Str) {
+  <button class="plain tile" aria-label={label} on.click={library.open(rhythm)}>
+    <Thumbnail timeline={conduct(rhythm)}/>
+    <b dir="auto">{rhythm.name()}</b>
+  </button>
+}

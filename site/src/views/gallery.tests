@@ -1,0 +1,108 @@
+import test_tabs { BrowserTab, css, open_tab }
+import ../reading { open_healthy, peaks }
+
+with test_tabs
+
+fn saved_names(tab: BrowserTab) -> List<Text> {
+  tab.click("Library")
+  names = tab.texts(css(".saved b"))
+  tab.click("Close")
+  names
+}
+
+test "an example opens at once, and Undo goes back" {
+  tab = open_tab("/")
+  tab.click("Library")
+  tab.click("Open Wenckebach (Mobitz I)")
+  expect tab.value("Title") == "Wenckebach (Mobitz I)" and not tab.is_visible("New rhythm")
+  expect tab.texts(css(".delay"))[..4] == ["100", "232", "311", "100"]
+  tab.click("Undo")
+  expect tab.value("Title") == "Two early beats"
+}
+
+test "unsaved work isn't replaced without asking" {
+  tab = open_tab("/")
+  tab.type("Title", "Lesson 4")
+  tab.click("Library")
+  tab.click("New rhythm")
+  expect tab.is_visible("Leave “Lesson 4” without saving?")
+  tab.click("Cancel")
+  tab.click("Close")
+  expect tab.value("Title") == "Lesson 4"
+
+  tab.click("Library")
+  tab.click("New rhythm")
+  tab.click("Leave it")
+  expect tab.value("Title") == "" and tab.count(css(".placed")) == 0
+}
+
+test "a saved rhythm outlasts a reload, and opens as it was" {
+  tab = open_healthy()
+  tab.type("Title", "إحصار القلب")
+  tab.type("Junction: Conduction delay", "200")
+  tab.click("Save")
+  expect tab.is_disabled("Saved")
+  tab.click("Library")
+  tab.click("Open Normal sinus rhythm")
+  tab.reload()
+  tab.click("Library")
+  tab.click("Open saved إحصار القلب")
+  expect peaks(tab)[0] == 1116
+}
+
+test "saving over a title asks first, and so does deleting" {
+  tab = open_healthy()
+  tab.click("Save")
+  tab.type("Length", "8 s")
+  tab.click("Save")
+  tab.click("Cancel")
+  tab.click("Save")
+  tab.click("Replace")
+  tab.type("Title", "Second")
+  tab.click("Save")
+  expect saved_names(tab) == ["Second", "Untitled rhythm"]
+
+  tab.click("Library")
+  tab.click("Delete Second")
+  tab.click(css("dialog.confirm .danger"))
+  tab.click("Close")
+  expect saved_names(tab) == ["Untitled rhythm"] and tab.is_enabled("Save")
+}
+
+test "two tabs that save keep each other's rhythms" {
+  (first, second) = (open_tab("/"), open_tab("/"))
+  first.type("Title", "One")
+  first.click("Save")
+  second.type("Title", "Two")
+  second.click("Save")
+  expect saved_names(first) == ["Two", "One"]
+}
+
+test "a save that the browser refuses isn't called saved" {
+  tab = open_healthy()
+  tab.set_storage_full(true)
+  tab.click("Save")
+  expect tab.is_enabled("Save")
+  tab.set_storage_full(false)
+  tab.click("Save")
+  tab.reload()
+  expect saved_names(tab) == ["Untitled rhythm"]
+}
+
+test "a downloaded rhythm opens in another browser, and any other file is refused" {
+  tab = open_healthy()
+  tab.type("Title", "Slow")
+  tab.type("Junction: Conduction delay", "200")
+  tab.click("Download")
+  file = tab.downloads()[0]
+  expect file.name == "Slow.rhythm.json"
+
+  other = open_tab("/", browser: "colleague")
+  other.add_file("list.json", "application/json", `{"milk":2}`)
+  other.add_file(file.name, "application/json", file.body)
+  other.click("Library")
+  other.type(css("input[type=file]"), "list.json")
+  expect other.is_visible("“list.json” isn't a rhythm from this page.")
+  other.type(css("input[type=file]"), file.name)
+  expect other.value("Title") == "Slow" and peaks(other)[0] == 1116
+}
