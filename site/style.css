@@ -24,3 +24,9 @@
 
 .panel { padding: 0.75rem 1rem; border: 1px solid var(--border); border-radius: 0.75rem; background: var(--card) }
 .panel h2 { margin: 0; font-size: 0.9375rem }
+
+@page { size: A4 landscape; margin: 10mm }
+
+@media print {
+  .toasts { display: none }
+}

@@ -1,19 +1,40 @@
 import icons { Icon }
 import widgets/dialog
+import widgets/tabs
 import widgets/toasts
 import widgets/tooltips
 import ./state/editor
 import ./state/library
+import ./state/screen { Screen }
 import ./views/gallery { Gallery }
+import ./views/handout { Handout }
 import ./views/workbench { Workbench }
 
 view Page() {
   <div class="app">
     <header class="bar">
       <h1><Icon name={icons.heart_pulse}/>"Heart Rhythm Ladder Editor"</h1>
+      <tabs.Tabs
+        id="screens"
+        aria-label="Screens"
+        items={Screen.all}
+        selected={screen.current}
+        on.select={screen.show(value)}
+      >
+        view label(choice) {
+          <Icon name={if choice == :editor { icons.pencil } else { icons.printer }}/>{choice.label}
+        }
+      </tabs.Tabs>
       <Actions/>
     </header>
-    <main><Workbench/></main>
+    <main>
+      <tabs.Panel id="screens">
+        match screen.current {
+          :editor => <Workbench/>
+          :handout => <Handout/>
+        }
+      </tabs.Panel>
+    </main>
     if library.is_open { <Gallery/> }
     <dialog.ConfirmDialog/>
     <toasts.ToastList/>
@@ -56,6 +77,6 @@ view Actions() {
         <Icon name={icons.save}/>"Save"
       }
     </button>
-    <button on.click={library.show()}><Icon name={icons.library}/>"Library"</button>
+    <button class="library" on.click={library.show()}><Icon name={icons.library}/>"Library"</button>
   </div>
 }

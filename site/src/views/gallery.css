@@ -1,7 +1,7 @@
 .gallery { width: min(62rem, 100vw - 1.5rem); max-width: none }
 .top { display: flex; flex-wrap: wrap; align-items: center; gap: 0.5rem }
 h2 { margin: 0 auto 0 0 }
-h3 { margin: 0.5rem 0 0; font-size: 0.9375rem }
+h3 { margin: 1rem 0 0; font-size: 0.9375rem }
 
 .cards { display: grid; grid-template-columns: repeat(auto-fill, minmax(15rem, 1fr)); gap: 0.75rem; margin: 0.5rem 0 0; padding: 0; list-style: none; outline: none }
 .cards:empty { display: none }

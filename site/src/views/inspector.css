@@ -13,3 +13,4 @@ p { margin: 0 }
 .repeat, .repeat label, footer { display: flex; flex-flow: row wrap; align-items: center; gap: 0.4rem; font-size: inherit; font-weight: 400 }
 .repeat input { width: 4rem; min-height: 0; padding-block: 0.2rem; font-size: inherit }
 footer { justify-content: space-between }
+.key { margin-top: 0.5rem }

@@ -8,6 +8,7 @@ import ../rules/rhythm {
 import ../rules/story { story }
 import ../state/editor
 import ./explanation { OutcomeBadge, pacemakers_reset }
+import ./legend { Legend }
 import ./slider { Slider }
 
 type Gap = Int where 100 <= it <= 5000, "Give a gap from 100 to 5000 ms."
@@ -27,6 +28,8 @@ view Welcome() {
       <b>"Click a beat"</b>" to see why it behaves as it does, and to trim its delay and recovery."
     </li>
   </ul>
+  <h2 class="key">"Key"</h2>
+  <Legend/>
 }
 
 view Selected(journey: Journey) {

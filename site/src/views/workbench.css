@@ -17,3 +17,9 @@ aside { display: grid; grid-template-columns: repeat(auto-fit, minmax(17rem, 1fr
 .account { display: grid; grid-template-columns: minmax(0, 1fr); gap: 0.75rem }
 .account > header { display: flex; flex-wrap: wrap; align-items: center; justify-content: space-between; gap: 0.5rem 2rem }
 .account textarea { min-height: 2.5rem }
+
+/* The handout is what's meant for paper, but the browser's menu can print this screen too. */
+@media print {
+  .workbench { display: block }
+  aside, .workbench :global(:is(.tracks, .playhead, .handle)) { display: none }
+}
