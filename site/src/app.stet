@@ -3,15 +3,17 @@ import widgets/dialog
 import widgets/tabs
 import widgets/toasts
 import widgets/tooltips
+import ./state/commands
 import ./state/editor
 import ./state/library
 import ./state/screen { Screen }
 import ./views/gallery { Gallery }
 import ./views/handout { Handout }
+import ./views/help { Help }
 import ./views/workbench { Workbench }
 
 view Page() {
-  <div class="app">
+  <div class="app" on.keydown={commands.hear_page(event)}>
     <header class="bar">
       <h1><Icon name={icons.heart_pulse}/>"Heart Rhythm Ladder Editor"</h1>
       <tabs.Tabs
@@ -36,6 +38,7 @@ view Page() {
       </tabs.Panel>
     </main>
     if library.is_open { <Gallery/> }
+    if commands.shows_help { <Help/> }
     <dialog.ConfirmDialog/>
     <toasts.ToastList/>
     <tooltips.Tooltips/>
@@ -44,6 +47,14 @@ view Page() {
 
 view Actions() {
   <div class="actions">
+    <button
+      class="ghost icon"
+      aria-label="Help"
+      data-tip="How it works, and the keys"
+      on.click={commands.run(:help)}
+    >
+      <Icon name={icons.circle_question_mark}/>
+    </button>
     <button
       class="ghost icon"
       aria-label="Undo"

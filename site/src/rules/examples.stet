@@ -1,6 +1,6 @@
 // The rhythms that come with the page. All are invented, and each is made with the same settings
 // that a teacher has.
-import ./rhythm { Focus, Impulse, Rhythm, Tier, Time, Track }
+import ./rhythm { Focus, Impulse, Recovery, Rhythm, Tier, Time, Track }
 
 pub const examples: List<Rhythm> = [
   early_beats(), sinus_rhythm(), first_degree_block(), wenckebach(), mobitz_two(), complete_block(),
@@ -133,7 +133,14 @@ fn fibrillation() -> Rhythm {
   }
 
   rhythm.tracks.atria = Track { delay: 60, recovery: 80, wait: 800, has_pacemaker: false }
-  rhythm.tracks.junction.slowing = 160
+  rhythm.tracks.junction.slowing = 60
+
+  // With one recovery period for all of them, waves this dense would pass almost regularly.
+  recoveries: List<Recovery> = [420, 220, 300, 780, 240, 560, 340, 200, 660, 280, 480]
+  for i, edit impulse in rhythm.impulses {
+    impulse.trims.junction.recovery = recoveries[i % recoveries.size]
+  }
+
   rhythm
 }
 

@@ -42,4 +42,5 @@ test "in fibrillation, most waves stall and the beats are irregular" {
   gaps = List.filled_by(beats.size - 1, i => beats[i + 1] - beats[i])
   expect beats.size * 2 < fibrillation().impulses.size
   expect Set.of(gaps).size >= 6
+  expect (gaps.max() else 0) - (gaps.min() else 0) >= 400
 }

@@ -36,6 +36,7 @@ pub fn story(timeline: Timeline, journeys: [Journey], journey: Journey) -> Text 
   if beginning(timeline, journey) is some(sentence) { sentences.push(sentence) }
   if travel(journey) is some(sentence) { sentences.push(sentence) }
   for activation in journey.activations {
+    sentences.append(trims(timeline, journey, activation.tier))
     lost = slowed_by(timeline, journey, activation)
     if lost > 0 {
       sentences.push("Loses {lost} ms in {activation.tier.place}, for lack of rest.")
@@ -71,6 +72,22 @@ table describe_travel(first: Tier, atria: Bool, junction: Bool, ventricles: Bool
   :ventricles | false | true  | true  => "Spreads through the lower chambers, and climbs into the junction."
   :ventricles | _     | false | true  => "Spreads through the lower chambers."
   _           | _     | _     | _     => none
+}
+
+// A printout lists the tracks' settings, so it has to say where an impulse departs from them.
+fn trims(timeline: Timeline, journey: Journey, tier: Tier) -> List<Text> {
+  :placed(index) = journey.id else return []
+  trim = timeline.rhythm.impulses[index].trims.of(tier)
+  var sentences = List<Text>()
+  if trim.delay is some(ms) {
+    sentences.push("Its {tier.letters} delay is trimmed to {ms} ms.")
+  }
+
+  if trim.recovery is some(ms) {
+    sentences.push("Its {tier.letters} recovery is trimmed to {ms} ms.")
+  }
+
+  sentences
 }
 
 fn slowed_by(timeline: Timeline, journey: Journey, activation: Activation) -> Int {

@@ -54,6 +54,16 @@ test "a backup beat says how long it waited, and doesn't reset its own pacemaker
     .starts_with("Fires after 1400 ms with no activation of the junction.")
 }
 
+test "a trim is mentioned, and isn't mistaken for a lack of rest" {
+  var impulse = Impulse { tier: :atria, at: 100 }
+  impulse.trims.junction.delay = 200
+  impulse.trims.ventricles.recovery = 500
+  timeline = conduct(Rhythm { impulses: [impulse] })
+  journeys = find_journeys(timeline)
+  expect story(timeline, journeys, journeys[0])
+    == "Travels down to the lower chambers. Its AV delay is trimmed to 200 ms. Its V recovery is trimmed to 500 ms."
+}
+
 test "every impulse has something said of it" (rhythm: Rhythm) {
   timeline = conduct(rhythm)
   journeys = find_journeys(timeline)

@@ -14,3 +14,6 @@ p { margin: 0 }
 .repeat input { width: 4rem; min-height: 0; padding-block: 0.2rem; font-size: inherit }
 footer { justify-content: space-between }
 .key { margin-top: 0.5rem }
+.placing { display: flex; align-items: center; gap: 0.35rem }
+.placing span { margin-right: auto }
+.placing button { color: var(--tier); font-weight: 700 }

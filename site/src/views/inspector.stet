@@ -6,6 +6,7 @@ import ../rules/rhythm {
   Focus, Impulse, Tier, least_delay, least_recovery, most_delay, most_recovery, untrimmed,
 }
 import ../rules/story { story }
+import ../state/commands
 import ../state/editor
 import ./explanation { OutcomeBadge, pacemakers_reset }
 import ./legend { Legend }
@@ -28,6 +29,18 @@ view Welcome() {
       <b>"Click a beat"</b>" to see why it behaves as it does, and to trim its delay and recovery."
     </li>
   </ul>
+  <div class="placing">
+    <span>"Or place one at the playhead:"</span>
+    for tier in Tier.all {
+      <button
+        class="small {tier.name}"
+        aria-label="Place an impulse in {tier.place}"
+        on.click={commands.run(:place(tier))}
+      >
+        {tier.letters}
+      </button>
+    }
+  </div>
   <h2 class="key">"Key"</h2>
   <Legend/>
 }

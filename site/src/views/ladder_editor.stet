@@ -2,6 +2,7 @@
 import ../rules/edits { Grip, grip_on, nearest_time }
 import ../rules/journeys { Journey }
 import ../rules/rhythm { Tier }
+import ../state/commands
 import ../state/editor
 import ./geometry { across, band, down, entrance, exits, tier_under, time_under }
 import ./ladder { Ladder }
@@ -61,6 +62,8 @@ pub view LadderEditor() {
     on.pointermove={follow(event)}
     on.pointerup={finish(event)}
     on.pointercancel={editor.cancel_drag()}
+    on.keydown={commands.hear_ladder(event)}
+    on.keyup={editor.end_run()}
     on.pointerleave={@hovered = none}
   >
     <Ladder

@@ -42,7 +42,7 @@ view Phase(tier: Tier) {
 
 view Transport() {
   <div class="transport">
-    <button class="primary" on.click={playback.toggle()}>
+    <button class="primary" data-tip="Play or pause" data-tip-keys="P" on.click={playback.toggle()}>
       if playback.is_playing {
         <Icon name={icons.pause}/>"Pause"
       } else {

@@ -1,0 +1,79 @@
+import test_tabs { css, open_tab, role }
+import ../reading { middles, open_healthy, point_at_time, pull }
+
+with test_tabs
+
+test "an impulse can be placed, moved and deleted with the keys alone" {
+  tab = open_healthy()
+  tab.type("Playhead", "2300")
+  tab.press("v")
+  for key in ["right", "shift+left", "left", "left"] { tab.press(key) }
+  expect tab.texts(css(".inspector h2")) == ["Ventricular ectopic at 2190 ms"]
+  tab.press("delete")
+  expect tab.count(css(".placed")) == 0
+  tab.press("ctrl+z")
+  expect tab.is_visible("3. Ventricular ectopic at 2190 ms")
+  tab.press("ctrl+shift+z")
+  expect tab.count(css(".placed")) == 0
+}
+
+test "the buttons place an impulse at the playhead too" {
+  tab = open_healthy()
+  tab.type("Playhead", "300")
+  tab.click("Place an impulse in the junction")
+  expect tab.texts(css(".inspector h2")) == ["Junctional ectopic at 300 ms"]
+}
+
+test "a held arrow carries a beat past its neighbor, as one step to undo" {
+  tab = open_tab("/")
+  tab.press_in("3. Atrial ectopic at 2120 ms", "enter")
+  tab.key_down("left")
+  for _ in 0..59 { tab.key_repeat("left") }
+  tab.key_up("left")
+  expect tab.texts(css(".inspector h2")) == ["Atrial ectopic at 1520 ms"]
+  tab.press("ctrl+z")
+  expect tab.is_visible("3. Atrial ectopic at 2120 ms") and tab.is_disabled("Undo")
+}
+
+test "Escape calls off a drag, and so does Undo" {
+  tab = open_tab("/")
+  for key in ["escape", "ctrl+z"] {
+    pull(tab, 2120, 1900, 20.0)
+    expect middles(tab, ".placed") == [1900, 4300]
+    tab.press(key)
+    point_at_time(tab, 1800, 20.0)
+    tab.pointer_up()
+    expect middles(tab, ".placed") == [2120, 4300] and tab.is_disabled("Undo")
+  }
+}
+
+test "deleting a beat in the middle of its drag leaves the others where they were" {
+  tab = open_tab("/")
+  pull(tab, 2120, 1900, 20.0)
+  tab.press("delete")
+  point_at_time(tab, 1800, 20.0)
+  tab.pointer_up()
+  expect middles(tab, ".placed") == [4300]
+}
+
+test "keys that are meant for a field, a slider or the handout leave the impulses alone" {
+  tab = open_tab("/")
+  tab.click("Select impulse 3, Atrial ectopic")
+  for key in ["a", "delete", "backspace", "left"] { tab.press_in("Title", key) }
+  tab.press_in("Junction: Recovery period", "left")
+  tab.press("ctrl+p")
+  for key in ["a", "delete"] { tab.press(key) }
+  expect tab.is_visible("Read this rhythm")
+  tab.click("Editor")
+  expect middles(tab, ".placed") == [2120, 4300]
+}
+
+test "P plays, and the help opens and closes" {
+  tab = open_tab("/")
+  tab.press("p")
+  expect tab.is_visible("Pause")
+  tab.press("?")
+  expect tab.is_visible(role(:dialog, "Help"))
+  tab.press("escape")
+  expect not tab.is_visible(role(:dialog, "Help"))
+}

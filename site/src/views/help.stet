@@ -1,0 +1,49 @@
+// How the simplified heart works, and the keys.
+import widgets/dialog
+import widgets/shortcuts
+import ../rules/timeline { full_rest, muscle_delay }
+import ../state/commands { editor_commands, ladder_commands, page_commands }
+
+pub view Help() {
+  <dialog.Dialog class="help" aria-label="Help" on.close={commands.close_help()}>
+    <div class="columns">
+      <div>
+        <h2 tabindex="-1" autofocus>"How this heart works"</h2>
+        <Model/>
+      </div>
+      <div>
+        <h2>"Keys"</h2>
+        <shortcuts.Sheet commands={editor_commands + page_commands}/>
+        <h3>"On the ladder"</h3>
+        <shortcuts.Sheet commands={ladder_commands}/>
+      </div>
+    </div>
+    <footer><button on.click={commands.close_help()}>"Close"</button></footer>
+  </dialog.Dialog>
+}
+
+view Model() {
+  <p>
+    <b>"Conduction. "</b>
+    "An impulse crosses a tier in its conduction delay, and goes on to the next. One that starts in the lower chambers takes {muscle_delay} ms longer there, so its QRS is wide."
+  </p>
+  <p>
+    <b>"Recovery. "</b>
+    "A tier can't be activated while it's being crossed, or for its recovery period afterward. An impulse that arrives then stalls."
+  </p>
+  <p>
+    <b>"Slowing. "</b>
+    "A tier that has only just recovered adds all of its slowing to the delay. That fades to nothing over {full_rest} ms of rest."
+  </p>
+  <p>
+    <b>"Pacemakers. "</b>
+    "Each tier's pacemaker waits from the start of the strip, and starts over whenever its tier is activated. It fires once it has waited in full and its tier has recovered."
+  </p>
+  <p>
+    <b>"The gate "</b>
+    "lies between the upper chambers and the junction. Make it one-way for a compensatory pause, or shut it for complete heart block."
+  </p>
+  <p class="muted">
+    "This is a model for teaching, and not for diagnosis. It has no fusion beats, re-entry or accessory pathways."
+  </p>
+}
