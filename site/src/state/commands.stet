@@ -35,7 +35,7 @@ pub const editor_commands: List<Command<Action>> = [
   Command { id: :place(:ventricles), label: "Place a ventricular one", keys: "v" },
   Command { id: :delete, label: "Delete the selected impulse", keys: "delete" },
   Command { id: :let_go, label: "Call off a drag, or select nothing", keys: "escape" },
-]
+] + page_commands
 
 // These work only while the focus is on the ladder, since sliders and tabs need the same keys.
 pub const ladder_commands: List<Command<Action>> = [
@@ -53,9 +53,14 @@ pub var shows_help = false
 pub fn close_help() { @shows_help = false }
 
 pub fn hear_page(event: KeyEvent) {
-  is_editing = screen.current == :editor
-  commands = if is_editing { editor_commands + page_commands } else { page_commands }
-  if @listener.press(event, commands) is some(action) { run(action) }
+  commands = if screen.current == :editor { editor_commands[..] } else { page_commands[..] }
+  if @listener.press(in_latin(event), commands) is some(action) { run(action) }
+}
+
+// With an Arabic keyboard layout, a letter's shortcut goes by where its key is.
+fn in_latin(take event: KeyEvent) -> KeyEvent {
+  letter = event.code.strip_prefix("Key") else return event
+  if event.key.size == 1 { event } else { KeyEvent { ..event, key: letter.lower_ascii() } }
 }
 
 pub fn hear_ladder(event: KeyEvent) {
@@ -83,6 +88,6 @@ pub fn run(action: Action) {
 
 // Holding a key down is one step to undo, which the ladder ends when the key comes up.
 fn nudge(ms: Int) {
-  editor.cancel_drag()
+  if editor.is_dragging { return }
   if editor.selected is some(journey) { editor.shift(grip_on(journey), ms, run: "nudge") }
 }

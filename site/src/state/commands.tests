@@ -77,3 +77,17 @@ test "P plays, and the help opens and closes" {
   tab.press("escape")
   expect not tab.is_visible(role(:dialog, "Help"))
 }
+
+test "Delete and the arrows don't reach the old selection while a new impulse is dragged in" {
+  tab = open_tab("/")
+  tab.click("3. Atrial ectopic at 2120 ms")
+  pull(tab, 300, 400, 116.0)
+  tab.press("left")
+  tab.press("delete")
+  tab.pointer_up()
+  expect middles(tab, ".placed") == [2120, 4300] and tab.is_disabled("Undo")
+}
+
+expect in_latin(KeyEvent { key: "ش", code: "KeyA" }).key == "a"
+expect in_latin(KeyEvent { key: "q", code: "KeyA" }).key == "q"
+expect in_latin(KeyEvent { key: "Delete", code: "Delete" }).key == "Delete"

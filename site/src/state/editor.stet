@@ -109,8 +109,10 @@ pub fn shift(grip: Grip, ms: Int, run: Str? = none) {
 }
 
 pub fn remove_selected() {
-  cancel_drag()
   some(:placed(index)) = @selected?.id else return
+
+  // An impulse that's still being dragged into place was never added.
+  if index == @saved.value.impulses.size { return cancel_drag() }
   select(none)
   change(it => _ = it.impulses.remove(index))
 }

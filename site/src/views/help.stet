@@ -2,7 +2,7 @@
 import widgets/dialog
 import widgets/shortcuts
 import ../rules/timeline { full_rest, muscle_delay }
-import ../state/commands { editor_commands, ladder_commands, page_commands }
+import ../state/commands { editor_commands, ladder_commands }
 
 pub view Help() {
   <dialog.Dialog class="help" aria-label="Help" on.close={commands.close_help()}>
@@ -13,7 +13,7 @@ pub view Help() {
       </div>
       <div>
         <h2>"Keys"</h2>
-        <shortcuts.Sheet commands={editor_commands + page_commands}/>
+        <shortcuts.Sheet commands={editor_commands}/>
         <h3>"On the ladder"</h3>
         <shortcuts.Sheet commands={ladder_commands}/>
       </div>
@@ -25,19 +25,19 @@ pub view Help() {
 view Model() {
   <p>
     <b>"Conduction. "</b>
-    "An impulse crosses a tier in its conduction delay, and goes on to the next. One that starts in the lower chambers takes {muscle_delay} ms longer there, so its QRS is wide."
+    "An impulse crosses a track in its conduction delay, and goes on to the next. One that starts in the lower chambers takes {muscle_delay} ms longer there, so its QRS is wider."
   </p>
   <p>
     <b>"Recovery. "</b>
-    "A tier can't be activated while it's being crossed, or for its recovery period afterward. An impulse that arrives then stalls."
+    "A track can't be activated while it's being crossed, or for its recovery period afterward. An impulse that arrives then stalls."
   </p>
   <p>
     <b>"Slowing. "</b>
-    "A tier that has only just recovered adds all of its slowing to the delay. That fades to nothing over {full_rest} ms of rest."
+    "A track that has only just recovered adds all of its slowing to the delay. That fades to nothing over {full_rest} ms of rest."
   </p>
   <p>
     <b>"Pacemakers. "</b>
-    "Each tier's pacemaker waits from the start of the strip, and starts over whenever its tier is activated. It fires once it has waited in full and its tier has recovered."
+    "Each track's pacemaker waits from the start of the strip, and starts over whenever its track is activated. It fires once it has waited in full and its track has recovered."
   </p>
   <p>
     <b>"The gate "</b>
