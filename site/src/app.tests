@@ -1,4 +1,4 @@
-import test_tabs { css, open_tab }
+import test_tabs { css, open_tab, wait }
 import ./reading { ends, middles, peaks, starts }
 
 with test_tabs
@@ -17,4 +17,43 @@ test "the first screen's ladder and trace show two early beats" {
   expect starts(tab, ".stall.in-atria .stub") == [4562]
   expect ends(tab, ".recovery.in-junction")[..3] == [1260, 2060, 2645]
   expect peaks(tab) == [996, 1796, 2381, 3127, 3916, 4360, 5516]
+}
+
+test "shortening the strip keeps the impulses past its end, and says so" {
+  tab = open_tab("/")
+  tab.type("Length", "8 s")
+  tab.type("Playhead", "6000")
+  tab.click("Place an impulse in the junction")
+  tab.type("Length", "6 s")
+  expect tab.count(css(".placed")) == 2 and tab.is_visible("Try it")
+  expect tab.texts(css(".timeline .alert"))
+    == ["Past the end of the strip: 1 placed impulse. Lengthen it to see what you placed."]
+  tab.type("Length", "8 s")
+  expect tab.count(css(".placed")) == 3 and tab.count(css(".timeline .alert")) == 0
+}
+
+test "both screens fit a phone, where the strip scrolls to keep up with the playhead" {
+  tab = open_tab("/")
+  tab.resize(390, 800)
+  tab.set_frame_rate(10)
+  tab.type("Playhead", "5000")
+  expect tab.bounding_box(css(".playhead")).x > 390.0
+  tab.click("Play")
+  wait(500ms)
+  expect 0.0 < tab.bounding_box(css(".playhead")).x < 390.0
+  expect not tab.overflows_horizontally(css("html"))
+  tab.click("Handout")
+  expect not tab.overflows_horizontally(css("html"))
+}
+
+test "a saved rhythm that breaks a limit is set aside, and the page still opens" {
+  tab = open_tab("/")
+  tab.store(:local, "rhythm", `{"impulses":[{"tier":"atria","at":-1}]}`)
+  tab.reload()
+  expect tab.value("Title") == "Two early beats"
+}
+
+test "no session of random clicks and keys breaks the page" {
+  set_time_limit(120s)
+  open_tab("/").run_random_steps(120)
 }

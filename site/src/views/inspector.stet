@@ -48,9 +48,13 @@ view Welcome() {
 view Selected(journey: Journey) {
   <header class={journey.tier.name}>
     <h2>"{journey.kind.label} at {journey.at} ms"</h2>
-    <OutcomeBadge journey={journey}/>
+    <button class="ghost icon small" aria-label="Select nothing" on.click={editor.select(none)}>
+      <Icon name={icons.x}/>
+    </button>
   </header>
   <p class="account">
+    <OutcomeBadge journey={journey}/>
+    " "
     {story(editor.timeline, editor.journeys, journey)}
     <span class="muted">" Pacemakers reset: {pacemakers_reset(journey)}."</span>
   </p>

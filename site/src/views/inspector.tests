@@ -31,7 +31,7 @@ test "an impulse can start elsewhere" {
   tab.type("This impulse: Track", "Lower chambers")
   expect tab.texts(css(".inspector h2")) == ["Ventricular ectopic at 100 ms"]
   expect tab.texts(css(".inspector .account")) == [
-    "Spreads through the lower chambers, and climbs to the upper ones. Pacemakers reset: A, AV, V.",
+    "Passes Spreads through the lower chambers, and climbs to the upper ones. Pacemakers reset: A, AV, V.",
   ]
 }
 
@@ -69,4 +69,10 @@ test "a pacemaker's beat is explained, but can't be deleted" {
   tab.click("Select impulse 2, Sinus beat")
   expect tab.texts(css(".inspector h2")) == ["Sinus beat at 900 ms"]
     and not tab.is_visible("Delete")
+}
+
+test "the inspector can be closed" {
+  tab = open_selected()
+  tab.click("Select nothing")
+  expect tab.is_visible("Try it") and tab.count(css(".handle")) == 0
 }

@@ -13,6 +13,12 @@ aside { display: grid; grid-template-columns: repeat(auto-fit, minmax(17rem, 1fr
 
 .scroller { overflow-x: auto; margin-right: -1rem }
 .strips { position: relative; min-width: 48rem; margin-right: 1rem }
+.timeline .alert { margin: 0.5rem 0 0 }
+
+@media screen and (max-width: 40rem) {
+  .strips { --gutter: 2.25rem; min-width: 42rem }
+  .strips :global(:is(.caption, .tier-name span)) { display: none }
+}
 
 .account { display: grid; grid-template-columns: minmax(0, 1fr); gap: 0.75rem }
 .account > header { display: flex; flex-wrap: wrap; align-items: center; justify-content: space-between; gap: 0.5rem 2rem }

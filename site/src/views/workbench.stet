@@ -1,5 +1,7 @@
 // The editor's screen.
+import page
 import ../state/editor
+import ../state/playback
 import ./clocks { Clocks }
 import ./explanation { Explanation, Measurements }
 import ./inspector { Inspector }
@@ -9,6 +11,17 @@ import ./strip
 import ./tracks { GateChoice, LengthChoice, Tracks }
 
 pub view Workbench() {
+  live hidden_count = editor.rhythm.impulses.count(it => it.at >= editor.length)
+
+  task follow_playhead {
+    run while playback.is_playing
+
+    loop {
+      _ = await Window.next_frame()
+      reveal_playhead()
+    }
+  }
+
   <div class="workbench">
     <section class="panel timeline" aria-label="Timeline">
       <header>
@@ -25,7 +38,7 @@ pub view Workbench() {
         <GateChoice/>
         <LengthChoice/>
       </header>
-      <div class="scroller">
+      <div id="scroller" class="scroller">
         <div class="strips">
           <strip.Row>
             view label() { <strip.Caption>"What students see"</strip.Caption> }
@@ -43,6 +56,11 @@ pub view Workbench() {
           <Playhead/>
         </div>
       </div>
+      if @hidden_count > 0 {
+        <p class="alert warning" role="status">
+          "Past the end of the strip: {@hidden_count.with_noun("placed impulse", "placed impulses")}. Lengthen it to see what you placed."
+        </p>
+      }
     </section>
     <aside>
       <Player/>
@@ -63,4 +81,13 @@ pub view Workbench() {
       <Explanation can_select={true}/>
     </section>
   </div>
+}
+
+// On a narrow screen the strip scrolls sideways, and is turned like a page as the playhead leaves.
+fn reveal_playhead() {
+  frame = page.rect("#scroller") else return
+  strips = page.rect("#scroller .strips") else return
+  playhead = page.rect(".playhead") else return
+  if frame.x <= playhead.x <= frame.x + frame.width { return }
+  Window.scroll("scroller", (playhead.x - strips.x - 60.0).to_int_clamped(low: 0), 0)
 }
