@@ -1,5 +1,6 @@
 // A journey is one originating impulse, with all that came of it. The ladder and the explanation
 // show journeys, so each line and each sentence belongs to one impulse.
+import ./laws
 import ./rhythm { Focus, Rhythm, Tier }
 import ./timeline { Activation, Source, Stall, Timeline }
 
@@ -38,12 +39,36 @@ pub data Journey {
 
 // Every originating impulse, in the order of time.
 pub fn find_journeys(timeline: Timeline) -> List<Journey> {
+  // Every activation is in exactly one journey, and a journey has none but its own origin's.
+  claim every it in timeline.activations {
+    result.count(journey => journey.origin == it.origin) == 1
+  }
+
+  claim every journey in result {
+    journey.activations == timeline.activations.filter(it => it.origin == journey.origin)
+  }
+
   var found = List<Journey>()
   for index, activation in timeline.activations {
+    invariant every origin in 0..timeline.activations.size {
+      found.count(journey => journey.origin == origin)
+        == if origin < index and timeline.activations[origin].origin == origin { 1 } else { 0 }
+    }
+
     if activation.origin == index { found.push(journey_from(timeline, index)) }
   }
 
+  prove every index, it in timeline.activations {
+    timeline.activations[it.origin].origin == it.origin
+  } by {
+    laws.leads_back(timeline, index)
+  }
+
   for stall in timeline.stalls {
+    invariant every it in timeline.activations {
+      found.count(journey => journey.origin == it.origin) == 1
+    }
+
     if stall.arrival.source is :placed(index) {
       found.push(false_start(timeline.rhythm, stall, index))
     }

@@ -3,6 +3,7 @@
 // lower chambers have recovered. The junction is too small to leave a mark.
 import math { pi }
 import ./journeys { kind_of }
+import ./rhythm { Tier }
 import ./timeline { Activation, Timeline }
 
 pub const wide_qrs_ms = 120
@@ -24,7 +25,24 @@ pub type Shape =
 // `origin` is the impulse that the wave leads back to, as in an Activation.
 pub data Wave { shape: Shape, from: Int, to: Int, origin: Int }
 
+spec fn is_qrs(shape: Shape) -> Bool { shape is :narrow_qrs | :wide_qrs | :ventricular_qrs }
+
+spec fn is_atrial(shape: Shape) -> Bool {
+  shape is :sinus_p | :ectopic_p | :inverted_p | :flutter | :fibrillation
+}
+
+spec fn beats_of(activations: [Activation], tier: Tier) -> [(Int, Int)] {
+  activations.filter(it => it.tier == tier).map(it => (it.start, it.origin))
+}
+
 pub fn waves(timeline: Timeline) -> List<Wave> {
+  // The trace has a QRS for each activation of the lower chambers and an atrial wave for each of
+  // the upper ones, at the same time and from the same origin. It has no others.
+  claim result.filter(wave => is_qrs(wave.shape)).map(wave => (wave.from, wave.origin))
+    == beats_of(timeline.activations, :ventricles)
+  claim result.filter(wave => is_atrial(wave.shape)).map(wave => (wave.from, wave.origin))
+    == beats_of(timeline.activations, :atria)
+
   var found = List<Wave>()
   for activation in timeline.activations {
     match activation.tier {
