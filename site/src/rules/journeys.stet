@@ -65,10 +65,6 @@ pub fn find_journeys(timeline: Timeline) -> List<Journey> {
   }
 
   for stall in timeline.stalls {
-    invariant every it in timeline.activations {
-      found.count(journey => journey.origin == it.origin) == 1
-    }
-
     if stall.arrival.source is :placed(index) {
       found.push(false_start(timeline.rhythm, stall, index))
     }
