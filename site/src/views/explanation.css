@@ -5,3 +5,4 @@ dd { margin: 0; font-weight: 650; font-variant-numeric: tabular-nums }
 
 .kind { color: var(--tier); font-weight: 600; white-space: nowrap }
 .story { white-space: normal }
+.resets { white-space: nowrap }

@@ -85,6 +85,7 @@ pub view Explanation(can_select: Bool) {
         </button>
         "impulse" => <span class="kind {journey.tier.name}">{row.impulse}</span>
         "outcome" => <OutcomeBadge journey={journey}/>
+        "resets" => <span class="resets">{row.resets}</span>
         "story" => <span class="story">{row.story}</span>
         else => "{@table.cell_text(row, field)}"
       }
