@@ -23,6 +23,17 @@ test "a conducted QRS looks wide from 120 ms on" {
   expect waves(conduct(rhythm))[1].shape == :wide_qrs
 }
 
+test "each wave points the way that it does in lead II" {
+  upright: List<Shape> = [
+    :sinus_p, :ectopic_p, :narrow_qrs, :wide_qrs, :ventricular_qrs, :upright_t,
+  ]
+  inverted: List<Shape> = [:inverted_p, :flutter, :inverted_t, :deep_t]
+  for shape in upright + inverted {
+    middle = samples([Wave { shape, from: 0, to: 100, origin: 0 }], 100)[45]
+    expect if upright.has(shape) { middle > 100.0 } else { middle < -100.0 }
+  }
+}
+
 test "waves that overlap are added up" {
   p_wave = Wave { shape: :sinus_p, from: 20, to: 100, origin: 0 }
   t_wave = Wave { shape: :upright_t, from: 0, to: 100, origin: 0 }

@@ -20,6 +20,8 @@ test "the sliders move and trim the selected impulse, and Clear trims puts it ba
   // The next sinus beat reaches the lower chambers at 1160, and they recover at 1280.
   expect peaks(tab)[..2] == [536, 1996]
   expect tab.texts(css(".inspector h2")) == ["Atrial ectopic at 200 ms"]
+  expect tab.value("Lower chambers: Recovery period") == "280"
+  expect tab.value("Junction: Conduction delay") == "80"
   tab.click("Clear trims")
   expect peaks(tab)[..2] == [396, 1196] and tab.is_disabled("Clear trims")
 }

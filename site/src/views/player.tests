@@ -77,3 +77,12 @@ test "the trace marks the waves of the selected impulse" {
     and ends(tab, ".highlight") == [2200, 2425, 2705]
   expect tab.texts(css(".wave-name")) == ["P", "QRS", "T"]
 }
+
+test "a wave spreads from the sinus node, unless it's ectopic" {
+  tab = open_tab("/")
+  tab.type("Playhead", "1640")
+  expect tab.attribute(css(".of-atria .wave"), "cx") == "66"
+  expect tab.attribute(css(".pacemaker.atria"), "transform") == "translate(66 58) rotate(-90)"
+  tab.type("Playhead", "2160")
+  expect tab.attribute(css(".of-atria .wave"), "cx") == "192"
+}
