@@ -1,6 +1,6 @@
 // The words in which a timeline's claims are stated, and what follows from those claims. Nothing
 // here runs, and nothing here calls the code that it judges.
-import ./rhythm { Rhythm, Tier }
+import ./rhythm { PerTier, Rhythm, Tier }
 import ./timeline { Activation, Arrival, Source, Stall, Timeline }
 
 pub spec fn are_neighbors(a: Tier, b: Tier) -> Bool { (a == :junction) != (b == :junction) }
@@ -99,4 +99,11 @@ pub proof fn beats_once(timeline: Timeline, i: Int, j: Int) {
   spec second = timeline.activations[j]
   claim first.origin != second.origin or first.tier != second.tier
   claim if first.source is :placed(_) { first.source != second.source }
+}
+
+// The code and the claims both find a tier's settings with `of`, so a slip in it would fool both.
+pub proof fn finds_own_settings<T>(settings: PerTier<T>) {
+  claim identical(settings.of(:atria), settings.atria)
+  claim identical(settings.of(:junction), settings.junction)
+  claim identical(settings.of(:ventricles), settings.ventricles)
 }

@@ -141,7 +141,7 @@ fn Timeline.activation_by(self, arrival: Arrival) -> Activation {
 }
 
 // Only a placed impulse has trims of its own.
-pub fn trim_for(rhythm: Rhythm, first_source: Source, tier: Tier) -> Trim {
+fn trim_for(rhythm: Rhythm, first_source: Source, tier: Tier) -> Trim {
   if first_source is :placed(index) { rhythm.impulses[index].trims.of(tier) } else { Trim {} }
 }
 

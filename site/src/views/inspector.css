@@ -4,7 +4,7 @@ h2 { color: var(--tier, inherit) }
 p { margin: 0 }
 
 /* The account keeps its room as it changes, so the sliders stay under the pointer. */
-.account { height: 5lh; overflow-y: auto }
+.account { height: 5.4lh; overflow-y: auto }
 
 .tips { display: grid; gap: 0.5rem; margin: 0; padding: 0; list-style: none; font-size: 0.875rem }
 .pair { display: grid; grid-template-columns: minmax(0, 1fr) minmax(0, 1.15fr); gap: 0.75rem }
