@@ -54,22 +54,23 @@ pub fn peaks(tab: BrowserTab) -> List<Int> {
   found
 }
 
-// Moves the pointer to a time on the ladder. `y` is in pixels, and the middles of the three tiers
-// are at 47, 116 and 185.
-pub fn point_at_time(tab: BrowserTab, time: Int, y: F64) {
-  width = tab.bounding_box(css("#ladder")).width
-  tab.point_at(css("#ladder"), width * F64(time) / 6000.0, y)
+// Moves the pointer to the place on the ladder that's under a time on the paper. `y` is in pixels,
+// and the middles of the three tiers are at 47, 116 and 185.
+pub fn point_at_time(tab: BrowserTab, time: Int, y: F64, length: Int = 6000) {
+  strip = tab.bounding_box(css(".paper .ground"))
+  x = strip.x + strip.width * F64(time) / F64(length)
+  tab.point_at(css("#ladder"), x - tab.bounding_box(css("#ladder")).x, y)
 }
 
 // Presses at one time and moves to another, without letting go.
-pub fn pull(tab: BrowserTab, from: Int, to: Int, y: F64) {
-  point_at_time(tab, from, y)
+pub fn pull(tab: BrowserTab, from: Int, to: Int, y: F64, length: Int = 6000) {
+  point_at_time(tab, from, y, length: length)
   tab.pointer_down()
-  point_at_time(tab, (from + to) / 2, y)
-  point_at_time(tab, to, y)
+  point_at_time(tab, (from + to) / 2, y, length: length)
+  point_at_time(tab, to, y, length: length)
 }
 
-pub fn drag(tab: BrowserTab, from: Int, to: Int, y: F64) {
-  pull(tab, from, to, y)
+pub fn drag(tab: BrowserTab, from: Int, to: Int, y: F64, length: Int = 6000) {
+  pull(tab, from, to, y, length: length)
   tab.pointer_up()
 }

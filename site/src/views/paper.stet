@@ -34,7 +34,14 @@ fn ruling(length: Int, gap: Int) -> Text {
 pub view Paper(timeline: Timeline, highlighted: Journey? = none) {
   live length = timeline.rhythm.length.ms
 
-  <svg class="paper" viewBox="0 0 {@length} {paper_height}" role="img" aria-label="The trace">
+  // The drawing fills the whole width, as the ladder does, however its height is rounded.
+  <svg
+    class="paper"
+    viewBox="0 0 {@length} {paper_height}"
+    preserveAspectRatio="none"
+    role="img"
+    aria-label="The trace"
+  >
     <rect class="ground" width={@length} height={paper_height}/>
     <path class="small-squares" d={ruling(@length, small_square)}/>
     <path class="large-squares" d={ruling(@length, large_square)}/>
