@@ -33,14 +33,20 @@ pub fn ends(tab: BrowserTab, selector: Str, length: Int = 6000) -> List<Int> {
   times(tab, selector, 1.0, length)
 }
 
+// The corners of a trace's line, each as a time and a distance from the top of the paper.
+pub fn corners(tab: BrowserTab, target: Str) -> List<(Int, Int)> {
+  points = tab.attribute(target, "points") else panic("there's no trace")
+  points.split(' ').list().map(point => {
+    (x, y) = point.cut(',')
+    (x.to_int() else panic("bad x"), y?.to_int() else panic("bad y"))
+  })
+}
+
 // When each tall peak of the trace comes. That's 36 ms into a narrow QRS of 80 ms, and 60 ms into a
 // ventricular one of 150 ms.
 pub fn peaks(tab: BrowserTab) -> List<Int> {
-  points = tab.attribute(css(".trace"), "points") else panic("there's no trace")
   var found = List<Int>(), tall = List<(Int, Int)>()
-  for point in points.split(' ') {
-    (x, y) = point.cut(',')
-    (time, height) = (x.to_int() else panic("bad x"), y?.to_int() else panic("bad y"))
+  for (time, height) in corners(tab, css(".trace")) {
     if height < 400 {
       tall.push((height, time))
     } else if not tall.is_empty() {
