@@ -23,7 +23,7 @@ view Lane(timeline: Timeline, tier: Tier) {
     <svg viewBox="0 0 {@length} {full}" preserveAspectRatio="none">
       <polygon class="ramps" points={@waits.map(spell => ramp(spell, @track.wait)).join(" ")}/>
     </svg>
-    for spell in @waits key spell.from {
+    for i, spell in @waits key i {
       if spell.did_fire {
         <i class="fired" style.left="{across(spell.to, @length)}%"></i>
       }

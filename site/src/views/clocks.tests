@@ -1,5 +1,6 @@
 import test_tabs { css, open_tab }
-import ../reading { middles }
+import ../reading { middles, open_with }
+import ../rules/rhythm { Impulse, Rhythm }
 
 with test_tabs
 
@@ -13,4 +14,13 @@ test "the lanes show where the sinus node fires and where it's reset" {
   expect ramps.contains("800,100 1600,0 1600,0 1600,100 1600,100 2120,35 2120,35 2120,100")
   tab.click("Junction: Pacemaker")
   expect tab.texts(css(".junction .off")) == ["Switched off"]
+}
+
+test "an impulse at the very start of the strip leaves no stray mark as it's moved" {
+  tab = open_with(Rhythm { impulses: [Impulse { tier: :atria, at: 0 }] })
+  tab.click("Select impulse 1, Atrial ectopic")
+  for at in [0, 100, 0, 300] {
+    tab.type("This impulse: Time", "{at}")
+    expect middles(tab, ".fired") == List.filled_by(7, i => at + 800 * (i + 1))
+  }
 }
