@@ -1,5 +1,7 @@
 import test_tabs { BrowserTab, css, open_tab }
-import ../reading { open_healthy, peaks }
+import ../reading { corners, open_healthy, open_with, peaks }
+import ../rules/examples { examples }
+import ../rules/rhythm { Impulse, Rhythm }
 
 with test_tabs
 
@@ -105,4 +107,37 @@ test "a downloaded rhythm opens in another browser, and any other file is refuse
   expect other.is_visible("“list.json” isn't a rhythm from this page.")
   other.type(css("input[type=file]"), file.name)
   expect other.value("Title") == "Slow" and peaks(other)[0] == 1116
+}
+
+// Opens a card of the library, and expects the editor to draw the trace that the card showed.
+fn expect_true_picture(tab: BrowserTab, label: Str) {
+  card = "[aria-label='{label}']"
+  tab.click("Library")
+  picture = (corners(tab, css("{card} .sketch")), tab.attribute(css("{card} svg"), "viewBox"))
+  tab.click(label)
+  expect picture == (corners(tab, css(".trace")), tab.attribute(css(".paper"), "viewBox"))
+}
+
+test "each example's picture is the trace that it opens with" {
+  tab = open_healthy()
+  for rhythm in examples {
+    expect_true_picture(tab, "Open {rhythm.title}")
+    expect tab.value("Title") == rhythm.title
+  }
+}
+
+test "so is a saved rhythm's, with its placed impulses and their trims, and not later edits" {
+  var impulse = Impulse { tier: :atria, at: 9300 }
+  impulse.trims.junction.delay = 200
+  tab = open_with(Rhythm { title: "Late beat", length: :ten, impulses: [impulse] })
+  tab.click("Save")
+  tab.type("Title", "Closed")
+  tab.type("A–AV gate", "Neither way")
+  tab.type("Length", "8 s")
+  tab.click("Save")
+
+  expect_true_picture(tab, "Open saved Late beat")
+  expect peaks(tab)[10..] == [8996, 9616]
+  expect_true_picture(tab, "Open saved Closed")
+  expect peaks(tab) == [1516, 2916, 4316, 5716, 7116]
 }
