@@ -35,7 +35,10 @@ pub fn ends(tab: BrowserTab, selector: Str, length: Int = 6000) -> List<Int> {
 
 // The corners of a trace's line, each as a time and a distance from the top of the paper.
 pub fn corners(tab: BrowserTab, target: Str) -> List<(Int, Int)> {
-  points = tab.attribute(target, "points") else panic("there's no trace")
+  parse_points(tab.attribute(target, "points") else panic("there's no trace"))
+}
+
+pub fn parse_points(points: Str) -> List<(Int, Int)> {
   points.split(' ').list().map(point => {
     (x, y) = point.cut(',')
     (x.to_int() else panic("bad x"), y?.to_int() else panic("bad y"))

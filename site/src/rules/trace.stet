@@ -3,7 +3,7 @@
 // lower chambers have recovered. The junction is too small to leave a mark.
 import math { pi }
 import ./journeys { kind_of }
-import ./rhythm { Tier }
+import ./rhythm { Rhythm, Tier }
 import ./timeline { Activation, Timeline }
 
 pub const wide_qrs_ms = 120
@@ -31,20 +31,65 @@ spec fn is_atrial(shape: Shape) -> Bool {
   shape is :sinus_p | :ectopic_p | :inverted_p | :flutter | :fibrillation
 }
 
-spec fn beats_of(activations: [Activation], tier: Tier) -> [(Int, Int)] {
-  activations.filter(it => it.tier == tier).map(it => (it.start, it.origin))
+spec fn is_t_wave(shape: Shape) -> Bool { shape is :upright_t | :inverted_t | :deep_t }
+
+spec fn qrs_shape(beat: Activation) -> Shape {
+  if beat.source is not :conducted(_) { return :ventricular_qrs }
+  if beat.crossed - beat.start >= 120 { :wide_qrs } else { :narrow_qrs }
+}
+
+// The shape of an atrial wave, and when it ends. A P wave lasts for the crossing, a flutter wave
+// until the next is due, and a fibrillation wave until the tissue has recovered.
+spec fn atrial_form(rhythm: Rhythm, beat: Activation) -> (Shape, Int) {
+  wait = rhythm.tracks.atria.wait
+  match beat.source {
+    :conducted(_) => (:inverted_p, beat.crossed)
+    :pacemaker => if wait > 260 { (:sinus_p, beat.crossed) } else { (:flutter, beat.start + wait) }
+    :placed(index) => match rhythm.impulses.get(index)?.focus {
+      some(:sinus) => (:sinus_p, beat.crossed)
+      some(:fibrillation) => (:fibrillation, beat.recovered)
+      else => (:ectopic_p, beat.crossed)
+    }
+  }
+}
+
+// There's a QRS for each activation of the lower chambers, from the same origin and just as wide as
+// its crossing. There are no others.
+spec fn has_each_qrs(drawn: [Wave], beats: [Activation]) -> Bool {
+  drawn.filter(it => is_qrs(it.shape)).map(it => (it.from, it.to, it.origin, it.shape))
+    == beats
+      .filter(it => it.tier == :ventricles)
+      .map(it => (it.start, it.crossed, it.origin, qrs_shape(it)))
+}
+
+// Likewise there's a T wave for each, which ends when they have recovered.
+spec fn has_each_t_wave(drawn: [Wave], beats: [Activation]) -> Bool {
+  drawn.filter(it => is_t_wave(it.shape)).map(it => (it.to, it.origin))
+    == beats.filter(it => it.tier == :ventricles).map(it => (it.recovered, it.origin))
+}
+
+// And there's an atrial wave for each activation of the upper chambers.
+spec fn has_each_atrial_wave(drawn: [Wave], rhythm: Rhythm, beats: [Activation]) -> Bool {
+  drawn.filter(it => is_atrial(it.shape)).map(it => (it.from, it.origin, (it.shape, it.to)))
+    == beats
+      .filter(it => it.tier == :atria)
+      .map(it => (it.start, it.origin, atrial_form(rhythm, it)))
 }
 
 pub fn waves(timeline: Timeline) -> List<Wave> {
-  // The trace has a QRS for each activation of the lower chambers and an atrial wave for each of
-  // the upper ones, at the same time and from the same origin. It has no others.
-  claim result.filter(wave => is_qrs(wave.shape)).map(wave => (wave.from, wave.origin))
-    == beats_of(timeline.activations, :ventricles)
-  claim result.filter(wave => is_atrial(wave.shape)).map(wave => (wave.from, wave.origin))
-    == beats_of(timeline.activations, :atria)
+  claim has_each_qrs(result, timeline.activations)
+  claim has_each_t_wave(result, timeline.activations)
+  claim has_each_atrial_wave(result, timeline.rhythm, timeline.activations)
+
+  // No wave is too thin to draw.
+  claim every wave in result { 0 <= wave.from < wave.to }
 
   var found = List<Wave>()
-  for activation in timeline.activations {
+  for index, activation in timeline.activations {
+    invariant has_each_qrs(found, timeline.activations[..index])
+    invariant has_each_t_wave(found, timeline.activations[..index])
+    invariant has_each_atrial_wave(found, timeline.rhythm, timeline.activations[..index])
+
     match activation.tier {
       :atria => found.push(atrial_wave(timeline, activation))
       :junction => {}
@@ -80,6 +125,9 @@ fn qrs(activation: Activation) -> Wave {
 }
 
 fn t_wave(activation: Activation) -> Wave {
+  // It never runs into its QRS, whose end a student has to find.
+  claim result.from >= activation.crossed
+
   Activation { crossed, recovered, origin, .. } = activation
   from = max(crossed, recovered - widest_t_wave)
   match qrs(activation).shape {

@@ -1,6 +1,9 @@
 import ./conduction { conduct }
 import ./rhythm { Impulse, Rhythm, Tier }
 
+// The widest wave is one of fibrillation, which can last for 2.2 s.
+type Stretch = Int where 1 <= it <= 110
+
 fn waves_of(tier: Tier) -> List<(Shape, Int, Int)> {
   timeline = conduct(Rhythm { impulses: [Impulse { tier, at: 100 }] })
   waves(timeline).filter(it => it.origin == 0).map(it => (it.shape, it.from, it.to))
@@ -45,4 +48,19 @@ test "the trace is flat wherever there's no wave" (rhythm: Rhythm) {
   for time, microvolts in samples(drawn, rhythm.length.ms) {
     expect microvolts == 0.0 or drawn.any(wave => wave.from < time < wave.to)
   }
+}
+
+test "a wave of any width is the same picture, stretched to fill it" (
+  shape: Shape,
+  stretch: Stretch,
+) {
+  short = samples([Wave { shape, from: 0, to: 20, origin: 0 }], 20)
+  long = samples([Wave { shape, from: 0, to: 20 * stretch, origin: 0 }], 20 * stretch)
+  for time in 0..=20 { expect (long[time * stretch] - short[time]).abs() < 0.001 }
+  expect long[1] != 0.0 and long[20 * stretch - 1] != 0.0
+}
+
+test "the end of the strip cuts a wave off, and doesn't squeeze it" (shape: Shape) {
+  wave = Wave { shape, from: 50, to: 150, origin: 0 }
+  expect samples([wave], 100) == samples([wave], 200)[..101]
 }

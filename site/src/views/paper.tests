@@ -1,9 +1,8 @@
 // Students measure by counting squares, so these tests do too.
 import test_tabs { BrowserTab, css }
-import ../reading { corners, ends, open_healthy, open_with, starts }
+import ../reading { corners, ends, open_healthy, open_with, parse_points, starts }
+import ../rules/conduction { conduct }
 import ../rules/rhythm { Length, Rhythm }
-
-with test_tabs
 
 // Each straight line of a ruling, as it's written in the path, such as "40 0V1000".
 fn ruled_lines(tab: BrowserTab, selector: Str) -> List<Text> {
@@ -19,7 +18,7 @@ fn squares_of(side: Int, length: Int) -> List<Text> {
 // There are 96 pixels to an inch.
 fn millimeters(pixels: F64) -> F64 { (pixels * 25.4 / 96.0).round_to(1) }
 
-test "a small square is 40 ms and a large one 200 ms, and both are square" {
+test "a small square is 40 ms and a large one 200 ms, and both are square" with test_tabs {
   length = each(Length.six, :eight, :ten)
   tab = open_with(Rhythm { length })
   for screen in ["Editor", "Handout"] {
@@ -36,7 +35,7 @@ test "a small square is 40 ms and a large one 200 ms, and both are square" {
   }
 }
 
-test "a small square is 0.1 mV high, as the sheet says" {
+test "a small square is 0.1 mV high, as the sheet says" with test_tabs {
   tab = open_healthy()
   tab.click("Handout")
   expect tab.has_text(css(".scale"), "A small square is 40 ms by 0.1 mV.")
@@ -52,7 +51,7 @@ test "a small square is 0.1 mV high, as the sheet says" {
   expect squares == [1.7, 11.0, -2.6]
 }
 
-test "at true size, a small square is printed 1 mm each way on both sheets" {
+test "at true size, a small square is printed 1 mm each way on both sheets" with test_tabs {
   length = each(Length.six, :eight, :ten)
   tab = open_with(Rhythm { length })
   tab.click("Handout")
@@ -63,5 +62,49 @@ test "at true size, a small square is printed 1 mm each way on both sheets" {
     box = tab.bounding_box(css(".small-squares"))
     expect millimeters(box.width) == F64(length.ms / 40) and millimeters(box.height) == 25.0
     tab.set_printing(false)
+  }
+}
+
+// How long each stretch of the trace is that lies between two flat ones.
+fn wave_widths(tab: BrowserTab) -> List<Int> {
+  line = corners(tab, css(".trace"))
+  var flats = List<(Int, Int)>()
+  for i in 1..line.size {
+    ((from, before), (to, after)) = (line[i - 1], line[i])
+    if before == after == line[0].1 and to - from >= 20 { flats.push((from, to)) }
+  }
+
+  List.filled_by(flats.size - 1, i => flats[i + 1].0 - flats[i].1)
+}
+
+test "a QRS measures on the paper just what the answer sheet says" with test_tabs {
+  width = each(20, 80, 110, 120, 150, 270, 400)
+  var rhythm = Rhythm {}
+  rhythm.tracks.atria.wait = 1200
+  rhythm.tracks.ventricles.delay = width
+  tab = open_with(rhythm)
+  tab.click("Handout")
+  tab.click("With explanation")
+  expect tab.texts(css(".measurements dd"))[3] == "{width} ms"
+
+  // Each of the four beats has a P wave, a QRS and a T wave.
+  widths = wave_widths(tab)
+  expect widths.size == 12 and [1, 4, 7, 10].all(i => widths[i] == width)
+}
+
+test "the line passes through the trace's height at every millisecond" (rhythm: Rhythm) {
+  set_time_limit(120s)
+  timeline = conduct(rhythm)
+
+  // The line may leave out a point only where it runs level.
+  var heights = List<Int>()
+  for (time, height) in parse_points(outline(timeline)) {
+    if time != heights.size { expect time > heights.size and heights.last() == height }
+    while heights.size <= time { heights.push(height) }
+  }
+
+  expect heights.size == rhythm.length.ms + 1
+  for time, microvolts in trace.samples(trace.waves(timeline), rhythm.length.ms) {
+    expect (F64(heights[0] - heights[time]) - 0.4 * microvolts).abs() < 0.501
   }
 }
