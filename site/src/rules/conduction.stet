@@ -6,6 +6,7 @@ import ./timeline { Arrival, Timeline }
 pub fn conduct(rhythm: Rhythm) -> Timeline {
   claim identical(result.rhythm, rhythm)
   claim every it in result.activations { it.start < rhythm.length.ms }
+  claim every it in result.stalls { it.arrival.at < rhythm.length.ms }
 
   // No impulse is lost. Until the strip ends, each one that's placed or handed on activates its
   // tier or stalls, and no pacemaker is left overdue.
@@ -34,6 +35,7 @@ pub fn conduct(rhythm: Rhythm) -> Timeline {
         and it.source != :pacemaker
     }
 
+    invariant every it in pending { not is_answered(timeline, it.tier, it.source) }
     invariant every done in timeline.activations {
       every it in pending { done.start <= it.at }
     }
@@ -45,6 +47,7 @@ pub fn conduct(rhythm: Rhythm) -> Timeline {
     }
 
     invariant every it in timeline.activations { it.start < rhythm.length.ms }
+    invariant every it in timeline.stalls { it.arrival.at < rhythm.length.ms }
     invariant every index, it in rhythm.impulses {
       pending.has(Arrival { tier: it.tier, at: it.at, source: :placed(index) })
         or is_answered(timeline, it.tier, :placed(index))

@@ -1,6 +1,6 @@
 // A timeline records what a rhythm does to the heart. Its claims are the page's three rules. Only
 // this file can add to a timeline, and everything that's drawn is drawn from one.
-import ./laws { has_cause, is_gated, is_justified, recovery_set }
+import ./laws { has_cause, is_answered, is_gated, is_justified, recovery_set }
 import ./rhythm { Gate, Rhythm, Tier, Trim }
 
 // Tissue that has rested for this long since it recovered isn't slowed at all.
@@ -75,6 +75,14 @@ pub type Timeline {
       stall.arrival.source,
     ) and is_justified(@rhythm, @activations, stall)
   }
+  // A pacemaker never stalls. Any other arrival stalls at most once, and not if it also passed.
+  claim every j, stall in @stalls {
+    stall.arrival.source != :pacemaker
+      and (every i in 0..j { @stalls[i].arrival != stall.arrival })
+      and every it in @activations {
+        it.tier != stall.arrival.tier or it.source != stall.arrival.source
+      }
+  }
 
 pub fn Timeline.new(take rhythm: Rhythm) -> Timeline { Timeline { rhythm } }
 
@@ -97,7 +105,11 @@ pub fn Timeline.receive(edit self, arrival: Arrival) -> Bool {
     @rhythm, @activations, @activations.size, arrival.tier, arrival.at, arrival.source,
   )
   proved require every it in @activations { it.start <= arrival.at }
-  proved require if arrival.source == :pacemaker { @due(arrival.tier) == arrival.at }
+  proved require if arrival.source == :pacemaker {
+    @due(arrival.tier) == arrival.at
+  } else {
+    not is_answered(self, arrival.tier, arrival.source)
+  }
 
   if @obstacle_to(arrival) is some(obstacle) {
     @stalls.push(Stall { arrival, obstacle })
