@@ -1,6 +1,7 @@
 // A journey is one originating impulse, with all that came of it. The ladder and the explanation
 // show journeys, so each line and each sentence belongs to one impulse.
-import ./laws
+import ./journey_laws { has_key, key_at, keys_differ, stalls_on_the_way, starts_truly }
+import ./laws { is_answered }
 import ./rhythm { Focus, Rhythm, Tier }
 import ./timeline { Activation, Source, Stall, Timeline }
 
@@ -48,6 +49,19 @@ pub fn find_journeys(timeline: Timeline) -> List<Journey> {
     journey.activations == timeline.activations.filter(it => it.origin == journey.origin)
   }
 
+  claim every journey in result { starts_truly(timeline, journey) }
+  claim every journey in result {
+    if journey.origin is some(origin) { journey.stalls == stalls_on_the_way(timeline, origin) }
+  }
+
+  claim every i in 1..result.size { result[i - 1].at <= result[i].at }
+
+  // No two share a key, and a placed impulse has a journey just if the timeline has answered it.
+  claim result.all_distinct(journey => journey.id)
+  claim every index, it in timeline.rhythm.impulses {
+    has_key(result, :placed(index)) == is_answered(timeline, it.tier, :placed(index))
+  }
+
   var found = List<Journey>()
   for index, activation in timeline.activations {
     invariant every origin in 0..timeline.activations.size {
@@ -55,7 +69,22 @@ pub fn find_journeys(timeline: Timeline) -> List<Journey> {
         == if origin < index and timeline.activations[origin].origin == origin { 1 } else { 0 }
     }
 
-    if activation.origin == index { found.push(journey_from(timeline, index)) }
+    invariant every it in found {
+      starts_truly(timeline, it) and it.origin is some(origin) and origin < index
+    }
+
+    invariant found.all_distinct(it => it.id)
+    invariant every it in timeline.activations[..index] {
+      if it.source is :placed(placed) { has_key(found, :placed(placed)) }
+    }
+
+    if activation.origin == index {
+      prove every it in found { it.id != key_at(timeline.activations, index) } by {
+        if it.origin is some(origin) { keys_differ(timeline, origin, index) }
+      }
+
+      found.push(journey_from(timeline, index))
+    }
   }
 
   prove every index, it in timeline.activations {
@@ -64,7 +93,21 @@ pub fn find_journeys(timeline: Timeline) -> List<Journey> {
     laws.leads_back(timeline, index)
   }
 
-  for stall in timeline.stalls {
+  for position, stall in timeline.stalls {
+    invariant every it in found {
+      starts_truly(timeline, it)
+        and (it.origin is not none or timeline.stalls[..position].has(it.stalls[0]))
+    }
+
+    invariant found.all_distinct(it => it.id)
+    invariant every it in timeline.activations {
+      if it.source is :placed(placed) { has_key(found, :placed(placed)) }
+    }
+
+    invariant every it in timeline.stalls[..position] {
+      if it.arrival.source is :placed(placed) { has_key(found, :placed(placed)) }
+    }
+
     if stall.arrival.source is :placed(index) {
       found.push(false_start(timeline.rhythm, stall, index))
     }

@@ -1,0 +1,78 @@
+// The words in which the claims about journeys are stated, and what those claims mean for the
+// teacher. Nothing here runs.
+import ./conduction { conduct }
+import ./journeys { Journey, Key, find_journeys }
+import ./rhythm { Rhythm }
+import ./timeline { Activation, Arrival, Stall, Timeline }
+
+// The key of the impulse that an activation began. A pacemaker's beats are numbered in turn.
+pub spec fn key_at(activations: [Activation], origin: Int) -> Key {
+  tier = activations[origin].tier
+  match activations[origin].source {
+    :placed(index) => :placed(index)
+    else =>
+      :natural(tier, activations[..origin].count(it => it.tier == tier and it.source == :pacemaker))
+  }
+}
+
+// A journey has the track, the time and the key of its origin. If it has no origin, they're those
+// of its only stall, which is that of a placed impulse.
+pub spec fn starts_truly(timeline: Timeline, journey: Journey) -> Bool {
+  match journey.origin {
+    some(origin) => 0 <= origin < timeline.activations.size
+      and timeline.activations[origin].source is not :conducted(_)
+      and journey.tier == timeline.activations[origin].tier
+      and journey.at == timeline.activations[origin].start
+      and journey.id == key_at(timeline.activations, origin)
+    none => journey.id is :placed(index)
+      and journey.stalls.size == 1
+      and timeline.stalls.has(journey.stalls[0])
+      and journey.stalls[0].arrival
+        == Arrival { tier: journey.tier, at: journey.at, source: :placed(index) }
+  }
+}
+
+// The stalls of an impulse that got started at `origin`.
+pub spec fn stalls_on_the_way(timeline: Timeline, origin: Int) -> [Stall] {
+  timeline.stalls.filter(
+    it => it.arrival.source is :conducted(parent) and timeline.activations[parent].origin == origin
+  )
+}
+
+pub spec fn has_key(journeys: [Journey], id: Key) -> Bool {
+  any it in journeys { it.id == id }
+}
+
+pub proof fn keys_differ(timeline: Timeline, i: Int, j: Int) {
+  require 0 <= i < j < timeline.activations.size
+  require timeline.activations[i].source is not :conducted(_)
+
+  claim key_at(timeline.activations, i) != key_at(timeline.activations, j)
+}
+
+// Each impulse that's placed on the strip has just one journey, and so one marker and one row.
+// That's on the track and at the time where it was placed. One that's past the end has none.
+pub proof fn placed_once(rhythm: Rhythm, index: Int) {
+  require 0 <= index < rhythm.impulses.size
+
+  spec impulse = rhythm.impulses[index]
+  claim if conduct(rhythm) returns timeline and find_journeys(timeline) returns found {
+    found.count(it => it.id == :placed(index))
+        == (if impulse.at < rhythm.length.ms { 1 } else { 0 })
+      and every it in found {
+        if it.id == :placed(index) { it.tier == impulse.tier and it.at == impulse.at }
+      }
+  }
+}
+
+// Nothing is shown that isn't on the strip, or that nobody placed and no pacemaker could fire.
+pub proof fn none_invented(rhythm: Rhythm) {
+  claim if conduct(rhythm) returns timeline and find_journeys(timeline) returns found {
+    every it in found {
+      0 <= it.at < rhythm.length.ms and match it.id {
+        :placed(index) => 0 <= index < rhythm.impulses.size
+        :natural(tier, _) => tier == it.tier and rhythm.tracks.of(tier).has_pacemaker
+      }
+    }
+  }
+}
