@@ -1,4 +1,8 @@
 // The changes that a teacher can make to the impulses of a rhythm.
+import ./edit_laws {
+  is_delay_set, is_moved, is_nearest, is_placed, is_recovery_set, is_repeat, is_taken, only_adds,
+  timing,
+}
 import ./journeys { Journey, Key }
 import ./rhythm {
   Delay, Impulse, Recovery, Rhythm, Tier, Time, least_delay, least_recovery, most_delay,
@@ -30,6 +34,8 @@ pub fn is_full(rhythm: Rhythm) -> Bool { rhythm.impulses.size == most_impulses }
 
 // Does nothing if the rhythm is full.
 pub fn place(edit rhythm: Rhythm, tier: Tier, at: Int) {
+  claim is_placed(old rhythm, rhythm, tier, at)
+
   if is_full(rhythm) { return }
   rhythm.impulses.push(Impulse { tier, at: nearest_time(rhythm, at) })
 }
@@ -39,8 +45,34 @@ pub fn place(edit rhythm: Rhythm, tier: Tier, at: Int) {
 pub fn repeat(edit rhythm: Rhythm, index: Int, gap: Int) -> Bool {
   require gap > 0
 
+  spec first = old rhythm.impulses[index]
+  claim only_adds(old rhythm, rhythm)
+  claim every i in old rhythm.impulses.size..rhythm.impulses.size {
+    is_repeat(rhythm.impulses[i], first, gap, rhythm.length.ms)
+      and not is_taken(rhythm.impulses[..i], first.tier, rhythm.impulses[i].at)
+  }
+
+  claim if result {
+    every at in first.at..rhythm.length.ms {
+      if (at - first.at) % gap == 0 { is_taken(rhythm.impulses, first.tier, at) }
+    }
+  } else {
+    rhythm.impulses.size == 120
+  }
+
   original = copy rhythm.impulses[index]
   for at in original.at + gap..rhythm.length.ms by gap {
+    invariant at > first.at and (at - first.at) % gap == 0
+    invariant only_adds(old rhythm, rhythm)
+    invariant every i in old rhythm.impulses.size..rhythm.impulses.size {
+      is_repeat(rhythm.impulses[i], first, gap, rhythm.length.ms)
+        and not is_taken(rhythm.impulses[..i], first.tier, rhythm.impulses[i].at)
+    }
+
+    invariant every earlier in first.at..at {
+      if (earlier - first.at) % gap == 0 { is_taken(rhythm.impulses, first.tier, earlier) }
+    }
+
     if rhythm.impulses.any(other => other.tier == original.tier and other.at == at) { continue }
     if is_full(rhythm) { return false }
     rhythm.impulses.push(Impulse { ..original, at })
@@ -50,11 +82,15 @@ pub fn repeat(edit rhythm: Rhythm, index: Int, gap: Int) -> Bool {
 }
 
 pub fn delay_of(rhythm: Rhythm, id: Key, tier: Tier) -> Delay {
+  claim result == timing(rhythm, id, tier).delay
+
   usual = rhythm.tracks.of(tier).delay
   if id is :placed(index) { rhythm.impulses[index].trims.of(tier).delay else usual } else { usual }
 }
 
 pub fn recovery_of(rhythm: Rhythm, id: Key, tier: Tier) -> Recovery {
+  claim result == timing(rhythm, id, tier).recovery
+
   usual = rhythm.tracks.of(tier).recovery
   if id is :placed(index) {
     rhythm.impulses[index].trims.of(tier).recovery else usual
@@ -66,6 +102,8 @@ pub fn recovery_of(rhythm: Rhythm, id: Key, tier: Tier) -> Recovery {
 // A placed impulse is trimmed by itself. A pacemaker's beat has no timing of its own, so trimming
 // one trims its track.
 pub fn set_delay(edit rhythm: Rhythm, id: Key, tier: Tier, delay: Delay) {
+  claim is_delay_set(old rhythm, rhythm, id, tier, delay)
+
   match id {
     :placed(index) => rhythm.impulses[index].trims.of(tier).delay = delay
     :natural(_, _) => rhythm.tracks.of(tier).delay = delay
@@ -73,6 +111,8 @@ pub fn set_delay(edit rhythm: Rhythm, id: Key, tier: Tier, delay: Delay) {
 }
 
 pub fn set_recovery(edit rhythm: Rhythm, id: Key, tier: Tier, recovery: Recovery) {
+  claim is_recovery_set(old rhythm, rhythm, id, tier, recovery)
+
   match id {
     :placed(index) => rhythm.impulses[index].trims.of(tier).recovery = recovery
     :natural(_, _) => rhythm.tracks.of(tier).recovery = recovery
@@ -82,6 +122,30 @@ pub fn set_recovery(edit rhythm: Rhythm, id: Key, tier: Tier, recovery: Recovery
 // Moves what's gripped by some milliseconds. A pacemaker can't be told when to fire, so moving one
 // of its beats places an impulse at the new time.
 pub fn shift(edit rhythm: Rhythm, grip: Grip, ms: Int) {
+  // Only what's gripped changes, by as much as it was moved. Under half a step is no move at all.
+  spec before = old rhythm
+  claim match grip {
+    :space(tier, at) => is_placed(before, rhythm, tier, at + ms)
+    _ if -5 <= ms < 5 => identical(rhythm, before)
+    :natural(tier, at) => is_placed(before, rhythm, tier, at + ms)
+    :placed(index) => is_moved(before, rhythm, index, ms)
+    :delay(id, tier) => {
+      delay = timing(rhythm, id, tier).delay
+      is_delay_set(before, rhythm, id, tier, delay)
+        and is_nearest(delay, timing(before, id, tier).delay + ms, least_delay, most_delay)
+    }
+    :recovery(id, tier) => {
+      recovery = timing(rhythm, id, tier).recovery
+      is_recovery_set(before, rhythm, id, tier, recovery)
+        and is_nearest(
+          recovery,
+          timing(before, id, tier).recovery + ms,
+          least_recovery,
+          most_recovery,
+        )
+    }
+  }
+
   if snapped(ms) == 0 and grip is not :space(_, _) { return }
   match grip {
     :space(tier, at) | :natural(tier, at) => place(edit rhythm, tier, at + ms)
