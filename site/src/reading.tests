@@ -13,6 +13,11 @@ pub fn open_with(rhythm: Rhythm) -> BrowserTab {
 // Its sinus beats come every 800 ms, and take 80 ms to cross each tier.
 pub fn open_healthy() -> BrowserTab { open_with(Rhythm {}) }
 
+// The rhythm that's being edited, as the browser has it stored.
+pub fn stored_rhythm(tab: BrowserTab) -> Rhythm {
+  json.decode<Rhythm>(tab.stored(:local, "rhythm") else panic("no rhythm is stored"))
+}
+
 // The time at some part of the way across each element that matches, as Chromium has laid it out.
 fn times(tab: BrowserTab, selector: Str, part: F64, length: Int) -> List<Int> {
   strip = tab.bounding_box(css(".paper .ground"))

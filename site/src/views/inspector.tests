@@ -1,6 +1,6 @@
 import test_tabs { BrowserTab, css, open_tab }
-import ../reading { open_with, peaks }
-import ../rules/rhythm { Impulse, Rhythm }
+import ../reading { drag, open_with, peaks, stored_rhythm }
+import ../rules/rhythm { Impulse, Rhythm, Tier, untrimmed }
 
 with test_tabs
 
@@ -77,4 +77,72 @@ test "the inspector can be closed" {
   tab = open_selected()
   tab.click("Select nothing")
   expect tab.is_visible("Try it") and tab.count(css(".handle")) == 0
+}
+
+// The impulse at 3000 ms is second in this list, and first of these on the strip. With the sinus
+// beats before it, it's the fourth on the ladder.
+fn three_impulses() -> Rhythm {
+  var impulses = [5000, 3000, 4000].map(at => Impulse { tier: :atria, at })
+  for edit impulse in impulses { impulse.trims.ventricles.delay = 100 }
+  Rhythm { title: "Three", length: :eight, impulses }
+}
+
+test "each control changes its own setting of the selected impulse, and nothing else" {
+  var wanted = three_impulses()
+  tab = open_with(wanted)
+  tab.click("Select impulse 4, Atrial ectopic")
+  for tier in Tier.all {
+    tab.type("This impulse: {tier.letters} delay", "{120 + 10 * Int(tier)}")
+    wanted.impulses[1].trims.of(tier).delay = 120 + 10 * Int(tier)
+    expect stored_rhythm(tab) == wanted
+    tab.type("This impulse: {tier.letters} recovery", "{200 + 10 * Int(tier)}")
+    wanted.impulses[1].trims.of(tier).recovery = 200 + 10 * Int(tier)
+    expect stored_rhythm(tab) == wanted
+  }
+
+  // It stays selected as it passes the other two.
+  tab.type("This impulse: Time", "6500")
+  tab.type("This impulse: Starts in", "Fibrillation")
+  tab.type("This impulse: Track", "Junction")
+  wanted.impulses[1] = Impulse {
+    ..wanted.impulses[1],
+    tier: :junction,
+    at: 6500,
+    focus: :fibrillation,
+  }
+
+  expect stored_rhythm(tab) == wanted
+
+  tab.type("Gap between repeats", "1000")
+  tab.click("Repeat")
+  wanted.impulses.push(Impulse { ..wanted.impulses[1], at: 7500 })
+  expect stored_rhythm(tab) == wanted
+  tab.click("Clear trims")
+  wanted.impulses[1].trims = untrimmed
+  expect stored_rhythm(tab) == wanted
+  tab.click("Delete")
+  wanted.impulses.remove(1)
+  expect stored_rhythm(tab) == wanted
+}
+
+test "so does each drag of its marker or its handles" {
+  var wanted = three_impulses()
+  tab = open_with(wanted)
+  drag(tab, 3000, 3100, 20.0, length: 8000)
+  wanted.impulses[1].at = 3100
+  expect stored_rhythm(tab) == wanted
+  drag(tab, 3360, 3460, 212.0, length: 8000)
+  wanted.impulses[1].trims.ventricles.delay = 200
+  expect stored_rhythm(tab) == wanted
+  drag(tab, 3340, 3440, 47.0, length: 8000)
+  wanted.impulses[1].trims.atria.recovery = 260
+  expect stored_rhythm(tab) == wanted
+}
+
+test "Repeat says so when the rhythm fills up before the strip ends" {
+  tab = open_with(Rhythm { impulses: List.filled(119, Impulse { tier: :atria, at: 100 }) })
+  tab.click("Select impulse 1, Atrial ectopic")
+  tab.click("Repeat")
+  expect tab.is_visible("A rhythm can have at most 120 placed impulses.")
+  expect stored_rhythm(tab).impulses[119..] == [Impulse { tier: :atria, at: 1700 }]
 }
