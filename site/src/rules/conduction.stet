@@ -1,5 +1,5 @@
 // Runs a rhythm from the start of its strip to the end, one arrival at a time.
-import ./laws { has_cause, is_answered, leads_to }
+import ./laws { has_cause, is_answered, is_overdue, leads_to }
 import ./rhythm { Rhythm, Tier }
 import ./timeline { Arrival, Timeline }
 
@@ -23,7 +23,7 @@ pub fn conduct(rhythm: Rhythm) -> Timeline {
   }
 
   claim every tier: Tier {
-    if result.due(tier) is some(at) { at >= rhythm.length.ms }
+    not is_overdue(rhythm, result.activations, result.activations.size, tier, rhythm.length.ms)
   }
 
   var timeline = Timeline(rhythm)

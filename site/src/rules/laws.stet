@@ -43,6 +43,46 @@ pub spec fn recovery_set(rhythm: Rhythm, first_source: Source, tier: Tier) -> In
   }
 }
 
+// The delay that the teacher set, for an impulse that began at `first_source`.
+spec fn delay_set(rhythm: Rhythm, first_source: Source, tier: Tier) -> Int {
+  usual = rhythm.tracks.of(tier).delay
+  match first_source {
+    :placed(index) => rhythm.impulses[index].trims.of(tier).delay else usual
+    else => usual
+  }
+}
+
+// The last of the first `count` activations that's on this tier.
+pub spec fn previous(activations: [Activation], count: Int, tier: Tier) -> Activation? {
+  activations[..count].last_where(it => it.tier == tier)
+}
+
+// A crossing takes the delay that was set, and 70 ms more if it begins in the lower chambers. The
+// track's slowing is added to that, and fades evenly over the first 400 ms of rest.
+pub spec fn crossing_time(rhythm: Rhythm, activations: [Activation], index: Int) -> Int {
+  Activation { tier, start, source, origin, .. } = activations[index]
+  rest = if previous(activations, index, tier) is some(last) { start - last.recovered } else { 400 }
+  delay_set(rhythm, activations[origin].source, tier)
+    + (if tier == :ventricles and source is not :conducted(_) { 70 } else { 0 })
+    + rhythm.tracks.of(tier).slowing * max(400 - rest, 0) / 400
+}
+
+// Whether a tier's pacemaker should have fired before this time, after the first `count`
+// activations: it's switched on, it has waited in full, and its tissue has recovered.
+pub spec fn is_overdue(
+  rhythm: Rhythm,
+  activations: [Activation],
+  count: Int,
+  tier: Tier,
+  at: Int,
+) -> Bool {
+  track = rhythm.tracks.of(tier)
+  track.has_pacemaker and match previous(activations, count, tier) {
+    some(last) => at > last.start + track.wait and at > last.recovered
+    none => at > track.wait
+  }
+}
+
 // Whether the gate stops an impulse on its way from one tier to another.
 pub spec fn is_gated(rhythm: Rhythm, from: Tier, to: Tier) -> Bool {
   (from == :atria and rhythm.gate == :closed) or (to == :atria and rhythm.gate != :both_ways)

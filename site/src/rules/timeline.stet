@@ -1,6 +1,8 @@
 // A timeline records what a rhythm does to the heart. Its claims are the page's three rules. Only
 // this file can add to a timeline, and everything that's drawn is drawn from one.
-import ./laws { has_cause, is_answered, is_gated, is_justified, recovery_set }
+import ./laws {
+  crossing_time, has_cause, is_answered, is_gated, is_justified, is_overdue, recovery_set,
+}
 import ./rhythm { Gate, Rhythm, Tier, Trim }
 
 // Tissue that has rested for this long since it recovered isn't slowed at all.
@@ -56,6 +58,10 @@ pub type Timeline {
       and it.recovered - it.crossed
         == recovery_set(@rhythm, @activations[it.origin].source, it.tier)
   }
+  // So does the crossing itself, apart from what tired tissue and the lower chambers' muscle add.
+  claim every j, it in @activations {
+    it.crossed - it.start == crossing_time(@rhythm, @activations, j)
+  }
   // A pacemaker fires only after its full waiting time has passed without another activation.
   claim every j, later in @activations {
     every i in 0..j {
@@ -64,6 +70,8 @@ pub type Timeline {
       }
     }
   }
+  // And it's never late, so a track that has one is never quiet for longer than that must take.
+  claim every j, it in @activations { not is_overdue(@rhythm, @activations, j, it.tier, it.start) }
   // No impulse passes a shut gate.
   claim every it in @activations {
     if it.source is :conducted(parent) { not is_gated(@rhythm, @activations[parent].tier, it.tier) }
@@ -105,6 +113,7 @@ pub fn Timeline.receive(edit self, arrival: Arrival) -> Bool {
     @rhythm, @activations, @activations.size, arrival.tier, arrival.at, arrival.source,
   )
   proved require every it in @activations { it.start <= arrival.at }
+  proved require not is_overdue(@rhythm, @activations, @activations.size, arrival.tier, arrival.at)
   proved require if arrival.source == :pacemaker {
     @due(arrival.tier) == arrival.at
   } else {
