@@ -1,12 +1,14 @@
 // Runs a rhythm from the start of its strip to the end, one arrival at a time.
-import ./laws { has_cause, is_answered, is_overdue, leads_to }
+import ./laws { has_cause, is_answered, is_overdue, leads_to, time_left }
 import ./rhythm { Rhythm, Tier }
 import ./timeline { Arrival, Timeline }
 
 pub fn conduct(rhythm: Rhythm) -> Timeline {
+  // The rhythm is stored and is run again at each reload, so one that hung would lock the page.
+  claim terminates
+  claim never panics
+
   claim identical(result.rhythm, rhythm)
-  claim every it in result.activations { it.start < rhythm.length.ms }
-  claim every it in result.stalls { it.arrival.at < rhythm.length.ms }
 
   // No impulse is lost. Until the strip ends, each one that's placed or handed on activates its
   // tier or stalls, and no pacemaker is left overdue.
@@ -28,7 +30,9 @@ pub fn conduct(rhythm: Rhythm) -> Timeline {
 
   var timeline = Timeline(rhythm)
   var pending = placed_arrivals(rhythm)
+  spec var now = 0
   loop {
+    decreases (time_left(timeline), pending.size)
     invariant identical(timeline.rhythm, rhythm)
     invariant every it in pending {
       has_cause(rhythm, timeline.activations, timeline.activations.size, it.tier, it.at, it.source)
@@ -36,18 +40,12 @@ pub fn conduct(rhythm: Rhythm) -> Timeline {
     }
 
     invariant every it in pending { not is_answered(timeline, it.tier, it.source) }
-    invariant every done in timeline.activations {
-      every it in pending { done.start <= it.at }
+    invariant 0 <= now and every it in timeline.activations { it.start <= now }
+    invariant every it in pending { now <= it.at }
+    invariant every tier: Tier {
+      not is_overdue(rhythm, timeline.activations, timeline.activations.size, tier, now)
     }
 
-    invariant every done in timeline.activations {
-      every tier: Tier {
-        if timeline.due(tier) is some(at) { done.start <= at }
-      }
-    }
-
-    invariant every it in timeline.activations { it.start < rhythm.length.ms }
-    invariant every it in timeline.stalls { it.arrival.at < rhythm.length.ms }
     invariant every index, it in rhythm.impulses {
       pending.has(Arrival { tier: it.tier, at: it.at, source: :placed(index) })
         or is_answered(timeline, it.tier, :placed(index))
@@ -64,7 +62,10 @@ pub fn conduct(rhythm: Rhythm) -> Timeline {
 
     arrival = next_arrival(timeline, pending) else break
     if arrival.at >= rhythm.length.ms { break }
+    spec now = arrival.at
+    spec count_before = pending.size
     pending.retain(other => other != arrival)
+    prove arrival.source == :pacemaker or pending.size < count_before
     if timeline.receive(arrival) {
       pending.append(onward(timeline, timeline.activations.size - 1))
     }
@@ -74,6 +75,11 @@ pub fn conduct(rhythm: Rhythm) -> Timeline {
 }
 
 fn placed_arrivals(rhythm: Rhythm) -> List<Arrival> {
+  claim result.size == rhythm.impulses.size
+  claim every index, it in rhythm.impulses {
+    result[index] == Arrival { tier: it.tier, at: it.at, source: :placed(index) }
+  }
+
   var arrivals = List<Arrival>()
   for index, impulse in rhythm.impulses {
     arrivals.push(Arrival { tier: impulse.tier, at: impulse.at, source: :placed(index) })
@@ -83,17 +89,43 @@ fn placed_arrivals(rhythm: Rhythm) -> List<Arrival> {
 }
 
 fn next_arrival(timeline: Timeline, pending: [Arrival]) -> Arrival? {
+  proved require every it in pending {
+    has_cause(
+      timeline.rhythm, timeline.activations, timeline.activations.size, it.tier, it.at, it.source,
+    )
+  }
+
+  // It's the earliest of what's pending and what's due.
+  spec next = result?.at else timeline.rhythm.length.ms
+  claim every it in pending { result is not none and next <= it.at }
+  claim every tier: Tier {
+    not is_overdue(timeline.rhythm, timeline.activations, timeline.activations.size, tier, next)
+  }
+
+  claim if result is some(it) {
+    pending.has(it) or (it.source == :pacemaker and timeline.due(it.tier) == it.at)
+  }
+
   var candidates = List<Arrival>()
   candidates.extend(pending)
   for tier in Tier.all {
     if timeline.due(tier) is some(at) { candidates.push(Arrival { tier, at, source: :pacemaker }) }
   }
 
-  candidates.min_by(arrival => arrival.at * 4 + precedence(timeline, arrival))
+  prove every it in pending { candidates.has(it) }
+  prove every tier: Tier {
+    if timeline.due(tier) is some(at) { candidates.has(Arrival { tier, at, source: :pacemaker }) }
+  }
+
+  first = candidates.min_by(arrival => (arrival.at, precedence(timeline, arrival)))
+  prove every it in candidates { first is some(found) and found.at <= it.at }
+  first
 }
 
 // This settles a tie. A pacemaker comes last, so that anything else at that moment resets it.
 fn precedence(timeline: Timeline, arrival: Arrival) -> Int {
+  proved require if arrival.source is :conducted(parent) { 0 <= parent < timeline.activations.size }
+
   match arrival.source {
     :conducted(parent) => if timeline.activations[parent].tier == :ventricles { 1 } else { 0 }
     :placed(_) => 2
@@ -103,6 +135,21 @@ fn precedence(timeline: Timeline, arrival: Arrival) -> Int {
 
 // An impulse goes on to each neighboring tier, apart from the one that it came from.
 fn onward(timeline: Timeline, index: Int) -> List<Arrival> {
+  proved require 0 <= index < timeline.activations.size
+
+  spec at = timeline.activations[index].crossed
+  claim every it in result {
+    it.at == at
+      and it.source == :conducted(index)
+      and leads_to(timeline.activations, index, it.tier)
+  }
+
+  claim every tier: Tier {
+    if leads_to(timeline.activations, index, tier) {
+      result.has(Arrival { tier, at, source: :conducted(index) })
+    }
+  }
+
   activation = timeline.activations[index]
   var arrivals = List<Arrival>()
   for tier in Tier.all {

@@ -83,6 +83,18 @@ pub spec fn is_overdue(
   }
 }
 
+// How much of the strip is left after each tier's latest recovery. Every activation uses some up.
+pub spec fn time_left(timeline: Timeline) -> Int {
+  time_left_on(timeline, :atria)
+    + time_left_on(timeline, :junction)
+    + time_left_on(timeline, :ventricles)
+}
+
+spec fn time_left_on(timeline: Timeline, tier: Tier) -> Int {
+  latest = previous(timeline.activations, timeline.activations.size, tier)
+  max(timeline.rhythm.length.ms - (latest?.recovered else 0), 0)
+}
+
 // Whether the gate stops an impulse on its way from one tier to another.
 pub spec fn is_gated(rhythm: Rhythm, from: Tier, to: Tier) -> Bool {
   (from == :atria and rhythm.gate == :closed) or (to == :atria and rhythm.gate != :both_ways)

@@ -2,6 +2,7 @@
 // this file can add to a timeline, and everything that's drawn is drawn from one.
 import ./laws {
   crossing_time, has_cause, is_answered, is_gated, is_justified, is_overdue, recovery_set,
+  time_left,
 }
 import ./rhythm { Gate, Rhythm, Tier, Trim }
 
@@ -46,6 +47,10 @@ pub type Timeline {
       and 0 <= it.origin <= j
       and it.origin == if it.source is :conducted(parent) { @activations[parent].origin } else { j }
   }
+  // Every activation begins on the strip, and is over within 2.3 s.
+  claim every it in @activations {
+    it.start < @rhythm.length.ms and it.recovered < it.start + 2300
+  }
   // No impulse activates tissue that is still recovering.
   claim every j, later in @activations {
     every i in 0..j {
@@ -76,12 +81,14 @@ pub type Timeline {
   claim every it in @activations {
     if it.source is :conducted(parent) { not is_gated(@rhythm, @activations[parent].tier, it.tier) }
   }
-  // Every stall has a cause too, and nothing stalls without a reason.
+  // Every stall is on the strip and has a cause too, and nothing stalls without a reason.
   claim every stall in @stalls {
     has_cause(
       @rhythm, @activations, @activations.size, stall.arrival.tier, stall.arrival.at,
       stall.arrival.source,
-    ) and is_justified(@rhythm, @activations, stall)
+    )
+      and is_justified(@rhythm, @activations, stall)
+      and stall.arrival.at < @rhythm.length.ms
   }
   // A pacemaker never stalls. Any other arrival stalls at most once, and not if it also passed.
   claim every j, stall in @stalls {
@@ -101,6 +108,11 @@ fn Timeline.latest(self, tier: Tier) -> Int? {
 // When a tier's pacemaker will fire, unless something activates the tier first. The wait is counted
 // from the start of the last activation, and the pacemaker also holds back until that has worn off.
 pub fn Timeline.due(self, tier: Tier) -> Int? {
+  claim every at: Int {
+    is_overdue(@rhythm, @activations, @activations.size, tier, at)
+      == (result is some(due) and at > due)
+  }
+
   track = @rhythm.tracks.of(tier)
   if not track.has_pacemaker { return none }
   last = @activations[@latest(tier) else return track.wait]
@@ -112,12 +124,40 @@ pub fn Timeline.receive(edit self, arrival: Arrival) -> Bool {
   proved require has_cause(
     @rhythm, @activations, @activations.size, arrival.tier, arrival.at, arrival.source,
   )
+  proved require arrival.at < @rhythm.length.ms
   proved require every it in @activations { it.start <= arrival.at }
   proved require not is_overdue(@rhythm, @activations, @activations.size, arrival.tier, arrival.at)
   proved require if arrival.source == :pacemaker {
     @due(arrival.tier) == arrival.at
   } else {
     not is_answered(self, arrival.tier, arrival.source)
+  }
+
+  // It answers this arrival and no other, and leaves the earlier activations as they were.
+  spec count = old @activations.size
+  claim identical(@rhythm, old @rhythm)
+  claim @activations.size == count + Int(result)
+  claim every i in 0..count { @activations[i] == (old @activations)[i] }
+  claim if result { @activations[count].start == arrival.at } else { arrival.source != :pacemaker }
+  claim every tier: Tier {
+    every source: Source {
+      is_answered(self, tier, source)
+        == (is_answered(old self, tier, source)
+          or (tier == arrival.tier and source == arrival.source))
+    }
+  }
+
+  // It makes no pacemaker overdue, and an activation uses up some of the strip.
+  claim every tier: Tier {
+    if is_overdue(@rhythm, @activations, @activations.size, tier, arrival.at) {
+      is_overdue(@rhythm, old @activations, count, tier, arrival.at)
+    }
+  }
+
+  claim if result {
+    time_left(self) < time_left(old self)
+  } else {
+    time_left(self) == time_left(old self)
   }
 
   if @obstacle_to(arrival) is some(obstacle) {
@@ -145,6 +185,10 @@ table is_shut(gate: Gate, from: Tier, to: Tier) -> Bool {
 }
 
 fn Timeline.activation_by(self, arrival: Arrival) -> Activation {
+  proved require 0 <= arrival.at < @rhythm.length.ms
+  proved require if arrival.source is :conducted(parent) { 0 <= parent < @activations.size }
+  proved require if arrival.source is :placed(index) { 0 <= index < @rhythm.impulses.size }
+
   Arrival { tier, at, source } = arrival
   origin = if source is :conducted(parent) {
     @activations[parent].origin
@@ -163,11 +207,15 @@ fn Timeline.activation_by(self, arrival: Arrival) -> Activation {
 
 // Only a placed impulse has trims of its own.
 fn trim_for(rhythm: Rhythm, first_source: Source, tier: Tier) -> Trim {
+  proved require if first_source is :placed(index) { 0 <= index < rhythm.impulses.size }
+
   if first_source is :placed(index) { rhythm.impulses[index].trims.of(tier) } else { Trim {} }
 }
 
 // The less that tissue has rested, the slower it conducts. That's what makes a Wenckebach rhythm.
 fn Timeline.slowing(self, tier: Tier, at: Int) -> Int {
+  proved require 0 <= at < @rhythm.length.ms
+
   rest = at - @activations[@latest(tier) else return 0].recovered
   @rhythm.tracks.of(tier).slowing * max(full_rest - rest, 0) / full_rest
 }
