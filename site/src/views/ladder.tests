@@ -1,6 +1,9 @@
 import test_tabs { BrowserTab, css }
 import ../reading { open_with }
+import ../rules/conduction { conduct }
+import ../rules/examples { examples }
 import ../rules/rhythm { Impulse, Rhythm }
+import ../rules/timeline { Source, Timeline }
 
 with test_tabs
 
@@ -11,14 +14,18 @@ fn open_only(impulses: List<Impulse>) -> BrowserTab {
   open_with(rhythm)
 }
 
-// How far down the ladder the start and the end of a line are. The rails are at 20, 74, 158
-// and 212.
+const rails = [20, 74, 158, 212]
+
+// An attribute that's a percentage, as that part of `whole`.
+fn part_of(tab: BrowserTab, selector: Str, name: Str, whole: Int) -> Int {
+  percent =
+    tab.attribute(css(selector), name)?.strip_suffix("%")?.to_float() else panic("no {name}")
+  (percent * F64(whole) / 100.0).round().to_int_clamped()
+}
+
+// How far down the ladder the start and the end of a line are.
 fn course(tab: BrowserTab, selector: Str) -> List<Int> {
-  ["y1", "y2"].map(name => {
-    percent =
-      tab.attribute(css(selector), name)?.strip_suffix("%")?.to_float() else panic("no {name}")
-    (percent * 2.32).round().to_int_clamped()
-  })
+  ["y1", "y2"].map(name => part_of(tab, selector, name, 232))
 }
 
 test "a line runs away from the track where its impulse began" {
@@ -41,4 +48,134 @@ test "two impulses that meet head on each stall just inside the other's track" {
   top = tab.bounding_box(css(".ladder .tick:first-of-type")).y - 20.0
   expect (tab.bounding_box(css(".atria .stall .bar")).y - top).round() == 158.0 + 15.0
   expect (tab.bounding_box(css(".ventricles .stall .bar")).y - top).round() == 158.0 - 15.0
+}
+
+test "each track's name stands beside it" {
+  tab = open_only([])
+  top = tab.bounding_box(css(".ladder")).y
+  expect tab.texts(css(".tier-name span")) == ["Upper chambers", "Junction", "Lower chambers"]
+  expect tab.bounding_boxes(css(".tier-name")).map(it => (it.y + it.height / 2.0 - top).round())
+    == [47.0, 116.0, 185.0]
+}
+
+// Each mark is a list of a time and a depth in pixels. A line then has those of its other end, and
+// the hatching of a recovery has its width and its height.
+data Marks {
+  origins: List<List<Int>> = [],
+  lines: List<List<Int>> = [],
+  stalls: List<List<Int>> = [],
+  hatching: List<List<Int>> = [],
+}
+
+fn Marks.in_order(self) -> Marks {
+  Marks {
+    origins: @origins.sorted(),
+    lines: @lines.sorted(),
+    stalls: @stalls.sorted(),
+    hatching: @hatching.sorted(),
+  }
+}
+
+// A selector for each child of `parent` that has this class.
+fn children(tab: BrowserTab, parent: Str, class: Str) -> List<Text> {
+  count = tab.count(css("{parent} > .{class}"))
+  List.filled_by(count, i => "{parent} > :nth-child({i + 1} of .{class})")
+}
+
+fn marks_drawn(tab: BrowserTab, length: Int) -> Marks {
+  var marks = Marks {}
+  for origin in children(tab, ".ladder", "origin") {
+    marks.origins.push(read_mark(tab, origin, ["x", "y"], length))
+  }
+
+  for journey in children(tab, ".ladder > svg", "journey") {
+    for line in children(tab, journey, "crossing") {
+      marks.lines.push(read_mark(tab, line, ["x1", "y1", "x2", "y2"], length))
+    }
+
+    for stall in children(tab, journey, "stall") {
+      marks.stalls.push(read_mark(tab, stall, ["x", "y"], length))
+    }
+  }
+
+  for hatching in children(tab, ".ladder > svg", "recovery") {
+    marks.hatching.push(read_mark(tab, hatching, ["x", "y", "width", "height"], length))
+  }
+
+  marks.in_order()
+}
+
+// The attributes go across and down by turns.
+fn read_mark(tab: BrowserTab, selector: Str, names: [Str], length: Int) -> List<Int> {
+  List.filled_by(names.size, i => part_of(tab, selector, names[i], [length, 232][i % 2]))
+}
+
+// An impulse comes in at the rail that it shares with the track before. One that starts in a track
+// does so at the top of the ladder, the middle or the bottom.
+fn way_in(timeline: Timeline, tier: Tier, source: Source) -> Int {
+  :conducted(parent) = source else return [20, 116, 212][Int(tier)]
+  rails[max(Int(tier), Int(timeline.activations[parent].tier))]
+}
+
+// This is worked out from the timeline alone, without its journeys or the page's geometry.
+fn marks_wanted(timeline: Timeline) -> Marks {
+  var marks = Marks {}
+  for it in timeline.activations {
+    (top, bottom) = (rails[Int(it.tier)], rails[Int(it.tier) + 1])
+    from = way_in(timeline, it.tier, it.source)
+    if it.source is not :conducted(_) { marks.origins.push([it.start, from]) }
+    for to in [top, bottom] {
+      if to != from { marks.lines.push([it.start, from, it.crossed, to]) }
+    }
+
+    marks.hatching.push([it.start, top, it.recovered - it.start, bottom - top])
+  }
+
+  for stall in timeline.stalls {
+    (tier, at, source) = (stall.arrival.tier, stall.arrival.at, stall.arrival.source)
+    mark: List<Int> = [at, way_in(timeline, tier, source)]
+    if source is :conducted(_) { marks.stalls.push(mark) } else { marks.origins.push(mark) }
+  }
+
+  marks.in_order()
+}
+
+// This has what the examples lack: impulses that stall where they start or in the lower chambers,
+// one that starts in the junction, a ventricular backup, and one that runs off the end.
+fn odd_beats() -> Rhythm {
+  places: List<(Tier, Int)> = [
+    (:junction, 0), (:junction, 100), (:ventricles, 200), (:atria, 900), (:junction, 400),
+    (:atria, 9950),
+  ]
+  impulses = places.map(((tier, at)) => Impulse { tier, at })
+  var rhythm = Rhythm { length: :ten, gate: :closed, impulses }
+  rhythm.tracks.junction.has_pacemaker = false
+  rhythm.tracks.ventricles.recovery = 600
+  rhythm
+}
+
+test "the ladder has each of a timeline's marks in its place, and no others, on both screens" {
+  set_time_limit(120s)
+  rhythms = examples + [odd_beats()]
+  rhythm = rhythms[each(0..rhythms.size)]
+  wanted = marks_wanted(conduct(rhythm))
+  tab = open_with(rhythm)
+  expect marks_drawn(tab, rhythm.length.ms) == wanted
+  tab.click("Handout")
+  tab.click("With explanation")
+  expect marks_drawn(tab, rhythm.length.ms) == wanted
+}
+
+test "any rhythm has as many marks as its timeline, and a marker and a row for each impulse" (
+  rhythm: Rhythm,
+) {
+  set_time_limit(120s)
+  wanted = marks_wanted(conduct(rhythm))
+  tab = open_with(rhythm)
+  for (selector, marks) in [
+    (".crossing", wanted.lines), (".stall", wanted.stalls), (".recovery", wanted.hatching),
+    (".origin", wanted.origins), (".marker", wanted.origins), (".story", wanted.origins),
+  ] {
+    expect tab.count(css(selector)) == marks.size
+  }
 }
