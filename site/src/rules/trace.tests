@@ -24,6 +24,7 @@ test "a conducted QRS looks wide from 120 ms on" {
   expect waves(conduct(rhythm))[1].shape == :narrow_qrs
   rhythm.tracks.ventricles.delay = 120
   expect waves(conduct(rhythm))[1].shape == :wide_qrs
+  expect waves(conduct(rhythm))[2].shape == :inverted_t
 }
 
 test "each wave points the way that it does in lead II" {

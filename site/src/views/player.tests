@@ -1,5 +1,6 @@
 import test_tabs { BrowserTab, css, open_tab, wait }
-import ../reading { ends, open_healthy, starts }
+import ../reading { ends, open_healthy, open_with, starts }
+import ../rules/rhythm { Impulse, Rhythm, Tier }
 
 with test_tabs
 
@@ -32,6 +33,19 @@ test "the heart shows a ventricular impulse climbing, and the stalls that follow
   expect tab.attribute(css(".spark"), "cy") == "135" and tab.count(css(".barrier")) == 0
   expect phases_at(tab, 4740) == ["Recovering", "Recovering · stall", "Ready"]
   expect tab.count(css(".barrier.at-junction")) == 1
+}
+
+test "the heart shows a stall for a moment, in the tier where it happens" {
+  // At 1000 ms, all three tiers are busy with the first sinus beat.
+  for tier in Tier.all {
+    tab = open_with(Rhythm { impulses: [Impulse { tier, at: 1000 }] })
+    for (time, is_shown) in [(990, false), (1000, true), (1150, true), (1160, false)] {
+      expect phases_at(tab, time).map(it => it.ends_with("stall"))
+        == Tier.all.map(other => is_shown and other == tier)
+      expect tab.count(css(".barrier")) == Int(is_shown)
+      expect tab.count(css(".barrier.at-{tier.name}")) == Int(is_shown)
+    }
+  }
 }
 
 test "playing keeps to the chosen speed, pauses, and starts over at the end" {

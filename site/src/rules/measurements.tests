@@ -1,0 +1,53 @@
+// The answer sheet has to agree with a student who measures the waves themselves.
+import ./conduction { conduct }
+import ./journeys { find_journeys }
+import ./rhythm { Rhythm }
+import ./trace { Wave, waves }
+
+fn readings(rhythm: Rhythm) -> List<Text> {
+  timeline = conduct(rhythm)
+  measure(timeline, find_journeys(timeline)).map(it => it.reading)
+}
+
+fn counted_rate(drawn: [Wave]) -> Text {
+  if drawn.size < 2 { return "–" }
+  span = drawn[drawn.size - 1].from - drawn[0].from
+  "{(60_000.0 * F64(drawn.size - 1) / F64(span)).round().to_int_clamped()}/min"
+}
+
+fn range_of(times: [Int]) -> Text {
+  if times.is_empty() { return "–" }
+  sorted = times.sorted()
+  (least, most) = (sorted[0], sorted[sorted.size - 1])
+  if least < most { "{least}–{most} ms" } else { "{least} ms" }
+}
+
+test "every figure is the one that the trace's waves give" (rhythm: Rhythm) {
+  drawn = waves(conduct(rhythm))
+  atrial =
+    drawn.filter(it => it.shape is :sinus_p | :ectopic_p | :inverted_p | :flutter | :fibrillation)
+  beats = drawn.filter(it => it.shape is :narrow_qrs | :wide_qrs | :ventricular_qrs)
+  var pr_intervals = List<Int>(), rr_intervals = List<Int>()
+  for i, beat in beats {
+    if i > 0 { rr_intervals.push(beat.from - beats[i - 1].from) }
+    for wave in atrial {
+      if wave.origin == beat.origin and wave.shape is :sinus_p | :ectopic_p {
+        pr_intervals.push(beat.from - wave.from)
+      }
+    }
+  }
+
+  expect readings(rhythm) == [
+    counted_rate(atrial),
+    counted_rate(beats),
+    range_of(pr_intervals),
+    range_of(beats.map(it => it.to - it.from)),
+    range_of(rr_intervals),
+  ]
+}
+
+test "a P wave from below counts toward the atrial rate, and has no PR interval" {
+  var rhythm = Rhythm {}
+  rhythm.tracks.atria.has_pacemaker = false
+  expect readings(rhythm) == ["43/min", "43/min", "–", "80 ms", "1400 ms"]
+}
