@@ -32,7 +32,9 @@ pub data Spell { from: Int, to: Int, did_fire: Bool }
 pub fn spells(timeline: Timeline, tier: Tier) -> List<Spell> {
   // A lane marks each beat that its pacemaker fired and no other, and only after a full wait.
   claim result.filter(it => it.did_fire).map(it => it.to)
-    == timeline.activations.filter(it => it.tier == tier and it.source == :pacemaker).map(it => it.start)
+    == timeline.activations
+      .filter(it => it.tier == tier and it.source == :pacemaker)
+      .map(it => it.start)
   claim every it in result {
     if it.did_fire { it.to - it.from >= timeline.rhythm.tracks.of(tier).wait }
   }

@@ -14,8 +14,14 @@ import ./slider { Slider }
 
 type Gap = Int where 100 <= it <= 5000, "Give a gap from 100 to 5000 ms."
 
+// It can't be used during a drag, when it may show an impulse that hasn't been added yet.
 pub view Inspector() {
-  <section class="panel inspector" aria-label="Selected impulse" tabindex="-1">
+  <section
+    class="panel inspector"
+    aria-label="Selected impulse"
+    tabindex="-1"
+    inert={editor.is_dragging}
+  >
     if editor.selected is some(journey) { <Selected journey={journey}/> } else { <Welcome/> }
   </section>
 }

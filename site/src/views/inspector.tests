@@ -146,3 +146,20 @@ test "Repeat says so when the rhythm fills up before the strip ends" {
   expect tab.is_visible("A rhythm can have at most 120 placed impulses.")
   expect stored_rhythm(tab).impulses[119..] == [Impulse { tier: :atria, at: 1700 }]
 }
+
+test "a second finger can't use the controls of an impulse that's still being dragged in" {
+  tab = open_with(Rhythm {})
+  tab.resize(1280, 1200)
+  tab.finger_down(css("#ladder"), tab.bounding_box(css("#ladder")).width / 20.0, 116.0)
+  (side, slider) = (tab.bounding_box(css("aside")), tab.bounding_boxes(css(".inspector input"))[0])
+  (x, y) = (slider.x + slider.width / 2.0 - side.x, slider.y + slider.height / 2.0 - side.y)
+  tab.finger_down(css("aside"), x, y, finger: 2)
+  tab.finger_up(finger: 2)
+  tab.finger_up()
+  expect stored_rhythm(tab).impulses == [Impulse { tier: :junction, at: 300 }]
+
+  // Once it's dropped, the same touch moves it to the middle of the strip.
+  tab.finger_down(css("aside"), x, y)
+  tab.finger_up()
+  expect stored_rhythm(tab).impulses == [Impulse { tier: :junction, at: 3000 }]
+}
