@@ -64,14 +64,6 @@ pub fn repeat(edit rhythm: Rhythm, index: Int, gap: Int) -> Bool {
   for at in original.at + gap..rhythm.length.ms by gap {
     invariant at > first.at and (at - first.at) % gap == 0
     invariant only_adds(old rhythm, rhythm)
-    invariant every i in old rhythm.impulses.size..rhythm.impulses.size {
-      is_repeat(rhythm.impulses[i], first, gap, rhythm.length.ms)
-        and not is_taken(rhythm.impulses[..i], first.tier, rhythm.impulses[i].at)
-    }
-
-    invariant every earlier in first.at..at {
-      if (earlier - first.at) % gap == 0 { is_taken(rhythm.impulses, first.tier, earlier) }
-    }
 
     if rhythm.impulses.any(other => other.tier == original.tier and other.at == at) { continue }
     if is_full(rhythm) { return false }

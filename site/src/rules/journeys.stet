@@ -49,6 +49,7 @@ pub fn find_journeys(timeline: Timeline) -> List<Journey> {
     journey.activations == timeline.activations.filter(it => it.origin == journey.origin)
   }
 
+  // Each has the track, the time, the key and the stalls of its own origin.
   claim every journey in result { starts_truly(timeline, journey) }
   claim every journey in result {
     if journey.origin is some(origin) { journey.stalls == stalls_on_the_way(timeline, origin) }
@@ -104,6 +105,7 @@ pub fn find_journeys(timeline: Timeline) -> List<Journey> {
       if it.source is :placed(placed) { has_key(found, :placed(placed)) }
     }
 
+    // The placed impulses that got started are in already, and this loop adds those that didn't.
     invariant every it in timeline.stalls[..position] {
       if it.arrival.source is :placed(placed) { has_key(found, :placed(placed)) }
     }
