@@ -41,37 +41,76 @@ lasts 6, 8 or 10 seconds, and has up to 120 placed impulses.
 
 ## The rules, and what's proved
 
-These are proved for every rhythm, about the timeline that the page draws from.
+These are proved for every rhythm, about the timeline that the page draws from. Working it out
+always ends, without a panic.
 
 1. **No impulse activates tissue that is still recovering.** Each recovery period lasts just as long
-   as the teacher set, for the track or for that impulse.
+   as the teacher set, for the track or for that impulse. So does each delay, plus the track's
+   slowing when it's tired, and 70 ms in the lower chambers for an impulse that starts there.
 2. **Every beat leads back to exactly one originating impulse,** which was placed there or fired by
-   a pacemaker that's switched on. One impulse never activates a track twice. Each activation is
-   listed under exactly one impulse, and the trace is made from one QRS for each activation of the
-   lower chambers and one atrial wave for each of the upper ones, with no others.
+   a pacemaker that's switched on. One impulse never activates a track twice.
 3. **A backup beat fires only after its full waiting time has passed without another activation**
-   of its track. The same goes for the sinus node.
+   of its track. It fires as soon as that has passed and the track has recovered. The same goes for
+   the sinus node.
 4. **No impulse is lost.** Until the strip ends, each one that's placed or handed on either
-   activates its track or stalls. It stalls only at busy tissue or a shut gate, and never passes a
-   shut gate.
+   activates its track or stalls, once. It stalls only at busy tissue or a shut gate, and never
+   passes a shut gate.
 
-The rest is only tested.
+These are proved about the lists that the views are given, and about the edits. They cover the calls
+that return: that these never panic is only tested.
 
-- The length of each delay, who wins a tie, and that a pacemaker fires as soon as it may. These are
-  compared, on generated rhythms, with a plain model that looks at every millisecond.
-- That working out a timeline always ends, without a panic.
-- Turning the timeline into the lines and curves on the screen, the T waves, the heart, the
-  measurements and the wording of the explanation. Page tests read these back.
-- Editing, Undo, saving, files and the handout.
+5. **The list of impulses behind the ladder and the table matches the timeline.** Each entry has the
+   track, time, activations and stalls of its own impulse, and a key that no other has. They're in
+   the order of time, and each activation is under exactly one. Each impulse that's placed on the
+   strip is listed just once, where it was placed, and one that's past the end isn't listed.
+6. **The trace has a wave for each thing that the chambers do, and no others.** An activation of the
+   lower chambers gives one QRS that's just as wide as the crossing, and one T wave that ends with
+   the recovery. One of the upper chambers gives one atrial wave. That's as wide as the crossing
+   too, except that a flutter wave lasts until the next is due, and a fibrillation wave until
+   recovery ends.
+7. **A pacemaker's lane marks just the beats that it fired,** each after a full wait.
+8. **Placing, moving, trimming and repeating change only what was taken hold of.** A click or a drag
+   lands on the nearest 10 ms within the limits. Trimming a placed impulse changes one of its own
+   settings, and trimming a pacemaker's beat changes one of its track's. Placing and repeating only
+   add impulses, and Repeat fills each of its times that's free, unless the rhythm gets full.
 
-The beep and the browser's print dialog have no tests.
+## What's only tested
+
+No proof says what a view draws, or which edit a control asks for. Page tests check these rules.
+
+- **The trace, the seconds, the ladder, the lanes and the pointer share one time axis,** on strips of
+  6, 8 and 10 seconds, in the editor and on the handout. Each mark on the ladder is compared with
+  the timeline for every example, and the marks are counted for generated rhythms.
+- **The paper can be measured.** A small square is 40 ms by 0.1 mV and a large one is 200 ms, and at
+  true size a small one is 1 mm. A QRS measures what the answer sheet says.
+- **Without its explanation, the sheet depends only on the trace and its length.** Its words and the
+  number of its marks are checked for generated rhythms, and two rhythms with the same trace are
+  compared as they're laid out for print.
+- **Each picture in the library is the trace that its rhythm opens with.**
+- **A control or a drag changes only the selected impulse, or its own track.** The selected
+  impulse's controls can't be used during a drag.
+
+These are only tested too.
+
+- Who wins a tie. All of conduction is compared, on generated rhythms, with a plain model that looks
+  at every millisecond.
+- The curve of each wave, where a T wave begins and which way it points, and adding the waves up
+  into a line.
+- The measurements, which are compared with those of the waves on generated rhythms.
+- The name of each kind of impulse, the wording of the explanation, and the heart.
+- Deleting, the other settings, Undo, saving and files.
+
+A rhythm's limits are checked at run time, whenever one is read from storage or a file.
+
+Colors, the beep and the browser's print dialog have no tests.
 
     stet prove --thorough && stet test --thorough --scripts
 
 ## The code
 
 - site/src/rules has plain functions. Start at timeline.stet, whose claims are the three rules of the
-  brief, and conduction.stet, which runs a rhythm.
+  brief, and conduction.stet, which runs a rhythm. laws.stet, journey_laws.stet and edit_laws.stet
+  have the words in which the claims are stated.
 - site/src/state has the vars, and site/src/views has the views, each beside its styles and tests.
 
 The page uses Stet's look, data table, undo, dialogs, toasts, tabs, tooltips, shortcuts, uploads and
