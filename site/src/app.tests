@@ -48,7 +48,7 @@ test "both screens fit a phone, where the strip scrolls to keep up with the play
 
 test "a saved rhythm that breaks a limit is set aside, and the page still opens" {
   tab = open_tab("/")
-  tab.store(:local, "rhythm", `{"impulses":[{"tier":"atria","at":-1}]}`)
+  tab.store(:unsent, "rhythm", `{"impulses":[{"tier":"atria","at":-1}]}`)
   tab.reload()
   expect tab.value("Title") == "Two early beats"
 }

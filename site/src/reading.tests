@@ -1,12 +1,12 @@
 // Helpers that open the page, and read its drawings back as times in milliseconds.
 import json
-import test_tabs { BrowserTab, css, open_blank_tab }
+import test_tabs { BrowserTab, css, open_tab }
 import ./rules/rhythm { Rhythm }
 
 pub fn open_with(rhythm: Rhythm) -> BrowserTab {
-  tab = open_blank_tab()
-  tab.store(:local, "rhythm", json.encode(rhythm))
-  tab.visit("/")
+  tab = open_tab("/")
+  tab.store(:unsent, "rhythm", json.encode(rhythm))
+  tab.reload()
   tab
 }
 
@@ -15,7 +15,7 @@ pub fn open_healthy() -> BrowserTab { open_with(Rhythm {}) }
 
 // The rhythm that's being edited, as the browser has it stored.
 pub fn stored_rhythm(tab: BrowserTab) -> Rhythm {
-  json.decode<Rhythm>(tab.stored(:local, "rhythm") else panic("no rhythm is stored"))
+  json.decode<Rhythm>(tab.stored(:unsent, "rhythm") else panic("no rhythm is stored"))
 }
 
 // The time at some part of the way across each element that matches, as Chromium has laid it out.

@@ -8,8 +8,13 @@ import ../rules/examples
 import ../rules/journeys { Key, find_journeys }
 import ../rules/rhythm { Rhythm, most_impulses }
 
-// If another tab changes the rhythm, undoing a step here would erase that tab's work.
-live saved = storage.slot("rhythm", examples.early_beats(), on.outside_change: forget_steps())
+// Older builds kept the rhythm here. It's only read, and stands in until the first change.
+live inherited = storage.slot("rhythm", examples.early_beats())
+
+// This area outlasts a crash. If another tab changes the rhythm, undoing a step here would erase
+// that tab's work.
+live saved =
+  storage.slot("rhythm", @inherited.value, area: :unsent, on.outside_change: forget_steps())
 
 var history = undo.History<Rhythm>.new(max_steps: 200)
 

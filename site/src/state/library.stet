@@ -16,7 +16,11 @@ const most_file_bytes = 1_000_000
 data Shelf { rhythms: List<Rhythm> = [] }
 Shelf is Json
 
-live shelf = storage.slot("library", Shelf {})
+// Older builds kept the library here. It's only read, and stands in until the first change.
+live inherited = storage.slot("library", Shelf {})
+
+// This area outlasts a crash.
+live shelf = storage.slot("library", @inherited.value, area: :unsent)
 
 pub var is_open = false
 pub live rhythms = @shelf.value.rhythms

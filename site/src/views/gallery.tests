@@ -1,4 +1,4 @@
-import test_tabs { BrowserTab, css, open_tab }
+import test_tabs { BrowserTab, css, open_blank_tab, open_tab }
 import ../reading { corners, open_healthy, open_with, peaks }
 import ../rules/examples { examples }
 import ../rules/rhythm { Impulse, Rhythm }
@@ -50,6 +50,27 @@ test "a saved rhythm outlasts a reload, and opens as it was" {
   tab.click("Library")
   tab.click("Open saved إحصار القلب")
   expect peaks(tab)[0] == 1116
+}
+
+test "what an older build stored is carried over, and stays deleted once it's deleted" {
+  tab = open_blank_tab()
+  tab.store(:local, "rhythm", `{"title":"Draft"}`)
+  tab.store(:local, "library", `{"rhythms":[{"title":"One"},{"title":"Two"}]}`)
+  tab.visit("/")
+  expect tab.value("Title") == "Draft" and saved_names(tab) == ["One", "Two"]
+  tab.type("Length", "8 s")
+  tab.click("Save")
+  tab.reload()
+  expect tab.value("Length") == "eight" and saved_names(tab) == ["Draft", "One", "Two"]
+
+  tab.click("Library")
+  for name in ["Draft", "One", "Two"] {
+    tab.click("Delete {name}")
+    tab.click(css("dialog.confirm .danger"))
+  }
+
+  tab.reload()
+  expect saved_names(tab).is_empty()
 }
 
 test "saving over a title asks first, and so does deleting" {

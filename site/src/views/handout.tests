@@ -64,7 +64,7 @@ test "no rhythm adds a word or a mark to the worksheet, or to the page's title" 
   set_time_limit(120s)
   tab = open_worksheet(Rhythm { length: rhythm.length })
   healthy = (tab.title(), tab.screen(), tab.count(css(".desk *")))
-  tab.store(:local, "rhythm", json.encode(rhythm))
+  tab.store(:unsent, "rhythm", json.encode(rhythm))
   expect tab.texts(css(".handout")) == [worksheet_words(rhythm.length)]
   expect (tab.title(), tab.screen(), tab.count(css(".desk *"))) == healthy
 

@@ -68,7 +68,7 @@ test "the handles of a sinus beat trim the track, even if the beat then stalls" 
 test "a drag is called off when another tab changes the rhythm" {
   tab = open_tab("/")
   pull(tab, 4300, 3500, 212.0)
-  tab.store(:local, "rhythm", `{"title":"Theirs"}`)
+  tab.store(:unsent, "rhythm", `{"title":"Theirs"}`)
   point_at_time(tab, 3000, 212.0)
   tab.pointer_up()
   expect tab.value("Title") == "Theirs" and tab.count(css(".placed")) == 0
