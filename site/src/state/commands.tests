@@ -35,6 +35,14 @@ test "a held arrow carries a beat past its neighbor, as one step to undo" {
   expect tab.is_visible("3. Atrial ectopic at 2120 ms") and tab.is_disabled("Undo")
 }
 
+test "a held letter places just one impulse" {
+  tab = open_healthy()
+  tab.key_down("v")
+  for _ in 0..3 { tab.key_repeat("v") }
+  tab.key_up("v")
+  expect tab.count(css(".placed")) == 1
+}
+
 test "Escape calls off a drag, and so does Undo" {
   tab = open_tab("/")
   for key in ["escape", "ctrl+z"] {
