@@ -88,3 +88,11 @@ pub fn drag(tab: BrowserTab, from: Int, to: Int, y: F64, length: Int = 6000) {
   pull(tab, from, to, y, length: length)
   tab.pointer_up()
 }
+
+// Holds keys such as "shift+left" until the last of them has repeated this many times.
+pub fn hold(tab: BrowserTab, keys: Str, repeats: Int) {
+  parts = keys.split('+').list()
+  for key in parts { tab.key_down(key) }
+  for _ in 0..repeats { tab.key_repeat(parts[parts.size - 1]) }
+  for key in reverse parts { tab.key_up(key) }
+}

@@ -1,5 +1,5 @@
-import test_tabs { css, open_tab, role }
-import ../reading { middles, open_healthy, point_at_time, pull }
+import test_tabs { BrowserTab, css, open_tab, role }
+import ../reading { hold, middles, open_healthy, point_at_time, pull }
 
 with test_tabs
 
@@ -37,10 +37,27 @@ test "a held arrow carries a beat past its neighbor, as one step to undo" {
 
 test "a held letter places just one impulse" {
   tab = open_healthy()
-  tab.key_down("v")
-  for _ in 0..3 { tab.key_repeat("v") }
-  tab.key_up("v")
+  hold(tab, "v", 3)
   expect tab.count(css(".placed")) == 1
+}
+
+// It has an impulse selected, two steps to undo and two to redo.
+fn open_mid_edit(browser: Str) -> BrowserTab {
+  tab = open_tab("/", browser: browser)
+  tab.press_in("3. Atrial ectopic at 2120 ms", "enter")
+  for key in ["right", "right", "right", "right", "ctrl+z", "ctrl+z"] { tab.press(key) }
+  tab
+}
+
+test "a held shortcut acts once, unless it moves an impulse, undoes or redoes" {
+  commands = editor_commands + ladder_commands
+  command = commands[each(0..commands.size)]
+  keys = command.keys.replace("mod", "ctrl")
+  (held, pressed) = (open_mid_edit("held"), open_mid_edit("pressed"))
+  hold(held, keys, 1)
+  pressed.press(keys)
+  if command.id is :earlier(_) | :later(_) | :undo | :redo { pressed.press(keys) }
+  expect held.screen() == pressed.screen()
 }
 
 test "Escape calls off a drag, and so does Undo" {
