@@ -54,7 +54,8 @@ pub fn close_help() { @shows_help = false }
 
 pub fn hear_page(event: KeyEvent) {
   commands = if screen.current == :editor { editor_commands[..] } else { page_commands[..] }
-  if @listener.press(in_latin(event), commands) is some(action) { run(action) }
+  action = @listener.press(in_latin(event), commands) else return
+  if not event.repeat or action is :undo | :redo { run(action) }
 }
 
 // With an Arabic keyboard layout, a letter's shortcut goes by where its key is.
