@@ -1,5 +1,5 @@
 import test_tabs { BrowserTab, css, open_blank_tab, open_tab }
-import ../reading { corners, open_healthy, open_with, peaks }
+import ../reading { corners, hold, open_healthy, open_with, peaks }
 import ../rules/examples { examples }
 import ../rules/rhythm { Impulse, Rhythm }
 
@@ -36,6 +36,20 @@ test "unsaved work isn't replaced without asking" {
   tab.click("New rhythm")
   tab.click("Leave it")
   expect tab.value("Title") == "" and tab.count(css(".placed")) == 0
+}
+
+test "work that was left unsaved can still be undone to after a long hold of a slider's arrow" {
+  set_time_limit(120s)
+  tab = open_tab("/")
+  tab.type("Title", "Lesson 4")
+  tab.click("Library")
+  tab.click("New rhythm")
+  tab.click("Leave it")
+  tab.focus("Upper chambers: Pacemaker waits")
+  hold(tab, "right", 200)
+  expect tab.value("Upper chambers: Pacemaker waits") == "2810"
+  while tab.is_enabled("Undo") and tab.value("Title") == "" { tab.click("Undo") }
+  expect tab.value("Title") == "Lesson 4"
 }
 
 test "a saved rhythm outlasts a reload, and opens as it was" {
