@@ -1,5 +1,5 @@
 import test_tabs { css, open_tab }
-import ../reading { open_healthy, peaks }
+import ../reading { hold, open_healthy, peaks }
 
 with test_tabs
 
@@ -61,6 +61,27 @@ test "one pull of a slider is one step to undo, and so is one spell of typing" {
   expect tab.value("Junction: Conduction delay") == "80" and tab.is_disabled("Undo")
   tab.click("Redo")
   expect tab.value("Junction: Conduction delay") == "400"
+}
+
+test "each hold of an arrow is one step to undo, on every slider that edits the rhythm" {
+  set_time_limit(120s)
+  tab = open_tab("/")
+  tab.press_in("3. Atrial ectopic at 2120 ms", "enter")
+  tab.focus("Playhead")
+  for _ in 0..tab.count(css("input[type=range]")) - 1 {
+    tab.press("tab")
+    while tab.count(css("input[type=range]:focus")) == 0 { tab.press("tab") }
+    slider = css("input:focus")
+    ms = tab.value(slider).to_int() else panic("a slider has no number")
+    hold(tab, "right", 2)
+    hold(tab, "right", 1)
+    for added in [50, 30, 0] {
+      expect tab.value(slider) == "{ms + added}"
+      tab.press("ctrl+z")
+    }
+  }
+
+  expect tab.is_focused("Lower chambers: Slowing when tired")
 }
 
 test "the rhythm outlasts a reload, and Undo can't erase another tab's work" {
