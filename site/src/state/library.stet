@@ -73,7 +73,7 @@ pub action open(rhythm: Rhythm) {
 
   if not @is_saved and not examples.has(editor.rhythm) and editor.rhythm != Rhythm {} {
     question = "Leave “{editor.rhythm.name()}” without saving?"
-    detail = "Undo can bring it back, but only until this page is closed or reloaded."
+    detail = "Undo can bring it back for a while, but not once this page is closed or reloaded."
     if not await dialog.confirm(question, detail: detail, accept: "Leave it") { return }
   }
 

@@ -1,4 +1,4 @@
-// A slider for a number of milliseconds. One pull of it is one step to undo.
+// A slider for a number of milliseconds. One pull of it, or one hold of a key, is one step to undo.
 import ../state/editor
 
 // `owner` completes the name for a screen reader, since several sliders share each label.
@@ -12,6 +12,14 @@ pub view Slider(
   is_disabled: Bool = false,
   on.slide: Int,
 ) {
+  // The browser reports a finished change at each repeat of a key.
+  var is_key_down = false
+
+  fn let_go() {
+    @is_key_down = false
+    editor.end_run()
+  }
+
   <label class="slider" class.disabled={is_disabled}>
     <span>{label}</span>
     <span class="reading">
@@ -28,7 +36,10 @@ pub view Slider(
       disabled={is_disabled}
       value={ms}
       on.input={on.slide(value.clamp(least, most))}
-      on.change={editor.end_run()}
+      on.change={if not @is_key_down { let_go() }}
+      on.keydown={@is_key_down = true}
+      on.keyup={let_go()}
+      on.blur={let_go()}
     />
   </label>
 }
