@@ -116,3 +116,4 @@ test "Delete and the arrows don't reach the old selection while a new impulse is
 expect in_latin(KeyEvent { key: "ش", code: "KeyA" }).key == "a"
 expect in_latin(KeyEvent { key: "q", code: "KeyA" }).key == "q"
 expect in_latin(KeyEvent { key: "Delete", code: "Delete" }).key == "Delete"
+expect in_latin(KeyEvent { key: "؟", code: "Slash", shift: true }).key == "?"
