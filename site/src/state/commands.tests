@@ -117,3 +117,16 @@ expect in_latin(KeyEvent { key: "ش", code: "KeyA" }).key == "a"
 expect in_latin(KeyEvent { key: "q", code: "KeyA" }).key == "q"
 expect in_latin(KeyEvent { key: "Delete", code: "Delete" }).key == "Delete"
 expect in_latin(KeyEvent { key: "؟", code: "Slash", shift: true }).key == "?"
+
+test "every shortcut that's a letter or a sign can be typed with an Arabic layout" {
+  // This is what the keys from A to Z type, and then the shifted slash.
+  var events = List<KeyEvent>()
+  for i, key in "ش لا ؤ ي ث ب ل ا ه ت ن م ة ى خ ح ض ق س ف ع ر ص ء غ ئ".split(' ').list() {
+    events.push(KeyEvent { key, code: "Key{Char(u8(65 + i))}" })
+  }
+
+  events.push(KeyEvent { key: "؟", code: "Slash", shift: true })
+  typed = events.map(event => in_latin(event).key)
+  keys = editor_commands.map(command => "{command.keys.cut_last('+').1 else command.keys}")
+  expect keys.filter(key => key.size == 1 and not typed.has(key)) == []
+}
