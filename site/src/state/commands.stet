@@ -58,8 +58,10 @@ pub fn hear_page(event: KeyEvent) {
   if not event.repeat or action is :undo | :redo { run(action) }
 }
 
-// With an Arabic keyboard layout, a letter's shortcut goes by where its key is.
+// With an Arabic keyboard layout, a letter's shortcut goes by where its key is. That layout has a
+// question mark of its own, too.
 fn in_latin(take event: KeyEvent) -> KeyEvent {
+  if event.key == "؟" { return KeyEvent { ..event, key: "?" } }
   letter = event.code.strip_prefix("Key") else return event
   if event.key.size == 1 { event } else { KeyEvent { ..event, key: letter.lower_ascii() } }
 }
