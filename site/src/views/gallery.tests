@@ -1,4 +1,4 @@
-import test_tabs { BrowserTab, css, open_blank_tab, open_tab }
+import test_tabs { BrowserTab, TabStorageArea, css, open_blank_tab, open_tab }
 import ../reading { corners, hold, open_healthy, open_with, peaks }
 import ../rules/examples { examples }
 import ../rules/rhythm { Impulse, Rhythm }
@@ -124,6 +124,28 @@ test "a save that the browser refuses isn't called saved" {
   tab.click("Save")
   tab.reload()
   expect saved_names(tab) == ["Untitled rhythm"]
+}
+
+test "nor is it passed off as saved in the library" {
+  tab = open_healthy()
+  tab.set_storage_full(true)
+  tab.click("Save")
+  tab.click("Dismiss")
+  tab.click("Library")
+  expect tab.texts(css(".gallery .alert")) == [
+    "The browser refused the latest changes to this list, so they'll be lost when the page is closed. Download what you want to keep.",
+  ]
+}
+
+test "a library that can't be read isn't passed off as empty" {
+  tab = open_tab("/")
+  area = each(TabStorageArea.unsent, :local)
+  tab.store(area, "library", `{"rhythms":[{"title":"Good"},{"length":"twelve"}]}`)
+  tab.reload()
+  tab.click("Library")
+  expect tab.texts(css(".gallery p")) == [
+    "The rhythms that were saved here can't be read. They may be from another version of this page. Saving one now starts a new list.",
+  ]
 }
 
 test "a downloaded rhythm opens in another browser, and any other file is refused" {
