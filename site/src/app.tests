@@ -51,6 +51,11 @@ test "a saved rhythm that breaks a limit is set aside, and the page still opens"
   tab.store(:unsent, "rhythm", `{"impulses":[{"tier":"atria","at":-1}]}`)
   tab.reload()
   expect tab.value("Title") == "Two early beats"
+  expect tab.texts(css(".timeline .alert")) == [
+    "The rhythm that was open here can't be read. It may be from another version of this page. A change to this one replaces it.",
+  ]
+  tab.type("Title", "Mine")
+  expect tab.count(css(".timeline .alert")) == 0
 }
 
 test "no session of random clicks and keys breaks the page" {

@@ -148,6 +148,47 @@ test "a library that can't be read isn't passed off as empty" {
   ]
 }
 
+type Chore = add | replace | delete
+
+test "whichever changes the browser refuses, the library warns just when a reload would alter it" {
+  set_time_limit(120s)
+  tab = open_tab("/")
+  for title in ["One", "Two"] {
+    tab.type("Title", title)
+    tab.click("Save")
+  }
+
+  for length in ["8 s", "10 s"] {
+    tab.set_storage_full(each(false, true))
+    chore = each(Chore.add, :replace, :delete)
+    if chore == :delete {
+      tab.click("Library")
+      tab.click(css(".saved li:first-child .delete"))
+      tab.click(css("dialog.confirm .danger"))
+      tab.click("Close")
+    } else {
+      tab.type(if chore == :add { "Title" } else { "Length" }, length)
+      tab.click("Save")
+      if tab.count(css("dialog.confirm")) > 0 { tab.click("Replace") }
+    }
+  }
+
+  tab.click("Library")
+  (listed, warns) = (saved_cards(tab), tab.count(css(".gallery .alert")) > 0)
+  tab.reload()
+  tab.click("Library")
+  expect warns == (saved_cards(tab) != listed)
+}
+
+// Each card's title, and the size of its picture, which gives its length.
+fn saved_cards(tab: BrowserTab) -> List<(Text, Text?)> {
+  titles = tab.texts(css(".saved b"))
+  List.filled_by(
+    titles.size,
+    i => (titles[i], tab.attribute(css(".saved li:nth-child({i + 1}) .thumbnail"), "viewBox")),
+  )
+}
+
 test "a downloaded rhythm opens in another browser, and any other file is refused" {
   tab = open_healthy()
   tab.type("Title", "Slow")
