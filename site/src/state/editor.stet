@@ -31,6 +31,7 @@ pub live rhythm = if @drag is some(drag) { dragged(@saved.value, drag) } else { 
 pub live length = @rhythm.length.ms
 pub live timeline = conduct(@rhythm)
 pub live journeys = find_journeys(@timeline)
+pub live is_unreadable = @saved.is_unreadable or (@saved.found is none and @inherited.is_unreadable)
 pub live is_dragging = @drag is not none
 
 // An impulse that's being dragged into place is selected from the start.

@@ -24,6 +24,8 @@ live shelf = storage.slot("library", @inherited.value, area: :unsent)
 
 pub var is_open = false
 pub live rhythms = @shelf.value.rhythms
+pub live is_unreadable = @shelf.is_unreadable or (@shelf.found is none and @inherited.is_unreadable)
+pub live was_refused = @shelf.has_failed
 pub live is_saved = @rhythms.has(editor.rhythm) and not @shelf.has_failed
 
 pub fn show() { @is_open = true }

@@ -25,7 +25,17 @@ pub view Gallery() {
       </button>
     </div>
     <h3>"Saved in this browser"</h3>
-    if library.rhythms.is_empty() { <p class="muted">"Rhythms that you save will be here."</p> }
+    if library.was_refused {
+      <p class="alert warning">
+        "The browser refused the latest changes to this list, so they'll be lost when the page is closed. Download what you want to keep."
+      </p>
+    } else if library.is_unreadable {
+      <p class="alert warning">
+        "The rhythms that were saved here can't be read. They may be from another version of this page. Saving one now starts a new list."
+      </p>
+    } else if library.rhythms.is_empty() {
+      <p class="muted">"Rhythms that you save will be here."</p>
+    }
     <ul class="cards saved" tabindex="-1">
       for i, rhythm in library.rhythms key i {
         <li>

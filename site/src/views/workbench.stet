@@ -56,6 +56,11 @@ pub view Workbench() {
           <Playhead/>
         </div>
       </div>
+      if editor.is_unreadable {
+        <p class="alert warning" role="status">
+          "The rhythm that was open here can't be read. It may be from another version of this page. A change to this one replaces it."
+        </p>
+      }
       if @hidden_count > 0 {
         <p class="alert warning" role="status">
           "Past the end of the strip: {@hidden_count.with_noun("placed impulse", "placed impulses")}. Lengthen it to see what you placed."
