@@ -2,7 +2,7 @@
 import test_tabs { BrowserTab, css }
 import ../reading { corners, ends, open_healthy, open_with, parse_points, starts }
 import ../rules/conduction { conduct }
-import ../rules/rhythm { Length, Rhythm }
+import ../rules/rhythm { Impulse, Length, Rhythm, Track }
 
 // Each straight line of a ruling, as it's written in the path, such as "40 0V1000".
 fn ruled_lines(tab: BrowserTab, selector: Str) -> List<Text> {
@@ -107,4 +107,15 @@ test "the line passes through the trace's height at every millisecond" (rhythm: 
   for time, microvolts in trace.samples(trace.waves(timeline), rhythm.length.ms) {
     expect (F64(heights[0] - heights[time]) - 0.4 * microvolts).abs() < 0.501
   }
+}
+
+fn points_off_the_paper(rhythm: Rhythm) -> Int {
+  parse_points(outline(conduct(rhythm))).count(point => not (0 <= point.1 <= 1000))
+}
+
+test "flutter that's reset from below, during a deep T wave, stays on the paper" {
+  var rhythm = Rhythm { impulses: [Impulse { tier: :ventricles, at: 90 }] }
+  rhythm.tracks.atria = Track { delay: 40, recovery: 40, wait: 260 }
+  rhythm.tracks.junction.delay = 140
+  expect points_off_the_paper(rhythm) == 0
 }
