@@ -81,6 +81,13 @@ pub fn waves(timeline: Timeline) -> List<Wave> {
   claim has_each_t_wave(result, timeline.activations)
   claim has_each_atrial_wave(result, timeline.rhythm, timeline.activations)
 
+  // The upper chambers are one piece of tissue, so each wave of theirs is over before the next.
+  claim every wave in result {
+    every it in timeline.activations {
+      if is_atrial(wave.shape) and it.tier == :atria { not (wave.from < it.start < wave.to) }
+    }
+  }
+
   // No wave is too thin to draw.
   claim every wave in result { 0 <= wave.from < wave.to }
 

@@ -119,3 +119,8 @@ test "flutter that's reset from below, during a deep T wave, stays on the paper"
   rhythm.tracks.junction.delay = 140
   expect points_off_the_paper(rhythm) == 0
 }
+
+test "any rhythm's trace stays on the paper" (rhythm: Rhythm) {
+  set_time_limit(120s)
+  expect points_off_the_paper(rhythm) == 0
+}
