@@ -39,12 +39,19 @@ spec fn qrs_shape(beat: Activation) -> Shape {
 }
 
 // The shape of an atrial wave, and when it ends. A P wave lasts for the crossing, a flutter wave
-// until the next is due, and a fibrillation wave until the tissue has recovered.
-spec fn atrial_form(rhythm: Rhythm, beat: Activation) -> (Shape, Int) {
+// until its pacemaker is due again or is reset, and a fibrillation wave until the tissue has
+// recovered.
+spec fn atrial_form(rhythm: Rhythm, beats: [Activation], beat: Activation) -> (Shape, Int) {
   wait = rhythm.tracks.atria.wait
+  due = beat.start + wait
+  reset = beats.first_where(it => it.tier == :atria and beat.start < it.start < due)
   match beat.source {
     :conducted(_) => (:inverted_p, beat.crossed)
-    :pacemaker => if wait > 260 { (:sinus_p, beat.crossed) } else { (:flutter, beat.start + wait) }
+    :pacemaker => if wait > 260 {
+      (:sinus_p, beat.crossed)
+    } else {
+      (:flutter, reset?.start else due)
+    }
     :placed(index) => match rhythm.impulses.get(index)?.focus {
       some(:sinus) => (:sinus_p, beat.crossed)
       some(:fibrillation) => (:fibrillation, beat.recovered)
@@ -68,18 +75,18 @@ spec fn has_each_t_wave(drawn: [Wave], beats: [Activation]) -> Bool {
     == beats.filter(it => it.tier == :ventricles).map(it => (it.recovered, it.origin))
 }
 
-// And there's an atrial wave for each activation of the upper chambers.
-spec fn has_each_atrial_wave(drawn: [Wave], rhythm: Rhythm, beats: [Activation]) -> Bool {
+// And there's an atrial wave for each activation of the upper chambers, among the first `count`.
+spec fn has_each_atrial_wave(drawn: [Wave], timeline: Timeline, count: Int) -> Bool {
   drawn.filter(it => is_atrial(it.shape)).map(it => (it.from, it.origin, (it.shape, it.to)))
-    == beats
+    == timeline.activations[..count]
       .filter(it => it.tier == :atria)
-      .map(it => (it.start, it.origin, atrial_form(rhythm, it)))
+      .map(it => (it.start, it.origin, atrial_form(timeline.rhythm, timeline.activations, it)))
 }
 
 pub fn waves(timeline: Timeline) -> List<Wave> {
   claim has_each_qrs(result, timeline.activations)
   claim has_each_t_wave(result, timeline.activations)
-  claim has_each_atrial_wave(result, timeline.rhythm, timeline.activations)
+  claim has_each_atrial_wave(result, timeline, timeline.activations.size)
 
   // The upper chambers are one piece of tissue, so each wave of theirs is over before the next.
   claim every wave in result {
@@ -95,7 +102,7 @@ pub fn waves(timeline: Timeline) -> List<Wave> {
   for index, activation in timeline.activations {
     invariant has_each_qrs(found, timeline.activations[..index])
     invariant has_each_t_wave(found, timeline.activations[..index])
-    invariant has_each_atrial_wave(found, timeline.rhythm, timeline.activations[..index])
+    invariant has_each_atrial_wave(found, timeline, index)
 
     match activation.tier {
       :atria => found.push(atrial_wave(timeline, activation))
@@ -115,10 +122,14 @@ fn atrial_wave(timeline: Timeline, activation: Activation) -> Wave {
   wave = Wave { shape: :inverted_p, from: start, to: crossed, origin }
   if source is :conducted(_) { return wave }
 
-  // Flutter and fibrillation leave no flat line between their waves.
+  // A wave of flutter or fibrillation outlasts its crossing, so that it can run into the next.
   match kind_of(timeline.rhythm, :atria, source) {
     :sinus => Wave { ..wave, shape: :sinus_p }
-    :flutter => Wave { ..wave, shape: :flutter, to: start + timeline.rhythm.tracks.atria.wait }
+    :flutter => {
+      due = start + timeline.rhythm.tracks.atria.wait
+      reset = timeline.activations.first_where(it => it.tier == :atria and start < it.start < due)
+      Wave { ..wave, shape: :flutter, to: reset?.start else due }
+    }
     :fibrillation => Wave { ..wave, shape: :fibrillation, to: recovered }
     else => Wave { ..wave, shape: :ectopic_p }
   }

@@ -1,5 +1,5 @@
 import ./conduction { conduct }
-import ./rhythm { Impulse, Rhythm, Tier }
+import ./rhythm { Impulse, Rhythm, Tier, Track }
 
 // The widest wave is one of fibrillation, which can last for 2.2 s.
 type Stretch = Int where 1 <= it <= 110
@@ -16,6 +16,13 @@ test "where an impulse starts decides the order and the shape of its waves" {
     == [(Shape.inverted_p, 180, 260), (Shape.narrow_qrs, 180, 260), (Shape.upright_t, 320, 540)]
   expect waves_of(:ventricles)
     == [(Shape.ventricular_qrs, 100, 250), (Shape.deep_t, 250, 530), (Shape.inverted_p, 330, 410)]
+}
+
+test "a flutter wave is cut short by an impulse that resets its pacemaker" {
+  var rhythm = Rhythm { impulses: [Impulse { tier: :atria, at: 550 }] }
+  rhythm.tracks.atria = Track { delay: 80, recovery: 40, wait: 200 }
+  expect waves(conduct(rhythm)).filter(it => it.shape == :flutter).map(it => (it.from, it.to))[..3]
+    == [(200, 400), (400, 550), (750, 950)]
 }
 
 test "a conducted QRS looks wide from 120 ms on" {
