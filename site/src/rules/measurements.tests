@@ -1,7 +1,7 @@
 // The answer sheet has to agree with a student who measures the waves themselves.
 import ./conduction { conduct }
 import ./journeys { find_journeys }
-import ./rhythm { Rhythm }
+import ./rhythm { Impulse, Rhythm }
 import ./trace { Wave, waves }
 
 fn readings(rhythm: Rhythm) -> List<Text> {
@@ -50,4 +50,11 @@ test "a P wave from below counts toward the atrial rate, and has no PR interval"
   var rhythm = Rhythm {}
   rhythm.tracks.atria.has_pacemaker = false
   expect readings(rhythm) == ["43/min", "43/min", "–", "80 ms", "1400 ms"]
+}
+
+test "a QRS that's cut off by the end of the strip has no width to measure" {
+  for (at, widths) in [(7850, "80–150 ms"), (7860, "80 ms"), (7990, "80 ms")] {
+    rhythm = Rhythm { length: :eight, impulses: [Impulse { tier: :ventricles, at }] }
+    expect readings(rhythm)[3] == widths
+  }
 }
