@@ -41,7 +41,7 @@ test "every figure is the one that the trace's waves give" (rhythm: Rhythm) {
     counted_rate(atrial),
     counted_rate(beats),
     range_of(pr_intervals),
-    range_of(beats.map(it => it.to - it.from)),
+    range_of(beats.filter(it => it.to <= rhythm.length.ms).map(it => it.to - it.from)),
     range_of(rr_intervals),
   ]
 }
