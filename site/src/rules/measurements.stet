@@ -9,11 +9,14 @@ const nothing = "–"
 
 pub fn measure(timeline: Timeline, journeys: [Journey]) -> List<Measurement> {
   beats = activations_of(timeline, :ventricles)
+
+  // The end of the strip may cut off the last QRS, whose width then can't be measured.
+  whole = beats.filter(it => it.crossed <= timeline.rhythm.length.ms)
   [
     Measurement { name: "Atrial rate", reading: rate(activations_of(timeline, :atria)) },
     Measurement { name: "Ventricular rate", reading: rate(beats) },
     Measurement { name: "PR interval", reading: spread(journeys.filter_map(Journey.pr_interval)) },
-    Measurement { name: "QRS width", reading: spread(beats.map(it => it.crossed - it.start)) },
+    Measurement { name: "QRS width", reading: spread(whole.map(it => it.crossed - it.start)) },
     Measurement { name: "R–R interval", reading: spread(gaps(beats)) },
   ]
 }
