@@ -32,6 +32,13 @@ pub fn nearest_time(rhythm: Rhythm, ms: Int) -> Time {
 
 pub fn is_full(rhythm: Rhythm) -> Bool { rhythm.impulses.size == most_impulses }
 
+fn has_impulse(rhythm: Rhythm, id: Key) -> Bool {
+  if id is :placed(index) { 0 <= index < rhythm.impulses.size } else { true }
+}
+
+// This is far beyond any drag, and only keeps the sums from overflowing.
+fn is_in_reach(ms: Int) -> Bool { -1_000_000_000 <= ms <= 1_000_000_000 }
+
 // Does nothing if the rhythm is full.
 pub fn place(edit rhythm: Rhythm, tier: Tier, at: Int) {
   claim is_placed(old rhythm, rhythm, tier, at)
@@ -43,7 +50,9 @@ pub fn place(edit rhythm: Rhythm, tier: Tier, at: Int) {
 // Copies an impulse at regular gaps to the end of the strip, except where that track has one
 // already. Returns false if it had to stop because the rhythm was full.
 pub fn repeat(edit rhythm: Rhythm, index: Int, gap: Int) -> Bool {
-  require gap > 0
+  require has_impulse(rhythm, :placed(index)) and gap > 0 and is_in_reach(gap)
+
+  claim never panics
 
   spec first = old rhythm.impulses[index]
   claim only_adds(old rhythm, rhythm)
@@ -94,6 +103,9 @@ pub fn recovery_of(rhythm: Rhythm, id: Key, tier: Tier) -> Recovery {
 // A placed impulse is trimmed by itself. A pacemaker's beat has no timing of its own, so trimming
 // one trims its track.
 pub fn set_delay(edit rhythm: Rhythm, id: Key, tier: Tier, delay: Delay) {
+  require has_impulse(rhythm, id)
+
+  claim never panics
   claim is_delay_set(old rhythm, rhythm, id, tier, delay)
 
   match id {
@@ -103,6 +115,9 @@ pub fn set_delay(edit rhythm: Rhythm, id: Key, tier: Tier, delay: Delay) {
 }
 
 pub fn set_recovery(edit rhythm: Rhythm, id: Key, tier: Tier, recovery: Recovery) {
+  require has_impulse(rhythm, id)
+
+  claim never panics
   claim is_recovery_set(old rhythm, rhythm, id, tier, recovery)
 
   match id {
@@ -114,6 +129,14 @@ pub fn set_recovery(edit rhythm: Rhythm, id: Key, tier: Tier, recovery: Recovery
 // Moves what's gripped by some milliseconds. A pacemaker can't be told when to fire, so moving one
 // of its beats places an impulse at the new time.
 pub fn shift(edit rhythm: Rhythm, grip: Grip, ms: Int) {
+  require is_in_reach(ms) and match grip {
+    :space(_, at) | :natural(_, at) => is_in_reach(at)
+    :placed(index) => has_impulse(rhythm, :placed(index))
+    :delay(id, _) | :recovery(id, _) => has_impulse(rhythm, id)
+  }
+
+  claim never panics
+
   // Only what's gripped changes, by as much as it was moved. Under half a step is no move at all.
   spec before = old rhythm
   claim match grip {

@@ -40,6 +40,8 @@ pub data Journey {
 
 // Every originating impulse, in the order of time.
 pub fn find_journeys(timeline: Timeline) -> List<Journey> {
+  claim never panics
+
   // Every activation is in exactly one journey, and a journey has none but its own origin's.
   claim every it in timeline.activations {
     result.count(journey => journey.origin == it.origin) == 1

@@ -30,6 +30,8 @@ pub fn has_just_stalled(timeline: Timeline, tier: Tier, time: Int) -> Bool {
 pub data Spell { from: Int, to: Int, did_fire: Bool }
 
 pub fn spells(timeline: Timeline, tier: Tier) -> List<Spell> {
+  claim never panics
+
   // A lane marks each beat that its pacemaker fired and no other, and only after a full wait.
   claim result.filter(it => it.did_fire).map(it => it.to)
     == timeline.activations

@@ -84,6 +84,8 @@ spec fn has_each_atrial_wave(drawn: [Wave], timeline: Timeline, count: Int) -> B
 }
 
 pub fn waves(timeline: Timeline) -> List<Wave> {
+  claim never panics
+
   claim has_each_qrs(result, timeline.activations)
   claim has_each_t_wave(result, timeline.activations)
   claim has_each_atrial_wave(result, timeline, timeline.activations.size)
