@@ -1,7 +1,9 @@
 // Runs a rhythm from the start of its strip to the end, one arrival at a time.
-import ./laws { has_cause, is_answered, is_overdue, leads_to, time_left }
+import ./laws {
+  are_neighbors, has_cause, is_answered, is_cheated, is_overdue, leads_to, may_go_before, time_left,
+}
 import ./rhythm { Rhythm, Tier }
-import ./timeline { Arrival, Timeline }
+import ./timeline { Activation, Arrival, Timeline }
 
 pub fn conduct(rhythm: Rhythm) -> Timeline {
   // The rhythm is stored and is run again at each reload, so one that hung would lock the page.
@@ -40,6 +42,7 @@ pub fn conduct(rhythm: Rhythm) -> Timeline {
     }
 
     invariant every it in pending { not is_answered(timeline, it.tier, it.source) }
+    invariant every it in pending { not is_cheated(timeline.activations, it) }
     invariant 0 <= now and every it in timeline.activations { it.start <= now }
     invariant every it in pending { now <= it.at }
     invariant every tier: Tier {
@@ -97,7 +100,10 @@ fn next_arrival(timeline: Timeline, pending: [Arrival]) -> Arrival? {
 
   // It's the earliest of what's pending and what's due.
   spec next = result?.at else timeline.rhythm.length.ms
-  claim every it in pending { result is not none and next <= it.at }
+  claim every it in pending {
+    result is some(first) and may_go_before(timeline.activations, first, it)
+  }
+
   claim every tier: Tier {
     not is_overdue(timeline.rhythm, timeline.activations, timeline.activations.size, tier, next)
   }
@@ -117,17 +123,40 @@ fn next_arrival(timeline: Timeline, pending: [Arrival]) -> Arrival? {
     if timeline.due(tier) is some(at) { candidates.has(Arrival { tier, at, source: :pacemaker }) }
   }
 
-  first = candidates.min_by(arrival => (arrival.at, precedence(timeline, arrival)))
-  prove every it in candidates { first is some(found) and found.at <= it.at }
-  first
+  earliest(timeline.activations, candidates)
+}
+
+fn earliest(activations: [Activation], arrivals: [Arrival]) -> Arrival? {
+  proved require every it in arrivals {
+    if it.source is :conducted(parent) {
+      0 <= parent < activations.size and are_neighbors(activations[parent].tier, it.tier)
+    }
+  }
+
+  claim if result is some(first) { arrivals.has(first) }
+  claim every it in arrivals {
+    result is some(first) and may_go_before(activations, first, it)
+  }
+
+  var found = try arrivals.first()
+  for i, arrival in arrivals {
+    invariant arrivals.has(found)
+    invariant every it in arrivals[..i] { may_go_before(activations, found, it) }
+
+    if (arrival.at, precedence(activations, arrival)) < (found.at, precedence(activations, found)) {
+      found = arrival
+    }
+  }
+
+  found
 }
 
 // This settles a tie. A pacemaker comes last, so that anything else at that moment resets it.
-fn precedence(timeline: Timeline, arrival: Arrival) -> Int {
-  proved require if arrival.source is :conducted(parent) { 0 <= parent < timeline.activations.size }
+fn precedence(activations: [Activation], arrival: Arrival) -> Int {
+  proved require if arrival.source is :conducted(parent) { 0 <= parent < activations.size }
 
   match arrival.source {
-    :conducted(parent) => if timeline.activations[parent].tier == :ventricles { 1 } else { 0 }
+    :conducted(parent) => if activations[parent].tier == :ventricles { 1 } else { 0 }
     :placed(_) => 2
     :pacemaker => 3
   }

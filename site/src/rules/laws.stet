@@ -111,6 +111,34 @@ pub spec fn is_justified(rhythm: Rhythm, activations: [Activation], stall: Stall
   }
 }
 
+// The lower rank wins a tie: an impulse from above, then one from below, then a placed one, and
+// last the pacemaker.
+spec fn rank(activations: [Activation], tier: Tier, source: Source) -> Int {
+  match source {
+    :conducted(parent) => if Int(activations[parent].tier) < Int(tier) { 1 } else { 2 }
+    :placed(_) => 3
+    :pacemaker => 4
+  }
+}
+
+// `first` is no later than `second`, and doesn't lose to it if they tie for one tier.
+pub spec fn may_go_before(activations: [Activation], first: Arrival, second: Arrival) -> Bool {
+  first.at <= second.at
+    and if first.at == second.at and first.tier == second.tier {
+      rank(activations, first.tier, first.source) <= rank(activations, first.tier, second.source)
+    }
+}
+
+// Whether something that should have yielded to this arrival activated its tier at that very
+// moment.
+pub spec fn is_cheated(activations: [Activation], arrival: Arrival) -> Bool {
+  any it in activations {
+    it.tier == arrival.tier
+      and it.start == arrival.at
+      and rank(activations, it.tier, it.source) > rank(activations, it.tier, arrival.source)
+  }
+}
+
 // Whether the timeline says what came of an arrival: it either activated its tier or stalled.
 pub spec fn is_answered(timeline: Timeline, tier: Tier, source: Source) -> Bool {
   (any it in timeline.activations { it.tier == tier and it.source == source })

@@ -1,8 +1,8 @@
 // A timeline records what a rhythm does to the heart. Its claims are the page's three rules. Only
 // this file can add to a timeline, and everything that's drawn is drawn from one.
 import ./laws {
-  crossing_time, has_cause, is_answered, is_gated, is_justified, is_overdue, recovery_set,
-  time_left,
+  crossing_time, has_cause, is_answered, is_cheated, is_gated, is_justified, is_overdue,
+  recovery_set, time_left,
 }
 import ./rhythm { Gate, Rhythm, Tier, Trim }
 
@@ -90,6 +90,11 @@ pub type Timeline {
       and is_justified(@rhythm, @activations, stall)
       and stall.arrival.at < @rhythm.length.ms
   }
+  // Nothing stalls for losing a tie that it should have won. So a pacemaker never fires at the very
+  // moment that an impulse comes to reset it.
+  claim every stall in @stalls {
+    stall.obstacle == :gate or not is_cheated(@activations, stall.arrival)
+  }
   // A pacemaker never stalls. Any other arrival stalls at most once, and not if it also passed.
   claim every j, stall in @stalls {
     stall.arrival.source != :pacemaker
@@ -127,6 +132,7 @@ pub fn Timeline.receive(edit self, arrival: Arrival) -> Bool {
   proved require arrival.at < @rhythm.length.ms
   proved require every it in @activations { it.start <= arrival.at }
   proved require not is_overdue(@rhythm, @activations, @activations.size, arrival.tier, arrival.at)
+  proved require not is_cheated(@activations, arrival)
   proved require if arrival.source == :pacemaker {
     @due(arrival.tier) == arrival.at
   } else {
@@ -138,7 +144,13 @@ pub fn Timeline.receive(edit self, arrival: Arrival) -> Bool {
   claim identical(@rhythm, old @rhythm)
   claim @activations.size == count + Int(result)
   claim every i in 0..count { @activations[i] == (old @activations)[i] }
-  claim if result { @activations[count].start == arrival.at } else { arrival.source != :pacemaker }
+  claim if result {
+    Activation { tier, start, source, .. } = @activations[count]
+    Arrival { tier, at: start, source } == arrival
+  } else {
+    arrival.source != :pacemaker
+  }
+
   claim every tier: Tier {
     every source: Source {
       is_answered(self, tier, source)
