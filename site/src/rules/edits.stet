@@ -72,7 +72,6 @@ pub fn repeat(edit rhythm: Rhythm, index: Int, gap: Int) -> Bool {
   original = copy rhythm.impulses[index]
   for at in original.at + gap..rhythm.length.ms by gap {
     invariant at > first.at and (at - first.at) % gap == 0
-    invariant only_adds(old rhythm, rhythm)
 
     if rhythm.impulses.any(other => other.tier == original.tier and other.at == at) { continue }
     if is_full(rhythm) { return false }

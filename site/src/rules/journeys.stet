@@ -103,11 +103,13 @@ pub fn find_journeys(timeline: Timeline) -> List<Journey> {
     }
 
     invariant found.all_distinct(it => it.id)
+
+    // The placed impulses that got started are in already.
     invariant every it in timeline.activations {
       if it.source is :placed(placed) { has_key(found, :placed(placed)) }
     }
 
-    // The placed impulses that got started are in already, and this loop adds those that didn't.
+    // This loop adds those that didn't.
     invariant every it in timeline.stalls[..position] {
       if it.arrival.source is :placed(placed) { has_key(found, :placed(placed)) }
     }
