@@ -28,13 +28,22 @@ The brief leaves these open, and this is what the page does for now. No physicia
 model or the examples.
 
 - **Which activation restarts a backup's wait?** One of its own track, counted from when that
-  begins. So in complete block the junction escapes while the upper chambers go on beating. The
-  first wait begins at the start of the strip.
+  begins. So in complete block the junction escapes while the upper chambers go on beating.
+- **What came before the strip?** Nothing, so every pacemaker's first wait begins at 0 ms. A backup
+  that's only just slower than the sinus node can then fire once at the start, though it never does
+  again, as when the sinus node waits 1350 ms. The strip could open on a rhythm that's already
+  running instead.
 - **When does recovery begin?** When the impulse has crossed the track. The track can't be activated
   during the crossing either, and can be from the very millisecond that recovery ends.
 - **What if a pacemaker is due while its track is recovering?** It holds back until recovery ends.
 - **Who wins a tie?** An impulse from above, then one from below, then a placed one, and last the
   pacemaker.
+- **Is a pacemaker's beat named by its setting, or by its real rate?** By its setting, and so is the
+  rate beside its slider. Recovery can make it slower: with a wait of 200 ms the slider says
+  300/min, but healthy upper chambers beat at 250. With a recovery of 700 ms they beat at 77, and
+  that's still drawn and named as flutter.
+- **What does moving a pacemaker's beat later do?** The beat still fires, and an ectopic impulse is
+  added after it, which may well stall. It could postpone that one beat instead, as in a sinus pause.
 
 A track is one piece of tissue, so there are no fusion beats, re-entry or accessory pathways. A strip
 lasts 6, 8 or 10 seconds, and has up to 120 placed impulses.
@@ -54,10 +63,11 @@ always ends, without a panic.
    the sinus node.
 4. **No impulse is lost.** Until the strip ends, each one that's placed or handed on either
    activates its track or stalls, once. It stalls only at busy tissue or a shut gate, and never
-   passes a shut gate.
+   passes a shut gate. It never loses a tie that it should win, by the order above.
 
-These are proved about the lists that the views are given, and about the edits. They cover the calls
-that return: that these never panic is only tested.
+These are proved about the lists that the views are given, and about the edits. Making those lists
+never panics, and nor does an edit of an impulse that exists, with numbers up to a billion. That the
+controls ask only for such edits is tested.
 
 5. **The list of impulses behind the ladder and the table matches the timeline.** Each entry has the
    track, time, activations and stalls of its own impulse, and a key that no other has. They're in
@@ -66,8 +76,8 @@ that return: that these never panic is only tested.
 6. **The trace has a wave for each thing that the chambers do, and no others.** An activation of the
    lower chambers gives one QRS that's just as wide as the crossing, and one T wave that ends with
    the recovery. One of the upper chambers gives one atrial wave. That's as wide as the crossing
-   too, except that a flutter wave lasts until the next is due, and a fibrillation wave until
-   recovery ends.
+   too, except that a flutter wave lasts for its pacemaker's wait, unless that's reset, and a
+   fibrillation wave until recovery ends. Each is over by the time that the next begins.
 7. **A pacemaker's lane marks just the beats that it fired,** each after a full wait.
 8. **Placing, moving, trimming and repeating change only what was taken hold of.** A click or a drag
    lands on the nearest 10 ms within the limits. Trimming a placed impulse changes one of its own
@@ -82,27 +92,36 @@ No proof says what a view draws, or which edit a control asks for. Page tests ch
   6, 8 and 10 seconds, in the editor and on the handout. Each mark on the ladder is compared with
   the timeline for every example, and the marks are counted for generated rhythms.
 - **The paper can be measured.** A small square is 40 ms by 0.1 mV and a large one is 200 ms, and at
-  true size a small one is 1 mm. A QRS measures what the answer sheet says.
+  true size a small one is 1 mm. A QRS measures what the answer sheet says, which leaves out the
+  width of one that the strip's end cuts off. The trace stays on the paper.
 - **Without its explanation, the sheet depends only on the trace and its length.** Its words and the
   number of its marks are checked for generated rhythms, and two rhythms with the same trace are
   compared as they're laid out for print.
 - **Each picture in the library is the trace that its rhythm opens with.**
 - **A control or a drag changes only the selected impulse, or its own track.** The selected
   impulse's controls can't be used during a drag.
+- **One hold of a key is one step to undo,** on the ladder or a slider, and places at most one impulse.
+- **The library warns if the browser refused a change to it, or it can't be read.**
+
+The scripts in test/ check these in a real Chromium, and need Python 3.
+
+- **The library and the open rhythm outlast a browser that's killed.**
+- **The trace, its ruling, the ladder's marks and the lanes' ramps can be seen,** in light, in dark
+  and in print. Which color each has isn't tested.
+- **The beep sounds at each QRS, Print asks the browser to print, and the worksheet is one A4 page.**
 
 These are only tested too.
 
-- Who wins a tie. All of conduction is compared, on generated rhythms, with a plain model that looks
-  at every millisecond.
+- That of two impulses placed on one spot, the first wins. All of conduction is compared, on
+  generated rhythms, with a plain model that looks at every millisecond.
 - The curve of each wave, where a T wave begins and which way it points, and adding the waves up
   into a line.
 - The measurements, which are compared with those of the waves on generated rhythms.
-- The name of each kind of impulse, the wording of the explanation, and the heart.
+- The name of each kind of impulse, its outcome and resets in the table, the wording of the
+  explanation, and the heart.
 - Deleting, the other settings, Undo, saving and files.
 
 A rhythm's limits are checked at run time, whenever one is read from storage or a file.
-
-Colors, the beep and the browser's print dialog have no tests.
 
     stet prove --thorough && stet test --thorough --scripts
 
