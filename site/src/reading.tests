@@ -18,6 +18,12 @@ pub fn stored_rhythm(tab: BrowserTab) -> Rhythm {
   json.decode<Rhythm>(tab.stored(:unsent, "rhythm") else panic("no rhythm is stored"))
 }
 
+// Each impulse in the explanation's table, as in "Sinus beat at 800".
+pub fn beats(tab: BrowserTab) -> List<Text> {
+  (kinds, ats) = (tab.texts(css(".kind")), tab.texts(css("tr:has(.kind) td:nth-child(2)")))
+  List.filled_by(kinds.size, i => "{kinds[i]} at {ats[i]}")
+}
+
 // The time at some part of the way across each element that matches, as Chromium has laid it out.
 fn times(tab: BrowserTab, selector: Str, part: F64, length: Int) -> List<Int> {
   strip = tab.bounding_box(css(".paper .ground"))

@@ -1,5 +1,7 @@
-import test_tabs { css, open_tab }
-import ../reading { hold, open_healthy, peaks }
+import test_tabs { BrowserTab, css, open_tab }
+import ../reading { beats, hold, open_healthy, peaks, stored_rhythm }
+import ../rules/conduction { conduct }
+import ../rules/trace { waves }
 
 with test_tabs
 
@@ -21,6 +23,48 @@ test "each slider changes its own setting of its own track" {
   tab.type("Junction: Recovery period", "900")
   tab.type("Junction: Slowing when tired", "100")
   expect tab.texts(css(".delay"))[..2] == ["200", "250"]
+}
+
+// The rate beside a pacemaker's slider, and the note under it.
+fn rate(tab: BrowserTab, tier: Tier) -> List<Text> {
+  slider = ".tracks .{tier.name} .slider:first-of-type"
+  tab.texts(css("{slider} small")).filter(it => not it.is_empty())
+}
+
+test "upper chambers that recovery holds down are named and drawn by the rate that they have" {
+  tab = open_healthy()
+  tab.type("Upper chambers: Pacemaker waits", "200")
+  tab.type("Upper chambers: Recovery period", "700")
+  expect rate(tab, :atria) == ["77/min", "Recovery holds the rate down."]
+  expect beats(tab) == List.filled_by(8, i => "Sinus beat at {200 + 780 * i}")
+  expect tab.texts(css(".measurements dd"))[..3] == ["77/min", "77/min", "160 ms"]
+  tab.click("Select impulse 2, Sinus beat")
+  expect tab.texts(css(".wave-name")) == ["P", "QRS", "T"]
+
+  tab.type("Upper chambers: Recovery period", "160")
+  expect rate(tab, :atria) == ["250/min", "Recovery holds the rate down."]
+  flutter = waves(conduct(stored_rhythm(tab))).filter(it => it.shape == :flutter)
+  expect flutter.map(it => (it.from, it.to))
+    == List.filled_by(25, i => (200 + 240 * i, 440 + 240 * i))
+
+  tab.type("Upper chambers: Pacemaker waits", "240")
+  expect rate(tab, :atria) == ["250/min"]
+}
+
+test "the lower chambers' rate allows for their slower muscle" {
+  tab = open_healthy()
+  tab.type("Lower chambers: Pacemaker waits", "330")
+  expect rate(tab, :ventricles)[0] == "140/min"
+    and tab.texts(css(".measurements dd"))[1] == "140/min"
+}
+
+test "a junction that recovery holds down is a backup, however short its wait" {
+  tab = open_healthy()
+  tab.click("Upper chambers: Pacemaker")
+  tab.type("Junction: Pacemaker waits", "900")
+  tab.type("Junction: Recovery period", "1100")
+  expect rate(tab, :junction)[0] == "51/min"
+  expect beats(tab) == [900, 2080, 3260, 4440, 5620].map(at => "Junctional backup at {at}")
 }
 
 test "with the gate closed, each pacemaker that's switched off leaves the job to the next" {
