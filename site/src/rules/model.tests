@@ -51,6 +51,15 @@ fn Heart.tick(edit self, rhythm: Rhythm, level: Int, now: Int) {
   }
 }
 
+// The time between a pacemaker's beats, once it has been left to itself for a minute.
+pub fn settled_gap(rhythm: Rhythm, tier: Tier) -> Int {
+  undisturbed = Rhythm { tracks: rhythm.tracks }
+  var heart = Heart {}
+  for now in 0..60_000 { heart.tick(undisturbed, Int(tier), now) }
+  [.., before, last] = heart.activations else panic("the pacemaker hardly fired")
+  last.0 - before.0
+}
+
 fn expect_agreement(rhythm: Rhythm) {
   var heart = Heart {}
   for now in 0..rhythm.length.ms {

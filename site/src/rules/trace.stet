@@ -97,6 +97,15 @@ pub fn waves(timeline: Timeline) -> List<Wave> {
     }
   }
 
+  // Flutter is only drawn for upper chambers that really beat that fast.
+  claim every wave in result {
+    if wave.shape == :flutter {
+      any it in timeline.activations {
+        it.tier == :atria and it.start == wave.from and it.recovered - it.start <= 260
+      }
+    }
+  }
+
   // No wave is too thin to draw.
   claim every wave in result { 0 <= wave.from < wave.to }
 

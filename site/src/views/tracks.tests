@@ -1,6 +1,8 @@
 import test_tabs { BrowserTab, css, open_tab }
-import ../reading { beats, hold, open_healthy, peaks, stored_rhythm }
+import ../reading { beats, hold, open_healthy, open_with, peaks, stored_rhythm }
 import ../rules/conduction { conduct }
+import ../rules/model { settled_gap }
+import ../rules/rhythm { Rhythm }
 import ../rules/trace { waves }
 
 with test_tabs
@@ -65,6 +67,32 @@ test "a junction that recovery holds down is a backup, however short its wait" {
   tab.type("Junction: Recovery period", "1100")
   expect rate(tab, :junction)[0] == "51/min"
   expect beats(tab) == [900, 2080, 3260, 4440, 5620].map(at => "Junctional backup at {at}")
+}
+
+test "any pacemaker's rate, note, name and wave are those of the pace that it settles at" (
+  tier: Tier,
+  track: Track,
+) {
+  set_time_limit(120s)
+  var rhythm = Rhythm {}
+  for other in Tier.all {
+    rhythm.tracks.of(other) = Track { ..track, has_pacemaker: other == tier }
+  }
+
+  gap = settled_gap(rhythm, tier)
+  tab = open_with(rhythm)
+  expect rate(tab, tier)[0] == "{(60_000.0 / F64(gap)).round().to_int_clamped()}/min"
+  expect rate(tab, tier).has("Recovery holds the rate down.") == (gap > track.wait)
+
+  name = match tier {
+    :atria => if gap <= 260 { "Flutter wave" } else { "Sinus beat" }
+    :junction => if gap < 1000 { "Fast junctional beat" } else { "Junctional backup" }
+    :ventricles => if gap < 1000 { "Fast ventricular beat" } else { "Ventricular backup" }
+  }
+
+  expect tab.texts(css(".kind")).all(it => it == name)
+  tab.click("Select impulse 1, {name}")
+  expect tab.texts(css(".wave-name")).has("F") == (name == "Flutter wave")
 }
 
 test "with the gate closed, each pacemaker that's switched off leaves the job to the next" {
