@@ -38,10 +38,6 @@ model or the examples.
 - **What if a pacemaker is due while its track is recovering?** It holds back until recovery ends.
 - **Who wins a tie?** An impulse from above, then one from below, then a placed one, and last the
   pacemaker.
-- **Is a pacemaker's beat named by its setting, or by its real rate?** By its setting, and so is the
-  rate beside its slider. Recovery can make it slower: with a wait of 200 ms the slider says
-  300/min, but healthy upper chambers beat at 250. With a recovery of 700 ms they beat at 77, and
-  that's still drawn and named as flutter.
 - **What does moving a pacemaker's beat later do?** The beat still fires, and an ectopic impulse is
   added after it, which may well stall. It could postpone that one beat instead, as in a sinus pause.
 
@@ -76,8 +72,9 @@ controls ask only for such edits is tested.
 6. **The trace has a wave for each thing that the chambers do, and no others.** An activation of the
    lower chambers gives one QRS that's just as wide as the crossing, and one T wave that ends with
    the recovery. One of the upper chambers gives one atrial wave. That's as wide as the crossing
-   too, except that a flutter wave lasts for its pacemaker's wait, unless that's reset, and a
-   fibrillation wave until recovery ends. Each is over by the time that the next begins.
+   too, except that a flutter wave lasts for its pacemaker's cycle or until the upper chambers are
+   next activated, and a fibrillation wave until recovery ends. Each is over by the time that the
+   next begins. A pacemaker's waves are flutter just when its cycle is 260 ms or less.
 7. **A pacemaker's lane marks just the beats that it fired,** each after a full wait.
 8. **Placing, moving, trimming and repeating change only what was taken hold of.** A click or a drag
    lands on the nearest 10 ms within the limits. Trimming a placed impulse changes one of its own

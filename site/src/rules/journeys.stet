@@ -3,13 +3,13 @@
 import ./journey_laws { has_key, key_at, keys_differ, stalls_on_the_way, starts_truly }
 import ./laws { is_answered }
 import ./rhythm { Focus, Rhythm, Tier }
-import ./timeline { Activation, Source, Stall, Timeline }
+import ./timeline { Activation, Source, Stall, Timeline, cycle }
 
-// A pacemaker in the upper chambers that waits no longer than this is drawn as flutter.
-const flutter_wait = 260
+// A pacemaker in the upper chambers whose cycle is no longer than this is drawn as flutter.
+const flutter_cycle = 260
 
-// A lower pacemaker that waits less than this is too fast to be called a backup.
-const backup_wait = 1000
+// A lower pacemaker whose cycle is shorter than this is too fast to be called a backup.
+const backup_cycle = 1000
 
 pub table Kind        | label: Str {
   sinus               | "Sinus beat"
@@ -148,11 +148,11 @@ fn false_start(rhythm: Rhythm, stall: Stall, index: Int) -> Journey {
 
 pub fn kind_of(rhythm: Rhythm, tier: Tier, first_source: Source) -> Kind {
   if first_source is :placed(index) { return placed_kind(tier, rhythm.impulses[index].focus) }
-  wait = rhythm.tracks.of(tier).wait
+  ms = cycle(tier, rhythm.tracks.of(tier))
   match tier {
-    :atria => if wait <= flutter_wait { :flutter } else { :sinus }
-    :junction => if wait < backup_wait { :junctional_fast } else { :junctional_backup }
-    :ventricles => if wait < backup_wait { :ventricular_fast } else { :ventricular_backup }
+    :atria => if ms <= flutter_cycle { :flutter } else { :sinus }
+    :junction => if ms < backup_cycle { :junctional_fast } else { :junctional_backup }
+    :ventricles => if ms < backup_cycle { :ventricular_fast } else { :ventricular_backup }
   }
 }
 

@@ -1,5 +1,5 @@
 import ./conduction { conduct }
-import ./rhythm { Impulse }
+import ./rhythm { Impulse, Track }
 
 test "journeys come in the order of time, and include an impulse that never got started" {
   impulses: List<Impulse> = [
@@ -15,7 +15,7 @@ test "journeys come in the order of time, and include an impulse that never got 
   expect found.map(it => it.pr_interval() else 0) == [160, 0, 160, 0, 160]
 }
 
-test "a pacemaker's beats are named by how long it waits" {
+test "a pacemaker's beats are named by its cycle" {
   var rhythm = Rhythm {}
   for (tier, wait, kind) in [
     (Tier.atria, 260, Kind.flutter),
@@ -27,6 +27,12 @@ test "a pacemaker's beats are named by how long it waits" {
   ] {
     rhythm.tracks.of(tier).wait = wait
     expect kind_of(rhythm, tier, :pacemaker) == kind
+
+    // The same cycle can come of the delay, the slowing and the recovery.
+    var held = Rhythm {}
+    recovery = wait - if tier == :ventricles { 180 } else { 110 }
+    held.tracks.of(tier) = Track { delay: 80, slowing: 30, recovery, wait: 200 }
+    expect kind_of(held, tier, :pacemaker) == kind
   }
 }
 

@@ -1,6 +1,6 @@
 // The words in which a timeline's claims are stated, and what follows from those claims. Nothing
 // here runs, and nothing here calls the code that it judges.
-import ./rhythm { PerTier, Rhythm, Tier }
+import ./rhythm { PerTier, Rhythm, Tier, Track }
 import ./timeline { Activation, Arrival, Source, Stall, Timeline }
 
 pub spec fn are_neighbors(a: Tier, b: Tier) -> Bool { (a == :junction) != (b == :junction) }
@@ -65,6 +65,13 @@ pub spec fn crossing_time(rhythm: Rhythm, activations: [Activation], index: Int)
   delay_set(rhythm, activations[origin].source, tier)
     + (if tier == :ventricles and source is not :conducted(_) { 70 } else { 0 })
     + rhythm.tracks.of(tier).slowing * max(400 - rest, 0) / 400
+}
+
+// A pacemaker's cycle is the longer of its wait and its track's delay, slowing and recovery, with
+// 70 ms more in the lower chambers.
+pub spec fn settled_cycle(tier: Tier, track: Track) -> Int {
+  busy = track.delay + track.slowing + track.recovery
+  max(track.wait, if tier == :ventricles { busy + 70 } else { busy })
 }
 
 // Whether a tier's pacemaker should have fired before this time, after the first `count`

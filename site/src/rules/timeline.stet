@@ -2,9 +2,9 @@
 // this file can add to a timeline, and everything that's drawn is drawn from one.
 import ./laws {
   crossing_time, has_cause, is_answered, is_cheated, is_gated, is_justified, is_overdue,
-  recovery_set, time_left,
+  recovery_set, settled_cycle, time_left,
 }
-import ./rhythm { Gate, Rhythm, Tier, Trim }
+import ./rhythm { Gate, Rhythm, Tier, Track, Trim }
 
 // Tissue that has rested for this long since it recovered isn't slowed at all.
 pub const full_rest = 400
@@ -12,6 +12,17 @@ pub const full_rest = 400
 // An impulse that starts in the lower chambers misses their fast fibers, and takes this much
 // longer.
 pub const muscle_delay = 70
+
+// The time between a pacemaker's beats, once it has settled and if nothing disturbs it. One that's
+// held back by its own recovery gets no rest, and so has all of the track's slowing.
+pub fn cycle(tier: Tier, track: Track) -> Int {
+  claim result == settled_cycle(tier, track)
+
+  detour = if tier == :ventricles { muscle_delay } else { 0 }
+  max(track.wait, track.delay + track.slowing + detour + track.recovery)
+}
+
+expect cycle(:junction, Track { delay: 20, recovery: 40, slowing: 141, wait: 200 }) == 201
 
 // `placed` has a position in the rhythm's impulses, and `conducted` has a position in the
 // timeline's activations.

@@ -3,8 +3,9 @@
 // lower chambers have recovered. The junction is too small to leave a mark.
 import math { pi }
 import ./journeys { kind_of }
+import ./laws { settled_cycle }
 import ./rhythm { Rhythm, Tier }
-import ./timeline { Activation, Timeline }
+import ./timeline { Activation, Timeline, cycle }
 
 pub const wide_qrs_ms = 120
 const widest_t_wave = 220
@@ -39,19 +40,15 @@ spec fn qrs_shape(beat: Activation) -> Shape {
 }
 
 // The shape of an atrial wave, and when it ends. A P wave lasts for the crossing, a flutter wave
-// until its pacemaker is due again or is reset, and a fibrillation wave until the tissue has
-// recovered.
+// for its pacemaker's cycle or until the next activation, and a fibrillation wave until the tissue
+// has recovered.
 spec fn atrial_form(rhythm: Rhythm, beats: [Activation], beat: Activation) -> (Shape, Int) {
-  wait = rhythm.tracks.atria.wait
-  due = beat.start + wait
-  reset = beats.first_where(it => it.tier == :atria and beat.start < it.start < due)
+  ms = settled_cycle(:atria, rhythm.tracks.atria)
+  due = beat.start + ms
+  next = beats.first_where(it => it.tier == :atria and beat.start < it.start < due)
   match beat.source {
     :conducted(_) => (:inverted_p, beat.crossed)
-    :pacemaker => if wait > 260 {
-      (:sinus_p, beat.crossed)
-    } else {
-      (:flutter, reset?.start else due)
-    }
+    :pacemaker => if ms > 260 { (:sinus_p, beat.crossed) } else { (:flutter, next?.start else due) }
     :placed(index) => match rhythm.impulses.get(index)?.focus {
       some(:sinus) => (:sinus_p, beat.crossed)
       some(:fibrillation) => (:fibrillation, beat.recovered)
@@ -137,9 +134,9 @@ fn atrial_wave(timeline: Timeline, activation: Activation) -> Wave {
   match kind_of(timeline.rhythm, :atria, source) {
     :sinus => Wave { ..wave, shape: :sinus_p }
     :flutter => {
-      due = start + timeline.rhythm.tracks.atria.wait
-      reset = timeline.activations.first_where(it => it.tier == :atria and start < it.start < due)
-      Wave { ..wave, shape: :flutter, to: reset?.start else due }
+      due = start + cycle(:atria, timeline.rhythm.tracks.atria)
+      next = timeline.activations.first_where(it => it.tier == :atria and start < it.start < due)
+      Wave { ..wave, shape: :flutter, to: next?.start else due }
     }
     :fibrillation => Wave { ..wave, shape: :fibrillation, to: recovered }
     else => Wave { ..wave, shape: :ectopic_p }

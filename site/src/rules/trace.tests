@@ -25,6 +25,13 @@ test "a flutter wave is cut short by an impulse that resets its pacemaker" {
     == [(200, 400), (400, 550), (750, 950)]
 }
 
+test "flutter waves that slowing draws out follow each other with no gap or overlap" {
+  var rhythm = Rhythm {}
+  rhythm.tracks.atria = Track { delay: 80, recovery: 100, slowing: 80, wait: 200 }
+  expect waves(conduct(rhythm)).filter(it => it.shape == :flutter).map(it => (it.from, it.to))[..3]
+    == [(200, 400), (400, 656), (656, 916)]
+}
+
 test "a conducted QRS looks wide from 120 ms on" {
   var rhythm = Rhythm {}
   rhythm.tracks.ventricles.delay = 119

@@ -37,7 +37,7 @@ view Model() {
   </p>
   <p>
     <b>"Pacemakers. "</b>
-    "Each track's pacemaker waits from the start of the strip, and starts over whenever its track is activated. It fires once it has waited in full and its track has recovered."
+    "Each track's pacemaker waits from the start of the strip, and starts over whenever its track is activated. It fires once it has waited in full and its track has recovered. So a long recovery holds its rate down, and its beats are named by the rate that they settle at."
   </p>
   <p>
     <b>"The gate "</b>

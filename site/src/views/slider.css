@@ -3,3 +3,4 @@
 .reading { justify-self: end; white-space: nowrap; font-variant-numeric: tabular-nums }
 .reading small { color: var(--muted-foreground) }
 .disabled { opacity: 0.55 }
+.note { grid-column: 1 / -1; justify-self: end; min-height: 1lh; margin: 0; color: var(--muted-foreground); font-size: 0.6875rem; line-height: 1 }

@@ -1,7 +1,8 @@
 // A slider for a number of milliseconds. One pull of it, or one hold of a key, is one step to undo.
 import ../state/editor
 
-// `owner` completes the name for a screen reader, since several sliders share each label.
+// `owner` completes the name for a screen reader, since several sliders share each label. An empty
+// `note` keeps its line, so that the sliders below stay under the pointer when it has words.
 pub view Slider(
   label: Str,
   owner: Str,
@@ -9,6 +10,7 @@ pub view Slider(
   least: Int,
   most: Int,
   detail: Str = "",
+  note: Str? = none,
   is_disabled: Bool = false,
   on.slide: Int,
 ) {
@@ -41,5 +43,6 @@ pub view Slider(
       on.keyup={let_go()}
       on.blur={let_go()}
     />
+    if note is some(words) { <small class="note">{words}</small> }
   </label>
 }

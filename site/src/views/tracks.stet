@@ -4,6 +4,7 @@ import ../rules/rhythm {
   Gate, Tier, Track, least_delay, least_recovery, least_wait, most_delay, most_recovery,
   most_slowing, most_wait,
 }
+import ../rules/timeline { cycle }
 import ../state/editor
 import ./slider { Slider }
 
@@ -16,6 +17,8 @@ pub view Tracks() {
 }
 
 view Settings(tier: Tier, track: Track) {
+  live cycle_ms = cycle(tier, track)
+
   fn slide(name: Str, set: fn(edit Track)) {
     editor.change(it => set(edit it.tracks.of(tier)), run: "{tier.name} {name}")
   }
@@ -40,7 +43,8 @@ view Settings(tier: Tier, track: Track) {
       ms={track.wait}
       least={least_wait}
       most={most_wait}
-      detail="{per_minute(1, track.wait)}/min"
+      detail="{per_minute(1, @cycle_ms)}/min"
+      note={if @cycle_ms > track.wait { "Recovery holds the rate down." } else { "" }}
       is_disabled={not track.has_pacemaker}
       on.slide={slide("wait", it => it.wait = value)}
     />
