@@ -148,6 +148,45 @@ test "a library that can't be read isn't passed off as empty" {
   ]
 }
 
+fn save_as(tab: BrowserTab, title: Str) {
+  tab.type("Title", title)
+  tab.click("Save")
+  if tab.count(css("dialog.confirm")) > 0 { tab.click("Replace") }
+}
+
+fn delete_saved(tab: BrowserTab, title: Str) {
+  tab.click("Library")
+  tab.click("Delete {title}")
+  tab.click(css("dialog.confirm .danger"))
+  tab.click("Close")
+}
+
+// The titles that the library lists, and what it says above them.
+fn listing(tab: BrowserTab) -> (List<Text>, List<Text>) {
+  tab.click("Library")
+  found = (tab.texts(css(".saved b")), tab.texts(css(".gallery p")))
+  tab.click("Close")
+  found
+}
+
+// Its wait of 5 ms is out of limits.
+const damaged = `{"title":"B","tracks":{"atria":{"delay":80,"recovery":160,"wait":5},"junction":{"delay":80,"recovery":300,"wait":1400},"ventricles":{"delay":80,"recovery":280,"wait":2000}}}`
+
+test "a damaged rhythm doesn't hide the others, and is kept through saving and deleting" {
+  tab = open_tab("/")
+  area = each(TabStorageArea.unsent, :local)
+  tab.store(area, "library", `{"rhythms":[{"title":"A"},` + damaged + `,{"title":"C"}]}`)
+  tab.reload()
+  warning = "1 saved rhythm can't be read, and may be from another version of this page. Saving and deleting others won't erase it."
+  expect listing(tab) == (["A", "C"], [warning])
+
+  save_as(tab, "D")
+  delete_saved(tab, "A")
+  tab.reload()
+  expect listing(tab) == (["D", "C"], [warning])
+  expect (tab.stored(:unsent, "library") else "").contains(damaged)
+}
+
 type Chore = add | replace | delete
 
 test "whichever changes the browser refuses, the library warns just when a reload would alter it" {
