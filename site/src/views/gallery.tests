@@ -1,3 +1,4 @@
+import json
 import test_tabs { BrowserTab, TabStorageArea, css, open_blank_tab, open_tab }
 import ../reading { corners, hold, open_healthy, open_with, peaks }
 import ../rules/examples { examples }
@@ -185,6 +186,66 @@ test "a damaged rhythm doesn't hide the others, and is kept through saving and d
   tab.reload()
   expect listing(tab) == (["D", "C"], [warning])
   expect (tab.stored(:unsent, "library") else "").contains(damaged)
+}
+
+// Most damaged entries have the title of one that's saved or deleted, and mustn't be taken for it.
+table Entry     | stored: Str                       | title: Str? {
+  plain         | `{"title":"A"}`                   | "A"
+  newer         | `{"title":"C","leads":12}`        | "C"
+  out_of_limits | `{"title":"A","impulses":[{"tier":"atria","at":-1}]}` | none
+  unknown_case  | `{"title":"C","length":"twelve"}` | none
+  wrong_type    | `{"title":["D"]}`                 | none
+  number        | `1e999`                           | none
+  null          | `null`                            | none
+}
+
+type Title = a | c | d
+type Errand = save(Title) | delete(Title)
+type Entries = List<Entry> where it.size <= 6
+type Errands = List<Errand> where it.size <= 3
+
+test "whatever is stored, saving and deleting leave every other entry as it was" (
+  entries: Entries,
+  errands: Errands,
+) {
+  set_time_limit(120s)
+  var wanted = List<(Text?, Text)>()
+  for entry in entries {
+    title = entry.title.map(it => "{it}")
+    if title is none or wanted.all(it => it.0 != title) { wanted.push((title, "{entry.stored}")) }
+  }
+
+  tab = open_healthy()
+  tab.store(:unsent, "library", shelf_text(wanted))
+  tab.type("Length", "8 s")
+  for errand in errands {
+    match errand {
+      :save(choice) => {
+        title = choice.name.upper_ascii()
+        save_as(tab, title)
+        saved = (some(copy title), json.encode(Rhythm { title, length: :eight }))
+        if wanted.has(saved) { continue }
+        wanted.retain(it => it.0 != title)
+        wanted.insert(0, saved)
+      }
+      :delete(choice) => {
+        title = choice.name.upper_ascii()
+        if wanted.any(it => it.0 == title) { delete_saved(tab, title) }
+        wanted.retain(it => it.0 != title)
+      }
+    }
+  }
+
+  tab.reload()
+  expect tab.stored(:unsent, "library") == shelf_text(wanted)
+  (titles, remarks) = listing(tab)
+  expect titles == wanted.filter_map(it => it.0)
+  expect remarks.filter_map(it => it.cut(' ').0.to_int()).sum() == wanted.count(it => it.0 is none)
+  expect remarks.has("Rhythms that you save will be here.") == wanted.is_empty()
+}
+
+fn shelf_text(entries: [(Text?, Text)]) -> Text {
+  `{"rhythms":[` + entries.map(it => it.1).join(",") + "]}"
 }
 
 type Chore = add | replace | delete
