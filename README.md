@@ -99,6 +99,9 @@ No proof says what a view draws, or which edit a control asks for. Page tests ch
   impulse's controls can't be used during a drag.
 - **One hold of a key is one step to undo,** on the ladder or a slider, and places at most one impulse.
 - **The library warns if the browser refused a change to it, or it can't be read.**
+- **A damaged rhythm hides no other.** The library lists those that it can read, and says how many it
+  can't. Saving and deleting keep all the others, and a damaged one keeps its text, even if another
+  is saved under its title. This is checked for generated libraries.
 
 The scripts in test/ check these in a real Chromium, and need Python 3.
 

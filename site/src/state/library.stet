@@ -1,29 +1,28 @@
 // The teacher's saved rhythms, and the ways to open another in the editor.
 import browser
-import json { Json }
 import storage
 import widgets/dialog
 import widgets/toasts
 import ../rules/examples { examples }
 import ../rules/rhythm { Rhythm }
 import ../rules/rhythm_file
+import ../rules/shelf { Shelf, parse, write }
 import ./editor
 import ./playback
 
 // The largest rhythm is a small part of this, so a bigger file isn't worth reading.
 const most_file_bytes = 1_000_000
 
-data Shelf { rhythms: List<Rhythm> = [] }
-Shelf is Json
-
 // Older builds kept the library here. It's only read, and stands in until the first change.
-live inherited = storage.slot("library", Shelf {})
+live inherited = storage.slot("library", Shelf(), from_text: parse, to_text: write)
 
 // This area outlasts a crash.
-live shelf = storage.slot("library", @inherited.value, area: :unsent)
+live shelf =
+  storage.slot("library", @inherited.value, from_text: parse, to_text: write, area: :unsent)
 
 pub var is_open = false
 pub live rhythms = @shelf.value.rhythms
+pub live unreadable_count = @shelf.value.unreadable.size
 pub live is_unreadable = @shelf.is_unreadable or (@shelf.found is none and @inherited.is_unreadable)
 pub live was_refused = @shelf.has_failed
 pub live is_saved = @rhythms.has(editor.rhythm) and not @shelf.has_failed

@@ -33,8 +33,13 @@ pub view Gallery() {
       <p class="alert warning">
         "The rhythms that were saved here can't be read. They may be from another version of this page. Saving one now starts a new list."
       </p>
-    } else if library.rhythms.is_empty() {
+    } else if library.rhythms.is_empty() and library.unreadable_count == 0 {
       <p class="muted">"Rhythms that you save will be here."</p>
+    }
+    if library.unreadable_count > 0 {
+      <p class="alert warning">
+        "{library.unreadable_count.with_noun("saved rhythm", "saved rhythms")} can't be read, and may be from another version of this page. What can't be read is kept, whatever else you save or delete."
+      </p>
     }
     <ul class="cards saved" tabindex="-1">
       for i, rhythm in library.rhythms key i {

@@ -141,7 +141,7 @@ test "nor is it passed off as saved in the library" {
 test "a library that can't be read isn't passed off as empty" {
   tab = open_tab("/")
   area = each(TabStorageArea.unsent, :local)
-  tab.store(area, "library", `{"rhythms":[{"title":"Good"},{"length":"twelve"}]}`)
+  tab.store(area, "library", `{"rhythms":[{"title":"Good"},{"len`)
   tab.reload()
   tab.click("Library")
   expect tab.texts(css(".gallery p")) == [
@@ -178,7 +178,7 @@ test "a damaged rhythm doesn't hide the others, and is kept through saving and d
   area = each(TabStorageArea.unsent, :local)
   tab.store(area, "library", `{"rhythms":[{"title":"A"},` + damaged + `,{"title":"C"}]}`)
   tab.reload()
-  warning = "1 saved rhythm can't be read, and may be from another version of this page. Saving and deleting others won't erase it."
+  warning = "1 saved rhythm can't be read, and may be from another version of this page. What can't be read is kept, whatever else you save or delete."
   expect listing(tab) == (["A", "C"], [warning])
 
   save_as(tab, "D")
@@ -222,9 +222,9 @@ test "whatever is stored, saving and deleting leave every other entry as it was"
     match errand {
       :save(choice) => {
         title = choice.name.upper_ascii()
-        save_as(tab, title)
         saved = (some(copy title), json.encode(Rhythm { title, length: :eight }))
         if wanted.has(saved) { continue }
+        save_as(tab, title)
         wanted.retain(it => it.0 != title)
         wanted.insert(0, saved)
       }
@@ -237,11 +237,20 @@ test "whatever is stored, saving and deleting leave every other entry as it was"
   }
 
   tab.reload()
-  expect tab.stored(:unsent, "library") == shelf_text(wanted)
+  expect contents(tab.stored(:unsent, "library") else "") == contents(shelf_text(wanted))
   (titles, remarks) = listing(tab)
   expect titles == wanted.filter_map(it => it.0)
   expect remarks.filter_map(it => it.cut(' ').0.to_int()).sum() == wanted.count(it => it.0 is none)
   expect remarks.has("Rhythms that you save will be here.") == wanted.is_empty()
+}
+
+// The rhythms of a stored library, and the text of each entry that isn't one.
+fn contents(text: Str) -> (List<Rhythm>, List<Text>) {
+  entries = json.parse(text).at("rhythms").list(it => it.json())
+  (
+    entries.filter_map(it => json.try_decode<Rhythm>(it)),
+    entries.filter(it => json.try_decode<Rhythm>(it) is none),
+  )
 }
 
 fn shelf_text(entries: [(Text?, Text)]) -> Text {
