@@ -12,8 +12,8 @@ only in Chromium.
 
 ## Using it
 
-- **Click a track** to place an impulse, and **drag** one to move it. A pacemaker can't be told when
-  to fire, so dragging one of its beats places an ectopic impulse at the new time.
+- **Click a track** to place an impulse, and **drag** one to move it. Dragging a pacemaker's beat
+  earlier places an ectopic impulse at the new time, and dragging it later pauses the pacemaker.
 - **Click a beat** to read what happens to it, and drag its handles to trim its delays and recovery
   periods. A placed impulse is trimmed alone, and a pacemaker's beat trims its whole track.
 - **Play** runs the heart and the trace together. Drag on the trace to look at one moment.
@@ -22,27 +22,44 @@ only in Chromium.
   share one or keep it safe, download it as a file.
 - **?** lists the keys, and explains the model.
 
-## Open questions
+## How the heart works
 
-The brief leaves these open, and this is what the page does for now. No physician has reviewed the
-model or the examples.
+No physician has reviewed the model or the examples.
 
-- **Which activation restarts a backup's wait?** One of its own track, counted from when that
-  begins. So in complete block the junction escapes while the upper chambers go on beating.
-- **What came before the strip?** Nothing, so every pacemaker's first wait begins at 0 ms. A backup
-  that's only just slower than the sinus node can then fire once at the start, though it never does
-  again, as when the sinus node waits 1350 ms. The strip could open on a rhythm that's already
-  running instead.
-- **When does recovery begin?** When the impulse has crossed the track. The track can't be activated
-  during the crossing either, and can be from the very millisecond that recovery ends.
-- **What if a pacemaker is due while its track is recovering?** It holds back until recovery ends.
-- **Who wins a tie?** An impulse from above, then one from below, then a placed one, and last the
+- **A pacemaker's wait restarts at each activation of its own track,** counted from when that begins.
+  So in complete block the junction escapes while the upper chambers go on beating.
+- **Every first wait begins at 0 ms.** This has a limit: a backup that's barely slower than the sinus
+  node may fire once at the start, as when the sinus node waits 1350 ms and the junction 1400. If the
+  two are closer still, it may fire several times. Lengthening the backup's wait prevents it.
+- **Recovery begins when the impulse has crossed the track.** The track can't be activated during
+  the crossing either, and can be from the very millisecond that recovery ends.
+- **A pacemaker that's due while its track is recovering holds back** until recovery ends.
+- **A tie goes to an impulse from above,** then one from below, then a placed one, and last the
   pacemaker.
-- **What does moving a pacemaker's beat later do?** The beat still fires, and an ectopic impulse is
-  added after it, which may well stall. It could postpone that one beat instead, as in a sinus pause.
+- **A pacemaker's cycle is its settled, undisturbed time between beats:** the longer of its wait and
+  its track's delay + slowing + recovery, with 70 ms more in the lower chambers. The rate beside its
+  slider comes from that, with a note when recovery holds it down. So do its beats' names and waves:
+  flutter up to 260 ms in the upper chambers, and fast under 1000 ms below them.
+
+### Pauses
+
+- **Moving a pacemaker's beat later pauses that pacemaker,** from the beat's old time until the new
+  one, and adds no impulse.
+- **A paused pacemaker doesn't fire,** and activations restart its wait as usual. It fires as soon as
+  it has waited in full, its track has recovered and it isn't paused, which may be at the very
+  millisecond that the pause ends. Its beats keep their usual names.
+- **Moving a beat that fires at a pause's end moves that end.** Moving it back to the pause's start,
+  or beyond, only removes the pause. Moving any other pacemaker's beat earlier places an ectopic
+  impulse.
+- **Pauses keep their times when anything else changes.** One pacemaker's pauses that touch or
+  overlap become one. Undo, the library and files keep them, and older rhythms open with none.
+- **A pause shows on its pacemaker's lane,** where it can be selected and deleted, even when no beat
+  ends it. The explanation gives its times, and the worksheet shows only the resulting trace.
+
+### Limits
 
 A track is one piece of tissue, so there are no fusion beats, re-entry or accessory pathways. A strip
-lasts 6, 8 or 10 seconds, and has up to 120 placed impulses.
+lasts 6, 8 or 10 seconds, and has up to 120 placed impulses and 120 pauses.
 
 ## The rules, and what's proved
 

@@ -66,6 +66,17 @@ test "a pacemaker that's due while its tissue is recovering holds back" {
   expect starts(rhythm, :atria) == [800, 1880, 2960, 4040, 5120]
 }
 
+test "a backup that's barely slower than the sinus node fires at the start, unless it waits longer" {
+  for (sinus_wait, backup_wait, fired) in [(1350, 1400, 1), (1370, 1400, 2), (1370, 1450, 0)] {
+    var rhythm = Rhythm {}
+    rhythm.tracks.atria.wait = sinus_wait
+    rhythm.tracks.junction.wait = backup_wait
+    backups =
+      conduct(rhythm).activations.filter(it => it.tier == :junction and it.source == :pacemaker)
+    expect backups.map(it => it.start) == [1400, 2800][..fired]
+  }
+}
+
 test "a junction that has had less rest is slower" {
   var rhythm = Rhythm {}
   rhythm.tracks.junction.recovery = 520
