@@ -1,4 +1,4 @@
-import ./rhythm { Impulse, Trim }
+import ./rhythm { Impulse, Pause, Trim }
 
 fn starts(rhythm: Rhythm, tier: Tier) -> List<Int> {
   conduct(rhythm).activations.filter(it => it.tier == tier).map(it => it.start)
@@ -100,4 +100,29 @@ test "a heart with no pacemakers and no impulses does nothing" {
   var rhythm = Rhythm {}
   for tier in Tier.all { rhythm.tracks.of(tier).has_pacemaker = false }
   expect conduct(rhythm).activations.is_empty()
+}
+
+fn paused(tier: Tier, from: rhythm.Time, to: rhythm.Time) -> Rhythm {
+  Rhythm { pauses: [Pause { tier, from, to }] }
+}
+
+test "a pause holds a pacemaker from its first millisecond, and lets it fire as it ends" {
+  expect starts(paused(:atria, 2400, 2800), :atria) == [800, 1600, 2800, 3600, 4400, 5200]
+  for (from, to) in [(2401, 2800), (2000, 2400)] {
+    expect starts(paused(:atria, from, to), :atria) == starts(Rhythm {}, :atria)
+  }
+}
+
+test "a pause stops no impulse, and one that passes restarts the wait" {
+  expect conduct(paused(:junction, 0, 5000)).activations == conduct(Rhythm {}).activations
+
+  rhythm = Rhythm { ..paused(:atria, 2400, 2800), impulses: [Impulse { tier: :atria, at: 2500 }] }
+  expect starts(rhythm, :atria) == [800, 1600, 2500, 3300, 4100, 4900, 5700]
+}
+
+test "a backup that fires in a long pause resets the sinus node, unless the gate stops it" {
+  rhythm = paused(:atria, 2400, 3400)
+  expect starts(rhythm, :atria) == [800, 1600, 3160, 3960, 4760, 5560]
+  expect starts(Rhythm { ..rhythm, gate: :down_only }, :atria)
+    == [800, 1600, 3400, 4200, 5000, 5800]
 }

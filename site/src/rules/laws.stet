@@ -74,8 +74,22 @@ pub spec fn settled_cycle(tier: Tier, track: Track) -> Int {
   max(track.wait, if tier == :ventricles { busy + 70 } else { busy })
 }
 
+pub spec fn is_paused(rhythm: Rhythm, tier: Tier, at: Int) -> Bool {
+  any it in rhythm.pauses { it.tier == tier and it.from <= at < it.to }
+}
+
+// When a tier's pacemaker has waited in full and its tissue has recovered, after the first `count`
+// activations.
+pub spec fn ready_at(rhythm: Rhythm, activations: [Activation], count: Int, tier: Tier) -> Int {
+  wait = rhythm.tracks.of(tier).wait
+  match previous(activations, count, tier) {
+    some(last) => max(last.start + wait, last.recovered)
+    none => wait
+  }
+}
+
 // Whether a tier's pacemaker should have fired before this time, after the first `count`
-// activations: it's switched on, it has waited in full, and its tissue has recovered.
+// activations: it's switched on, it was ready, and no pause has held it ever since.
 pub spec fn is_overdue(
   rhythm: Rhythm,
   activations: [Activation],
@@ -83,11 +97,10 @@ pub spec fn is_overdue(
   tier: Tier,
   at: Int,
 ) -> Bool {
-  track = rhythm.tracks.of(tier)
-  track.has_pacemaker and match previous(activations, count, tier) {
-    some(last) => at > last.start + track.wait and at > last.recovered
-    none => at > track.wait
-  }
+  ready = ready_at(rhythm, activations, count, tier)
+  rhythm.tracks.of(tier).has_pacemaker
+    and at > ready
+    and not any it in rhythm.pauses { it.tier == tier and it.from <= ready and at <= it.to }
 }
 
 // How much of the strip is left after each tier's latest recovery. Every activation uses some up.

@@ -1,6 +1,6 @@
 // A slow, plain heart that looks at every millisecond in turn. It shares no code with the real one.
 import ./conduction { conduct }
-import ./rhythm { Gate, Impulse, PerTier, Rhythm, Tier, Track, Trim, untrimmed }
+import ./rhythm { Gate, Impulse, Pause, PerTier, Rhythm, Tier, Track, Trim, untrimmed }
 
 // `first` is the tier and the time at which the impulse began.
 data Wave { first: (Int, Int), trims: PerTier<Trim>, came_from: Int? }
@@ -30,6 +30,10 @@ fn Heart.touch(edit self, rhythm: Rhythm, level: Int, now: Int, wave: Wave) {
   @activations.push((now, level, crossed, recovered, wave.first))
 }
 
+fn is_paused(rhythm: Rhythm, level: Int, now: Int) -> Bool {
+  rhythm.pauses.any(pause => Int(pause.tier) == level and now >= pause.from and now < pause.to)
+}
+
 fn Heart.tick(edit self, rhythm: Rhythm, level: Int, now: Int) {
   for beside in [level - 1, level + 1] {
     if not (0 <= beside <= 2) or @tissues[beside].crossed != now { continue }
@@ -46,7 +50,7 @@ fn Heart.tick(edit self, rhythm: Rhythm, level: Int, now: Int) {
 
   track = rhythm.tracks.of(Tier.all[level])
   has_waited = now - @tissues[level].started >= track.wait and now >= @tissues[level].recovered
-  if track.has_pacemaker and has_waited {
+  if track.has_pacemaker and has_waited and not is_paused(rhythm, level, now) {
     @touch(rhythm, level, now, Wave { first: (level, now), trims: untrimmed, came_from: none })
   }
 }
@@ -79,14 +83,17 @@ fn expect_agreement(rhythm: Rhythm) {
 test "any rhythm is conducted as the plain heart conducts it" (rhythm: Rhythm) {
   set_time_limit(120s)
   expect_agreement(rhythm)
+  if not rhythm.pauses.is_empty() { expect_agreement(Rhythm { ..rhythm, pauses: [] }) }
 }
 
-// Every time here is a multiple of 80 ms, so impulses, recoveries and pacemakers often coincide.
+// Every time here is a multiple of 80 ms, so impulses, recoveries, pacemakers and pauses often
+// coincide.
 type Slot = Int where 0 <= it < 30
 type Steps = Int where 1 <= it <= 4
 
 test "so is a rhythm that's full of ties" (
   places: List<(Tier, Slot)>,
+  stops: List<(Tier, Slot, Steps)>,
   timings: [(Steps, Steps); 3],
   gate: Gate,
 ) {
@@ -99,6 +106,12 @@ test "so is a rhythm that's full of ties" (
 
   for (tier, slot) in places[..min(places.size, 40)] {
     rhythm.impulses.push(Impulse { tier, at: 80 * slot })
+  }
+
+  expect_agreement(rhythm)
+  for (tier, slot, steps) in stops {
+    pause = Pause { tier, from: 80 * slot, to: 80 * (slot + steps) }
+    if not rhythm.pauses.any(it => it.meets(pause)) { rhythm.pauses.push(pause) }
   }
 
   expect_agreement(rhythm)

@@ -1,5 +1,5 @@
-// A rhythm is what the teacher writes: three tracks of tissue, and the impulses placed on them.
-// Every time is a whole number of milliseconds.
+// A rhythm is what the teacher writes: three tracks of tissue, the impulses placed on them, and
+// their pacemakers' pauses. Every time is a whole number of milliseconds.
 import json { Json }
 
 pub table Tier | label: Str       | place: Str           | letters: Str {
@@ -26,6 +26,7 @@ pub const most_slowing = 300
 pub const least_wait = 200
 pub const most_wait = 3000
 pub const most_impulses = 120
+pub const most_pauses = 120
 
 pub type Time = Int where 0 <= it < 10_000
 pub type Delay = Int where least_delay <= it <= most_delay
@@ -63,6 +64,23 @@ pub const untrimmed = PerTier { atria: Trim {}, junction: Trim {}, ventricles: T
 
 pub data Impulse { tier: Tier, at: Time, focus: Focus = :ectopic, trims: PerTier<Trim> = untrimmed }
 
+// A tier's pacemaker doesn't fire from `from` until just before `to`.
+pub data Pause { tier: Tier, from: Time, to: Time } where from < to
+
+// Whether they're one pacemaker's, and touch or overlap.
+pub fn Pause.meets(self, other: Pause) -> Bool {
+  @tier == other.tier and @from <= other.to and other.from <= @to
+}
+
+// Pauses that would meet are one pause.
+pub type Pauses = List<Pause> where it.size <= most_pauses and are_apart(it)
+
+fn are_apart(pauses: [Pause]) -> Bool {
+  every j, later in pauses {
+    every i in 0..j { not pauses[i].meets(later) }
+  }
+}
+
 pub table Length | ms: Int {
   six            | 6000
   eight          | 8000
@@ -82,6 +100,7 @@ pub data Rhythm {
   tracks: PerTier<Track> = healthy_tracks,
   gate: Gate = :both_ways,
   impulses: List<Impulse> = [],
+  pauses: Pauses = [],
 } where impulses.size <= most_impulses
 
 pub Rhythm is Json

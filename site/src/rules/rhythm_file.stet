@@ -17,3 +17,14 @@ test "a rhythm reads back as it was written" (rhythm: Rhythm) {
 expect parse(`{"name":"something else"}`) is none
 expect parse(`{"heart_rhythm":{"impulses":[{"tier":"atria","at":5}]}}`) is not none
 expect parse(`{"heart_rhythm":{"impulses":[{"tier":"atria","at":-5}]}}`) is none
+
+test "an older file has no pauses, and one whose pauses break a limit is refused" {
+  expect parse(`{"heart_rhythm":{"title":"Old"}}`) == Rhythm { title: "Old", pauses: [] }
+  for (from, to, is_read) in [
+    (21, 30, true), (20, 30, false), (30, 30, false), (30, 10_000, false),
+  ] {
+    pauses =
+      json.fill(`[{"tier":"atria","from":10,"to":20},{"tier":"atria","from":?,"to":?}]`, from, to)
+    expect (parse(`{"heart_rhythm":{"pauses":` + pauses + "}}") is not none) == is_read
+  }
+}

@@ -1,7 +1,7 @@
 // A timeline records what a rhythm does to the heart. Its claims are the page's three rules. Only
 // this file can add to a timeline, and everything that's drawn is drawn from one.
 import ./laws {
-  crossing_time, has_cause, is_answered, is_cheated, is_gated, is_justified, is_overdue,
+  crossing_time, has_cause, is_answered, is_cheated, is_gated, is_justified, is_overdue, is_paused,
   recovery_set, settled_cycle, time_left,
 }
 import ./rhythm { Gate, Rhythm, Tier, Track, Trim }
@@ -86,6 +86,10 @@ pub type Timeline {
       }
     }
   }
+  // It never fires in a pause.
+  claim every it in @activations {
+    if it.source == :pacemaker { not is_paused(@rhythm, it.tier, it.start) }
+  }
   // And it's never late, so a track that has one is never quiet for longer than that must take.
   claim every j, it in @activations { not is_overdue(@rhythm, @activations, j, it.tier, it.start) }
   // No impulse passes a shut gate.
@@ -123,6 +127,7 @@ fn Timeline.latest(self, tier: Tier) -> Int? {
 
 // When a tier's pacemaker will fire, unless something activates the tier first. The wait is counted
 // from the start of the last activation, and the pacemaker also holds back until that has worn off.
+// If it's paused by then, it fires when the pause ends.
 pub fn Timeline.due(self, tier: Tier) -> Int? {
   claim every at: Int {
     is_overdue(@rhythm, @activations, @activations.size, tier, at)
@@ -131,8 +136,15 @@ pub fn Timeline.due(self, tier: Tier) -> Int? {
 
   track = @rhythm.tracks.of(tier)
   if not track.has_pacemaker { return none }
-  last = @activations[@latest(tier) else return track.wait]
-  max(last.start + track.wait, last.recovered)
+  ready = if @latest(tier) is some(last) {
+    max(@activations[last].start + track.wait, @activations[last].recovered)
+  } else {
+    track.wait
+  }
+
+  pause =
+    @rhythm.pauses.first_where(it => it.tier == tier and it.from <= ready < it.to) else return ready
+  pause.to
 }
 
 // Records what comes of an arrival, and returns whether it activated its tier.
