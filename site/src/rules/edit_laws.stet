@@ -2,6 +2,7 @@
 // rhythm before an edit and the rhythm after it. Nothing here runs, or calls the code that it
 // judges.
 import ./journeys { Key }
+import ./laws { is_paused }
 import ./rhythm { Delay, Impulse, Recovery, Rhythm, Tier, Track, Trim }
 
 // `found` is the multiple of 10 ms, from `least` to `most`, that's nearest to what was wanted.
@@ -62,6 +63,48 @@ pub spec fn is_moved(before: Rhythm, after: Rhythm, index: Int, ms: Int) -> Bool
       0,
       before.length.ms - 10,
     )
+}
+
+// All is as it was, except for whether one pacemaker is paused from `from` until `to`. A rhythm's
+// pauses never meet, so this says just which pauses there are.
+spec fn only_sets_paused(
+  before: Rhythm,
+  after: Rhythm,
+  tier: Tier,
+  from: Int,
+  to: Int,
+  is_on: Bool,
+) -> Bool {
+  identical(after, Rhythm { ..before, pauses: after.pauses }) and every other: Tier {
+    every at: Int {
+      is_paused(after.pauses, other, at)
+        == if other == tier and from <= at < to {
+          is_on
+        } else {
+          is_paused(before.pauses, other, at)
+        }
+    }
+  }
+}
+
+// The pacemaker is paused from the beat's old time until its new one, unless that would make 121
+// pauses.
+pub spec fn is_beat_postponed(before: Rhythm, after: Rhythm, tier: Tier, at: Int, to: Int) -> Bool {
+  is_joined = any it in before.pauses { it.tier == tier and it.from <= to and at <= it.to }
+  if is_joined or before.pauses.size < 120 {
+    only_sets_paused(before, after, tier, at, to, true)
+  } else {
+    identical(after, before)
+  }
+}
+
+// A pause that ended at the beat's old time now ends at its new one, or is gone if that's no later
+// than its start. If there was none, an impulse was placed.
+pub spec fn is_beat_advanced(before: Rhythm, after: Rhythm, tier: Tier, at: Int, to: Int) -> Bool {
+  match before.pauses.first_where(it => it.tier == tier and it.to == at) {
+    some(pause) => only_sets_paused(before, after, tier, max(pause.from, to), at, false)
+    none => is_placed(before, after, tier, to)
+  }
 }
 
 pub spec fn is_delay_set(before: Rhythm, after: Rhythm, id: Key, tier: Tier, delay: Delay) -> Bool {

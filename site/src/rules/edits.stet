@@ -1,12 +1,13 @@
-// The changes that a teacher can make to the impulses of a rhythm.
+// The changes that a teacher can make to the impulses and the pauses of a rhythm.
 import ./edit_laws {
-  is_delay_set, is_moved, is_nearest, is_placed, is_recovery_set, is_repeat, is_taken, only_adds,
-  timing,
+  is_beat_advanced, is_beat_postponed, is_delay_set, is_moved, is_nearest, is_placed,
+  is_recovery_set, is_repeat, is_taken, only_adds, timing,
 }
 import ./journeys { Journey, Key }
+import ./laws { is_paused }
 import ./rhythm {
-  Delay, Impulse, Recovery, Rhythm, Tier, Time, least_delay, least_recovery, most_delay,
-  most_impulses, most_recovery,
+  are_apart, Delay, Impulse, Pause, Recovery, Rhythm, Tier, Time, least_delay, least_recovery,
+  most_delay, most_impulses, most_pauses, most_recovery,
 }
 
 // Whatever is placed or dragged lands on a multiple of this many milliseconds.
@@ -16,7 +17,7 @@ pub const step = 10
 // a pacemaker's beat. `delay` and `recovery` are the handles that an impulse has in each tier.
 pub type Grip =
   | space(Tier, Int)
-  | natural(Tier, Int)
+  | natural(Tier, Time)
   | placed(Int)
   | delay(Key, Tier)
   | recovery(Key, Tier)
@@ -24,13 +25,12 @@ pub type Grip =
 fn snapped(ms: Int) -> Int { (ms + step / 2).floor_div(step) * step }
 
 pub fn nearest_time(rhythm: Rhythm, ms: Int) -> Time {
-  claim result < rhythm.length.ms and result % step == 0
-  claim if 0 <= ms <= rhythm.length.ms - step { (result - ms).abs() <= step / 2 }
+  claim is_nearest(result, ms, 0, rhythm.length.ms - 10)
 
   snapped(ms).clamp(0, rhythm.length.ms - step)
 }
 
-pub fn is_full(rhythm: Rhythm) -> Bool { rhythm.impulses.size == most_impulses }
+fn is_full(rhythm: Rhythm) -> Bool { rhythm.impulses.size == most_impulses }
 
 fn has_impulse(rhythm: Rhythm, id: Key) -> Bool {
   if id is :placed(index) { 0 <= index < rhythm.impulses.size } else { true }
@@ -39,12 +39,73 @@ fn has_impulse(rhythm: Rhythm, id: Key) -> Bool {
 // This is far beyond any drag, and only keeps the sums from overflowing.
 fn is_in_reach(ms: Int) -> Bool { -1_000_000_000 <= ms <= 1_000_000_000 }
 
-// Does nothing if the rhythm is full.
-pub fn place(edit rhythm: Rhythm, tier: Tier, at: Int) {
+// Returns false if the rhythm is full.
+pub fn place(edit rhythm: Rhythm, tier: Tier, at: Int) -> Bool {
   claim is_placed(old rhythm, rhythm, tier, at)
 
-  if is_full(rhythm) { return }
+  if is_full(rhythm) { return false }
   rhythm.impulses.push(Impulse { tier, at: nearest_time(rhythm, at) })
+  true
+}
+
+// The new pause takes in any that it meets. Returns false if it meets none and there's no room.
+fn add_pause(edit rhythm: Rhythm, pause: Pause) -> Bool {
+  claim never panics
+  claim result or identical(rhythm, old rhythm)
+  claim is_beat_postponed(old rhythm, rhythm, pause.tier, pause.from, pause.to)
+
+  var joined = pause, others = List<Pause>()
+  for i, other in rhythm.pauses {
+    invariant joined.tier == pause.tier and others.size <= i
+    invariant (others.size < i) == any it in rhythm.pauses[..i] { it.meets(pause) }
+    invariant others.size < i or joined == pause
+    invariant are_apart(others)
+    invariant every it in others { not it.meets(joined) and rhythm.pauses[..i].has(it) }
+    invariant every tier: Tier {
+      every at: Int {
+        (is_paused(others, tier, at) or (tier == pause.tier and joined.from <= at < joined.to))
+          == (is_paused(rhythm.pauses[..i], tier, at)
+            or (tier == pause.tier and pause.from <= at < pause.to))
+      }
+    }
+
+    if other.meets(joined) {
+      joined = Pause { ..pause, from: min(joined.from, other.from), to: max(joined.to, other.to) }
+    } else {
+      others.push(other)
+    }
+  }
+
+  if others.size == most_pauses { return false }
+  others.insert(others.count(other => other.from < joined.from), joined)
+  rhythm.pauses = others
+  true
+}
+
+// A beat that's moved later pauses its pacemaker.
+fn postpone(edit rhythm: Rhythm, tier: Tier, at: Time, to: Time) -> Bool {
+  claim is_beat_postponed(old rhythm, rhythm, tier, at, to)
+
+  // A beat in the strip's last step has nowhere later to land.
+  to <= at or add_pause(edit rhythm, Pause { tier, from: at, to })
+}
+
+// A pacemaker can't be made to fire early, so an impulse is placed instead, unless the beat only
+// has a pause to shorten.
+fn advance(edit rhythm: Rhythm, tier: Tier, at: Time, to: Time) -> Bool {
+  proved require to < at or at == 0
+
+  claim is_beat_advanced(old rhythm, rhythm, tier, at, to)
+
+  index = rhythm.pauses.find_where(it => it.tier == tier and it.to == at)
+    else return place(edit rhythm, tier, to)
+  if to > rhythm.pauses[index].from {
+    rhythm.pauses[index].to = to
+  } else {
+    _ = rhythm.pauses.remove(index)
+  }
+
+  true
 }
 
 // Copies an impulse at regular gaps to the end of the strip, except where that track has one
@@ -125,11 +186,12 @@ pub fn set_recovery(edit rhythm: Rhythm, id: Key, tier: Tier, recovery: Recovery
   }
 }
 
-// Moves what's gripped by some milliseconds. A pacemaker can't be told when to fire, so moving one
-// of its beats places an impulse at the new time.
-pub fn shift(edit rhythm: Rhythm, grip: Grip, ms: Int) {
+// Moves what's gripped by some milliseconds. Returns false if that needs an impulse or a pause for
+// which there's no room.
+pub fn shift(edit rhythm: Rhythm, grip: Grip, ms: Int) -> ignorable Bool {
   require is_in_reach(ms) and match grip {
-    :space(_, at) | :natural(_, at) => is_in_reach(at)
+    :space(_, at) => is_in_reach(at)
+    :natural(_, _) => true
     :placed(index) => has_impulse(rhythm, :placed(index))
     :delay(id, _) | :recovery(id, _) => has_impulse(rhythm, id)
   }
@@ -141,7 +203,14 @@ pub fn shift(edit rhythm: Rhythm, grip: Grip, ms: Int) {
   claim match grip {
     :space(tier, at) => is_placed(before, rhythm, tier, at + ms)
     _ if -5 <= ms < 5 => identical(rhythm, before)
-    :natural(tier, at) => is_placed(before, rhythm, tier, at + ms)
+    :natural(tier, at) => any to: Time {
+      is_nearest(to, at + ms, 0, before.length.ms - 10)
+        and if ms > 0 {
+          is_beat_postponed(before, rhythm, tier, at, to)
+        } else {
+          is_beat_advanced(before, rhythm, tier, at, to)
+        }
+    }
     :placed(index) => is_moved(before, rhythm, index, ms)
     :delay(id, tier) => {
       delay = timing(rhythm, id, tier).delay
@@ -160,9 +229,19 @@ pub fn shift(edit rhythm: Rhythm, grip: Grip, ms: Int) {
     }
   }
 
-  if snapped(ms) == 0 and grip is not :space(_, _) { return }
+  claim result or identical(rhythm, before)
+
+  if snapped(ms) == 0 and grip is not :space(_, _) { return true }
   match grip {
-    :space(tier, at) | :natural(tier, at) => place(edit rhythm, tier, at + ms)
+    :space(tier, at) => return place(edit rhythm, tier, at + ms)
+    :natural(tier, at) => {
+      to = nearest_time(rhythm, at + ms)
+      return if ms > 0 {
+        postpone(edit rhythm, tier, at, to)
+      } else {
+        advance(edit rhythm, tier, at, to)
+      }
+    }
     :placed(index) =>
       rhythm.impulses[index].at = nearest_time(rhythm, rhythm.impulses[index].at + ms)
     :delay(id, tier) => {
@@ -174,6 +253,8 @@ pub fn shift(edit rhythm: Rhythm, grip: Grip, ms: Int) {
       set_recovery(edit rhythm, id, tier, recovery)
     }
   }
+
+  true
 }
 
 // What's taken hold of when an impulse is picked up.

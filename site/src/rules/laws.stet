@@ -1,6 +1,6 @@
 // The words in which a timeline's claims are stated, and what follows from those claims. Nothing
 // here runs, and nothing here calls the code that it judges.
-import ./rhythm { PerTier, Rhythm, Tier, Track }
+import ./rhythm { Pause, PerTier, Rhythm, Tier, Track }
 import ./timeline { Activation, Arrival, Source, Stall, Timeline }
 
 pub spec fn are_neighbors(a: Tier, b: Tier) -> Bool { (a == :junction) != (b == :junction) }
@@ -74,8 +74,8 @@ pub spec fn settled_cycle(tier: Tier, track: Track) -> Int {
   max(track.wait, if tier == :ventricles { busy + 70 } else { busy })
 }
 
-pub spec fn is_paused(rhythm: Rhythm, tier: Tier, at: Int) -> Bool {
-  any it in rhythm.pauses { it.tier == tier and it.from <= at < it.to }
+pub spec fn is_paused(pauses: [Pause], tier: Tier, at: Int) -> Bool {
+  any it in pauses { it.tier == tier and it.from <= at < it.to }
 }
 
 // When a tier's pacemaker has waited in full and its tissue has recovered, after the first `count`

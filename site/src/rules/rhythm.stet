@@ -75,7 +75,7 @@ pub fn Pause.meets(self, other: Pause) -> Bool {
 // Pauses that would meet are one pause.
 pub type Pauses = List<Pause> where it.size <= most_pauses and are_apart(it)
 
-fn are_apart(pauses: [Pause]) -> Bool {
+pub fn are_apart(pauses: [Pause]) -> Bool {
   every j, later in pauses {
     every i in 0..j { not pauses[i].meets(later) }
   }

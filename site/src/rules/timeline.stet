@@ -88,7 +88,7 @@ pub type Timeline {
   }
   // It never fires in a pause.
   claim every it in @activations {
-    if it.source == :pacemaker { not is_paused(@rhythm, it.tier, it.start) }
+    if it.source == :pacemaker { not is_paused(@rhythm.pauses, it.tier, it.start) }
   }
   // And it's never late, so a track that has one is never quiet for longer than that must take.
   claim every j, it in @activations { not is_overdue(@rhythm, @activations, j, it.tier, it.start) }

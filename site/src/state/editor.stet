@@ -6,7 +6,7 @@ import ../rules/conduction { conduct }
 import ../rules/edits { Grip }
 import ../rules/examples
 import ../rules/journeys { Key, find_journeys }
-import ../rules/rhythm { Rhythm, most_impulses }
+import ../rules/rhythm { Rhythm, most_impulses, most_pauses }
 
 // Older builds kept the rhythm here. It's only read, and stands in until the first change.
 live inherited = storage.slot("rhythm", examples.early_beats())
@@ -108,9 +108,9 @@ pub fn cancel_drag() { @drag = none }
 // Moves what's gripped. If that places an impulse, the new one is selected.
 pub fn shift(grip: Grip, ms: Int, run: Str? = none) {
   count = @saved.value.impulses.size
-  is_placing = grip is :space(_, _) or (grip is :natural(_, _) and ms != 0)
-  if is_placing and edits.is_full(@saved.value) { report_full() }
-  change(it => edits.shift(edit it, grip, ms), run: run)
+  var did_fit = true
+  change(it => did_fit = edits.shift(edit it, grip, ms), run: run)
+  if not did_fit { report_full(of_pauses: grip is :natural(_, _) and ms > 0) }
   if @saved.value.impulses.size > count { select(:placed(count)) }
 }
 
@@ -129,6 +129,7 @@ pub fn repeat(index: Int, gap: Int) {
   if not did_fit { report_full() }
 }
 
-fn report_full() {
-  toasts.show("A rhythm can have at most {most_impulses} placed impulses.", kind: :warning)
+fn report_full(of_pauses: Bool = false) {
+  most = if of_pauses { "{most_pauses} pauses" } else { "{most_impulses} placed impulses" }
+  toasts.show("A rhythm can have at most {most}.", kind: :warning)
 }

@@ -1,0 +1,89 @@
+// Postponing a pacemaker's beat, from the drag or the key to all that shows it.
+import test_tabs { BrowserTab, css, open_tab }
+import ./reading { beats, drag, open_healthy, open_with, stored_rhythm }
+import ./rules/rhythm { Impulse, Pause, Rhythm, Tier, Time }
+
+with test_tabs
+
+fn sinus(times: [Int]) -> List<Text> { times.map(at => "Sinus beat at {at}") }
+
+fn paused(tier: Tier, from: Time, to: Time) -> Rhythm {
+  Rhythm { pauses: [Pause { tier, from, to }] }
+}
+
+test "dragging a sinus beat later postpones it, and dragging it back ends the pause" {
+  tab = open_healthy()
+  drag(tab, 2400, 2800, 20.0)
+  expect beats(tab) == sinus([800, 1600, 2800, 3600, 4400, 5200])
+  expect tab.texts(css(".measurements dd"))[4] == "800–1200 ms"
+  tab.reload()
+  expect beats(tab) == sinus([800, 1600, 2800, 3600, 4400, 5200])
+  drag(tab, 2800, 2600, 20.0)
+  expect beats(tab) == sinus([800, 1600, 2600, 3400, 4200, 5000, 5800])
+  drag(tab, 2600, 2200, 20.0)
+  expect stored_rhythm(tab) == Rhythm {}
+  tab.click("Undo")
+  expect stored_rhythm(tab) == paused(:atria, 2400, 2600)
+}
+
+test "a file and the library keep a pause" {
+  tab = open_with(paused(:atria, 2400, 2800))
+  tab.click("Download")
+  file = tab.downloads()[0]
+  other = open_tab("/", browser: "colleague")
+  other.add_file(file.name, "application/json", file.body)
+  other.click("Library")
+  other.type(css("input[type=file]"), file.name)
+  expect beats(other) == sinus([800, 1600, 2800, 3600, 4400, 5200])
+
+  other.click("Save")
+  other.click("Library")
+  other.click("New rhythm")
+  other.reload()
+  other.click("Library")
+  other.click("Open saved Untitled rhythm")
+  expect stored_rhythm(other) == paused(:atria, 2400, 2800)
+}
+
+test "the arrows make one pause, in which a placed impulse passes and restarts the wait" {
+  tab = open_healthy()
+  tab.press_in("3. Sinus beat at 2400 ms", "enter")
+  for _ in 0..4 { tab.press("shift+right") }
+  expect stored_rhythm(tab) == paused(:atria, 2400, 2800)
+  tab.type("Playhead", "2500")
+  tab.press("a")
+  expect tab.texts(css(".inspector .badge")) == ["Passes"]
+  expect beats(tab)
+    == sinus([800, 1600]) + ["Atrial ectopic at 2500"] + sinus([3300, 4100, 4900, 5700])
+  expect stored_rhythm(tab).pauses == paused(:atria, 2400, 2800).pauses
+}
+
+test "a postponed backup lets the one below it fire, and keeps its name" {
+  tab = open_healthy()
+  tab.type("A–AV gate", "Neither way")
+  drag(tab, 2800, 3600, 116.0)
+  expect beats(tab).filter(it => not it.starts_with("Sinus")) == [
+    "Junctional backup at 1400",
+    "Ventricular backup at 3480",
+    "Junctional backup at 3600",
+    "Junctional backup at 5000",
+  ]
+  expect tab.texts(css(".inspector h2")) == ["Junctional backup at 3600 ms"]
+  expect tab.count(css(".journey.selected .stall.in-atria")) == 1
+  expect tab.count(css(".journey.selected .stall.in-ventricles")) == 1
+}
+
+test "the limits on pauses and on placed impulses each refuse only their own kind" {
+  pauses = List.filled_by(120, i => Pause { tier: :junction, from: 20 * i, to: 20 * i + 10 })
+  tab = open_with(Rhythm { pauses })
+  drag(tab, 2400, 2800, 20.0)
+  expect tab.is_visible("A rhythm can have at most 120 pauses.") and tab.is_disabled("Undo")
+
+  crowded = open_with(Rhythm { impulses: List.filled(120, Impulse { tier: :atria, at: 9000 }) })
+  drag(crowded, 2400, 2800, 20.0)
+  drag(crowded, 2800, 2600, 20.0)
+  expect crowded.count(css(".toast")) == 0
+  expect stored_rhythm(crowded).pauses == paused(:atria, 2400, 2600).pauses
+  drag(crowded, 1600, 1500, 20.0)
+  expect crowded.is_visible("A rhythm can have at most 120 placed impulses.")
+}
