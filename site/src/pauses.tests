@@ -1,6 +1,6 @@
 // Postponing a pacemaker's beat, from the drag or the key to all that shows it.
 import test_tabs { BrowserTab, css, open_tab }
-import ./reading { beats, drag, open_healthy, open_with, stored_rhythm }
+import ./reading { beats, drag, ends, open_healthy, open_with, starts, stored_rhythm }
 import ./rules/rhythm { Impulse, Pause, Rhythm, Tier, Time }
 
 with test_tabs
@@ -86,4 +86,69 @@ test "the limits on pauses and on placed impulses each refuse only their own kin
   expect stored_rhythm(crowded).pauses == paused(:atria, 2400, 2600).pauses
   drag(crowded, 1600, 1500, 20.0)
   expect crowded.is_visible("A rhythm can have at most 120 placed impulses.")
+}
+
+// The start and the end of each pause on one lane.
+fn bars(tab: BrowserTab, tier: Tier, length: Int = 6000) -> List<(Int, Int)> {
+  selector = ".lane.{tier.name} .pause"
+  if tab.count(css(selector)) == 0 { return [] }
+  (froms, tos) = (starts(tab, selector, length: length), ends(tab, selector, length: length))
+  List.filled_by(froms.size, i => (froms[i], tos[i]))
+}
+
+test "a pause that no beat ends is on its lane, in the key and in the explanation" {
+  tab = open_healthy()
+  expect tab.is_visible("A pacemaker is paused") and tab.count(css(".pause, .pauses")) == 0
+  drag(tab, 2400, 3400, 20.0)
+  expect beats(tab)
+    == sinus([800, 1600]) + ["Junctional backup at 3080"] + sinus([3960, 4760, 5560])
+  expect bars(tab, :atria) == [(2400, 3400)] and tab.count(css(".pause")) == 1
+  expect tab.texts(css(".pauses li"))
+    == ["The pacemaker of the upper chambers is paused from 2400 to 3400 ms."]
+
+  tab.type("A–AV gate", "Down only")
+  expect beats(tab)
+    == sinus([800, 1600]) + ["Junctional backup at 3080"] + sinus([3400, 4200, 5000, 5800])
+  expect bars(tab, :atria) == [(2400, 3400)]
+}
+
+fn three_pauses() -> Rhythm {
+  var rhythm = Rhythm {
+    length: :eight,
+    pauses: [
+      Pause { tier: :atria, from: 6000, to: 7000 },
+      Pause { tier: :ventricles, from: 100, to: 500 },
+      Pause { tier: :junction, from: 5500, to: 6500 },
+    ],
+  }
+
+  rhythm.tracks.ventricles.has_pacemaker = false
+  rhythm
+}
+
+test "the printed explanation has each pause, and the worksheet has none" {
+  tab = open_with(three_pauses())
+  tab.click("Handout")
+  expect tab.count(css(".pause, .pauses")) == 0 and not tab.screen().contains("paused")
+  tab.click("With explanation")
+  tab.set_printing(true)
+  expect Tier.all.flat_map(tier => bars(tab, tier, length: 8000))
+    == [(6000, 7000), (5500, 6500), (100, 500)]
+  expect tab.is_visible("A pacemaker is paused")
+  expect tab.texts(css(".pauses li")) == [
+    "The pacemaker of the lower chambers is paused from 100 to 500 ms.",
+    "The pacemaker of the junction is paused from 5500 to 6500 ms.",
+    "The pacemaker of the upper chambers is paused from 6000 to 7000 ms.",
+  ]
+}
+
+test "shortening the strip cuts a pause's bar off, and keeps one that's past the end" {
+  tab = open_with(three_pauses())
+  tab.type("Length", "6 s")
+  expect Tier.all.flat_map(tier => bars(tab, tier)) == [(5500, 6000), (100, 500)]
+  expect tab.count(css(".pauses li")) == 2
+  expect tab.texts(css(".timeline .alert"))
+    == ["Past the end of the strip: 1 pause. Lengthen it to see every pause."]
+  tab.type("Length", "8 s")
+  expect stored_rhythm(tab) == three_pauses() and tab.count(css(".timeline .alert")) == 0
 }

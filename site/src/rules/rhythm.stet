@@ -108,3 +108,8 @@ pub Rhythm is Json
 pub fn Rhythm.name(self) -> Text {
   if @title.is_blank() { "Untitled rhythm" } else { @title.trim() }
 }
+
+// Those that begin before the strip ends, in the order of time.
+pub fn Rhythm.pauses_on_strip(self) -> List<Pause> {
+  @pauses.filter(it => it.from < @length.ms).sorted_by(it => it.from)
+}

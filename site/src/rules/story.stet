@@ -1,7 +1,7 @@
 // Says in words what became of each impulse, and why.
 import ./edits { delay_of }
 import ./journeys { Journey }
-import ./rhythm { Tier }
+import ./rhythm { Pause, Tier }
 import ./timeline { Activation, Stall, Timeline, muscle_delay }
 
 pub table Outcome | label: Str {
@@ -46,6 +46,10 @@ pub fn story(timeline: Timeline, journeys: [Journey], journey: Journey) -> Text 
   for stall in journey.stalls { sentences.push(why_stalled(timeline, journeys, stall)) }
   if outcome(journey) == :unfinished { sentences.push("The strip ends before it gets further.") }
   sentences.join(" ")
+}
+
+pub fn describe_pause(pause: Pause) -> Text {
+  "The pacemaker of {pause.tier.place} is paused from {pause.from} to {pause.to} ms."
 }
 
 // The sinus node's firing needs no explaining, but a lower pacemaker's does.

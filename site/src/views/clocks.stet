@@ -1,6 +1,7 @@
 // A lane for each pacemaker, whose ramp climbs while it waits. A ramp that's cut short was reset.
+// A pause is a bar across its lane.
 import ../rules/moment { Spell, progress, spells }
-import ../rules/rhythm { Tier }
+import ../rules/rhythm { Pause, Tier }
 import ../rules/timeline { Timeline }
 import ./geometry { across }
 
@@ -23,6 +24,9 @@ view Lane(timeline: Timeline, tier: Tier) {
     <svg viewBox="0 0 {@length} {full}" preserveAspectRatio="none">
       <polygon class="ramps" points={@waits.map(spell => ramp(spell, @track.wait)).join(" ")}/>
     </svg>
+    for pause in timeline.rhythm.pauses_on_strip().filter(it => it.tier == tier) key pause.from {
+      <PauseBar pause={pause} length={@length}/>
+    }
     for i, spell in @waits key i {
       if spell.did_fire {
         <i class="fired" style.left="{across(spell.to, @length)}%"></i>
@@ -31,7 +35,15 @@ view Lane(timeline: Timeline, tier: Tier) {
   </div>
 }
 
-// A pacemaker that's held back by recovering tissue stays level at the top.
+view PauseBar(pause: Pause, length: Int) {
+  <span
+    class="pause"
+    style.left="{across(pause.from, length)}%"
+    style.width="{across(min(pause.to, length) - pause.from, length)}%"
+  ></span>
+}
+
+// A pacemaker that's held back by recovering tissue or a pause stays level at the top.
 fn ramp(spell: Spell, wait: Int) -> Text {
   Spell { from, to, .. } = spell
   top = (F64(full) * (1.0 - progress(from, from + wait, to))).to_fixed(0)

@@ -6,3 +6,7 @@ dd { margin: 0; font-weight: 650; font-variant-numeric: tabular-nums }
 .kind { color: var(--tier); font-weight: 600; white-space: nowrap }
 .story { white-space: normal }
 .resets { white-space: nowrap }
+
+.pauses { margin-bottom: 0; padding-left: 1.25rem }
+.pauses li { margin: 0 }
+.pauses li::marker { color: var(--tier) }

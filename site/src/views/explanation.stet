@@ -1,9 +1,9 @@
-// The measurements, and the table that explains each impulse.
+// The measurements, the list of pauses, and the table that explains each impulse.
 import fields
 import extra/data_table
 import ../rules/journeys { Journey }
 import ../rules/measurements { measure }
-import ../rules/story { Outcome, outcome, resets, story }
+import ../rules/story { Outcome, describe_pause, outcome, resets, story }
 import ../state/editor
 
 data Row { number: Int, at: Int, impulse: Text, outcome: Text, pr: Text, resets: Text, story: Text }
@@ -52,6 +52,16 @@ pub view OutcomeBadge(journey: Journey) {
   </span>
 }
 
+view Pauses() {
+  live pauses = editor.rhythm.pauses_on_strip()
+
+  if not @pauses.is_empty() {
+    <ul class="pauses" aria-label="Pauses">
+      for i, pause in @pauses key i { <li class={pause.tier.name}>{describe_pause(pause)}</li> }
+    </ul>
+  }
+}
+
 // With `can_select`, pressing a row selects its impulse.
 pub view Explanation(can_select: Bool) {
   live columns = [
@@ -65,6 +75,7 @@ pub view Explanation(can_select: Bool) {
   ]
   live table = data_table.table(@rows, row => "{row.number}", @columns, all_rows)
 
+  <Pauses/>
   <data_table.Table
     table={@table}
     label="What happens to each impulse"

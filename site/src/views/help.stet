@@ -40,6 +40,10 @@ view Model() {
     "Each track's pacemaker waits from the start of the strip, and starts over whenever its track is activated. It fires once it has waited in full and its track has recovered. So a long recovery holds its rate down, and its beats are named by the rate that they settle at."
   </p>
   <p>
+    <b>"Pauses. "</b>
+    "Move a pacemaker's beat later, and that pacemaker can't fire from the old time until the new one. Activations still restart its wait, so a backup beat may take the postponed one's place."
+  </p>
+  <p>
     <b>"The gate "</b>
     "lies between the upper chambers and the junction. Make it one-way for a compensatory pause, or shut it for complete heart block."
   </p>

@@ -16,6 +16,10 @@ pub view Legend() {
       <Mark><path class="ramp" d="M1 16L21 4v12z"/></Mark>
       "A pacemaker waits"
     </li>
+    <li>
+      <Mark><path class="pause-bar" d="M1 2h2v5h16V2h2v14h-2v-5H3v5H1z"/></Mark>
+      "A pacemaker is paused"
+    </li>
   </ul>
 }
 

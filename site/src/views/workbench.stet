@@ -12,6 +12,7 @@ import ./tracks { GateChoice, LengthChoice, Tracks }
 
 pub view Workbench() {
   live hidden_count = editor.rhythm.impulses.count(it => it.at >= editor.length)
+  live hidden_pauses = editor.rhythm.pauses.count(it => it.from >= editor.length)
 
   task follow_playhead {
     run while playback.is_playing
@@ -64,6 +65,11 @@ pub view Workbench() {
       if @hidden_count > 0 {
         <p class="alert warning" role="status">
           "Past the end of the strip: {@hidden_count.with_noun("placed impulse", "placed impulses")}. Lengthen it to see what you placed."
+        </p>
+      }
+      if @hidden_pauses > 0 {
+        <p class="alert warning" role="status">
+          "Past the end of the strip: {@hidden_pauses.with_noun("pause", "pauses")}. Lengthen it to see every pause."
         </p>
       }
     </section>
