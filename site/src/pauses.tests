@@ -1,6 +1,8 @@
 // Postponing a pacemaker's beat, from the drag or the key to all that shows it.
 import test_tabs { BrowserTab, css, open_tab }
-import ./reading { beats, drag, ends, open_healthy, open_with, starts, stored_rhythm }
+import ./reading {
+  beats, drag, ends, hold, open_healthy, open_with, point_at_time, pull, starts, stored_rhythm,
+}
 import ./rules/rhythm { Impulse, Pause, Rhythm, Tier, Time }
 
 with test_tabs
@@ -151,4 +153,66 @@ test "shortening the strip cuts a pause's bar off, and keeps one that's past the
     == ["Past the end of the strip: 1 pause. Lengthen it to see every pause."]
   tab.type("Length", "8 s")
   expect stored_rhythm(tab) == three_pauses() and tab.count(css(".timeline .alert")) == 0
+}
+
+test "a pause that no beat ends can be deleted with the keyboard alone" {
+  tab = open_healthy()
+  drag(tab, 2400, 3400, 20.0)
+  tab.type("A–AV gate", "Down only")
+  tab.click("Undo")
+  tab.press("escape")
+  tab.focus("6. Sinus beat at 5560 ms")
+  tab.press("tab")
+  expect tab.is_focused("Upper chambers: Pause from 2400 to 3400 ms")
+  tab.press("enter")
+  tab.press(each("delete", "backspace"))
+  expect stored_rhythm(tab) == Rhythm {} and tab.is_visible("Try it")
+  tab.press("ctrl+z")
+  expect stored_rhythm(tab) == paused(:atria, 2400, 3400)
+}
+
+test "the mouse deletes just the pause that it picks, even if its pacemaker is off" {
+  tab = open_with(three_pauses())
+  tab.click("Lower chambers: Pause from 100 to 500 ms")
+  expect tab.texts(css(".inspector h2")) == ["Pause from 100 to 500 ms"]
+  expect tab.count(css(".pause [aria-pressed=true]")) == 1
+  expect tab.bounding_box(css(".lane.ventricles .pause button")).width > 16.0
+  tab.click("Delete")
+  var wanted = three_pauses()
+  wanted.pauses.remove(1)
+  expect stored_rhythm(tab) == wanted
+}
+
+test "a held arrow goes on with the same pause after a backup has taken its beat's place" {
+  tab = open_healthy()
+  tab.press_in("3. Sinus beat at 2400 ms", "enter")
+  hold(tab, "shift+right", 9)
+  expect stored_rhythm(tab) == paused(:atria, 2400, 3400)
+  expect tab.texts(css(".inspector h2")) == ["Pause from 2400 to 3400 ms"]
+  tab.press("ctrl+z")
+  expect stored_rhythm(tab) == Rhythm {} and tab.is_disabled("Undo")
+}
+
+test "the arrows move a selected pause's end, and place nothing once it's gone" {
+  tab = open_with(paused(:atria, 2400, 2800))
+  tab.press_in("Upper chambers: Pause from 2400 to 2800 ms", "enter")
+  tab.press("left")
+  expect tab.texts(css(".inspector h2")) == ["Pause from 2400 to 2790 ms"]
+  hold(tab, "shift+left", 6)
+  expect stored_rhythm(tab) == Rhythm {}
+  tab.press("ctrl+z")
+  expect stored_rhythm(tab) == paused(:atria, 2400, 2790)
+}
+
+test "a drag shows its pause at once, and Escape or Delete calls it off" {
+  tab = open_with(paused(:atria, 2400, 2800))
+  pull(tab, 2800, 2900, 20.0)
+  expect tab.texts(css(".inspector h2")) == ["Sinus beat at 2900 ms"]
+  expect tab.texts(css(".inspector p"))[1].contains("It ends a pause.")
+  point_at_time(tab, 3400, 20.0)
+  expect bars(tab, :atria) == [(2400, 3400)]
+  expect tab.texts(css(".inspector h2")) == ["Pause from 2400 to 3400 ms"]
+  tab.press(each("escape", "delete"))
+  tab.pointer_up()
+  expect stored_rhythm(tab) == paused(:atria, 2400, 2800) and tab.is_disabled("Undo")
 }

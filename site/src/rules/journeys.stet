@@ -2,7 +2,7 @@
 // show journeys, so each line and each sentence belongs to one impulse.
 import ./journey_laws { has_key, key_at, keys_differ, stalls_on_the_way, starts_truly }
 import ./laws { is_answered }
-import ./rhythm { Focus, Rhythm, Tier }
+import ./rhythm { Focus, Pause, Rhythm, Tier }
 import ./timeline { Activation, Source, Stall, Timeline, cycle }
 
 // A pacemaker in the upper chambers whose cycle is no longer than this is drawn as flutter.
@@ -166,6 +166,11 @@ table placed_kind(tier: Tier, focus: Focus) -> Kind {
 
 pub fn Journey.activation_of(self, tier: Tier) -> Activation? {
   @activations.first_where(it => it.tier == tier)
+}
+
+// Whether it's the beat that a pacemaker fires as this pause ends.
+pub fn Journey.ends(self, pause: Pause) -> Bool {
+  @id is :natural(_, _) and @tier == pause.tier and @at == pause.to
 }
 
 // The time from the start of a P wave to the start of the QRS that it causes. Flutter and

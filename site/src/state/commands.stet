@@ -33,13 +33,18 @@ pub const editor_commands: List<Command<Action>> = [
   Command { id: :place(:atria), label: "Place an atrial impulse at the playhead", keys: "a" },
   Command { id: :place(:junction), label: "Place a junctional one", keys: "j" },
   Command { id: :place(:ventricles), label: "Place a ventricular one", keys: "v" },
-  Command { id: :delete, label: "Delete the selected impulse", keys: "delete" },
+  Command { id: :delete, label: "Delete the selected impulse or pause", keys: "delete" },
   Command { id: :let_go, label: "Call off a drag, or select nothing", keys: "escape" },
 ] + page_commands
 
-// These work only while the focus is on the ladder, since sliders and tabs need the same keys.
+// These work only while the focus is on the ladder or its lanes, since sliders and tabs need the
+// same keys.
 pub const ladder_commands: List<Command<Action>> = [
-  Command { id: :earlier(step), label: "Move the selected impulse 10 ms earlier", keys: "left" },
+  Command {
+    id: :earlier(step),
+    label: "Move the selected impulse, or a pause's end, 10 ms earlier",
+    keys: "left",
+  },
   Command { id: :later(step), label: "Move it 10 ms later", keys: "right" },
   Command { id: :earlier(100), label: "Move it 100 ms earlier", keys: "shift+left" },
   Command { id: :later(100), label: "Move it 100 ms later", keys: "shift+right" },
@@ -92,5 +97,9 @@ pub fn run(action: Action) {
 // Holding a key down is one step to undo, which the ladder ends when the key comes up.
 fn nudge(ms: Int) {
   if editor.is_dragging { return }
-  if editor.selected is some(journey) { editor.shift(grip_on(journey), ms, run: "nudge") }
+  if editor.selected is some(journey) {
+    editor.shift(grip_on(journey), ms, run: "nudge")
+  } else if editor.selected_pause is some(pause) {
+    editor.shift(:natural(pause.tier, pause.to), ms, run: "nudge")
+  }
 }

@@ -6,7 +6,7 @@ import ../rules/conduction { conduct }
 import ../rules/edits { Grip }
 import ../rules/examples
 import ../rules/journeys { Key, find_journeys }
-import ../rules/rhythm { Rhythm, most_impulses, most_pauses }
+import ../rules/rhythm { Pause, Rhythm, Tier, most_impulses, most_pauses }
 
 // Older builds kept the rhythm here. It's only read, and stands in until the first change.
 live inherited = storage.slot("rhythm", examples.early_beats())
@@ -24,8 +24,11 @@ var open_run: Text? = none
 // A drag is shown at once, but isn't saved until it's dropped.
 data Drag { grip: Grip, ms: Int = 0 }
 
+// A pause is known by its pacemaker and its start, which stay the same while its end is moved.
+type Choice = impulse(Key) | pause(Tier, Int)
+
 var drag: Drag? = none
-var chosen: Key? = none
+var chosen: Choice? = none
 
 pub live rhythm = if @drag is some(drag) { dragged(@saved.value, drag) } else { @saved.value }
 pub live length = @rhythm.length.ms
@@ -34,14 +37,11 @@ pub live journeys = find_journeys(@timeline)
 pub live is_unreadable = @saved.is_unreadable or (@saved.found is none and @inherited.is_unreadable)
 pub live is_dragging = @drag is not none
 
-// An impulse that's being dragged into place is selected from the start.
-live selected_id: Key? = if @rhythm.impulses.size > @saved.value.impulses.size {
-  :placed(@saved.value.impulses.size)
-} else {
-  @chosen
-}
+// What a drag makes is selected before it's dropped.
+live choice = choice_since(@saved.value)
 
-pub live selected = @journeys.first_where(journey => journey.id == @selected_id)
+pub live selected = @journeys.first_where(it => @choice == Choice.impulse(it.id))
+pub live selected_pause = @rhythm.pauses_on_strip().first_where(it => @choice == Choice.pause(it.tier, it.from))
 pub live can_undo = @history.can_undo()
 pub live can_redo = @history.can_redo()
 
@@ -85,7 +85,17 @@ fn forget_steps() {
   @history.clear()
 }
 
-pub fn select(id: Key?) { @chosen = id }
+pub fn select(id: Key?) { @chosen = id.map(it => Choice.impulse(it)) }
+pub fn select_pause(pause: Pause) { @chosen = :pause(pause.tier, pause.from) }
+
+// What's selected once a move has changed the rhythm from `before`. If a postponed beat no longer
+// fires, its key has passed to a later beat, so its pause is selected in its place.
+fn choice_since(before: Rhythm) -> Choice? {
+  if @rhythm.impulses.size > before.impulses.size { return :impulse(:placed(before.impulses.size)) }
+  pause = @rhythm.pauses.first_where(it => not before.pauses.has(it)) else return @chosen
+  if @journeys.any(it => it.ends(pause)) and @chosen is some(:impulse(_)) { return @chosen }
+  :pause(pause.tier, pause.from)
+}
 
 fn dragged(take version: Rhythm, drag: Drag) -> Rhythm {
   var moved = version
@@ -105,16 +115,22 @@ pub fn drop() {
 
 pub fn cancel_drag() { @drag = none }
 
-// Moves what's gripped. If that places an impulse, the new one is selected.
 pub fn shift(grip: Grip, ms: Int, run: Str? = none) {
-  count = @saved.value.impulses.size
+  before = copy @saved.value
   var did_fit = true
   change(it => did_fit = edits.shift(edit it, grip, ms), run: run)
   if not did_fit { report_full(of_pauses: grip is :natural(_, _) and ms > 0) }
-  if @saved.value.impulses.size > count { select(:placed(count)) }
+  @chosen = choice_since(before)
 }
 
 pub fn remove_selected() {
+  if copy @selected_pause is some(pause) {
+    // A pause that's being dragged isn't the one that's saved.
+    if @is_dragging { return cancel_drag() }
+    select(none)
+    return change(it => it.pauses.retain(other => other != pause))
+  }
+
   some(:placed(index)) = @selected?.id else return
 
   // An impulse that's still being dragged into place was never added.

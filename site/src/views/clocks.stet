@@ -3,17 +3,37 @@
 import ../rules/moment { Spell, progress, spells }
 import ../rules/rhythm { Pause, Tier }
 import ../rules/timeline { Timeline }
+import ../state/commands
+import ../state/editor
 import ./geometry { across }
 
 const full = 100
 
 pub view Clocks(timeline: Timeline) {
   <div class="clocks" role="img" aria-label="How long each pacemaker has waited">
-    for tier in Tier.all { <Lane timeline={timeline} tier={tier}/> }
+    for tier in Tier.all {
+      <Lane timeline={timeline} tier={tier} can_select={false}/>
+    }
   </div>
 }
 
-view Lane(timeline: Timeline, tier: Tier) {
+// Here a pause can be selected, and then answers the ladder's keys.
+pub view ClocksEditor() {
+  <div
+    class="clocks"
+    role="group"
+    aria-label="How long each pacemaker has waited"
+    tabindex="-1"
+    on.keydown={commands.hear_ladder(event)}
+    on.keyup={editor.end_run()}
+  >
+    for tier in Tier.all {
+      <Lane timeline={editor.timeline} tier={tier} can_select={true}/>
+    }
+  </div>
+}
+
+view Lane(timeline: Timeline, tier: Tier, can_select: Bool) {
   live length = timeline.rhythm.length.ms
   live track = timeline.rhythm.tracks.of(tier)
   live waits = spells(timeline, tier)
@@ -25,7 +45,7 @@ view Lane(timeline: Timeline, tier: Tier) {
       <polygon class="ramps" points={@waits.map(spell => ramp(spell, @track.wait)).join(" ")}/>
     </svg>
     for pause in timeline.rhythm.pauses_on_strip().filter(it => it.tier == tier) key pause.from {
-      <PauseBar pause={pause} length={@length}/>
+      <PauseBar pause={pause} length={@length} can_select={can_select}/>
     }
     for i, spell in @waits key i {
       if spell.did_fire {
@@ -35,12 +55,21 @@ view Lane(timeline: Timeline, tier: Tier) {
   </div>
 }
 
-view PauseBar(pause: Pause, length: Int) {
+view PauseBar(pause: Pause, length: Int, can_select: Bool) {
   <span
     class="pause"
     style.left="{across(pause.from, length)}%"
     style.width="{across(min(pause.to, length) - pause.from, length)}%"
-  ></span>
+  >
+    if can_select {
+      <button
+        class="plain"
+        aria-label="{pause.tier.label}: Pause from {pause.from} to {pause.to} ms"
+        aria-pressed={editor.selected_pause == pause}
+        on.click={editor.select_pause(pause)}
+      ></button>
+    }
+  </span>
 }
 
 // A pacemaker that's held back by recovering tissue or a pause stays level at the top.

@@ -1,11 +1,11 @@
-// Explains the selected impulse, and has the controls that change just that one.
+// Explains the selected impulse or pause, and has the controls that change just that one.
 import icons { Icon }
 import ../rules/edits { delay_of, recovery_of, set_delay, set_recovery, step }
 import ../rules/journeys { Journey }
 import ../rules/rhythm {
-  Focus, Impulse, Tier, least_delay, least_recovery, most_delay, most_recovery, untrimmed,
+  Focus, Impulse, Pause, Tier, least_delay, least_recovery, most_delay, most_recovery, untrimmed,
 }
-import ../rules/story { story }
+import ../rules/story { describe_pause, story }
 import ../state/commands
 import ../state/editor
 import ./explanation { OutcomeBadge, pacemakers_reset }
@@ -18,18 +18,24 @@ type Gap = Int where 100 <= it <= 5000, "Give a gap from 100 to 5000 ms."
 pub view Inspector() {
   <section
     class="panel inspector"
-    aria-label="Selected impulse"
+    aria-label={if editor.selected_pause is none { "Selected impulse" } else { "Selected pause" }}
     tabindex="-1"
     inert={editor.is_dragging}
   >
-    if editor.selected is some(journey) { <Selected journey={journey}/> } else { <Welcome/> }
+    if editor.selected is some(journey) {
+      <Selected journey={journey}/>
+    } else if editor.selected_pause is some(pause) {
+      <SelectedPause pause={pause}/>
+    } else {
+      <Welcome/>
+    }
   </section>
 }
 
 view Welcome() {
   <h2>"Try it"</h2>
   <ul class="tips">
-    <li><b>"Drag a beat"</b>" into the hatching, and watch it stall."</li>
+    <li><b>"Drag a beat"</b>" into the hatching to see it stall, or later for a pause."</li>
     <li><b>"Click a track"</b>" to place an impulse there."</li>
     <li>
       <b>"Click a beat"</b>" to see why it behaves as it does, and to trim its delay and recovery."
@@ -51,13 +57,29 @@ view Welcome() {
   <Legend/>
 }
 
-view Selected(journey: Journey) {
-  <header class={journey.tier.name}>
-    <h2>"{journey.kind.label} at {journey.at} ms"</h2>
+view Heading(tier: Tier, children: view()) {
+  <header class={tier.name}>
+    <h2>children()</h2>
     <button class="ghost icon small" aria-label="Select nothing" on.click={editor.select(none)}>
       <Icon name={icons.x}/>
     </button>
   </header>
+}
+
+view DeleteButton() {
+  <button class="small" on.click={editor.remove_selected()}>
+    <Icon name={icons.trash_2}/>"Delete"
+  </button>
+}
+
+view SelectedPause(pause: Pause) {
+  <Heading tier={pause.tier}>"Pause from {pause.from} to {pause.to} ms"</Heading>
+  <p>"{describe_pause(pause)} It doesn't fire then, and activations restart its wait as usual."</p>
+  <footer><DeleteButton/></footer>
+}
+
+view Selected(journey: Journey) {
+  <Heading tier={journey.tier}>"{journey.kind.label} at {journey.at} ms"</Heading>
   <p class="account">
     <OutcomeBadge journey={journey}/>
     " "
@@ -68,7 +90,12 @@ view Selected(journey: Journey) {
     <Placed key={index} index={index} impulse={impulse}/>
   } else {
     <p class="muted">
-      "A pacemaker fired this beat, so its handles trim the whole track. Drag it earlier to put an ectopic impulse in its place."
+      "A pacemaker fired this beat, so its handles trim the whole track. "
+      if editor.rhythm.pauses.any(pause => journey.ends(pause)) {
+        "It ends a pause. Drag it to move that end, or back to the pause's start to remove it."
+      } else {
+        "Drag it earlier to put an ectopic impulse in its place, or later to pause the pacemaker."
+      }
     </p>
   }
 }
@@ -110,9 +137,7 @@ view Placed(index: Int, impulse: Impulse) {
     >
       "Clear trims"
     </button>
-    <button class="small" on.click={editor.remove_selected()}>
-      <Icon name={icons.trash_2}/>"Delete"
-    </button>
+    <DeleteButton/>
   </footer>
 }
 

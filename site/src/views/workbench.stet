@@ -2,7 +2,7 @@
 import page
 import ../state/editor
 import ../state/playback
-import ./clocks { Clocks }
+import ./clocks { ClocksEditor }
 import ./explanation { Explanation, Measurements }
 import ./inspector { Inspector }
 import ./ladder_editor { LadderEditor }
@@ -52,7 +52,7 @@ pub view Workbench() {
           </strip.Row>
           <strip.Row>
             view label() { <strip.Caption>"Pacemakers waiting"</strip.Caption> }
-            <Clocks timeline={editor.timeline}/>
+            <ClocksEditor/>
           </strip.Row>
           <Playhead/>
         </div>
