@@ -5,7 +5,7 @@
 svg { display: block; width: 100%; height: 100%; max-width: none }
 .ramps { fill: var(--tier); fill-opacity: 0.16; stroke: var(--tier); stroke-opacity: 0.6; vector-effect: non-scaling-stroke }
 .fired { position: absolute; top: 0; width: 7px; height: 7px; translate: -50% -50%; border: 2px solid var(--tier); border-radius: 50%; background: var(--card); pointer-events: none }
-.pause { position: absolute; inset-block: 0; border-inline: 2px solid var(--tier); background: linear-gradient(var(--tier) 0 0) center / 100% 4px no-repeat, var(--card) }
+.pause { position: absolute; inset-block: 0; border-inline: 2px solid var(--tier); background: linear-gradient(var(--tier) 0 0) center / 100% 4px no-repeat }
 
 /* The button overhangs its bar, so that a short pause can be hit. */
 .pause button { position: absolute; inset: -2px -8px; width: auto; min-height: 0; padding: 0; border-radius: 4px; background: none }
