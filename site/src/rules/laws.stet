@@ -201,6 +201,48 @@ pub proof fn beats_once(timeline: Timeline, i: Int, j: Int) {
   claim if first.source is :placed(_) { first.source != second.source }
 }
 
+// A pacemaker is overdue just if there was a millisecond at which it was ready and not paused. So a
+// pause never excuses more than its own time.
+pub proof fn only_pauses_excuse(timeline: Timeline, count: Int, tier: Tier, at: Int) {
+  require 0 <= count <= timeline.activations.size
+
+  spec rhythm = timeline.rhythm
+  spec ready = ready_at(rhythm, timeline.activations, count, tier)
+  claim is_overdue(rhythm, timeline.activations, count, tier, at)
+    == (rhythm.tracks.of(tier).has_pacemaker
+      and any ms in ready..at { not is_paused(rhythm.pauses, tier, ms) })
+
+  // Pauses never meet, so the end of one is in no other.
+  held = rhythm.pauses.first_where(it => it.tier == tier and it.from <= ready < it.to)
+  prove not is_paused(rhythm.pauses, tier, held?.to else ready)
+}
+
+// A pacemaker fired activations `i` and `j`, and nothing activated its tier between them.
+spec fn fires_twice(activations: [Activation], i: Int, j: Int) -> Bool {
+  0 <= i < j < activations.size
+    and activations[i].source == :pacemaker
+    and activations[j].source == :pacemaker
+    and activations[i].tier == activations[j].tier
+    and every between in i + 1..j { activations[between].tier != activations[j].tier }
+}
+
+// An undisturbed pacemaker settles at its cycle. No gap is longer, and once one is that long they
+// all are. Until then each beat crosses more slowly than the last, which the track's slowing
+// limits.
+pub proof fn settles(timeline: Timeline, i: Int, j: Int, k: Int) {
+  require fires_twice(timeline.activations, i, j) and fires_twice(timeline.activations, j, k)
+  require every it in timeline.rhythm.pauses { it.tier != timeline.activations[k].tier }
+
+  spec first = timeline.activations[i]
+  spec second = timeline.activations[j]
+  spec third = timeline.activations[k]
+  spec cycle = settled_cycle(third.tier, timeline.rhythm.tracks.of(third.tier))
+  claim third.start - second.start <= cycle
+  claim if second.start - first.start == cycle { third.start - second.start == cycle }
+  claim third.start - second.start == cycle
+    or third.crossed - third.start > second.crossed - second.start
+}
+
 // The code and the claims both find a tier's settings with `of`, so a slip in it would fool both.
 pub proof fn finds_own_settings<T>(settings: PerTier<T>) {
   claim identical(settings.of(:atria), settings.atria)

@@ -41,7 +41,10 @@ pub live is_dragging = @drag is not none
 live choice = choice_since(@saved.value)
 
 pub live selected = @journeys.first_where(it => @choice == Choice.impulse(it.id))
-pub live selected_pause = @rhythm.pauses_on_strip().first_where(it => @choice == Choice.pause(it.tier, it.from))
+
+pub live selected_pause =
+  @rhythm.pauses_on_strip().first_where(it => @choice == Choice.pause(it.tier, it.from))
+
 pub live can_undo = @history.can_undo()
 pub live can_redo = @history.can_redo()
 
