@@ -1,6 +1,6 @@
 #!/usr/bin/env -S python3 -B
-"""The drawings can be seen, the beep sounds at each QRS, and Print opens the browser's dialog."""
-import base64, re
+"""The drawings and their colors can be seen, the beep sounds at each QRS, and Print prints."""
+import base64, itertools, math, re, statistics
 from chromium import computer
 
 MARKS = [".trace", ".small-squares", ".large-squares", ".crossing", ".stall .bar", ".recovery",
@@ -9,9 +9,12 @@ MARKS = [".trace", ".small-squares", ".large-squares", ".crossing", ".stall .bar
 # The ruling and the hatching are meant to be faint.
 FAINT = [".small-squares", ".large-squares", ".recovery", ".ramps"]
 
+LOOKS = [("Editor", "screen", "light"), ("Editor", "screen", "dark"), ("Handout", "print", "dark")]
+TIERS = ["atria", "junction", "ventricles"]
+
 
 def pixels_drawn(browser, selector):
-    """Counts the pixels whose color changes clearly when the matching elements are hidden."""
+    """Lists the colors of the pixels that change clearly when the matching elements are hidden."""
     pictures = []
     for visibility in ["hidden", ""]:
         browser.act(f"""for (const it of document.querySelectorAll('{selector}'))
@@ -25,28 +28,86 @@ def pixels_drawn(browser, selector):
         return canvas.getImageData(0, 0, picture.width, picture.height).data
     }})).then(([a, b]) => {{
         const differs = i => Math.abs(a[i] - b[i]) >= {6 if selector in FAINT else 80}
-        let count = 0
-        for (let i = 0; i < a.length; i += 4) count += differs(i) || differs(i + 1) || differs(i + 2)
-        return count
+        const colors = []
+        for (let i = 0; i < a.length; i += 4)
+            if (differs(i) || differs(i + 1) || differs(i + 2)) colors.push([...b.slice(i, i + 3)])
+        return colors
     }})""")
 
 
+def show(browser, screen, media, scheme):
+    browser.visit()
+    browser.click(screen)
+    if screen == "Handout":
+        browser.click("With explanation")
+    browser.call("Emulation.setEmulatedMedia", media=media,
+                 features=[{"name": "prefers-color-scheme", "value": scheme}])
+    browser.wait_for("document.getAnimations().length", 0)
+
+
 def check_marks(browser):
-    for screen, media, scheme in [
-        ("Editor", "screen", "light"), ("Editor", "screen", "dark"), ("Handout", "print", "dark"),
-    ]:
-        browser.visit()
-        browser.click(screen)
-        if screen == "Handout":
-            browser.click("With explanation")
-        browser.call("Emulation.setEmulatedMedia", media=media,
-                     features=[{"name": "prefers-color-scheme", "value": scheme}])
-        browser.wait_for("document.getAnimations().length", 0)
-        assert pixels_drawn(browser, ".reach") == 0, "What's meant to be unseen was seen."
+    for look in LOOKS:
+        show(browser, *look)
+        assert not pixels_drawn(browser, ".reach"), "What's meant to be unseen was seen."
         for mark in MARKS:
-            count = pixels_drawn(browser, mark)
-            assert count >= (1000 if mark == ".trace" else 40), (screen, scheme, mark, count)
+            count = len(pixels_drawn(browser, mark))
+            assert count >= (1000 if mark == ".trace" else 40), (look, mark, count)
     browser.call("Emulation.setEmulatedMedia")
+
+
+def make_mixed_rhythm(browser):
+    """Impulse 1 is a sinus beat, 3 is ventricular and 7 is junctional, and the last is postponed."""
+    browser.visit()
+    browser.click("Library")
+    browser.click("New rhythm")
+    for at, place in [("2200", "the lower chambers"), ("4600", "the junction")]:
+        browser.type("Playhead", at)
+        browser.click(f"Place an impulse in {place}")
+        browser.click("Select nothing")
+    browser.click("8. Sinus beat at 5480 ms")
+    browser.act("""document.querySelector('#ladder').dispatchEvent(
+        new KeyboardEvent('keydown', { key: 'ArrowRight', shiftKey: true, bubbles: true }))""")
+
+
+def lab(color):
+    """A color in CIELAB, where a distance of 2 can just be seen."""
+    linear = [c / 3294.6 if c <= 10 else ((c + 14.025) / 269.025) ** 2.4 for c in color]
+    weights = [(0.4339, 0.3762, 0.1899), (0.2126, 0.7152, 0.0722), (0.0178, 0.1095, 0.8727)]
+    parts = [sum(w * c for w, c in zip(row, linear)) for row in weights]
+    x, y, z = [t ** (1 / 3) if t > 0.008856 else 7.787 * t + 16 / 116 for t in parts]
+    return 116 * y - 16, 500 * (x - y), 200 * (y - z)
+
+
+def color_drawn(browser, selector, least_pixels=10):
+    """The commonest color that the matching elements are drawn in."""
+    pixels = pixels_drawn(browser, selector)
+    assert len(pixels) >= least_pixels, f"{selector} has only {len(pixels)} pixels that can be seen"
+    return lab(statistics.mode(map(tuple, pixels)))
+
+
+def check_colors(browser, look):
+    """Returns the tracks' colors, which are those of their letters beside the ladder."""
+    colors = [color_drawn(browser, f".tier-name:nth-child({n}) b") for n in [1, 2, 3]]
+    for one, other in itertools.combinations(colors, 2):
+        assert math.dist(one, other) >= 25, ("Two tracks have much the same color.", look, colors)
+
+    for number, color, crossed in zip([1, 7, 3], colors, [TIERS, TIERS, TIERS[1:]]):
+        marks = [f":nth-child({number} of .journey) .crossing.in-{tier}" for tier in crossed]
+        for mark in marks + [f":nth-child({number} of .origin) :is(.natural, .placed)"]:
+            assert math.dist(color_drawn(browser, mark), color) < 5, (look, mark)
+    assert math.dist(color_drawn(browser, ".pause", 40), colors[0]) < 5, look
+    return colors
+
+
+def check_heart(browser, look, colors):
+    """Each impulse spreads through each part of the heart in the color of where it began."""
+    for at, wave, first in [
+        (840, ".of-atria .wave", 0), (2280, ".of-ventricles .wave", 2), (4640, ".heart > .wave", 1),
+        (1000, ".of-ventricles .wave", 0), (4720, ".of-atria .wave", 1),
+    ]:
+        browser.type("Playhead", str(at))
+        seen = color_drawn(browser, wave, 100)
+        assert math.dist(seen, colors[first]) < 10, (look, at, wave)
 
 
 def check_printing(browser):
@@ -95,3 +156,11 @@ with computer() as start_browser, start_browser() as browser:
     check_marks(browser)
     check_printing(browser)
     check_beeps(browser)
+
+with computer() as start_browser, start_browser() as browser:
+    make_mixed_rhythm(browser)
+    for look in LOOKS:
+        show(browser, *look)
+        colors = check_colors(browser, look)
+        if look[0] == "Editor":
+            check_heart(browser, look, colors)
