@@ -16,11 +16,18 @@ only in Chromium.
   earlier places an ectopic impulse at the new time, and dragging it later pauses the pacemaker.
 - **Click a beat** to read what happens to it, and drag its handles to trim its delays and recovery
   periods. A placed impulse is trimmed alone, and a pacemaker's beat trims its whole track.
+- **Click a pause** on its pacemaker's lane, or reach it with Tab, to select it. Delete removes it,
+  and the arrow keys move its end.
 - **Play** runs the heart and the trace together. Drag on the trace to look at one moment.
 - **Handout** prints an A4 worksheet with the trace and an empty ladder, or the full explanation.
-- **Library** has twelve examples and the rhythms that you save, which stay in this browser. To
-  share one or keep it safe, download it as a file.
+- **Library** has twelve examples and the rhythms that you save, which stay in this browser and are
+  told apart by their titles. To share one or keep it safe, download it as a file.
 - **?** lists the keys, and explains the model.
+
+## Open questions
+
+- **Should a teacher be able to discard a saved rhythm that can't be read?** For now it's always
+  kept, so the library's warning about it stays too.
 
 ## How the heart works
 
@@ -39,7 +46,8 @@ No physician has reviewed the model or the examples.
 - **A pacemaker's cycle is its settled, undisturbed time between beats:** the longer of its wait and
   its track's delay + slowing + recovery, with 70 ms more in the lower chambers. The rate beside its
   slider comes from that, with a note when recovery holds it down. So do its beats' names and waves:
-  flutter up to 260 ms in the upper chambers, and fast under 1000 ms below them.
+  flutter up to 260 ms in the upper chambers, and fast under 1000 ms below them. With slowing, the
+  first beats can come sooner than the cycle, so the strip's measured rate can be a little higher.
 
 ### Pauses
 
@@ -55,6 +63,10 @@ No physician has reviewed the model or the examples.
   overlap become one. Undo, the library and files keep them, and older rhythms open with none.
 - **A pause shows on its pacemaker's lane,** where it can be selected and deleted, even when no beat
   ends it. The explanation gives its times, and the worksheet shows only the resulting trace.
+- **If a postponed beat no longer fires, its pause is selected in its place,** so that the arrow keys
+  go on with that pause.
+- **A pause that begins past the strip's end is kept but not shown,** with a warning, as a placed
+  impulse is.
 
 ### Limits
 
@@ -72,31 +84,39 @@ always ends, without a panic.
 2. **Every beat leads back to exactly one originating impulse,** which was placed there or fired by
    a pacemaker that's switched on. One impulse never activates a track twice.
 3. **A backup beat fires only after its full waiting time has passed without another activation**
-   of its track. It fires as soon as that has passed and the track has recovered. The same goes for
-   the sinus node.
+   of its track, and never in a pause. It fires as soon as that has passed, the track has recovered
+   and it isn't paused. The same goes for the sinus node.
 4. **No impulse is lost.** Until the strip ends, each one that's placed or handed on either
    activates its track or stalls, once. It stalls only at busy tissue or a shut gate, and never
    passes a shut gate. It never loses a tie that it should win, by the order above.
+5. **An undisturbed pacemaker settles at its cycle.** While it has no pauses and nothing else
+   activates its track, no gap after its second beat is longer than the cycle, and once a gap is that
+   long they all are. Until then each beat crosses more slowly than the last, which the track's
+   slowing limits. That the slider shows the cycle's rate is only tested.
 
 These are proved about the lists that the views are given, and about the edits. Making those lists
 never panics, and nor does an edit of an impulse that exists, with numbers up to a billion. That the
 controls ask only for such edits is tested.
 
-5. **The list of impulses behind the ladder and the table matches the timeline.** Each entry has the
+6. **The list of impulses behind the ladder and the table matches the timeline.** Each entry has the
    track, time, activations and stalls of its own impulse, and a key that no other has. They're in
    the order of time, and each activation is under exactly one. Each impulse that's placed on the
    strip is listed just once, where it was placed, and one that's past the end isn't listed.
-6. **The trace has a wave for each thing that the chambers do, and no others.** An activation of the
+7. **The trace has a wave for each thing that the chambers do, and no others.** An activation of the
    lower chambers gives one QRS that's just as wide as the crossing, and one T wave that ends with
    the recovery. One of the upper chambers gives one atrial wave. That's as wide as the crossing
    too, except that a flutter wave lasts for its pacemaker's cycle or until the upper chambers are
    next activated, and a fibrillation wave until recovery ends. Each is over by the time that the
    next begins. A pacemaker's waves are flutter just when its cycle is 260 ms or less.
-7. **A pacemaker's lane marks just the beats that it fired,** each after a full wait.
-8. **Placing, moving, trimming and repeating change only what was taken hold of.** A click or a drag
+8. **A pacemaker's lane marks just the beats that it fired,** each after a full wait.
+9. **Placing, moving, trimming and repeating change only what was taken hold of.** A click or a drag
    lands on the nearest 10 ms within the limits. Trimming a placed impulse changes one of its own
    settings, and trimming a pacemaker's beat changes one of its track's. Placing and repeating only
    add impulses, and Repeat fills each of its times that's free, unless the rhythm gets full.
+10. **Moving a pacemaker's beat later pauses just the time between, and changes nothing else,** unless
+    that would make 121 pauses. Moving one earlier from a pause's end only shortens or removes that
+    pause, and moving any other earlier only places an impulse. One pacemaker's pauses never touch or
+    overlap.
 
 ## What's only tested
 
@@ -105,6 +125,10 @@ No proof says what a view draws, or which edit a control asks for. Page tests ch
 - **The trace, the seconds, the ladder, the lanes and the pointer share one time axis,** on strips of
   6, 8 and 10 seconds, in the editor and on the handout. Each mark on the ladder is compared with
   the timeline for every example, and the marks are counted for generated rhythms.
+- **A slider's rate and note, and its beats' names, are those of the pace that the pacemaker settles
+  at.** That's compared, for generated tracks, with a plain model that runs for a minute.
+- **Each pause on the strip is on its lane and in the explanation,** and can be deleted by mouse or
+  keyboard. Undo, a reload, the library and files keep it.
 - **The paper can be measured.** A small square is 40 ms by 0.1 mV and a large one is 200 ms, and at
   true size a small one is 1 mm. A QRS measures what the answer sheet says, which leaves out the
   width of one that the strip's end cuts off. The trace stays on the paper.
@@ -123,14 +147,16 @@ No proof says what a view draws, or which edit a control asks for. Page tests ch
 The scripts in test/ check these in a real Chromium, and need Python 3.
 
 - **The library and the open rhythm outlast a browser that's killed.**
-- **The trace, its ruling, the ladder's marks and the lanes' ramps can be seen,** in light, in dark
-  and in print. Which color each has isn't tested.
+- **The trace, its ruling, the ladder's marks and the lanes' ramps and pauses can be seen,** in
+  light, in dark and in print. So can the heart's waves, in light and in dark.
+- **An impulse has the color of the track where it began,** on the ladder and in the heart, **and the
+  three colors can be told apart.** That isn't checked for color blindness.
 - **The beep sounds at each QRS, Print asks the browser to print, and the worksheet is one A4 page.**
 
 These are only tested too.
 
 - That of two impulses placed on one spot, the first wins. All of conduction is compared, on
-  generated rhythms, with a plain model that looks at every millisecond.
+  generated rhythms with and without pauses, with a plain model that looks at every millisecond.
 - The curve of each wave, where a T wave begins and which way it points, and adding the waves up
   into a line.
 - The measurements, which are compared with those of the waves on generated rhythms.
@@ -138,7 +164,8 @@ These are only tested too.
   explanation, and the heart.
 - Deleting, the other settings, Undo, saving and files.
 
-A rhythm's limits are checked at run time, whenever one is read from storage or a file.
+A rhythm's limits are checked at run time, whenever one is read from storage or a file. So one
+that was edited by hand to have pauses that touch or overlap can't be read.
 
     stet prove --thorough && stet test --thorough --scripts
 

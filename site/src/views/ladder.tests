@@ -178,4 +178,8 @@ test "any rhythm has as many marks as its timeline, and a marker and a row for e
   ] {
     expect tab.count(css(selector)) == marks.size
   }
+
+  for selector in [".pause", ".pause button", ".pauses li"] {
+    expect tab.count(css(selector)) == rhythm.pauses.count(it => it.from < rhythm.length.ms)
+  }
 }
