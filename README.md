@@ -21,13 +21,15 @@ only in Chromium.
 - **Play** runs the heart and the trace together. Drag on the trace to look at one moment.
 - **Handout** prints an A4 worksheet with the trace and an empty ladder, or the full explanation.
 - **Library** has twelve examples and the rhythms that you save, which stay in this browser and are
-  told apart by their titles. To share one or keep it safe, download it as a file.
+  told apart by their titles. To share one or keep it safe, download it as a file. A saved rhythm
+  that can't be read always stays kept, with its warning.
 - **?** lists the keys, and explains the model.
 
 ## Open questions
 
-- **Should a teacher be able to discard a saved rhythm that can't be read?** For now it's always
-  kept, so the library's warning about it stays too.
+- **Is it re-entry when an impulse's two branches each activate the lower chambers?** That takes a
+  slow junction and a quick recovery. For now it isn't, since neither branch has come back to a track
+  that it came through. So the impulse "Passes", and its row says that it activates them twice.
 
 ## How the heart works
 
@@ -42,7 +44,7 @@ No physician has reviewed the model or the examples.
   the crossing either, and can be from the very millisecond that recovery ends.
 - **A pacemaker that's due while its track is recovering holds back** until recovery ends.
 - **A tie goes to an impulse from above,** then one from below, then a placed one, and last the
-  pacemaker.
+  pacemaker. In a chamber, the junction's impulse comes first, and then the pathway's.
 - **A pacemaker's cycle is its settled, undisturbed time between beats:** the longer of its wait and
   its track's delay + slowing + recovery, with 70 ms more in the lower chambers. The rate beside its
   slider comes from that, with a note when recovery holds it down. So do its beats' names and waves:
@@ -68,9 +70,42 @@ No physician has reviewed the model or the examples.
 - **A pause that begins past the strip's end is kept but not shown,** with a warning, as a placed
   impulse is.
 
+### The extra pathway
+
+- **A rhythm may have one extra pathway, which joins the chambers directly.** It's Off, as in new and
+  older rhythms, or conducts both ways, down only or up only. Its delay starts at 30 ms and its
+  recovery at 340, with a track's limits. Switching it off keeps both, as do Undo, the library and
+  files.
+- **It can't be activated while it's being crossed or recovering.** It has no pacemaker, slowing,
+  placed impulses or trims, and ignores the gate.
+- **An impulse that has crossed a chamber goes on to both the junction and the pathway,** except the
+  one that it came from. From the pathway it goes on to the other chamber. A one-way pathway ignores
+  an impulse at its wrong end, with no stall or recovery.
+- **The lower chambers take 70 ms longer when they're entered from the pathway.** That QRS begins with
+  a delta wave, and its T wave is inverted, as a wide QRS's is. Going up, the pathway gives an inverted
+  P wave.
+
+### Re-entry
+
+- **An impulse re-enters when it activates a track that it has already come through.** That takes a
+  whole circuit through the junction and the pathway. It goes on circling until it stalls or the
+  strip ends.
+- **Every activation restarts its track's wait, draws its waves and counts in the measurements.** PR
+  runs only from an impulse's own P wave to its first QRS.
+- **An impulse's trims and handles apply to its earliest crossing of each track.** Any later one
+  follows the track's settings.
+- **It keeps one number, color and row,** and a click on any lap selects all of it. So that a
+  tachycardia stays readable, only its first AV delay is written on the ladder, and only the first
+  of each kind of wave is named on the trace.
+- **Its outcome is "Re-enters".** Its row gives its route once, how many times it activates each
+  chamber, and what stopped it.
+- **Any other impulse "Passes" if it activates both chambers, by either route.** Its row says if it
+  took the pathway. If it hasn't passed, and a branch of it is still on its way as the strip ends, its
+  outcome is "Strip ends", even though the other branch has stalled.
+
 ### Limits
 
-A track is one piece of tissue, so there are no fusion beats, re-entry or accessory pathways. A strip
+A track is one piece of tissue, so there are no fusion beats, and no re-entry within a track. A strip
 lasts 6, 8 or 10 seconds, and has up to 120 placed impulses and 120 pauses.
 
 ## The rules, and what's proved
