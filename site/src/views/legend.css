@@ -3,6 +3,7 @@ li { display: flex; align-items: center; gap: 0.4rem; margin: 0 }
 svg { flex: none; width: 22px; height: 18px }
 .ring, .line { fill: none; stroke: var(--tier); stroke-width: 2; stroke-linecap: round }
 .diamond, .pause-bar { fill: var(--tier) }
+.stalled-diamond { fill: none; stroke: var(--stall); stroke-width: 2; stroke-dasharray: 4 2 }
 .end { stroke: var(--stall); stroke-width: 3; stroke-linecap: round }
 .hatched { stroke: var(--border) }
 .ramp { fill: var(--tier); fill-opacity: 0.16; stroke: var(--tier) }

@@ -9,6 +9,10 @@ pub view Legend() {
       "An impulse stalls"
     </li>
     <li>
+      <Mark><path class="stalled-diamond" d="M11 1l8 8-8 8-8-8z"/></Mark>
+      "An impulse stalls where it's placed"
+    </li>
+    <li>
       <Mark><rect class="hatched" x="1" y="1" width="20" height="16" fill="url(#hatch)"/></Mark>
       "Tissue is busy or recovering"
     </li>
