@@ -2,7 +2,7 @@
 import ./laws {
   are_neighbors, has_cause, is_answered, is_cheated, is_overdue, leads_to, may_go_before, time_left,
 }
-import ./rhythm { Rhythm, Tier }
+import ./rhythm { Rhythm, Tier, Tissue, tier_of }
 import ./timeline { Activation, Arrival, Timeline }
 
 pub fn conduct(rhythm: Rhythm) -> Timeline {
@@ -13,15 +13,15 @@ pub fn conduct(rhythm: Rhythm) -> Timeline {
   claim identical(result.rhythm, rhythm)
 
   // No impulse is lost. Until the strip ends, each one that's placed or handed on activates its
-  // tier or stalls, and no pacemaker is left overdue.
+  // tissue or stalls, and no pacemaker is left overdue.
   claim every index, it in rhythm.impulses {
-    it.at >= rhythm.length.ms or is_answered(result, it.tier, :placed(index))
+    it.at >= rhythm.length.ms or is_answered(result, it.tier.tissue, :placed(index))
   }
 
   claim every index, it in result.activations {
-    every tier: Tier {
-      if it.crossed < rhythm.length.ms and leads_to(result.activations, index, tier) {
-        is_answered(result, tier, :conducted(index))
+    every tissue: Tissue {
+      if it.crossed < rhythm.length.ms and leads_to(result.activations, index, tissue) {
+        is_answered(result, tissue, :conducted(index))
       }
     }
   }
@@ -37,11 +37,12 @@ pub fn conduct(rhythm: Rhythm) -> Timeline {
     decreases (time_left(timeline), pending.size)
     invariant identical(timeline.rhythm, rhythm)
     invariant every it in pending {
-      has_cause(rhythm, timeline.activations, timeline.activations.size, it.tier, it.at, it.source)
-        and it.source != :pacemaker
+      has_cause(
+        rhythm, timeline.activations, timeline.activations.size, it.tissue, it.at, it.source,
+      ) and it.source != :pacemaker
     }
 
-    invariant every it in pending { not is_answered(timeline, it.tier, it.source) }
+    invariant every it in pending { not is_answered(timeline, it.tissue, it.source) }
     invariant every it in pending { not is_cheated(timeline.activations, it) }
     invariant 0 <= now and every it in timeline.activations { it.start <= now }
     invariant every it in pending { now <= it.at }
@@ -50,15 +51,15 @@ pub fn conduct(rhythm: Rhythm) -> Timeline {
     }
 
     invariant every index, it in rhythm.impulses {
-      pending.has(Arrival { tier: it.tier, at: it.at, source: :placed(index) })
-        or is_answered(timeline, it.tier, :placed(index))
+      pending.has(Arrival { tissue: it.tier.tissue, at: it.at, source: :placed(index) })
+        or is_answered(timeline, it.tier.tissue, :placed(index))
     }
 
     invariant every index, it in timeline.activations {
-      every tier: Tier {
-        if leads_to(timeline.activations, index, tier) {
-          pending.has(Arrival { tier, at: it.crossed, source: :conducted(index) })
-            or is_answered(timeline, tier, :conducted(index))
+      every tissue: Tissue {
+        if leads_to(timeline.activations, index, tissue) {
+          pending.has(Arrival { tissue, at: it.crossed, source: :conducted(index) })
+            or is_answered(timeline, tissue, :conducted(index))
         }
       }
     }
@@ -80,12 +81,12 @@ pub fn conduct(rhythm: Rhythm) -> Timeline {
 fn placed_arrivals(rhythm: Rhythm) -> List<Arrival> {
   claim result.size == rhythm.impulses.size
   claim every index, it in rhythm.impulses {
-    result[index] == Arrival { tier: it.tier, at: it.at, source: :placed(index) }
+    result[index] == Arrival { tissue: it.tier.tissue, at: it.at, source: :placed(index) }
   }
 
   var arrivals = List<Arrival>()
   for index, impulse in rhythm.impulses {
-    arrivals.push(Arrival { tier: impulse.tier, at: impulse.at, source: :placed(index) })
+    arrivals.push(Arrival { tissue: impulse.tier.tissue, at: impulse.at, source: :placed(index) })
   }
 
   arrivals
@@ -94,7 +95,7 @@ fn placed_arrivals(rhythm: Rhythm) -> List<Arrival> {
 fn next_arrival(timeline: Timeline, pending: [Arrival]) -> Arrival? {
   proved require every it in pending {
     has_cause(
-      timeline.rhythm, timeline.activations, timeline.activations.size, it.tier, it.at, it.source,
+      timeline.rhythm, timeline.activations, timeline.activations.size, it.tissue, it.at, it.source,
     )
   }
 
@@ -109,18 +110,25 @@ fn next_arrival(timeline: Timeline, pending: [Arrival]) -> Arrival? {
   }
 
   claim if result is some(it) {
-    pending.has(it) or (it.source == :pacemaker and timeline.due(it.tier) == it.at)
+    pending.has(it)
+      or (it.source == :pacemaker
+        and tier_of(it.tissue) is some(tier)
+        and timeline.due(tier) == it.at)
   }
 
   var candidates = List<Arrival>()
   candidates.extend(pending)
   for tier in Tier.all {
-    if timeline.due(tier) is some(at) { candidates.push(Arrival { tier, at, source: :pacemaker }) }
+    if timeline.due(tier) is some(at) {
+      candidates.push(Arrival { tissue: tier.tissue, at, source: :pacemaker })
+    }
   }
 
   prove every it in pending { candidates.has(it) }
   prove every tier: Tier {
-    if timeline.due(tier) is some(at) { candidates.has(Arrival { tier, at, source: :pacemaker }) }
+    if timeline.due(tier) is some(at) {
+      candidates.has(Arrival { tissue: tier.tissue, at, source: :pacemaker })
+    }
   }
 
   earliest(timeline.activations, candidates)
@@ -129,7 +137,7 @@ fn next_arrival(timeline: Timeline, pending: [Arrival]) -> Arrival? {
 fn earliest(activations: [Activation], arrivals: [Arrival]) -> Arrival? {
   proved require every it in arrivals {
     if it.source is :conducted(parent) {
-      0 <= parent < activations.size and are_neighbors(activations[parent].tier, it.tier)
+      0 <= parent < activations.size and are_neighbors(activations[parent].tissue, it.tissue)
     }
   }
 
@@ -156,7 +164,7 @@ fn precedence(activations: [Activation], arrival: Arrival) -> Int {
   proved require if arrival.source is :conducted(parent) { 0 <= parent < activations.size }
 
   match arrival.source {
-    :conducted(parent) => if activations[parent].tier == :ventricles { 1 } else { 0 }
+    :conducted(parent) => if activations[parent].tissue == :ventricles { 1 } else { 0 }
     :placed(_) => 2
     :pacemaker => 3
   }
@@ -170,24 +178,21 @@ fn onward(timeline: Timeline, index: Int) -> List<Arrival> {
   claim every it in result {
     it.at == at
       and it.source == :conducted(index)
-      and leads_to(timeline.activations, index, it.tier)
+      and leads_to(timeline.activations, index, it.tissue)
   }
 
-  claim every tier: Tier {
-    if leads_to(timeline.activations, index, tier) {
-      result.has(Arrival { tier, at, source: :conducted(index) })
+  claim every tissue: Tissue {
+    if leads_to(timeline.activations, index, tissue) {
+      result.has(Arrival { tissue, at, source: :conducted(index) })
     }
   }
 
   activation = timeline.activations[index]
   var arrivals = List<Arrival>()
-  for tier in Tier.all {
-    if (Int(tier) - Int(activation.tier)).abs() != 1 { continue }
-    if activation.source is :conducted(parent) and timeline.activations[parent].tier == tier {
-      continue
-    }
-
-    arrivals.push(Arrival { tier, at: activation.crossed, source: :conducted(index) })
+  for tissue in Tissue.all {
+    if (Int(tissue) - Int(activation.tissue)).abs() != 1 { continue }
+    if timeline.came_from(activation.source) == tissue { continue }
+    arrivals.push(Arrival { tissue, at: activation.crossed, source: :conducted(index) })
   }
 
   arrivals

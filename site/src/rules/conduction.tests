@@ -1,11 +1,11 @@
 import ./rhythm { Impulse, Pause, Trim }
 
-fn starts(rhythm: Rhythm, tier: Tier) -> List<Int> {
-  conduct(rhythm).activations.filter(it => it.tier == tier).map(it => it.start)
+fn starts(rhythm: Rhythm, tissue: Tissue) -> List<Int> {
+  conduct(rhythm).activations.filter(it => it.tissue == tissue).map(it => it.start)
 }
 
-fn stalls(rhythm: Rhythm) -> List<(Tier, Int)> {
-  conduct(rhythm).stalls.map(it => (it.arrival.tier, it.arrival.at))
+fn stalls(rhythm: Rhythm) -> List<(Tissue, Int)> {
+  conduct(rhythm).stalls.map(it => (it.arrival.tissue, it.arrival.at))
 }
 
 fn with_one(tier: Tier, at: rhythm.Time) -> Rhythm { Rhythm { impulses: [Impulse { tier, at }] } }
@@ -22,9 +22,9 @@ test "an early atrial impulse resets the sinus node" {
 
 test "tissue answers at the very millisecond that it has recovered, and not before" {
   // The beat at 800 holds the upper chambers until 1040, and the junction until 1260.
-  expect stalls(with_one(:atria, 1039)) == [(Tier.atria, 1039)]
-  expect stalls(with_one(:atria, 1040)) == [(Tier.junction, 1120)]
-  expect stalls(with_one(:atria, 1179)) == [(Tier.junction, 1259)]
+  expect stalls(with_one(:atria, 1039)) == [(Tissue.atria, 1039)]
+  expect stalls(with_one(:atria, 1040)) == [(Tissue.junction, 1120)]
+  expect stalls(with_one(:atria, 1179)) == [(Tissue.junction, 1259)]
   expect stalls(with_one(:atria, 1180)).is_empty()
 }
 
@@ -38,7 +38,7 @@ test "a ventricular impulse climbs to the upper chambers, unless the gate stops 
 
   rhythm.gate = :down_only
   expect starts(rhythm, :atria) == starts(Rhythm {}, :atria)
-  expect stalls(rhythm) == [(Tier.atria, 2360), (Tier.junction, 2480)]
+  expect stalls(rhythm) == [(Tissue.atria, 2360), (Tissue.junction, 2480)]
   expect starts(rhythm, :ventricles)[..4] == [960, 1760, 2130, 3360]
 }
 
@@ -72,7 +72,7 @@ test "a backup that's barely slower than the sinus node fires at the start, unle
     rhythm.tracks.atria.wait = sinus_wait
     rhythm.tracks.junction.wait = backup_wait
     backups =
-      conduct(rhythm).activations.filter(it => it.tier == :junction and it.source == :pacemaker)
+      conduct(rhythm).activations.filter(it => it.tissue == :junction and it.source == :pacemaker)
     expect backups.map(it => it.start) == [1400, 2800][..fired]
   }
 }
@@ -93,7 +93,7 @@ test "a trim changes one impulse, and leaves the others alone" {
   // The next sinus beat stalls, so the junction's own pacemaker fires at 1580, with the usual
   // delay.
   expect starts(rhythm, :ventricles)[..2] == [380, 1660]
-  expect stalls(rhythm) == [(Tier.junction, 980)]
+  expect stalls(rhythm) == [(Tissue.junction, 980)]
 }
 
 test "a heart with no pacemakers and no impulses does nothing" {

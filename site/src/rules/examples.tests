@@ -1,6 +1,7 @@
 // Each example has to show what its title and its note say.
 import ./conduction { conduct }
 import ./journeys { Journey, find_journeys }
+import ./rhythm { Tissue }
 
 // A letter for each impulse's tier, which is a capital if it made the lower chambers beat.
 fn pattern(rhythm: Rhythm) -> Text {
@@ -16,8 +17,8 @@ fn pr_intervals(rhythm: Rhythm) -> List<Int> {
   find_journeys(conduct(rhythm)).filter_map(Journey.pr_interval)
 }
 
-fn starts(rhythm: Rhythm, tier: Tier) -> List<Int> {
-  conduct(rhythm).activations.filter(it => it.tier == tier).map(it => it.start)
+fn starts(rhythm: Rhythm, tissue: Tissue) -> List<Int> {
+  conduct(rhythm).activations.filter(it => it.tissue == tissue).map(it => it.start)
 }
 
 expect pattern(early_beats()) == "AAAAAVaA"

@@ -2,16 +2,18 @@
 // teacher. Nothing here runs.
 import ./conduction { conduct }
 import ./journeys { Journey, Key, find_journeys }
-import ./rhythm { Rhythm }
+import ./rhythm { Rhythm, tier_of }
 import ./timeline { Activation, Arrival, Stall, Timeline }
 
 // The key of the impulse that an activation began. A pacemaker's beats are numbered in turn.
-pub spec fn key_at(activations: [Activation], origin: Int) -> Key {
-  tier = activations[origin].tier
+pub spec fn key_at(activations: [Activation], origin: Int) -> Key? {
+  tier = try tier_of(activations[origin].tissue)
   match activations[origin].source {
     :placed(index) => :placed(index)
-    else =>
-      :natural(tier, activations[..origin].count(it => it.tier == tier and it.source == :pacemaker))
+    else => :natural(
+      tier,
+      activations[..origin].count(it => it.tissue == tier.tissue and it.source == :pacemaker),
+    )
   }
 }
 
@@ -21,14 +23,14 @@ pub spec fn starts_truly(timeline: Timeline, journey: Journey) -> Bool {
   match journey.origin {
     some(origin) => 0 <= origin < timeline.activations.size
       and timeline.activations[origin].source is not :conducted(_)
-      and journey.tier == timeline.activations[origin].tier
+      and journey.tier.tissue == timeline.activations[origin].tissue
       and journey.at == timeline.activations[origin].start
       and journey.id == key_at(timeline.activations, origin)
     none => journey.id is :placed(index)
       and journey.stalls.size == 1
       and timeline.stalls.has(journey.stalls[0])
       and journey.stalls[0].arrival
-        == Arrival { tier: journey.tier, at: journey.at, source: :placed(index) }
+        == Arrival { tissue: journey.tier.tissue, at: journey.at, source: :placed(index) }
   }
 }
 

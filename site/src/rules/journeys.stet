@@ -2,7 +2,7 @@
 // show journeys, so each line and each sentence belongs to one impulse.
 import ./journey_laws { has_key, key_at, keys_differ, stalls_on_the_way, starts_truly }
 import ./laws { is_answered }
-import ./rhythm { Focus, Pause, Rhythm, Tier }
+import ./rhythm { Focus, Pause, Rhythm, Tier, Tissue }
 import ./timeline { Activation, Source, Stall, Timeline, cycle }
 
 // A pacemaker in the upper chambers whose cycle is no longer than this is drawn as flutter.
@@ -62,7 +62,7 @@ pub fn find_journeys(timeline: Timeline) -> List<Journey> {
   // No two share a key, and a placed impulse has a journey just if the timeline has answered it.
   claim result.all_distinct(journey => journey.id)
   claim every index, it in timeline.rhythm.impulses {
-    has_key(result, :placed(index)) == is_answered(timeline, it.tier, :placed(index))
+    has_key(result, :placed(index)) == is_answered(timeline, it.tier.tissue, :placed(index))
   }
 
   var found = List<Journey>()
@@ -124,8 +124,10 @@ pub fn find_journeys(timeline: Timeline) -> List<Journey> {
 }
 
 fn journey_from(timeline: Timeline, origin: Int) -> Journey {
-  Activation { tier, start, source, .. } = timeline.activations[origin]
-  earlier = timeline.activations[..origin].count(it => it.tier == tier and it.source == :pacemaker)
+  Activation { tissue, start, source, .. } = timeline.activations[origin]
+  tier = timeline.first_tier(timeline.activations[origin])
+  earlier =
+    timeline.activations[..origin].count(it => it.tissue == tissue and it.source == :pacemaker)
   Journey {
     id: if source is :placed(index) { :placed(index) } else { :natural(tier, earlier) },
     kind: kind_of(timeline.rhythm, tier, source),
@@ -141,7 +143,7 @@ fn journey_from(timeline: Timeline, origin: Int) -> Journey {
 }
 
 fn false_start(rhythm: Rhythm, stall: Stall, index: Int) -> Journey {
-  (tier, at) = (stall.arrival.tier, stall.arrival.at)
+  (tier, at) = (rhythm.impulses[index].tier, stall.arrival.at)
   kind = kind_of(rhythm, tier, :placed(index))
   Journey { id: :placed(index), kind, tier, at, origin: none, activations: [], stalls: [stall] }
 }
@@ -164,8 +166,8 @@ table placed_kind(tier: Tier, focus: Focus) -> Kind {
   :ventricles | _             => :ventricular_ectopic
 }
 
-pub fn Journey.activation_of(self, tier: Tier) -> Activation? {
-  @activations.first_where(it => it.tier == tier)
+pub fn Journey.activation_of(self, tissue: Tissue) -> Activation? {
+  @activations.first_where(it => it.tissue == tissue)
 }
 
 // Whether it's the beat that a pacemaker fires as this pause ends.

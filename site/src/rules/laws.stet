@@ -1,41 +1,44 @@
 // The words in which a timeline's claims are stated, and what follows from those claims. Nothing
 // here runs, and nothing here calls the code that it judges.
-import ./rhythm { Pause, PerTier, Rhythm, Tier, Track }
+import ./rhythm { Pause, PerTier, Rhythm, Tier, Tissue, Track, tier_of }
 import ./timeline { Activation, Arrival, Source, Stall, Timeline }
 
-pub spec fn are_neighbors(a: Tier, b: Tier) -> Bool { (a == :junction) != (b == :junction) }
+pub spec fn are_neighbors(a: Tissue, b: Tissue) -> Bool { (a == :junction) != (b == :junction) }
 
-// An activation hands its impulse on to a neighboring tier, but never back where it came from.
-pub spec fn leads_to(activations: [Activation], parent: Int, tier: Tier) -> Bool {
-  are_neighbors(activations[parent].tier, tier) and match activations[parent].source {
-    :conducted(before) => 0 <= before < parent and activations[before].tier != tier
+// An activation hands its impulse on to neighboring tissue, but never back where it came from.
+pub spec fn leads_to(activations: [Activation], parent: Int, tissue: Tissue) -> Bool {
+  are_neighbors(activations[parent].tissue, tissue) and match activations[parent].source {
+    :conducted(before) => 0 <= before < parent and activations[before].tissue != tissue
     else => true
   }
 }
 
-// Whether an impulse from this source may reach this tier at this time, after the first `count`
+// Whether an impulse from this source may reach this tissue at this time, after the first `count`
 // activations. For a pacemaker, all that this asks is that it's switched on.
 pub spec fn has_cause(
   rhythm: Rhythm,
   activations: [Activation],
   count: Int,
-  tier: Tier,
+  tissue: Tissue,
   at: Int,
   source: Source,
 ) -> Bool {
   match source {
-    :pacemaker => rhythm.tracks.of(tier).has_pacemaker and at >= rhythm.tracks.of(tier).wait
+    :pacemaker => tier_of(tissue) is some(tier)
+      and rhythm.tracks.of(tier).has_pacemaker
+      and at >= rhythm.tracks.of(tier).wait
     :placed(index) => 0 <= index < rhythm.impulses.size
-      and rhythm.impulses[index].tier == tier
+      and rhythm.impulses[index].tier.tissue == tissue
       and rhythm.impulses[index].at == at
     :conducted(parent) => 0 <= parent < count
       and activations[parent].crossed == at
-      and leads_to(activations, parent, tier)
+      and leads_to(activations, parent, tissue)
   }
 }
 
 // The recovery period that the teacher set, for an impulse that began at `first_source`.
-pub spec fn recovery_set(rhythm: Rhythm, first_source: Source, tier: Tier) -> Int {
+pub spec fn recovery_set(rhythm: Rhythm, first_source: Source, tissue: Tissue) -> Int {
+  tier = tier_of(tissue) else return 0
   usual = rhythm.tracks.of(tier).recovery
   match first_source {
     :placed(index) => rhythm.impulses[index].trims.of(tier).recovery else usual
@@ -44,7 +47,8 @@ pub spec fn recovery_set(rhythm: Rhythm, first_source: Source, tier: Tier) -> In
 }
 
 // The delay that the teacher set, for an impulse that began at `first_source`.
-spec fn delay_set(rhythm: Rhythm, first_source: Source, tier: Tier) -> Int {
+spec fn delay_set(rhythm: Rhythm, first_source: Source, tissue: Tissue) -> Int {
+  tier = tier_of(tissue) else return 0
   usual = rhythm.tracks.of(tier).delay
   match first_source {
     :placed(index) => rhythm.impulses[index].trims.of(tier).delay else usual
@@ -52,17 +56,23 @@ spec fn delay_set(rhythm: Rhythm, first_source: Source, tier: Tier) -> Int {
   }
 }
 
-// The last of the first `count` activations that's on this tier.
-pub spec fn previous(activations: [Activation], count: Int, tier: Tier) -> Activation? {
-  activations[..count].last_where(it => it.tier == tier)
+// The last of the first `count` activations that's of this tissue.
+pub spec fn previous(activations: [Activation], count: Int, tissue: Tissue) -> Activation? {
+  activations[..count].last_where(it => it.tissue == tissue)
 }
 
 // A crossing takes the delay that was set, and 70 ms more if it begins in the lower chambers. The
 // track's slowing is added to that, and fades evenly over the first 400 ms of rest.
 pub spec fn crossing_time(rhythm: Rhythm, activations: [Activation], index: Int) -> Int {
-  Activation { tier, start, source, origin, .. } = activations[index]
-  rest = if previous(activations, index, tier) is some(last) { start - last.recovered } else { 400 }
-  delay_set(rhythm, activations[origin].source, tier)
+  Activation { tissue, start, source, origin, .. } = activations[index]
+  tier = tier_of(tissue) else return 0
+  rest = if previous(activations, index, tissue) is some(last) {
+    start - last.recovered
+  } else {
+    400
+  }
+
+  delay_set(rhythm, activations[origin].source, tissue)
     + (if tier == :ventricles and source is not :conducted(_) { 70 } else { 0 })
     + rhythm.tracks.of(tier).slowing * max(400 - rest, 0) / 400
 }
@@ -82,7 +92,7 @@ pub spec fn is_paused(pauses: [Pause], tier: Tier, at: Int) -> Bool {
 // activations.
 pub spec fn ready_at(rhythm: Rhythm, activations: [Activation], count: Int, tier: Tier) -> Int {
   wait = rhythm.tracks.of(tier).wait
-  match previous(activations, count, tier) {
+  match previous(activations, count, tier.tissue) {
     some(last) => max(last.start + wait, last.recovered)
     none => wait
   }
@@ -103,66 +113,67 @@ pub spec fn is_overdue(
     and not any it in rhythm.pauses { it.tier == tier and it.from <= ready and at <= it.to }
 }
 
-// How much of the strip is left after each tier's latest recovery. Every activation uses some up.
+// How much of the strip is left after each tissue's latest recovery. Every activation uses some up.
 pub spec fn time_left(timeline: Timeline) -> Int {
   time_left_on(timeline, :atria)
     + time_left_on(timeline, :junction)
     + time_left_on(timeline, :ventricles)
 }
 
-spec fn time_left_on(timeline: Timeline, tier: Tier) -> Int {
-  latest = previous(timeline.activations, timeline.activations.size, tier)
+spec fn time_left_on(timeline: Timeline, tissue: Tissue) -> Int {
+  latest = previous(timeline.activations, timeline.activations.size, tissue)
   max(timeline.rhythm.length.ms - (latest?.recovered else 0), 0)
 }
 
-// Whether the gate stops an impulse on its way from one tier to another.
-pub spec fn is_gated(rhythm: Rhythm, from: Tier, to: Tier) -> Bool {
+// Whether the gate stops an impulse on its way from one tissue to another.
+pub spec fn is_gated(rhythm: Rhythm, from: Tissue, to: Tissue) -> Bool {
   (from == :atria and rhythm.gate == :closed) or (to == :atria and rhythm.gate != :both_ways)
 }
 
 // An impulse stalls only at tissue that's busy at that moment, or at a shut gate.
 pub spec fn is_justified(rhythm: Rhythm, activations: [Activation], stall: Stall) -> Bool {
-  Arrival { tier, at, source } = stall.arrival
+  Arrival { tissue, at, source } = stall.arrival
   match stall.obstacle {
     :recovering(index) => 0 <= index < activations.size
-      and activations[index].tier == tier
+      and activations[index].tissue == tissue
       and activations[index].start <= at < activations[index].recovered
-    :gate => source is :conducted(parent) and is_gated(rhythm, activations[parent].tier, tier)
+    :gate => source is :conducted(parent) and is_gated(rhythm, activations[parent].tissue, tissue)
   }
 }
 
 // The lower rank wins a tie: an impulse from above, then one from below, then a placed one, and
 // last the pacemaker.
-spec fn rank(activations: [Activation], tier: Tier, source: Source) -> Int {
+spec fn rank(activations: [Activation], tissue: Tissue, source: Source) -> Int {
   match source {
-    :conducted(parent) => if Int(activations[parent].tier) < Int(tier) { 1 } else { 2 }
+    :conducted(parent) => if Int(activations[parent].tissue) < Int(tissue) { 1 } else { 2 }
     :placed(_) => 3
     :pacemaker => 4
   }
 }
 
-// `first` is no later than `second`, and doesn't lose to it if they tie for one tier.
+// `first` is no later than `second`, and doesn't lose to it if they tie for one tissue.
 pub spec fn may_go_before(activations: [Activation], first: Arrival, second: Arrival) -> Bool {
   first.at <= second.at
-    and if first.at == second.at and first.tier == second.tier {
-      rank(activations, first.tier, first.source) <= rank(activations, first.tier, second.source)
+    and if first.at == second.at and first.tissue == second.tissue {
+      rank(activations, first.tissue, first.source)
+        <= rank(activations, first.tissue, second.source)
     }
 }
 
-// Whether something that should have yielded to this arrival activated its tier at that very
+// Whether something that should have yielded to this arrival activated its tissue at that very
 // moment.
 pub spec fn is_cheated(activations: [Activation], arrival: Arrival) -> Bool {
   any it in activations {
-    it.tier == arrival.tier
+    it.tissue == arrival.tissue
       and it.start == arrival.at
-      and rank(activations, it.tier, it.source) > rank(activations, it.tier, arrival.source)
+      and rank(activations, it.tissue, it.source) > rank(activations, it.tissue, arrival.source)
   }
 }
 
-// Whether the timeline says what came of an arrival: it either activated its tier or stalled.
-pub spec fn is_answered(timeline: Timeline, tier: Tier, source: Source) -> Bool {
-  (any it in timeline.activations { it.tier == tier and it.source == source })
-    or (any it in timeline.stalls { it.arrival.tier == tier and it.arrival.source == source })
+// Whether the timeline says what came of an arrival: it either activated its tissue or stalled.
+pub spec fn is_answered(timeline: Timeline, tissue: Tissue, source: Source) -> Bool {
+  (any it in timeline.activations { it.tissue == tissue and it.source == source })
+    or (any it in timeline.stalls { it.arrival.tissue == tissue and it.arrival.source == source })
 }
 
 // Follows the ladder's lines back from an activation, for as far as they go.
@@ -197,7 +208,7 @@ pub proof fn beats_once(timeline: Timeline, i: Int, j: Int) {
 
   spec first = timeline.activations[i]
   spec second = timeline.activations[j]
-  claim first.origin != second.origin or first.tier != second.tier
+  claim first.origin != second.origin or first.tissue != second.tissue
   claim if first.source is :placed(_) { first.source != second.source }
 }
 
@@ -217,26 +228,27 @@ pub proof fn only_pauses_excuse(timeline: Timeline, count: Int, tier: Tier, at: 
   prove not is_paused(rhythm.pauses, tier, held?.to else ready)
 }
 
-// A pacemaker fired activations `i` and `j`, and nothing activated its tier between them.
+// A pacemaker fired activations `i` and `j`, and nothing activated its tissue between them.
 spec fn fires_twice(activations: [Activation], i: Int, j: Int) -> Bool {
   0 <= i < j < activations.size
     and activations[i].source == :pacemaker
     and activations[j].source == :pacemaker
-    and activations[i].tier == activations[j].tier
-    and every between in i + 1..j { activations[between].tier != activations[j].tier }
+    and activations[i].tissue == activations[j].tissue
+    and every between in i + 1..j { activations[between].tissue != activations[j].tissue }
 }
 
 // An undisturbed pacemaker settles at its cycle. No gap is longer, and once one is that long they
 // all are. Until then each beat crosses more slowly than the last, which the track's slowing
 // limits.
-pub proof fn settles(timeline: Timeline, i: Int, j: Int, k: Int) {
+pub proof fn settles(timeline: Timeline, tier: Tier, i: Int, j: Int, k: Int) {
   require fires_twice(timeline.activations, i, j) and fires_twice(timeline.activations, j, k)
-  require every it in timeline.rhythm.pauses { it.tier != timeline.activations[k].tier }
+  require timeline.activations[k].tissue == tier.tissue
+  require every it in timeline.rhythm.pauses { it.tier != tier }
 
   spec first = timeline.activations[i]
   spec second = timeline.activations[j]
   spec third = timeline.activations[k]
-  spec cycle = settled_cycle(third.tier, timeline.rhythm.tracks.of(third.tier))
+  spec cycle = settled_cycle(tier, timeline.rhythm.tracks.of(tier))
   claim third.start - second.start <= cycle
   claim if second.start - first.start == cycle { third.start - second.start == cycle }
   claim third.start - second.start == cycle
@@ -248,4 +260,12 @@ pub proof fn finds_own_settings<T>(settings: PerTier<T>) {
   claim identical(settings.of(:atria), settings.atria)
   claim identical(settings.of(:junction), settings.junction)
   claim identical(settings.of(:ventricles), settings.ventricles)
+}
+
+// Likewise they both go between a tier and its tissue.
+pub proof fn finds_own_tissue(tier: Tier, tissue: Tissue) {
+  claim (tier.tissue == tissue) == (tier_of(tissue) == tier)
+  claim Tier.atria.tissue == :atria
+  claim Tier.junction.tissue == :junction
+  claim Tier.ventricles.tissue == :ventricles
 }

@@ -1,6 +1,6 @@
 // The figures that a student would measure from the trace.
 import ./journeys { Journey }
-import ./rhythm { Tier }
+import ./rhythm { Tissue }
 import ./timeline { Activation, Timeline }
 
 pub data Measurement { key name: Text, reading: Text }
@@ -23,8 +23,8 @@ pub fn measure(timeline: Timeline, journeys: [Journey]) -> List<Measurement> {
 
 pub fn per_minute(beats: Int, ms: Int) -> Int { (60_000 * beats + ms / 2) / ms }
 
-fn activations_of(timeline: Timeline, tier: Tier) -> List<Activation> {
-  timeline.activations.filter(it => it.tier == tier)
+fn activations_of(timeline: Timeline, tissue: Tissue) -> List<Activation> {
+  timeline.activations.filter(it => it.tissue == tissue)
 }
 
 fn gaps(beats: [Activation]) -> List<Int> {

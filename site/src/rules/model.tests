@@ -73,11 +73,11 @@ fn expect_agreement(rhythm: Rhythm) {
   timeline = conduct(rhythm)
   activations = timeline.activations.map(it => {
     first = timeline.activations[it.origin]
-    (it.start, Int(it.tier), it.crossed, it.recovered, (Int(first.tier), first.start))
+    (it.start, Int(it.tissue), it.crossed, it.recovered, (Int(first.tissue), first.start))
   })
 
   expect activations.sorted() == heart.activations
-  expect timeline.stalls.map(it => (it.arrival.at, Int(it.arrival.tier))).sorted() == heart.stalls
+  expect timeline.stalls.map(it => (it.arrival.at, Int(it.arrival.tissue))).sorted() == heart.stalls
 }
 
 test "any rhythm is conducted as the plain heart conducts it" (rhythm: Rhythm) {

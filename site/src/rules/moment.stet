@@ -1,5 +1,5 @@
-// What each tier and each pacemaker is doing at one moment of a timeline.
-import ./rhythm { Tier }
+// What each tissue and each pacemaker is doing at one moment of a timeline.
+import ./rhythm { Tier, Tissue }
 import ./timeline { Activation, Timeline }
 
 // How long the heart goes on showing a stall, which itself takes no time.
@@ -11,18 +11,20 @@ pub table Phase | label: Str {
   recovering    | "Recovering"
 }
 
-// The activation that the tier is busy with, if any.
-pub fn busy_with(timeline: Timeline, tier: Tier, time: Int) -> Activation? {
-  timeline.activations.first_where(it => it.tier == tier and it.start <= time < it.recovered)
+// The activation that the tissue is busy with, if any.
+pub fn busy_with(timeline: Timeline, tissue: Tissue, time: Int) -> Activation? {
+  timeline.activations.first_where(it => it.tissue == tissue and it.start <= time < it.recovered)
 }
 
-pub fn phase(timeline: Timeline, tier: Tier, time: Int) -> Phase {
-  activation = busy_with(timeline, tier, time) else return :ready
+pub fn phase(timeline: Timeline, tissue: Tissue, time: Int) -> Phase {
+  activation = busy_with(timeline, tissue, time) else return :ready
   if time < activation.crossed { :conducting } else { :recovering }
 }
 
-pub fn has_just_stalled(timeline: Timeline, tier: Tier, time: Int) -> Bool {
-  timeline.stalls.any(it => it.arrival.tier == tier and 0 <= time - it.arrival.at < stall_shows_ms)
+pub fn has_just_stalled(timeline: Timeline, tissue: Tissue, time: Int) -> Bool {
+  timeline.stalls.any(
+    it => it.arrival.tissue == tissue and 0 <= time - it.arrival.at < stall_shows_ms
+  )
 }
 
 // One spell of a pacemaker's waiting. It ends when the pacemaker fires, is reset, or runs out of
@@ -35,7 +37,7 @@ pub fn spells(timeline: Timeline, tier: Tier) -> List<Spell> {
   // A lane marks each beat that its pacemaker fired and no other, and only after a full wait.
   claim result.filter(it => it.did_fire).map(it => it.to)
     == timeline.activations
-      .filter(it => it.tier == tier and it.source == :pacemaker)
+      .filter(it => it.tissue == tier.tissue and it.source == :pacemaker)
       .map(it => it.start)
   claim every it in result {
     if it.did_fire { it.to - it.from >= timeline.rhythm.tracks.of(tier).wait }
@@ -44,7 +46,7 @@ pub fn spells(timeline: Timeline, tier: Tier) -> List<Spell> {
   if not timeline.rhythm.tracks.of(tier).has_pacemaker { return [] }
   var found = List<Spell>(), from = 0
   for it in timeline.activations {
-    if it.tier != tier { continue }
+    if it.tissue != tier.tissue { continue }
     found.push(Spell { from, to: it.start, did_fire: it.source == :pacemaker })
     from = it.start
   }

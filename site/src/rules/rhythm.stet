@@ -2,11 +2,23 @@
 // their pacemakers' pauses. Every time is a whole number of milliseconds.
 import json { Json }
 
-pub table Tier | label: Str       | place: Str           | letters: Str {
-  atria        | "Upper chambers" | "the upper chambers" | "A"
-  junction     | "Junction"       | "the junction"       | "AV"
-  ventricles   | "Lower chambers" | "the lower chambers" | "V"
+pub table Tier | label: Str       | place: Str           | letters: Str | tissue: Tissue {
+  atria        | "Upper chambers" | "the upper chambers" | "A"          | :atria
+  junction     | "Junction"       | "the junction"       | "AV"         | :junction
+  ventricles   | "Lower chambers" | "the lower chambers" | "V"          | :ventricles
 }
+
+// Whatever an impulse can activate. Only a tier has a track, and so a pacemaker, slowing, placed
+// impulses and trims.
+pub type Tissue = atria | junction | ventricles
+
+pub table tier_of(tissue: Tissue) -> Tier? {
+  :atria      => some(:atria)
+  :junction   => some(:junction)
+  :ventricles => some(:ventricles)
+}
+
+pub fn Tissue.place(self) -> Str { tier_of(self)?.place else "the pathway" }
 
 pub data PerTier<T> { atria: T, junction: T, ventricles: T }
 

@@ -1,7 +1,7 @@
 // Says in words what became of each impulse, and why.
 import ./edits { delay_of }
 import ./journeys { Journey }
-import ./rhythm { Pause, Tier }
+import ./rhythm { Pause, Tier, tier_of }
 import ./timeline { Activation, Stall, Timeline, muscle_delay }
 
 pub table Outcome | label: Str {
@@ -25,7 +25,7 @@ pub fn outcome(journey: Journey) -> Outcome {
 // The tiers whose pacemakers had to start waiting again because of this impulse.
 pub fn resets(timeline: Timeline, journey: Journey) -> List<Tier> {
   Tier.all.filter(tier => {
-    activation = journey.activation_of(tier) else return false
+    activation = journey.activation_of(tier.tissue) else return false
     activation.source != :pacemaker and timeline.rhythm.tracks.of(tier).has_pacemaker
   })
 }
@@ -36,10 +36,11 @@ pub fn story(timeline: Timeline, journeys: [Journey], journey: Journey) -> Text 
   if beginning(timeline, journey) is some(sentence) { sentences.push(sentence) }
   if travel(journey) is some(sentence) { sentences.push(sentence) }
   for activation in journey.activations {
-    sentences.append(trims(timeline, journey, activation.tier))
-    lost = slowed_by(timeline, journey, activation)
+    tier = tier_of(activation.tissue) else continue
+    sentences.append(trims(timeline, journey, tier))
+    lost = slowed_by(timeline, journey, tier, activation)
     if lost > 0 {
-      sentences.push("Loses {lost} ms in {activation.tier.place}, for lack of rest.")
+      sentences.push("Loses {lost} ms in {tier.place}, for lack of rest.")
     }
   }
 
@@ -55,12 +56,14 @@ pub fn describe_pause(pause: Pause) -> Text {
 // The sinus node's firing needs no explaining, but a lower pacemaker's does.
 fn beginning(timeline: Timeline, journey: Journey) -> Text? {
   if journey.id is :placed(_) or journey.tier == :atria { return none }
-  before = timeline.activations.last_where(it => it.tier == journey.tier and it.start < journey.at)
+  before = timeline.activations.last_where(
+    it => it.tissue == journey.tier.tissue and it.start < journey.at
+  )
   "Fires after {journey.at - (before?.start else 0)} ms with no activation of {journey.tier.place}."
 }
 
 fn travel(journey: Journey) -> Text? {
-  reached = Tier.all.map(tier => journey.activation_of(tier) is not none)
+  reached = Tier.all.map(tier => journey.activation_of(tier.tissue) is not none)
   describe_travel(journey.tier, reached[0], reached[1], reached[2]).map(sentence => "{sentence}")
 }
 
@@ -94,27 +97,20 @@ fn trims(timeline: Timeline, journey: Journey, tier: Tier) -> List<Text> {
   sentences
 }
 
-fn slowed_by(timeline: Timeline, journey: Journey, activation: Activation) -> Int {
-  detour = if journey.tier == :ventricles and activation.tier == :ventricles {
-    muscle_delay
-  } else {
-    0
-  }
+fn slowed_by(timeline: Timeline, journey: Journey, tier: Tier, activation: Activation) -> Int {
+  detour = if journey.tier == :ventricles and tier == :ventricles { muscle_delay } else { 0 }
 
-  activation.crossed
-    - activation.start
-    - detour
-    - delay_of(timeline.rhythm, journey.id, activation.tier)
+  activation.crossed - activation.start - detour - delay_of(timeline.rhythm, journey.id, tier)
 }
 
 fn why_stalled(timeline: Timeline, journeys: [Journey], stall: Stall) -> Text {
-  (tier, at) = (stall.arrival.tier, stall.arrival.at)
+  (tissue, at) = (stall.arrival.tissue, stall.arrival.at)
   :recovering(index) = stall.obstacle else {
-    return "Stalls at the gate, which is shut on the way {if tier == :atria { "up" } else { "down" }}."
+    return "Stalls at the gate, which is shut on the way {if tissue == :atria { "up" } else { "down" }}."
   }
 
   earlier = timeline.activations[index]
   culprit = journeys.find_where(it => it.origin == earlier.origin)
     else panic("an activation has no journey")
-  "Stalls at {tier.place}, {earlier.recovered - at} ms before recovery from impulse {culprit + 1} ends."
+  "Stalls at {tissue.place()}, {earlier.recovered - at} ms before recovery from impulse {culprit + 1} ends."
 }

@@ -4,7 +4,7 @@ import ./laws {
   crossing_time, has_cause, is_answered, is_cheated, is_gated, is_justified, is_overdue, is_paused,
   recovery_set, settled_cycle, time_left,
 }
-import ./rhythm { Gate, Rhythm, Tier, Track, Trim }
+import ./rhythm { Gate, Rhythm, Tier, Tissue, Track, Trim, tier_of }
 
 // Tissue that has rested for this long since it recovered isn't slowed at all.
 pub const full_rest = 400
@@ -28,13 +28,13 @@ expect cycle(:junction, Track { delay: 20, recovery: 40, slowing: 141, wait: 200
 // timeline's activations.
 pub type Source = pacemaker | placed(Int) | conducted(Int)
 
-// An impulse that reaches a tier, which may or may not answer it.
-pub data Arrival { tier: Tier, at: Int, source: Source }
+// An impulse that reaches some tissue, which may or may not answer it.
+pub data Arrival { tissue: Tissue, at: Int, source: Source }
 
-// An impulse crosses a tier from `start` until `crossed`, and the tissue then recovers until
+// An impulse crosses some tissue from `start` until `crossed`, and that then recovers until
 // `recovered`. `origin` is the position of the activation that the impulse began with.
 pub data Activation {
-  tier: Tier,
+  tissue: Tissue,
   start: Int,
   crossed: Int,
   recovered: Int,
@@ -54,7 +54,7 @@ pub type Timeline {
 }
   // Every activation has a cause, and shares the origin of the one that handed it on.
   claim every j, it in @activations {
-    has_cause(@rhythm, @activations, j, it.tier, it.start, it.source)
+    has_cause(@rhythm, @activations, j, it.tissue, it.start, it.source)
       and 0 <= it.origin <= j
       and it.origin == if it.source is :conducted(parent) { @activations[parent].origin } else { j }
   }
@@ -65,14 +65,14 @@ pub type Timeline {
   // No impulse activates tissue that is still recovering.
   claim every j, later in @activations {
     every i in 0..j {
-      if @activations[i].tier == later.tier { @activations[i].recovered <= later.start }
+      if @activations[i].tissue == later.tissue { @activations[i].recovered <= later.start }
     }
   }
   // Recovery follows the crossing, and lasts just as long as the teacher said.
   claim every it in @activations {
     0 <= it.start < it.crossed < it.recovered
       and it.recovered - it.crossed
-        == recovery_set(@rhythm, @activations[it.origin].source, it.tier)
+        == recovery_set(@rhythm, @activations[it.origin].source, it.tissue)
   }
   // So does the crossing itself, apart from what tired tissue and the lower chambers' muscle add.
   claim every j, it in @activations {
@@ -81,25 +81,32 @@ pub type Timeline {
   // A pacemaker fires only after its full waiting time has passed without another activation.
   claim every j, later in @activations {
     every i in 0..j {
-      if later.source == :pacemaker and @activations[i].tier == later.tier {
-        @activations[i].start + @rhythm.tracks.of(later.tier).wait <= later.start
+      if later.source == :pacemaker and @activations[i].tissue == later.tissue {
+        tier_of(later.tissue) is some(tier)
+          and @activations[i].start + @rhythm.tracks.of(tier).wait <= later.start
       }
     }
   }
   // It never fires in a pause.
   claim every it in @activations {
-    if it.source == :pacemaker { not is_paused(@rhythm.pauses, it.tier, it.start) }
+    if it.source == :pacemaker {
+      tier_of(it.tissue) is some(tier) and not is_paused(@rhythm.pauses, tier, it.start)
+    }
   }
   // And it's never late, so a track that has one is never quiet for longer than that must take.
-  claim every j, it in @activations { not is_overdue(@rhythm, @activations, j, it.tier, it.start) }
+  claim every j, it in @activations {
+    if tier_of(it.tissue) is some(tier) { not is_overdue(@rhythm, @activations, j, tier, it.start) }
+  }
   // No impulse passes a shut gate.
   claim every it in @activations {
-    if it.source is :conducted(parent) { not is_gated(@rhythm, @activations[parent].tier, it.tier) }
+    if it.source is :conducted(parent) {
+      not is_gated(@rhythm, @activations[parent].tissue, it.tissue)
+    }
   }
   // Every stall is on the strip and has a cause too, and nothing stalls without a reason.
   claim every stall in @stalls {
     has_cause(
-      @rhythm, @activations, @activations.size, stall.arrival.tier, stall.arrival.at,
+      @rhythm, @activations, @activations.size, stall.arrival.tissue, stall.arrival.at,
       stall.arrival.source,
     )
       and is_justified(@rhythm, @activations, stall)
@@ -115,14 +122,24 @@ pub type Timeline {
     stall.arrival.source != :pacemaker
       and (every i in 0..j { @stalls[i].arrival != stall.arrival })
       and every it in @activations {
-        it.tier != stall.arrival.tier or it.source != stall.arrival.source
+        it.tissue != stall.arrival.tissue or it.source != stall.arrival.source
       }
   }
 
 pub fn Timeline.new(take rhythm: Rhythm) -> Timeline { Timeline { rhythm } }
 
-fn Timeline.latest(self, tier: Tier) -> Int? {
-  @activations.find_last_where(activation => activation.tier == tier)
+// The tissue that handed an impulse on. It's none where the impulse begins.
+pub fn Timeline.came_from(self, source: Source) -> Tissue? {
+  if source is :conducted(parent) { @activations[parent].tissue } else { none }
+}
+
+// The track where an activation's impulse began.
+pub fn Timeline.first_tier(self, activation: Activation) -> Tier {
+  tier_of(@activations[activation.origin].tissue) else panic("an impulse began on no track")
+}
+
+fn Timeline.latest(self, tissue: Tissue) -> Int? {
+  @activations.find_last_where(activation => activation.tissue == tissue)
 }
 
 // When a tier's pacemaker will fire, unless something activates the tier first. The wait is counted
@@ -136,7 +153,7 @@ pub fn Timeline.due(self, tier: Tier) -> Int? {
 
   track = @rhythm.tracks.of(tier)
   if not track.has_pacemaker { return none }
-  ready = if @latest(tier) is some(last) {
+  ready = if @latest(tier.tissue) is some(last) {
     max(@activations[last].start + track.wait, @activations[last].recovered)
   } else {
     track.wait
@@ -147,19 +164,22 @@ pub fn Timeline.due(self, tier: Tier) -> Int? {
   pause.to
 }
 
-// Records what comes of an arrival, and returns whether it activated its tier.
+// Records what comes of an arrival, and returns whether it activated its tissue.
 pub fn Timeline.receive(edit self, arrival: Arrival) -> Bool {
   proved require has_cause(
-    @rhythm, @activations, @activations.size, arrival.tier, arrival.at, arrival.source,
+    @rhythm, @activations, @activations.size, arrival.tissue, arrival.at, arrival.source,
   )
   proved require arrival.at < @rhythm.length.ms
   proved require every it in @activations { it.start <= arrival.at }
-  proved require not is_overdue(@rhythm, @activations, @activations.size, arrival.tier, arrival.at)
+  proved require every tier: Tier {
+    not is_overdue(@rhythm, @activations, @activations.size, tier, arrival.at)
+  }
+
   proved require not is_cheated(@activations, arrival)
   proved require if arrival.source == :pacemaker {
-    @due(arrival.tier) == arrival.at
+    tier_of(arrival.tissue) is some(tier) and @due(tier) == arrival.at
   } else {
-    not is_answered(self, arrival.tier, arrival.source)
+    not is_answered(self, arrival.tissue, arrival.source)
   }
 
   // It answers this arrival and no other, and leaves the earlier activations as they were.
@@ -168,17 +188,17 @@ pub fn Timeline.receive(edit self, arrival: Arrival) -> Bool {
   claim @activations.size == count + Int(result)
   claim every i in 0..count { @activations[i] == (old @activations)[i] }
   claim if result {
-    Activation { tier, start, source, .. } = @activations[count]
-    Arrival { tier, at: start, source } == arrival
+    Activation { tissue, start, source, .. } = @activations[count]
+    Arrival { tissue, at: start, source } == arrival
   } else {
     arrival.source != :pacemaker
   }
 
-  claim every tier: Tier {
+  claim every tissue: Tissue {
     every source: Source {
-      is_answered(self, tier, source)
-        == (is_answered(old self, tier, source)
-          or (tier == arrival.tier and source == arrival.source))
+      is_answered(self, tissue, source)
+        == (is_answered(old self, tissue, source)
+          or (tissue == arrival.tissue and source == arrival.source))
     }
   }
 
@@ -206,14 +226,14 @@ pub fn Timeline.receive(edit self, arrival: Arrival) -> Bool {
 
 fn Timeline.obstacle_to(self, arrival: Arrival) -> Obstacle? {
   if arrival.source is :conducted(parent) {
-    if is_shut(@rhythm.gate, @activations[parent].tier, arrival.tier) { return :gate }
+    if is_shut(@rhythm.gate, @activations[parent].tissue, arrival.tissue) { return :gate }
   }
 
-  latest = try @latest(arrival.tier)
+  latest = try @latest(arrival.tissue)
   if arrival.at < @activations[latest].recovered { :recovering(latest) } else { none }
 }
 
-table is_shut(gate: Gate, from: Tier, to: Tier) -> Bool {
+table is_shut(gate: Gate, from: Tissue, to: Tissue) -> Bool {
   :closed               | :atria    | :junction => true
   :closed or :down_only | :junction | :atria    => true
   _                     | _         | _         => false
@@ -224,7 +244,7 @@ fn Timeline.activation_by(self, arrival: Arrival) -> Activation {
   proved require if arrival.source is :conducted(parent) { 0 <= parent < @activations.size }
   proved require if arrival.source is :placed(index) { 0 <= index < @rhythm.impulses.size }
 
-  Arrival { tier, at, source } = arrival
+  Arrival { tissue, at, source } = arrival
   origin = if source is :conducted(parent) {
     @activations[parent].origin
   } else {
@@ -232,12 +252,13 @@ fn Timeline.activation_by(self, arrival: Arrival) -> Activation {
   }
 
   first_source = if source is :conducted(_) { @activations[origin].source } else { source }
+  tier = tier_of(tissue) else panic("no track")
   trim = trim_for(@rhythm, first_source, tier)
   track = @rhythm.tracks.of(tier)
   detour = if tier == :ventricles and source is not :conducted(_) { muscle_delay } else { 0 }
   crossed = at + (trim.delay else track.delay) + @slowing(tier, at) + detour
   recovered = crossed + (trim.recovery else track.recovery)
-  Activation { tier, start: at, crossed, recovered, source, origin }
+  Activation { tissue, start: at, crossed, recovered, source, origin }
 }
 
 // Only a placed impulse has trims of its own.
@@ -251,6 +272,6 @@ fn trim_for(rhythm: Rhythm, first_source: Source, tier: Tier) -> Trim {
 fn Timeline.slowing(self, tier: Tier, at: Int) -> Int {
   proved require 0 <= at < @rhythm.length.ms
 
-  rest = at - @activations[@latest(tier) else return 0].recovered
+  rest = at - @activations[@latest(tier.tissue) else return 0].recovered
   @rhythm.tracks.of(tier).slowing * max(full_rest - rest, 0) / full_rest
 }

@@ -4,7 +4,7 @@
 import math { pi }
 import ./journeys { kind_of }
 import ./laws { settled_cycle }
-import ./rhythm { Rhythm, Tier }
+import ./rhythm { Rhythm }
 import ./timeline { Activation, Timeline, cycle }
 
 pub const wide_qrs_ms = 120
@@ -45,7 +45,7 @@ spec fn qrs_shape(beat: Activation) -> Shape {
 spec fn atrial_form(rhythm: Rhythm, beats: [Activation], beat: Activation) -> (Shape, Int) {
   ms = settled_cycle(:atria, rhythm.tracks.atria)
   due = beat.start + ms
-  next = beats.first_where(it => it.tier == :atria and beat.start < it.start < due)
+  next = beats.first_where(it => it.tissue == :atria and beat.start < it.start < due)
   match beat.source {
     :conducted(_) => (:inverted_p, beat.crossed)
     :pacemaker => if ms > 260 { (:sinus_p, beat.crossed) } else { (:flutter, next?.start else due) }
@@ -62,21 +62,21 @@ spec fn atrial_form(rhythm: Rhythm, beats: [Activation], beat: Activation) -> (S
 spec fn has_each_qrs(drawn: [Wave], beats: [Activation]) -> Bool {
   drawn.filter(it => is_qrs(it.shape)).map(it => (it.from, it.to, it.origin, it.shape))
     == beats
-      .filter(it => it.tier == :ventricles)
+      .filter(it => it.tissue == :ventricles)
       .map(it => (it.start, it.crossed, it.origin, qrs_shape(it)))
 }
 
 // Likewise there's a T wave for each, which ends when they have recovered.
 spec fn has_each_t_wave(drawn: [Wave], beats: [Activation]) -> Bool {
   drawn.filter(it => is_t_wave(it.shape)).map(it => (it.to, it.origin))
-    == beats.filter(it => it.tier == :ventricles).map(it => (it.recovered, it.origin))
+    == beats.filter(it => it.tissue == :ventricles).map(it => (it.recovered, it.origin))
 }
 
 // And there's an atrial wave for each activation of the upper chambers, among the first `count`.
 spec fn has_each_atrial_wave(drawn: [Wave], timeline: Timeline, count: Int) -> Bool {
   drawn.filter(it => is_atrial(it.shape)).map(it => (it.from, it.origin, (it.shape, it.to)))
     == timeline.activations[..count]
-      .filter(it => it.tier == :atria)
+      .filter(it => it.tissue == :atria)
       .map(it => (it.start, it.origin, atrial_form(timeline.rhythm, timeline.activations, it)))
 }
 
@@ -90,7 +90,7 @@ pub fn waves(timeline: Timeline) -> List<Wave> {
   // The upper chambers are one piece of tissue, so each wave of theirs is over before the next.
   claim every wave in result {
     every it in timeline.activations {
-      if is_atrial(wave.shape) and it.tier == :atria { not (wave.from < it.start < wave.to) }
+      if is_atrial(wave.shape) and it.tissue == :atria { not (wave.from < it.start < wave.to) }
     }
   }
 
@@ -98,7 +98,7 @@ pub fn waves(timeline: Timeline) -> List<Wave> {
   claim every wave in result {
     if wave.shape == :flutter {
       any it in timeline.activations {
-        it.tier == :atria and it.start == wave.from and it.recovered - it.start <= 260
+        it.tissue == :atria and it.start == wave.from and it.recovered - it.start <= 260
       }
     }
   }
@@ -112,7 +112,7 @@ pub fn waves(timeline: Timeline) -> List<Wave> {
     invariant has_each_t_wave(found, timeline.activations[..index])
     invariant has_each_atrial_wave(found, timeline, index)
 
-    match activation.tier {
+    match activation.tissue {
       :atria => found.push(atrial_wave(timeline, activation))
       :junction => {}
       :ventricles => {
@@ -135,7 +135,7 @@ fn atrial_wave(timeline: Timeline, activation: Activation) -> Wave {
     :sinus => Wave { ..wave, shape: :sinus_p }
     :flutter => {
       due = start + cycle(:atria, timeline.rhythm.tracks.atria)
-      next = timeline.activations.first_where(it => it.tier == :atria and start < it.start < due)
+      next = timeline.activations.first_where(it => it.tissue == :atria and start < it.start < due)
       Wave { ..wave, shape: :flutter, to: next?.start else due }
     }
     :fibrillation => Wave { ..wave, shape: :fibrillation, to: recovered }

@@ -48,6 +48,6 @@ fn advance(ms: F64) {
   (from, to) = (@position, @position + ms)
   @position = if to < F64(editor.length) { to } else { 0.0 }
   has_beat =
-    editor.timeline.activations.any(it => it.tier == :ventricles and from <= F64(it.start) < to)
+    editor.timeline.activations.any(it => it.tissue == :ventricles and from <= F64(it.start) < to)
   if has_beat and @has_sound { beeper.beep() }
 }

@@ -1,5 +1,5 @@
 // Where things go on the ladder. Across is time, and down is pixels at the ladder's usual height.
-import ../rules/rhythm { Tier }
+import ../rules/rhythm { Tier, Tissue, tier_of }
 
 pub const ladder_height = 232
 
@@ -13,16 +13,30 @@ pub table band(tier: Tier) -> Band {
 
 pub fn Band.middle(self) -> Int { (@top + @bottom) / 2 }
 
-// Where an impulse that began in `first` comes into `tier`, or starts in it.
-pub fn entrance(first: Tier, tier: Tier) -> Int {
-  if first == :junction and tier == :junction { return band(tier).middle() }
-  if first == :ventricles or Int(tier) < Int(first) { band(tier).bottom } else { band(tier).top }
+// The pathway is drawn across the junction's tier.
+pub fn band_of(tissue: Tissue) -> Band { band(tier_of(tissue) else :junction) }
+
+// Where an impulse that begins on a track starts.
+pub fn starting_point(tier: Tier) -> Int { entrance(tier.tissue, none) }
+
+// Where an impulse comes into some tissue, or starts in it if it came from none.
+pub fn entrance(tissue: Tissue, came_from: Tissue?) -> Int {
+  if tissue == :junction and came_from is none { return band(:junction).middle() }
+  Band { top, bottom } = band_of(tissue)
+  if is_downward(tissue, came_from) { top } else { bottom }
 }
 
-// Where it leaves that tier. One that starts in the junction goes both ways.
-pub fn exits(first: Tier, tier: Tier) -> List<Int> {
-  Band { top, bottom } = band(tier)
-  [bottom, top].filter(edge => edge != entrance(first, tier))
+pub table is_downward(tissue: Tissue, came_from: Tissue?) -> Bool {
+  :atria      | none         => true
+  :ventricles | some(_)      => true
+  _           | some(:atria) => true
+  _           | _            => false
+}
+
+// Where it leaves that tissue. One that starts in the junction goes both ways.
+pub fn exits(tissue: Tissue, came_from: Tissue?) -> List<Int> {
+  Band { top, bottom } = band_of(tissue)
+  [bottom, top].filter(edge => edge != entrance(tissue, came_from))
 }
 
 // These give percentages, so that a drawing fits any width without stretching its text.

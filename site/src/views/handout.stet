@@ -91,8 +91,8 @@ view Strips() {
     <strip.Row>
       view label() { <strip.TierNames/> }
       <Ladder
+        timeline={editor.timeline}
         journeys={if @has_explanation { editor.journeys } else { [] }}
-        length={editor.length}
       />
     </strip.Row>
     if @has_explanation {

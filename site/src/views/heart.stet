@@ -2,7 +2,7 @@
 import math { pi }
 import ../rules/journeys { kind_of }
 import ../rules/moment { busy_with, charge, has_just_stalled, progress }
-import ../rules/rhythm { Tier }
+import ../rules/rhythm { Tier, Tissue }
 import ../rules/timeline { Activation, Timeline }
 
 const upper_outline = "M120 66C112 50 84 44 62 50C36 58 26 88 38 114C80 120 160 112 201 104C210 84 204 62 184 54C162 44 130 50 120 66Z"
@@ -27,21 +27,13 @@ table pacemaker_site(tier: Tier) -> Point {
 }
 
 // Where an activation spreads out from.
-fn spreads_from(timeline: Timeline, activation: Activation) -> Point {
+fn spreads_from(timeline: Timeline, tier: Tier, activation: Activation) -> Point {
   if activation.source is :conducted(_) {
-    return if activation.tier == :atria { av_node } else { Point { x: 130, y: 176 } }
+    return if tier == :atria { av_node } else { Point { x: 130, y: 176 } }
   }
 
-  is_sinus = kind_of(timeline.rhythm, activation.tier, activation.source) == :sinus
-  if activation.tier == :atria and not is_sinus {
-    Point { x: 192, y: 72 }
-  } else {
-    pacemaker_site(activation.tier)
-  }
-}
-
-fn first_tier(timeline: Timeline, activation: Activation) -> Tier {
-  timeline.activations[activation.origin].tier
+  is_sinus = kind_of(timeline.rhythm, tier, activation.source) == :sinus
+  if tier == :atria and not is_sinus { Point { x: 192, y: 72 } } else { pacemaker_site(tier) }
 }
 
 // Muscle squeezes and lets go again between its activation and the end of its recovery.
@@ -80,7 +72,7 @@ pub view Heart(timeline: Timeline, time: Int) {
     }
     <Sparks timeline={timeline} time={time}/>
     for tier in Tier.all {
-      if has_just_stalled(timeline, tier, time) { <Barrier tier={tier}/> }
+      if has_just_stalled(timeline, tier.tissue, time) { <Barrier tier={tier}/> }
     }
   </svg>
 }
@@ -93,7 +85,7 @@ view Chambers(
   cavities: Str,
   children: view(),
 ) {
-  live busy = busy_with(timeline, tier, time)
+  live busy = busy_with(timeline, tier.tissue, time)
 
   <g
     class="chambers of-{tier.name}"
@@ -102,10 +94,10 @@ view Chambers(
     <clipPath id="outline-{Int(tier)}"><path d={outline}/></clipPath>
     <path class="muscle" d={outline}/>
     if @busy is some(activation) {
-      from = spreads_from(timeline, activation)
+      from = spreads_from(timeline, tier, activation)
       reach = if activation.source is :conducted(_) { 108.0 } else { 164.0 }
       <circle
-        class="wave {first_tier(timeline, activation).name}"
+        class="wave {timeline.first_tier(activation).name}"
         clip-path="url(#outline-{Int(tier)})"
         cx={from.x}
         cy={from.y}
@@ -128,7 +120,7 @@ view Junction(timeline: Timeline, time: Int) {
   <rect class="node" x="110" y="100" width="21" height="38" rx="10"/>
   if busy_with(timeline, :junction, time) is some(activation) {
     <rect
-      class="wave {first_tier(timeline, activation).name}"
+      class="wave {timeline.first_tier(activation).name}"
       x="110"
       y="100"
       width="21"
@@ -142,18 +134,18 @@ view Junction(timeline: Timeline, time: Int) {
 view Sparks(timeline: Timeline, time: Int) {
   if busy_with(timeline, :junction, time) is some(activation) and time < activation.crossed {
     part = progress(activation.start, activation.crossed, time)
-    for i, y in sparks(first_tier(timeline, activation), part) key i {
+    for i, y in sparks(timeline.came_from(activation.source), part) key i {
       <circle class="spark" cx="120.5" cy={y.round()} r="6"/>
     }
   }
 }
 
 // How far down the picture the impulse is, on its way through the junction.
-fn sparks(first: Tier, part: F64) -> List<F64> {
-  match first {
-    :atria => [100.0 + 38.0 * part]
-    :junction => [119.0 - 19.0 * part, 119.0 + 19.0 * part]
-    :ventricles => [138.0 - 38.0 * part]
+fn sparks(came_from: Tissue?, part: F64) -> List<F64> {
+  match came_from {
+    none => [119.0 - 19.0 * part, 119.0 + 19.0 * part]
+    some(:atria) => [100.0 + 38.0 * part]
+    some(_) => [138.0 - 38.0 * part]
   }
 }
 

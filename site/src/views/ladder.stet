@@ -1,10 +1,13 @@
 // The ladder diagram: three tiers, the hatched recovery periods, and the lines of each journey.
 import ../rules/journeys { Journey, Key }
-import ../rules/rhythm { Tier }
-import ../rules/timeline { Activation, Stall }
-import ./geometry { across, band, down, entrance, exits }
+import ../rules/rhythm { Tier, Tissue }
+import ../rules/timeline { Activation, Stall, Timeline }
+import ./geometry { across, band, band_of, down, entrance, exits, is_downward, starting_point }
 
-pub view Ladder(journeys: [Journey], length: Int, selected: Key? = none, on.grab: Journey) {
+// It draws only the journeys that it's given, which are the timeline's.
+pub view Ladder(timeline: Timeline, journeys: [Journey], selected: Key? = none, on.grab: Journey) {
+  live length = timeline.rhythm.length.ms
+
   <svg class="ladder" role="img" aria-label="The ladder" class.has-selection={selected is not none}>
     <defs>
       <pattern
@@ -18,19 +21,19 @@ pub view Ladder(journeys: [Journey], length: Int, selected: Key? = none, on.grab
         <rect class="hatch-line" width="1" height="6"/>
       </pattern>
     </defs>
-    <Rails length={length}/>
+    <Rails length={@length}/>
     // The inner drawing cuts off whatever runs past the end of the strip.
     <svg>
       for i, journey in journeys key i {
         for j, activation in journey.activations key j {
-          <Recovery activation={activation} length={length} is_selected={journey.id == selected}/>
+          <Recovery activation={activation} length={@length} is_selected={journey.id == selected}/>
         }
       }
       for i, journey in journeys key i {
         <Lines
           on.grab={on.grab(journey)}
+          timeline={timeline}
           journey={journey}
-          length={length}
           is_selected={journey.id == selected}
         />
       }
@@ -39,7 +42,7 @@ pub view Ladder(journeys: [Journey], length: Int, selected: Key? = none, on.grab
       <Origin
         journey={journey}
         number={i + 1}
-        length={length}
+        length={@length}
         is_selected={journey.id == selected}
       />
     }
@@ -64,27 +67,30 @@ view Rails(length: Int) {
 }
 
 view Recovery(activation: Activation, length: Int, is_selected: Bool) {
-  Activation { tier, start, recovered, .. } = activation
+  Activation { tissue, start, recovered, .. } = activation
 
   <rect
-    class="recovery in-{tier.name}"
+    class="recovery in-{tissue.name}"
     class.selected={is_selected}
     x="{across(start, length)}%"
     width="{across(recovered - start, length)}%"
-    y="{down(band(tier).top)}%"
-    height="{down(band(tier).bottom - band(tier).top)}%"
+    y="{down(band_of(tissue).top)}%"
+    height="{down(band_of(tissue).bottom - band_of(tissue).top)}%"
     fill="url(#hatch)"
   />
 }
 
-view Lines(journey: Journey, length: Int, is_selected: Bool, on.grab) {
+view Lines(timeline: Timeline, journey: Journey, is_selected: Bool, on.grab) {
+  live length = timeline.rhythm.length.ms
+
   <g on.pointerdown={on.grab()} class="journey {journey.tier.name}" class.selected={is_selected}>
     for i, activation in journey.activations key i {
-      for exit in exits(journey.tier, activation.tier) {
-        (x1, x2) = (across(activation.start, length), across(activation.crossed, length))
-        (y1, y2) = (down(entrance(journey.tier, activation.tier)), down(exit))
+      came_from = timeline.came_from(activation.source)
+      for exit in exits(activation.tissue, came_from) {
+        (x1, x2) = (across(activation.start, @length), across(activation.crossed, @length))
+        (y1, y2) = (down(entrance(activation.tissue, came_from)), down(exit))
         <line
-          class="crossing in-{activation.tier.name}"
+          class="crossing in-{activation.tissue.name}"
           x1="{x1}%"
           y1="{y1}%"
           x2="{x2}%"
@@ -94,14 +100,14 @@ view Lines(journey: Journey, length: Int, is_selected: Bool, on.grab) {
       }
     }
     for i, stall in journey.stalls key i {
-      if stall.arrival.tier != journey.tier {
-        <Stop first={journey.tier} stall={stall} length={length}/>
+      if timeline.came_from(stall.arrival.source) is some(came_from) {
+        <Stop stall={stall} came_from={came_from} length={@length}/>
       }
     }
     if journey.activation_of(:junction) is some(crossing) {
       <text
         class="delay"
-        x="{across((crossing.start + crossing.crossed) / 2, length)}%"
+        x="{across((crossing.start + crossing.crossed) / 2, @length)}%"
         y="{down(band(:junction).middle())}%"
         dx={if journey.tier == :junction { 14 } else { 7 }}
       >
@@ -113,15 +119,15 @@ view Lines(journey: Journey, length: Int, is_selected: Bool, on.grab) {
 
 // A stall is drawn in the usual way, as a stub that ends in a bar. At the gate, the bar lies on the
 // rail.
-view Stop(first: Tier, stall: Stall, length: Int) {
-  tier = stall.arrival.tier
+view Stop(stall: Stall, came_from: Tissue, length: Int) {
+  tissue = stall.arrival.tissue
   depth = if stall.obstacle == :gate { 0 } else { 15 }
-  reach = if Int(tier) > Int(first) { depth } else { -depth }
+  reach = if is_downward(tissue, came_from) { depth } else { -depth }
 
   <svg
-    class="stall in-{tier.name}"
+    class="stall in-{tissue.name}"
     x="{across(stall.arrival.at, length)}%"
-    y="{down(entrance(first, tier))}%"
+    y="{down(entrance(tissue, came_from))}%"
   >
     <path class="stub" d="M0 0L{depth / 4} {reach}"/>
     <path class="bar" d="M{depth / 4 - 6} {reach}h12"/>
@@ -135,7 +141,7 @@ view Origin(journey: Journey, number: Int, length: Int, is_selected: Bool) {
     class.selected={is_selected}
     class.false-start={journey.origin is none}
     x="{across(journey.at, length)}%"
-    y="{down(entrance(journey.tier, journey.tier))}%"
+    y="{down(starting_point(journey.tier))}%"
   >
     match journey.id {
       :placed(_) => <rect

@@ -112,17 +112,17 @@ fn read_mark(tab: BrowserTab, selector: Str, names: [Str], length: Int) -> List<
 
 // An impulse comes in at the rail that it shares with the track before. One that starts in a track
 // does so at the top of the ladder, the middle or the bottom.
-fn way_in(timeline: Timeline, tier: Tier, source: Source) -> Int {
-  :conducted(parent) = source else return [20, 116, 212][Int(tier)]
-  rails[max(Int(tier), Int(timeline.activations[parent].tier))]
+fn way_in(timeline: Timeline, tissue: Tissue, source: Source) -> Int {
+  :conducted(parent) = source else return [20, 116, 212][Int(tissue)]
+  rails[max(Int(tissue), Int(timeline.activations[parent].tissue))]
 }
 
 // This is worked out from the timeline alone, without its journeys or the page's geometry.
 fn marks_wanted(timeline: Timeline) -> Marks {
   var marks = Marks {}
   for it in timeline.activations {
-    (top, bottom) = (rails[Int(it.tier)], rails[Int(it.tier) + 1])
-    from = way_in(timeline, it.tier, it.source)
+    (top, bottom) = (rails[Int(it.tissue)], rails[Int(it.tissue) + 1])
+    from = way_in(timeline, it.tissue, it.source)
     if it.source is not :conducted(_) { marks.origins.push([it.start, from]) }
     for to in [top, bottom] {
       if to != from { marks.lines.push([it.start, from, it.crossed, to]) }
@@ -132,8 +132,8 @@ fn marks_wanted(timeline: Timeline) -> Marks {
   }
 
   for stall in timeline.stalls {
-    (tier, at, source) = (stall.arrival.tier, stall.arrival.at, stall.arrival.source)
-    mark: List<Int> = [at, way_in(timeline, tier, source)]
+    (tissue, at, source) = (stall.arrival.tissue, stall.arrival.at, stall.arrival.source)
+    mark: List<Int> = [at, way_in(timeline, tissue, source)]
     if source is :conducted(_) { marks.stalls.push(mark) } else { marks.origins.push(mark) }
   }
 

@@ -1,10 +1,10 @@
 // The ladder with everything on it that can be pressed or dragged.
 import ../rules/edits { Grip, grip_on, nearest_time }
 import ../rules/journeys { Journey }
-import ../rules/rhythm { Tier }
+import ../rules/rhythm { Tier, tier_of }
 import ../state/commands
 import ../state/editor
-import ./geometry { across, band, down, entrance, exits, tier_under, time_under }
+import ./geometry { across, band, down, exits, starting_point, tier_under, time_under }
 import ./ladder { Ladder }
 
 // A press that wanders less than this many pixels is a click.
@@ -67,8 +67,8 @@ pub view LadderEditor() {
     on.pointerleave={@hovered = none}
   >
     <Ladder
+      timeline={editor.timeline}
       journeys={editor.journeys}
-      length={editor.length}
       selected={editor.selected?.id}
       on.grab={grab(value)}
     />
@@ -100,7 +100,7 @@ view Marker(journey: Journey, number: Int, on.grab) {
     aria-label="{number}. {journey.kind.label} at {journey.at} ms"
     aria-pressed={editor.selected?.id == journey.id}
     style.left="{across(journey.at, editor.length)}%"
-    style.top="{down(entrance(journey.tier, journey.tier))}%"
+    style.top="{down(starting_point(journey.tier))}%"
     on.pointerdown={on.grab()}
     on.click={if event.click_count == 0 { editor.select(journey.id) }}
   ></button>
@@ -108,14 +108,14 @@ view Marker(journey: Journey, number: Int, on.grab) {
 
 // The sliders do the same jobs for the keyboard.
 view Handles(journey: Journey, on.grab: Grip) {
-  for activation in journey.activations key activation.tier {
-    tier = activation.tier
+  for activation in journey.activations key activation.tissue {
+    tier = tier_of(activation.tissue) else continue
     if activation.crossed <= editor.length {
       <span
         class="handle for-delay in-{tier.name} {journey.tier.name}"
         data-tip="Drag to trim the delay in {tier.place}"
         style.left="{across(activation.crossed, editor.length)}%"
-        style.top="{down(exits(journey.tier, tier)[0])}%"
+        style.top="{down(exits(activation.tissue, editor.timeline.came_from(activation.source))[0])}%"
         on.pointerdown={on.grab(:delay(journey.id, tier))}
       ></span>
     }

@@ -29,13 +29,13 @@ pub view Player() {
 }
 
 view Phase(tier: Tier) {
-  live now = phase(editor.timeline, tier, playback.now)
+  live now = phase(editor.timeline, tier.tissue, playback.now)
 
   <p class="phase {tier.name} is-{@now.name}">
     <b>{tier.label}</b>
     <span>
       {@now.label}
-      if has_just_stalled(editor.timeline, tier, playback.now) { <em>" · stall"</em> }
+      if has_just_stalled(editor.timeline, tier.tissue, playback.now) { <em>" · stall"</em> }
     </span>
   </p>
 }
