@@ -2,7 +2,7 @@
 import ./laws {
   are_neighbors, has_cause, is_answered, is_cheated, is_overdue, leads_to, may_go_before, time_left,
 }
-import ./rhythm { Rhythm, Tier, Tissue, tier_of }
+import ./rhythm { Rhythm, Tier, Tissue, Ways, tier_of }
 import ./timeline { Activation, Arrival, Timeline }
 
 pub fn conduct(rhythm: Rhythm) -> Timeline {
@@ -20,7 +20,7 @@ pub fn conduct(rhythm: Rhythm) -> Timeline {
 
   claim every index, it in result.activations {
     every tissue: Tissue {
-      if it.crossed < rhythm.length.ms and leads_to(result.activations, index, tissue) {
+      if it.crossed < rhythm.length.ms and leads_to(rhythm, result.activations, index, tissue) {
         is_answered(result, tissue, :conducted(index))
       }
     }
@@ -57,7 +57,7 @@ pub fn conduct(rhythm: Rhythm) -> Timeline {
 
     invariant every index, it in timeline.activations {
       every tissue: Tissue {
-        if leads_to(timeline.activations, index, tissue) {
+        if leads_to(rhythm, timeline.activations, index, tissue) {
           pending.has(Arrival { tissue, at: it.crossed, source: :conducted(index) })
             or is_answered(timeline, tissue, :conducted(index))
         }
@@ -164,13 +164,13 @@ fn precedence(activations: [Activation], arrival: Arrival) -> Int {
   proved require if arrival.source is :conducted(parent) { 0 <= parent < activations.size }
 
   match arrival.source {
-    :conducted(parent) => if activations[parent].tissue == :ventricles { 1 } else { 0 }
+    :conducted(parent) => if activations[parent].tissue is :atria | :junction { 0 } else { 1 }
     :placed(_) => 2
     :pacemaker => 3
   }
 }
 
-// An impulse goes on to each neighboring tier, apart from the one that it came from.
+// An impulse goes on to each neighbor that takes it, apart from the one that it came from.
 fn onward(timeline: Timeline, index: Int) -> List<Arrival> {
   proved require 0 <= index < timeline.activations.size
 
@@ -178,11 +178,11 @@ fn onward(timeline: Timeline, index: Int) -> List<Arrival> {
   claim every it in result {
     it.at == at
       and it.source == :conducted(index)
-      and leads_to(timeline.activations, index, it.tissue)
+      and leads_to(timeline.rhythm, timeline.activations, index, it.tissue)
   }
 
   claim every tissue: Tissue {
-    if leads_to(timeline.activations, index, tissue) {
+    if leads_to(timeline.rhythm, timeline.activations, index, tissue) {
       result.has(Arrival { tissue, at, source: :conducted(index) })
     }
   }
@@ -190,10 +190,19 @@ fn onward(timeline: Timeline, index: Int) -> List<Arrival> {
   activation = timeline.activations[index]
   var arrivals = List<Arrival>()
   for tissue in Tissue.all {
-    if (Int(tissue) - Int(activation.tissue)).abs() != 1 { continue }
+    if not is_joined(timeline.rhythm.pathway.ways, activation.tissue, tissue) { continue }
     if timeline.came_from(activation.source) == tissue { continue }
     arrivals.push(Arrival { tissue, at: activation.crossed, source: :conducted(index) })
   }
 
   arrivals
+}
+
+// A pathway that's off, or is reached at its wrong end, is as good as not there.
+table is_joined(ways: Ways, from: Tissue, to: Tissue) -> Bool {
+  _                        | :atria or :ventricles | :junction             => true
+  _                        | :junction or :pathway | :atria or :ventricles => true
+  :both_ways or :down_only | :atria                | :pathway              => true
+  :both_ways or :up_only   | :ventricles           | :pathway              => true
+  _                        | _                     | _                     => false
 }

@@ -1,3 +1,4 @@
+import ./cases { double_response, fastest_circuit, series, tachycardia, with_pathway }
 import ./rhythm { Impulse, Pause, Trim }
 
 fn starts(rhythm: Rhythm, tissue: Tissue) -> List<Int> {
@@ -125,4 +126,92 @@ test "a backup that fires in a long pause resets the sinus node, unless the gate
   expect starts(rhythm, :atria) == [800, 1600, 3160, 3960, 4760, 5560]
   expect starts(Rhythm { ..rhythm, gate: :down_only }, :atria)
     == [800, 1600, 3400, 4200, 5000, 5800]
+}
+
+fn crossings(rhythm: Rhythm, tissue: Tissue) -> List<(Int, Int)> {
+  conduct(rhythm).activations.filter(it => it.tissue == tissue).map(it => (it.start, it.crossed))
+}
+
+test "the pathway beats the junction to the lower chambers, whatever the gate does" {
+  rhythm = with_pathway(:both_ways)
+  sinus = series(800, 800, 7)
+  expect crossings(rhythm, :pathway) == sinus.map(at => (at + 80, at + 110))
+  expect crossings(rhythm, :ventricles) == sinus.map(at => (at + 110, at + 260))
+  expect stalls(rhythm)
+    == sinus.flat_map(at => [(Tissue.ventricles, at + 160), (Tissue.junction, at + 260)])
+
+  blocked = Rhythm { ..rhythm, gate: :closed }
+  for chamber in [Tissue.atria, :ventricles] {
+    expect crossings(blocked, chamber) == crossings(rhythm, chamber)
+  }
+
+  expect conduct(blocked).activations.all(it => it.source != :pacemaker or it.tissue == :atria)
+}
+
+test "the junction's impulse wins a tie for a chamber, and the one from above wins the pathway" {
+  var rhythm = with_pathway(:both_ways)
+  rhythm.pathway.delay = 80
+  expect crossings(rhythm, :ventricles) == crossings(Rhythm {}, :ventricles)
+  expect stalls(rhythm)[..2] == [(Tissue.ventricles, 960), (Tissue.pathway, 1040)]
+
+  // Both chambers have been crossed at 250.
+  rhythm.impulses = [Impulse { tier: :ventricles, at: 100 }, Impulse { tier: :atria, at: 170 }]
+  timeline = conduct(rhythm)
+  crossing = timeline.activations.first_where(it => it.tissue == :pathway) else panic("none")
+  expect crossing.start == 250 and timeline.came_from(crossing.source) == :atria
+}
+
+test "a beat that climbs the pathway resets the sinus node, if the upper chambers have recovered" {
+  var rhythm = with_pathway(:up_only)
+  sinus = series(800, 1070, 5)
+  expect starts(rhythm, :atria) == sinus.flat_map(at => [at, at + 270])
+  expect starts(rhythm, :pathway) == sinus.map(at => at + 240)
+  expect stalls(rhythm) == sinus.map(at => (Tissue.junction, at + 350))
+
+  rhythm.tracks.atria.recovery = 200
+  expect stalls(rhythm) == series(1070, 800, 7).map(at => (Tissue.atria, at))
+}
+
+test "an early impulse that the pathway blocks circles to the end, and is trimmed only once" {
+  var rhythm = tachycardia()
+  expect stalls(rhythm)[4..] == [(Tissue.pathway, 2030)]
+  expect starts(rhythm, :ventricles) == [910, 1710] + series(2207, 382, 10)
+  expect starts(rhythm, :atria) == [800, 1600, 1950] + series(2317, 382, 10)
+
+  rhythm.impulses[0].trims.junction.delay = 200
+  expect starts(rhythm, :ventricles)[2..] == series(2307, 382, 10)
+}
+
+test "a second early impulse breaks the circuit" {
+  rhythm = tachycardia(early: [1950, 3750])
+  expect stalls(rhythm)[5..8]
+    == [(Tissue.junction, 3830), (Tissue.pathway, 3830), (Tissue.atria, 3845)]
+  expect starts(rhythm, :atria)[2..] == [1950] + series(2317, 382, 4) + [3750, 4550, 5350]
+  expect starts(rhythm, :ventricles)[2..] == series(2207, 382, 5) + [4660, 5460]
+}
+
+test "nothing circles if the pathway has just recovered, or only leads down" {
+  expect starts(tachycardia(early: [1960]), :ventricles).size == 12
+
+  late = tachycardia(early: [1970])
+  expect starts(late, :pathway)[2] == 2050 and starts(late, :ventricles)[2..4] == [2222, 2880]
+  expect stalls(late)[4..6] == [(Tissue.ventricles, 2080), (Tissue.pathway, 2302)]
+  expect starts(late, :atria)[2..4] == [1970, 2770]
+
+  var one_way = tachycardia()
+  one_way.pathway.ways = :down_only
+  expect starts(one_way, :ventricles)[2..4] == [2207, 2860]
+  expect stalls(one_way).filter(it => 1950 <= it.1 < 2750) == [(Tissue.pathway, 2030)]
+  expect starts(one_way, :atria)[2..4] == [1950, 2750]
+}
+
+test "the fastest circuit goes round 115 times" {
+  expect starts(fastest_circuit(), :ventricles) == series(840, 80, 115)
+  expect conduct(fastest_circuit()).activations.all(it => it.origin == 0)
+}
+
+test "if both branches activate the lower chambers, only the earlier one is trimmed" {
+  var rhythm = Rhythm { ..double_response(), impulses: [Impulse { tier: :atria, at: 100 }] }
+  rhythm.impulses[0].trims.ventricles.delay = 50
+  expect crossings(rhythm, :ventricles)[..2] == [(210, 330), (580, 660)]
 }

@@ -166,8 +166,14 @@ table placed_kind(tier: Tier, focus: Focus) -> Kind {
   :ventricles | _             => :ventricular_ectopic
 }
 
+// Its first activation of this tissue.
 pub fn Journey.activation_of(self, tissue: Tissue) -> Activation? {
   @activations.first_where(it => it.tissue == tissue)
+}
+
+// These are the ones that its trims and handles apply to.
+pub fn Journey.first_crossings(self) -> List<Activation> {
+  @activations.filter(it => @activation_of(it.tissue) == it)
 }
 
 // Whether it's the beat that a pacemaker fires as this pause ends.

@@ -1,16 +1,32 @@
 // The words in which a timeline's claims are stated, and what follows from those claims. Nothing
 // here runs, and nothing here calls the code that it judges.
-import ./rhythm { Pause, PerTier, Rhythm, Tier, Tissue, Track, tier_of }
+import ./rhythm { Pause, PerTier, Rhythm, Tier, Tissue, Track, Trim, tier_of }
 import ./timeline { Activation, Arrival, Source, Stall, Timeline }
 
-pub spec fn are_neighbors(a: Tissue, b: Tissue) -> Bool { (a == :junction) != (b == :junction) }
+spec fn is_chamber(tissue: Tissue) -> Bool { tissue is :atria | :ventricles }
 
-// An activation hands its impulse on to neighboring tissue, but never back where it came from.
-pub spec fn leads_to(activations: [Activation], parent: Int, tissue: Tissue) -> Bool {
-  are_neighbors(activations[parent].tissue, tissue) and match activations[parent].source {
-    :conducted(before) => 0 <= before < parent and activations[before].tissue != tissue
-    else => true
+// The junction and the pathway each join the two chambers, so the four make a ring.
+pub spec fn are_neighbors(a: Tissue, b: Tissue) -> Bool { is_chamber(a) != is_chamber(b) }
+
+// Whether the pathway takes an impulse from this chamber.
+spec fn takes(rhythm: Rhythm, from: Tissue) -> Bool {
+  match rhythm.pathway.ways {
+    :off => false
+    :both_ways => true
+    :down_only => from == :atria
+    :up_only => from == :ventricles
   }
+}
+
+// An activation hands its impulse on to neighboring tissue, but never back where it came from, nor
+// to a pathway that doesn't take it.
+pub spec fn leads_to(rhythm: Rhythm, activations: [Activation], parent: Int, tissue: Tissue) -> Bool {
+  are_neighbors(activations[parent].tissue, tissue)
+    and (tissue != :pathway or takes(rhythm, activations[parent].tissue))
+    and match activations[parent].source {
+      :conducted(before) => 0 <= before < parent and activations[before].tissue != tissue
+      else => true
+    }
 }
 
 // Whether an impulse from this source may reach this tissue at this time, after the first `count`
@@ -32,28 +48,24 @@ pub spec fn has_cause(
       and rhythm.impulses[index].at == at
     :conducted(parent) => 0 <= parent < count
       and activations[parent].crossed == at
-      and leads_to(activations, parent, tissue)
+      and leads_to(rhythm, activations, parent, tissue)
   }
 }
 
-// The recovery period that the teacher set, for an impulse that began at `first_source`.
-pub spec fn recovery_set(rhythm: Rhythm, first_source: Source, tissue: Tissue) -> Int {
-  tier = tier_of(tissue) else return 0
-  usual = rhythm.tracks.of(tier).recovery
-  match first_source {
-    :placed(index) => rhythm.impulses[index].trims.of(tier).recovery else usual
-    else => usual
+// A placed impulse's trims are for its first crossing of each track. No other crossing has any.
+spec fn trim_set(rhythm: Rhythm, activations: [Activation], index: Int, tier: Tier) -> Trim {
+  origin = activations[index].origin
+  is_first = every it in activations[..index] { it.origin != origin or it.tissue != tier.tissue }
+  match activations[origin].source {
+    :placed(placed) if is_first => rhythm.impulses[placed].trims.of(tier)
+    else => Trim {}
   }
 }
 
-// The delay that the teacher set, for an impulse that began at `first_source`.
-spec fn delay_set(rhythm: Rhythm, first_source: Source, tissue: Tissue) -> Int {
-  tier = tier_of(tissue) else return 0
-  usual = rhythm.tracks.of(tier).delay
-  match first_source {
-    :placed(index) => rhythm.impulses[index].trims.of(tier).delay else usual
-    else => usual
-  }
+// The recovery period that the teacher set for an activation.
+pub spec fn recovery_set(rhythm: Rhythm, activations: [Activation], index: Int) -> Int {
+  tier = tier_of(activations[index].tissue) else return rhythm.pathway.recovery
+  trim_set(rhythm, activations, index, tier).recovery else rhythm.tracks.of(tier).recovery
 }
 
 // The last of the first `count` activations that's of this tissue.
@@ -61,19 +73,15 @@ pub spec fn previous(activations: [Activation], count: Int, tissue: Tissue) -> A
   activations[..count].last_where(it => it.tissue == tissue)
 }
 
-// A crossing takes the delay that was set, and 70 ms more if it begins in the lower chambers. The
-// track's slowing is added to that, and fades evenly over the first 400 ms of rest.
+// A crossing takes the delay that was set, and 70 ms more in the lower chambers unless it comes from
+// the junction. A track's slowing is added to that, and fades evenly over the first 400 ms of rest.
 pub spec fn crossing_time(rhythm: Rhythm, activations: [Activation], index: Int) -> Int {
-  Activation { tissue, start, source, origin, .. } = activations[index]
-  tier = tier_of(tissue) else return 0
-  rest = if previous(activations, index, tissue) is some(last) {
-    start - last.recovered
-  } else {
-    400
-  }
-
-  delay_set(rhythm, activations[origin].source, tissue)
-    + (if tier == :ventricles and source is not :conducted(_) { 70 } else { 0 })
+  Activation { tissue, start, source, .. } = activations[index]
+  tier = tier_of(tissue) else return rhythm.pathway.delay
+  rest = if previous(activations, index, tissue) is some(last) { start - last.recovered } else { 400 }
+  is_from_junction = source is :conducted(parent) and activations[parent].tissue == :junction
+  (trim_set(rhythm, activations, index, tier).delay else rhythm.tracks.of(tier).delay)
+    + (if tier == :ventricles and not is_from_junction { 70 } else { 0 })
     + rhythm.tracks.of(tier).slowing * max(400 - rest, 0) / 400
 }
 
@@ -118,6 +126,7 @@ pub spec fn time_left(timeline: Timeline) -> Int {
   time_left_on(timeline, :atria)
     + time_left_on(timeline, :junction)
     + time_left_on(timeline, :ventricles)
+    + time_left_on(timeline, :pathway)
 }
 
 spec fn time_left_on(timeline: Timeline, tissue: Tissue) -> Int {
@@ -125,9 +134,9 @@ spec fn time_left_on(timeline: Timeline, tissue: Tissue) -> Int {
   max(timeline.rhythm.length.ms - (latest?.recovered else 0), 0)
 }
 
-// Whether the gate stops an impulse on its way from one tissue to another.
+// Whether the gate stops an impulse on its way from one tissue to another. The pathway ignores it.
 pub spec fn is_gated(rhythm: Rhythm, from: Tissue, to: Tissue) -> Bool {
-  (from == :atria and rhythm.gate == :closed) or (to == :atria and rhythm.gate != :both_ways)
+  (from == :atria and to == :junction and rhythm.gate == :closed) or (from == :junction and to == :atria and rhythm.gate != :both_ways)
 }
 
 // An impulse stalls only at tissue that's busy at that moment, or at a shut gate.
@@ -141,11 +150,15 @@ pub spec fn is_justified(rhythm: Rhythm, activations: [Activation], stall: Stall
   }
 }
 
-// The lower rank wins a tie: an impulse from above, then one from below, then a placed one, and
-// last the pacemaker.
+// The lower rank wins a tie: in a chamber the junction's impulse and then the pathway's, and
+// elsewhere the one from above and then the one from below. A placed one is next, and the pacemaker
+// is last.
 spec fn rank(activations: [Activation], tissue: Tissue, source: Source) -> Int {
   match source {
-    :conducted(parent) => if Int(activations[parent].tissue) < Int(tissue) { 1 } else { 2 }
+    :conducted(parent) => {
+      winner: Tissue = if is_chamber(tissue) { :junction } else { :atria }
+      if activations[parent].tissue == winner { 1 } else { 2 }
+    }
     :placed(_) => 3
     :pacemaker => 4
   }
@@ -201,14 +214,16 @@ pub proof fn leads_back(timeline: Timeline, index: Int) {
   if timeline.activations[index].source is :conducted(parent) { leads_back(timeline, parent) }
 }
 
-// Students are never shown a beat that nobody caused: one impulse can't make a tier beat twice,
-// whether by an echo or by firing again.
+// Students are never shown a beat that nobody caused: a placed impulse fires once, and with the
+// pathway off no impulse makes a tier beat twice.
 pub proof fn beats_once(timeline: Timeline, i: Int, j: Int) {
   require 0 <= i < j < timeline.activations.size
 
   spec first = timeline.activations[i]
   spec second = timeline.activations[j]
-  claim first.origin != second.origin or first.tissue != second.tissue
+  claim if timeline.rhythm.pathway.ways == :off {
+    first.origin != second.origin or first.tissue != second.tissue
+  }
   claim if first.source is :placed(_) { first.source != second.source }
 }
 

@@ -1,4 +1,5 @@
 // The answer sheet has to agree with a student who measures the waves themselves.
+import ./cases { tachycardia, with_pathway }
 import ./conduction { conduct }
 import ./journeys { find_journeys }
 import ./rhythm { Impulse, Rhythm }
@@ -30,6 +31,9 @@ test "every figure is the one that the trace's waves give" (rhythm: Rhythm) {
   var pr_intervals = List<Int>(), rr_intervals = List<Int>()
   for i, beat in beats {
     if i > 0 { rr_intervals.push(beat.from - beats[i - 1].from) }
+
+    // PR runs only to an impulse's first QRS.
+    if beats[..i].any(it => it.origin == beat.origin) { continue }
     for wave in atrial {
       if wave.origin == beat.origin and wave.shape is :sinus_p | :ectopic_p {
         pr_intervals.push(beat.from - wave.from)
@@ -57,4 +61,12 @@ test "a QRS that's cut off by the end of the strip has no width to measure" {
     rhythm = Rhythm { length: :eight, impulses: [Impulse { tier: :ventricles, at }] }
     expect readings(rhythm)[3] == widths
   }
+}
+
+test "every lap counts in the rates, and none but the first has a PR interval" {
+  expect readings(with_pathway(:both_ways)) == ["75/min", "75/min", "110 ms", "150 ms", "800 ms"]
+  expect readings(with_pathway(:up_only))[2] == "160 ms"
+
+  // Thirteen P waves span 800 to 5755, and twelve beats span 910 to 5645.
+  expect readings(tachycardia()) == ["145/min", "139/min", "110–257 ms", "80–150 ms", "382–800 ms"]
 }

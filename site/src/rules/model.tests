@@ -1,13 +1,19 @@
 // A slow, plain heart that looks at every millisecond in turn. It shares no code with the real one.
 import ./conduction { conduct }
-import ./rhythm { Gate, Impulse, Pause, PerTier, Rhythm, Tier, Track, Trim, untrimmed }
+import ./rhythm {
+  Gate, Impulse, Pathway, Pause, PerTier, Rhythm, Tier, Track, Trim, Ways, untrimmed,
+}
+
+// Levels 0 to 2 are the tracks from the top down, and this is the pathway's.
+const bypass = 3
 
 // `first` is the tier and the time at which the impulse began.
 data Wave { first: (Int, Int), trims: PerTier<Trim>, came_from: Int? }
 data Tissue { wave: Wave? = none, started: Int = 0, crossed: Int = -1, recovered: Int = -1000 }
 
 data Heart {
-  tissues: List<Tissue> = List.filled(3, Tissue {}),
+  tissues: List<Tissue> = List.filled(4, Tissue {}),
+  crossings: Set<((Int, Int), Int)> = Set(),
   activations: List<(Int, Int, Int, Int, (Int, Int))> = [],
   stalls: List<(Int, Int)> = [],
 }
@@ -21,10 +27,17 @@ fn Heart.touch(edit self, rhythm: Rhythm, level: Int, now: Int, wave: Wave) {
   }
 
   if rest < 0 or is_gated { return @stalls.push((now, level)) }
-  (track, trim) = (rhythm.tracks.of(Tier.all[level]), wave.trims.of(Tier.all[level]))
+  var track = Track { delay: rhythm.pathway.delay, recovery: rhythm.pathway.recovery, wait: 200 }
+  var trim = Trim {}
+  if level != bypass {
+    track = rhythm.tracks.of(Tier.all[level])
+    if not @crossings.has((wave.first, level)) { trim = wave.trims.of(Tier.all[level]) }
+  }
+
+  @crossings.add((wave.first, level))
   var crossed: Int = now + (trim.delay else track.delay)
   if rest < 400 { crossed += track.slowing * (400 - rest) / 400 }
-  if level == 2 and wave.came_from is none { crossed += 70 }
+  if level == 2 and (wave.came_from is none or wave.came_from == bypass) { crossed += 70 }
   recovered = crossed + (trim.recovery else track.recovery)
   @tissues[level] = Tissue { wave, started: now, crossed, recovered }
   @activations.push((now, level, crossed, recovered, wave.first))
@@ -34,15 +47,23 @@ fn is_paused(rhythm: Rhythm, level: Int, now: Int) -> Bool {
   rhythm.pauses.any(pause => Int(pause.tier) == level and now >= pause.from and now < pause.to)
 }
 
+// The levels that feed each level, in the order in which they win a tie.
+const feeders = [[1, bypass], [0, 2], [1, bypass], [0, 2]]
+
 fn Heart.tick(edit self, rhythm: Rhythm, level: Int, now: Int) {
-  for beside in [level - 1, level + 1] {
-    if not (0 <= beside <= 2) or @tissues[beside].crossed != now { continue }
+  for beside in feeders[level] {
+    if level == bypass and rhythm.pathway.ways == if beside == 0 { :up_only } else { :down_only } {
+      continue
+    }
+
+    if @tissues[beside].crossed != now { continue }
     wave = copy @tissues[beside].wave else continue
     if wave.came_from != level {
       @touch(rhythm, level, now, Wave { ..wave, came_from: beside })
     }
   }
 
+  if level == bypass { return }
   for impulse in rhythm.impulses {
     if impulse.at != now or Int(impulse.tier) != level { continue }
     @touch(rhythm, level, now, Wave { first: (level, now), trims: impulse.trims, came_from: none })
@@ -68,6 +89,7 @@ fn expect_agreement(rhythm: Rhythm) {
   var heart = Heart {}
   for now in 0..rhythm.length.ms {
     for level in 0..3 { heart.tick(rhythm, level, now) }
+    if rhythm.pathway.ways != :off { heart.tick(rhythm, bypass, now) }
   }
 
   timeline = conduct(rhythm)
@@ -84,6 +106,7 @@ test "any rhythm is conducted as the plain heart conducts it" (rhythm: Rhythm) {
   set_time_limit(120s)
   expect_agreement(rhythm)
   if not rhythm.pauses.is_empty() { expect_agreement(Rhythm { ..rhythm, pauses: [] }) }
+  if rhythm.pathway.ways != :off { expect_agreement(Rhythm { ..rhythm, pathway: Pathway {} }) }
 }
 
 // Every time here is a multiple of 80 ms, so impulses, recoveries, pacemakers and pauses often
@@ -96,6 +119,7 @@ test "so is a rhythm that's full of ties" (
   stops: List<(Tier, Slot, Steps)>,
   timings: [(Steps, Steps); 3],
   gate: Gate,
+  extra: (Ways, Steps, Steps),
 ) {
   set_time_limit(120s)
   var rhythm = Rhythm { gate }
@@ -115,4 +139,25 @@ test "so is a rhythm that's full of ties" (
   }
 
   expect_agreement(rhythm)
+
+  rhythm.pathway = Pathway { ways: extra.0, delay: 80 * extra.1, recovery: 80 * extra.2 }
+  expect_agreement(rhythm)
+
+  // What the lower chambers hand on after their 70 ms of muscle can tie once that's made up to 80.
+  rhythm.tracks.ventricles.delay += 10
+  expect_agreement(rhythm)
+}
+
+// Recoveries this short let most impulses go round, and let two branches each reach one chamber.
+type Brief = Int where 40 <= it <= 120
+
+test "and so is one that circles" (rhythm: Rhythm, recoveries: [Brief; 4], ways: Ways) {
+  set_time_limit(120s)
+  var quick = Rhythm {
+    ..rhythm,
+    pathway: Pathway { ..rhythm.pathway, ways, recovery: recoveries[3] },
+  }
+
+  for tier in Tier.all { quick.tracks.of(tier).recovery = recoveries[Int(tier)] }
+  expect_agreement(quick)
 }

@@ -1,5 +1,5 @@
-// A rhythm is what the teacher writes: three tracks of tissue, the impulses placed on them, and
-// their pacemakers' pauses. Every time is a whole number of milliseconds.
+// A rhythm is what the teacher writes: three tracks of tissue, the impulses placed on them, their
+// pacemakers' pauses, and an extra pathway. Every time is a whole number of milliseconds.
 import json { Json }
 
 pub table Tier | label: Str       | place: Str           | letters: Str | tissue: Tissue {
@@ -10,12 +10,13 @@ pub table Tier | label: Str       | place: Str           | letters: Str | tissue
 
 // Whatever an impulse can activate. Only a tier has a track, and so a pacemaker, slowing, placed
 // impulses and trims.
-pub type Tissue = atria | junction | ventricles
+pub type Tissue = atria | junction | ventricles | pathway
 
 pub table tier_of(tissue: Tissue) -> Tier? {
   :atria      => some(:atria)
   :junction   => some(:junction)
   :ventricles => some(:ventricles)
+  :pathway => none
 }
 
 pub fn Tissue.place(self) -> Str { tier_of(self)?.place else "the pathway" }
@@ -60,6 +61,17 @@ pub table Gate | label: Str {
   down_only    | "Down only"
   closed       | "Neither way"
 }
+
+// Which impulses the extra pathway takes.
+pub table Ways | label: Str {
+  off | "Off"
+  both_ways | "Both ways"
+  down_only | "Down only"
+  up_only | "Up only"
+}
+
+// It joins the upper and lower chambers directly, and keeps its timing while it's off.
+pub data Pathway { ways: Ways = :off, delay: Delay = 30, recovery: Recovery = 340 }
 
 // Where in the upper chambers a placed impulse starts. That changes its name and its wave on the
 // trace, and not how it travels.
@@ -113,6 +125,7 @@ pub data Rhythm {
   gate: Gate = :both_ways,
   impulses: List<Impulse> = [],
   pauses: Pauses = [],
+  pathway: Pathway = Pathway {},
 } where impulses.size <= most_impulses
 
 pub Rhythm is Json

@@ -1,6 +1,6 @@
 // A rhythm as a file, for one teacher to send to another.
 import json { Json }
-import ./rhythm { Rhythm }
+import ./rhythm { Pathway, Rhythm }
 
 // Every field of a Rhythm has a default, so without this wrapper any JSON object would open as one.
 data RhythmFile { heart_rhythm: Rhythm }
@@ -27,4 +27,11 @@ test "an older file has no pauses, and one whose pauses break a limit is refused
       json.fill(`[{"tier":"atria","from":10,"to":20},{"tier":"atria","from":?,"to":?}]`, from, to)
     expect (parse(`{"heart_rhythm":{"pauses":` + pauses + "}}") is not none) == is_read
   }
+}
+
+test "an older file has its pathway off, and one whose pathway breaks a limit is refused" {
+  expect parse(`{"heart_rhythm":{"title":"Old"}}`)?.pathway
+    == Pathway { ways: :off, delay: 30, recovery: 340 }
+  expect parse(`{"heart_rhythm":{"pathway":{"delay":20}}}`) is not none
+  expect parse(`{"heart_rhythm":{"pathway":{"delay":19}}}`) is none
 }

@@ -9,17 +9,20 @@ import ./rhythm { Gate, Rhythm, Tier, Tissue, Track, Trim, tier_of }
 // Tissue that has rested for this long since it recovered isn't slowed at all.
 pub const full_rest = 400
 
-// An impulse that starts in the lower chambers misses their fast fibers, and takes this much
-// longer.
+// An impulse that starts in the lower chambers, or enters them from the pathway, misses their fast
+// fibers and takes this much longer.
 pub const muscle_delay = 70
+
+pub fn detour(tissue: Tissue, came_from: Tissue?) -> Int {
+  if tissue == :ventricles and came_from != :junction { muscle_delay } else { 0 }
+}
 
 // The time between a pacemaker's beats, once it has settled and if nothing disturbs it. One that's
 // held back by its own recovery gets no rest, and so has all of the track's slowing.
 pub fn cycle(tier: Tier, track: Track) -> Int {
   claim result == settled_cycle(tier, track)
 
-  detour = if tier == :ventricles { muscle_delay } else { 0 }
-  max(track.wait, track.delay + track.slowing + detour + track.recovery)
+  max(track.wait, track.delay + track.slowing + detour(tier.tissue, none) + track.recovery)
 }
 
 expect cycle(:junction, Track { delay: 20, recovery: 40, slowing: 141, wait: 200 }) == 201
@@ -69,10 +72,10 @@ pub type Timeline {
     }
   }
   // Recovery follows the crossing, and lasts just as long as the teacher said.
-  claim every it in @activations {
+  claim every j, it in @activations {
     0 <= it.start < it.crossed < it.recovered
       and it.recovered - it.crossed
-        == recovery_set(@rhythm, @activations[it.origin].source, it.tissue)
+        == recovery_set(@rhythm, @activations, j)
   }
   // So does the crossing itself, apart from what tired tissue and the lower chambers' muscle add.
   claim every j, it in @activations {
@@ -251,17 +254,23 @@ fn Timeline.activation_by(self, arrival: Arrival) -> Activation {
     @activations.size
   }
 
+  tier = tier_of(tissue) else {
+    across = at + @rhythm.pathway.delay
+    ready = across + @rhythm.pathway.recovery
+    return Activation { tissue, start: at, crossed: across, recovered: ready, source, origin }
+  }
+
   first_source = if source is :conducted(_) { @activations[origin].source } else { source }
-  tier = tier_of(tissue) else panic("no track")
-  trim = trim_for(@rhythm, first_source, tier)
+  has_crossed = @activations.any(it => it.origin == origin and it.tissue == tissue)
+  trim = if has_crossed { Trim {} } else { trim_for(@rhythm, first_source, tier) }
   track = @rhythm.tracks.of(tier)
-  detour = if tier == :ventricles and source is not :conducted(_) { muscle_delay } else { 0 }
-  crossed = at + (trim.delay else track.delay) + @slowing(tier, at) + detour
+  added = @slowing(tier, at) + detour(tissue, @came_from(source))
+  crossed = at + (trim.delay else track.delay) + added
   recovered = crossed + (trim.recovery else track.recovery)
   Activation { tissue, start: at, crossed, recovered, source, origin }
 }
 
-// Only a placed impulse has trims of its own.
+// Only a placed impulse has trims of its own, which are for its first crossing of each track.
 fn trim_for(rhythm: Rhythm, first_source: Source, tier: Tier) -> Trim {
   proved require if first_source is :placed(index) { 0 <= index < rhythm.impulses.size }
 

@@ -1,6 +1,6 @@
 // The trace that students see: a schematic lead II, made of one wave for each thing that the
 // chambers do. A P wave or a QRS is as wide as its activation takes, and a T wave ends when the
-// lower chambers have recovered. The junction is too small to leave a mark.
+// lower chambers have recovered. The junction and the pathway are too small to leave a mark.
 import math { pi }
 import ./journeys { kind_of }
 import ./laws { settled_cycle }
@@ -114,7 +114,7 @@ pub fn waves(timeline: Timeline) -> List<Wave> {
 
     match activation.tissue {
       :atria => found.push(atrial_wave(timeline, activation))
-      :junction => {}
+      :junction | :pathway => {}
       :ventricles => {
         found.push(qrs(activation))
         found.push(t_wave(activation))

@@ -110,18 +110,21 @@ fn read_mark(tab: BrowserTab, selector: Str, names: [Str], length: Int) -> List<
   List.filled_by(names.size, i => part_of(tab, selector, names[i], [length, 232][i % 2]))
 }
 
+// The pathway lies across the junction's tier.
+fn level(tissue: Tissue) -> Int { [0, 1, 2, 1][Int(tissue)] }
+
 // An impulse comes in at the rail that it shares with the track before. One that starts in a track
 // does so at the top of the ladder, the middle or the bottom.
 fn way_in(timeline: Timeline, tissue: Tissue, source: Source) -> Int {
   :conducted(parent) = source else return [20, 116, 212][Int(tissue)]
-  rails[max(Int(tissue), Int(timeline.activations[parent].tissue))]
+  rails[max(level(tissue), level(timeline.activations[parent].tissue))]
 }
 
 // This is worked out from the timeline alone, without its journeys or the page's geometry.
 fn marks_wanted(timeline: Timeline) -> Marks {
   var marks = Marks {}
   for it in timeline.activations {
-    (top, bottom) = (rails[Int(it.tissue)], rails[Int(it.tissue) + 1])
+    (top, bottom) = (rails[level(it.tissue)], rails[level(it.tissue) + 1])
     from = way_in(timeline, it.tissue, it.source)
     if it.source is not :conducted(_) { marks.origins.push([it.start, from]) }
     for to in [top, bottom] {

@@ -108,7 +108,7 @@ view Marker(journey: Journey, number: Int, on.grab) {
 
 // The sliders do the same jobs for the keyboard.
 view Handles(journey: Journey, on.grab: Grip) {
-  for activation in journey.activations key activation.tissue {
+  for activation in journey.first_crossings() key activation.tissue {
     tier = tier_of(activation.tissue) else continue
     if activation.crossed <= editor.length {
       <span
