@@ -27,7 +27,7 @@ test "every figure is the one that the trace's waves give" (rhythm: Rhythm) {
   drawn = waves(conduct(rhythm))
   atrial =
     drawn.filter(it => it.shape is :sinus_p | :ectopic_p | :inverted_p | :flutter | :fibrillation)
-  beats = drawn.filter(it => it.shape is :narrow_qrs | :wide_qrs | :ventricular_qrs)
+  beats = drawn.filter(it => it.shape is :narrow_qrs | :wide_qrs | :ventricular_qrs | :delta_qrs)
   var pr_intervals = List<Int>(), rr_intervals = List<Int>()
   for i, beat in beats {
     if i > 0 { rr_intervals.push(beat.from - beats[i - 1].from) }

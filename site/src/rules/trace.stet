@@ -19,6 +19,7 @@ pub type Shape =
   | narrow_qrs
   | wide_qrs
   | ventricular_qrs
+  | delta_qrs
   | upright_t
   | inverted_t
   | deep_t
@@ -26,7 +27,9 @@ pub type Shape =
 // `origin` is the impulse that the wave leads back to, as in an Activation.
 pub data Wave { shape: Shape, from: Int, to: Int, origin: Int }
 
-spec fn is_qrs(shape: Shape) -> Bool { shape is :narrow_qrs | :wide_qrs | :ventricular_qrs }
+spec fn is_qrs(shape: Shape) -> Bool {
+  shape is :narrow_qrs | :wide_qrs | :ventricular_qrs | :delta_qrs
+}
 
 spec fn is_atrial(shape: Shape) -> Bool {
   shape is :sinus_p | :ectopic_p | :inverted_p | :flutter | :fibrillation
@@ -34,8 +37,10 @@ spec fn is_atrial(shape: Shape) -> Bool {
 
 spec fn is_t_wave(shape: Shape) -> Bool { shape is :upright_t | :inverted_t | :deep_t }
 
-spec fn qrs_shape(beat: Activation) -> Shape {
-  if beat.source is not :conducted(_) { return :ventricular_qrs }
+// A QRS has a delta wave just if its impulse came from the pathway.
+spec fn qrs_shape(beats: [Activation], beat: Activation) -> Shape {
+  :conducted(parent) = beat.source else return :ventricular_qrs
+  if beats[parent].tissue == :pathway { return :delta_qrs }
   if beat.crossed - beat.start >= 120 { :wide_qrs } else { :narrow_qrs }
 }
 
@@ -57,13 +62,13 @@ spec fn atrial_form(rhythm: Rhythm, beats: [Activation], beat: Activation) -> (S
   }
 }
 
-// There's a QRS for each activation of the lower chambers, from the same origin and just as wide as
-// its crossing. There are no others.
-spec fn has_each_qrs(drawn: [Wave], beats: [Activation]) -> Bool {
+// There's a QRS for each activation of the lower chambers among the first `count`, from the same
+// origin and just as wide as its crossing. There are no others.
+spec fn has_each_qrs(drawn: [Wave], beats: [Activation], count: Int) -> Bool {
   drawn.filter(it => is_qrs(it.shape)).map(it => (it.from, it.to, it.origin, it.shape))
-    == beats
+    == beats[..count]
       .filter(it => it.tissue == :ventricles)
-      .map(it => (it.start, it.crossed, it.origin, qrs_shape(it)))
+      .map(it => (it.start, it.crossed, it.origin, qrs_shape(beats, it)))
 }
 
 // Likewise there's a T wave for each, which ends when they have recovered.
@@ -83,7 +88,7 @@ spec fn has_each_atrial_wave(drawn: [Wave], timeline: Timeline, count: Int) -> B
 pub fn waves(timeline: Timeline) -> List<Wave> {
   claim never panics
 
-  claim has_each_qrs(result, timeline.activations)
+  claim has_each_qrs(result, timeline.activations, timeline.activations.size)
   claim has_each_t_wave(result, timeline.activations)
   claim has_each_atrial_wave(result, timeline, timeline.activations.size)
 
@@ -108,7 +113,7 @@ pub fn waves(timeline: Timeline) -> List<Wave> {
 
   var found = List<Wave>()
   for index, activation in timeline.activations {
-    invariant has_each_qrs(found, timeline.activations[..index])
+    invariant has_each_qrs(found, timeline.activations, index)
     invariant has_each_t_wave(found, timeline.activations[..index])
     invariant has_each_atrial_wave(found, timeline, index)
 
@@ -116,8 +121,9 @@ pub fn waves(timeline: Timeline) -> List<Wave> {
       :atria => found.push(atrial_wave(timeline, activation))
       :junction | :pathway => {}
       :ventricles => {
-        found.push(qrs(activation))
-        found.push(t_wave(activation))
+        beat = qrs(timeline, activation)
+        found.push(beat)
+        found.push(t_wave(activation, beat.shape))
       }
     }
   }
@@ -143,22 +149,23 @@ fn atrial_wave(timeline: Timeline, activation: Activation) -> Wave {
   }
 }
 
-fn qrs(activation: Activation) -> Wave {
+fn qrs(timeline: Timeline, activation: Activation) -> Wave {
   Activation { start, crossed, source, origin, .. } = activation
   wave = Wave { shape: :ventricular_qrs, from: start, to: crossed, origin }
-  if source is not :conducted(_) { return wave }
+  came_from = timeline.came_from(source) else return wave
+  if came_from == :pathway { return Wave { ..wave, shape: :delta_qrs } }
   Wave { ..wave, shape: if crossed - start < wide_qrs_ms { :narrow_qrs } else { :wide_qrs } }
 }
 
-fn t_wave(activation: Activation) -> Wave {
+fn t_wave(activation: Activation, after: Shape) -> Wave {
   // It never runs into its QRS, whose end a student has to find.
   claim result.from >= activation.crossed
 
   Activation { crossed, recovered, origin, .. } = activation
   from = max(crossed, recovered - widest_t_wave)
-  match qrs(activation).shape {
+  match after {
     :narrow_qrs => Wave { shape: :upright_t, from, to: recovered, origin }
-    :wide_qrs => Wave { shape: :inverted_t, from, to: recovered, origin }
+    :wide_qrs | :delta_qrs => Wave { shape: :inverted_t, from, to: recovered, origin }
     else => Wave { shape: :deep_t, from: crossed, to: recovered, origin }
   }
 }
@@ -173,6 +180,7 @@ table corners(shape: Shape) -> List<(Int, Int)> {
   :narrow_qrs      => [(0, 0), (15, -90), (45, 1100), (75, -260), (100, 0)]
   :wide_qrs        => [(0, 0), (25, 800), (45, 560), (65, 900), (90, -120), (100, 0)]
   :ventricular_qrs => [(0, 0), (40, 1300), (54, 1050), (64, 1120), (100, 0)]
+  :delta_qrs       => [(0, 0), (20, 150), (42, 400), (60, 1150), (85, -160), (100, 0)]
   :upright_t       => [(0, 0), (60, 290), (100, 0)]
   :inverted_t      => [(0, 0), (60, -220), (100, 0)]
   :deep_t          => [(0, 0), (8, -220), (55, -540), (100, 0)]
@@ -184,7 +192,12 @@ fn Wave.microvolts_at(self, time: Int) -> F64 {
   next = outline.find_where(corner => F64(corner.0) > percent) else return 0.0
   ((left, low), (right, high)) = (outline[next - 1], outline[next])
   part = (percent - F64(left)) / F64(right - left)
-  eased = if @shape is :narrow_qrs | :wide_qrs { part } else { (1.0 - (part * pi).cos()) / 2.0 }
+  eased = if @shape is :narrow_qrs | :wide_qrs | :delta_qrs {
+    part
+  } else {
+    (1.0 - (part * pi).cos()) / 2.0
+  }
+
   F64(low) + F64(high - low) * eased
 }
 

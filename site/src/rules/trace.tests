@@ -1,3 +1,4 @@
+import ./cases { series, tachycardia, with_pathway }
 import ./conduction { conduct }
 import ./rhythm { Impulse, Rhythm, Tier, Track }
 
@@ -43,7 +44,7 @@ test "a conducted QRS looks wide from 120 ms on" {
 
 test "each wave points the way that it does in lead II" {
   upright: List<Shape> = [
-    :sinus_p, :ectopic_p, :narrow_qrs, :wide_qrs, :ventricular_qrs, :upright_t,
+    :sinus_p, :ectopic_p, :narrow_qrs, :wide_qrs, :ventricular_qrs, :delta_qrs, :upright_t,
   ]
   inverted: List<Shape> = [:inverted_p, :flutter, :inverted_t, :deep_t]
   for shape in upright + inverted {
@@ -78,4 +79,35 @@ test "a wave of any width is the same picture, stretched to fill it" (
 test "the end of the strip cuts a wave off, and doesn't squeeze it" (shape: Shape) {
   wave = Wave { shape, from: 50, to: 150, origin: 0 }
   expect samples([wave], 100) == samples([wave], 200)[..101]
+}
+
+fn line_of(rhythm: Rhythm) -> List<F64> { samples(waves(conduct(rhythm)), rhythm.length.ms) }
+
+test "a QRS from the pathway is 70 ms wider, and begins with a slurred upstroke" {
+  rhythm = with_pathway(:both_ways)
+  expect waves(conduct(rhythm))[..3].map(it => (it.shape, it.from, it.to))
+    == [(Shape.sinus_p, 800, 880), (Shape.delta_qrs, 910, 1060), (Shape.inverted_t, 1120, 1340)]
+
+  // It climbs from its first millisecond, with no Q wave, but far less steeply than it does later.
+  line = line_of(rhythm)
+  for time in 910..970 { expect 0.0 < line[time + 1] - line[time] < 10.0 }
+  expect line[990] - line[989] > 25.0
+  expect line_of(Rhythm { ..rhythm, gate: :closed }) == line
+}
+
+test "a pathway whose impulse stalls leaves no mark on the trace" {
+  var tied = with_pathway(:both_ways), blocked = with_pathway(:up_only)
+  tied.pathway.delay = 80
+  blocked.tracks.atria.recovery = 200
+  expect line_of(tied) == line_of(Rhythm {}) and line_of(blocked) == line_of(Rhythm {})
+}
+
+fn times_of(rhythm: Rhythm, shape: Shape) -> List<Int> {
+  waves(conduct(rhythm)).filter(it => it.shape == shape).map(it => it.from)
+}
+
+test "each lap down the junction and up the pathway draws a narrow QRS and an inverted P wave" {
+  expect times_of(tachycardia(), :narrow_qrs) == series(2207, 382, 10)
+  expect times_of(tachycardia(), :inverted_p) == series(2317, 382, 10)
+  expect times_of(tachycardia(early: [1950, 3750]), :delta_qrs) == [910, 1710, 4660, 5460]
 }

@@ -46,8 +46,10 @@ pub view Paper(timeline: Timeline, highlighted: Journey? = none) {
     <path class="small-squares" d={ruling(@length, small_square)}/>
     <path class="large-squares" d={ruling(@length, large_square)}/>
     if highlighted is some(journey) {
-      for i, wave in trace.waves(timeline).filter(it => it.origin == journey.origin) key i {
-        <Highlight wave={wave} tier={journey.tier}/>
+      own = trace.waves(timeline).filter(it => it.origin == journey.origin)
+      for i, wave in own key i {
+        is_first = own.find_where(it => it.shape == wave.shape) == i
+        <Highlight wave={wave} tier={journey.tier} is_named={is_first}/>
       }
     }
     <polyline class="trace" points={outline(timeline)}/>
@@ -65,23 +67,26 @@ pub view Thumbnail(timeline: Timeline) {
   </svg>
 }
 
-view Highlight(wave: Wave, tier: Tier) {
+// A wave that a later lap repeats isn't named, since the names would run into each other.
+view Highlight(wave: Wave, tier: Tier, is_named: Bool) {
   <g class={tier.name}>
     <rect class="highlight" x={wave.from} width={wave.to - wave.from} height={paper_height}/>
-    <text
-      class="wave-name"
-      x={(wave.from + wave.to) / 2}
-      y={if name_of(wave.shape) == "QRS" { 90 } else { 970 }}
-    >
-      {name_of(wave.shape)}
-    </text>
+    if is_named {
+      <text
+        class="wave-name"
+        x={(wave.from + wave.to) / 2}
+        y={if name_of(wave.shape) == "QRS" { 90 } else { 970 }}
+      >
+        {name_of(wave.shape)}
+      </text>
+    }
   </g>
 }
 
 table name_of(shape: Shape) -> Str {
-  :sinus_p or :ectopic_p or :inverted_p        => "P"
-  :flutter                                     => "F"
-  :fibrillation                                => "f"
-  :narrow_qrs or :wide_qrs or :ventricular_qrs => "QRS"
-  :upright_t or :inverted_t or :deep_t         => "T"
+  :sinus_p or :ectopic_p or :inverted_p => "P"
+  :flutter                              => "F"
+  :fibrillation                         => "f"
+  :narrow_qrs or :wide_qrs or :ventricular_qrs or :delta_qrs => "QRS"
+  :upright_t or :inverted_t or :deep_t  => "T"
 }

@@ -1,5 +1,6 @@
 import test_tabs { BrowserTab, css, open_tab, wait }
 import ../reading { ends, open_healthy, open_with, starts }
+import ../rules/cases { tachycardia }
 import ../rules/rhythm { Impulse, Rhythm, Tier }
 
 with test_tabs
@@ -90,6 +91,13 @@ test "the trace marks the waves of the selected impulse" {
   expect starts(tab, ".highlight") == [2120, 2345, 2485]
     and ends(tab, ".highlight") == [2200, 2425, 2705]
   expect tab.texts(css(".wave-name")) == ["P", "QRS", "T"]
+}
+
+test "the trace marks the waves of every lap, and names the first of each kind" {
+  tab = open_with(tachycardia())
+  tab.click("Select impulse 3, Atrial ectopic")
+  expect tab.count(css(".highlight")) == 31
+  expect tab.texts(css(".wave-name")) == ["P", "QRS", "T", "P"]
 }
 
 test "a wave spreads from the sinus node, unless it's ectopic" {
