@@ -190,12 +190,21 @@ fn onward(timeline: Timeline, index: Int) -> List<Arrival> {
   activation = timeline.activations[index]
   var arrivals = List<Arrival>()
   for tissue in Tissue.all {
-    if not is_joined(timeline.rhythm.pathway.ways, activation.tissue, tissue) { continue }
-    if timeline.came_from(activation.source) == tissue { continue }
+    if not hands_on(timeline, activation, tissue) { continue }
     arrivals.push(Arrival { tissue, at: activation.crossed, source: :conducted(index) })
   }
 
   arrivals
+}
+
+// Whether the impulse has anywhere to go once it has made this crossing.
+pub fn goes_on(timeline: Timeline, activation: Activation) -> Bool {
+  Tissue.all.any(tissue => hands_on(timeline, activation, tissue))
+}
+
+fn hands_on(timeline: Timeline, activation: Activation, to: Tissue) -> Bool {
+  is_joined(timeline.rhythm.pathway.ways, activation.tissue, to)
+    and timeline.came_from(activation.source) != to
 }
 
 // A pathway that's off, or is reached at its wrong end, is as good as not there.

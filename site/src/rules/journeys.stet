@@ -176,12 +176,20 @@ pub fn Journey.first_crossings(self) -> List<Activation> {
   @activations.filter(it => @activation_of(it.tissue) == it)
 }
 
+pub fn Journey.count_of(self, tissue: Tissue) -> Int {
+  @activations.count(it => it.tissue == tissue)
+}
+
+// An impulse that comes back to any track has gone all the way round, and so first came back to
+// the one where it began. Its two branches may each activate another track without that.
+pub fn Journey.re_enters(self) -> Bool { @count_of(@tier.tissue) > 1 }
+
 // Whether it's the beat that a pacemaker fires as this pause ends.
 pub fn Journey.ends(self, pause: Pause) -> Bool {
   @id is :natural(_, _) and @tier == pause.tier and @at == pause.to
 }
 
-// The time from the start of a P wave to the start of the QRS that it causes. Flutter and
+// The time from the start of a P wave to the start of the first QRS that it causes. Flutter and
 // fibrillation have no P waves to measure from.
 pub fn Journey.pr_interval(self) -> Int? {
   if @tier != :atria or @kind is :flutter | :fibrillation { return none }

@@ -20,7 +20,12 @@ spec fn takes(rhythm: Rhythm, from: Tissue) -> Bool {
 
 // An activation hands its impulse on to neighboring tissue, but never back where it came from, nor
 // to a pathway that doesn't take it.
-pub spec fn leads_to(rhythm: Rhythm, activations: [Activation], parent: Int, tissue: Tissue) -> Bool {
+pub spec fn leads_to(
+  rhythm: Rhythm,
+  activations: [Activation],
+  parent: Int,
+  tissue: Tissue,
+) -> Bool {
   are_neighbors(activations[parent].tissue, tissue)
     and (tissue != :pathway or takes(rhythm, activations[parent].tissue))
     and match activations[parent].source {
@@ -73,12 +78,18 @@ pub spec fn previous(activations: [Activation], count: Int, tissue: Tissue) -> A
   activations[..count].last_where(it => it.tissue == tissue)
 }
 
-// A crossing takes the delay that was set, and 70 ms more in the lower chambers unless it comes from
-// the junction. A track's slowing is added to that, and fades evenly over the first 400 ms of rest.
+// A crossing takes the delay that was set, and 70 ms more in the lower chambers unless it comes
+// from the junction. A track's slowing is added to that, and fades evenly over the first 400 ms of
+// rest.
 pub spec fn crossing_time(rhythm: Rhythm, activations: [Activation], index: Int) -> Int {
   Activation { tissue, start, source, .. } = activations[index]
   tier = tier_of(tissue) else return rhythm.pathway.delay
-  rest = if previous(activations, index, tissue) is some(last) { start - last.recovered } else { 400 }
+  rest = if previous(activations, index, tissue) is some(last) {
+    start - last.recovered
+  } else {
+    400
+  }
+
   is_from_junction = source is :conducted(parent) and activations[parent].tissue == :junction
   (trim_set(rhythm, activations, index, tier).delay else rhythm.tracks.of(tier).delay)
     + (if tier == :ventricles and not is_from_junction { 70 } else { 0 })
@@ -136,7 +147,8 @@ spec fn time_left_on(timeline: Timeline, tissue: Tissue) -> Int {
 
 // Whether the gate stops an impulse on its way from one tissue to another. The pathway ignores it.
 pub spec fn is_gated(rhythm: Rhythm, from: Tissue, to: Tissue) -> Bool {
-  (from == :atria and to == :junction and rhythm.gate == :closed) or (from == :junction and to == :atria and rhythm.gate != :both_ways)
+  (from == :atria and to == :junction and rhythm.gate == :closed)
+    or (from == :junction and to == :atria and rhythm.gate != :both_ways)
 }
 
 // An impulse stalls only at tissue that's busy at that moment, or at a shut gate.
@@ -224,6 +236,7 @@ pub proof fn beats_once(timeline: Timeline, i: Int, j: Int) {
   claim if timeline.rhythm.pathway.ways == :off {
     first.origin != second.origin or first.tissue != second.tissue
   }
+
   claim if first.source is :placed(_) { first.source != second.source }
 }
 

@@ -1,5 +1,6 @@
 // A slow, plain heart that looks at every millisecond in turn. It shares no code with the real one.
 import ./conduction { conduct }
+import ./journeys { find_journeys }
 import ./rhythm {
   Gate, Impulse, Pathway, Pause, PerTier, Rhythm, Tier, Track, Trim, Ways, untrimmed,
 }
@@ -7,13 +8,15 @@ import ./rhythm {
 // Levels 0 to 2 are the tracks from the top down, and this is the pathway's.
 const bypass = 3
 
-// `first` is the tier and the time at which the impulse began.
-data Wave { first: (Int, Int), trims: PerTier<Trim>, came_from: Int? }
+// `first` is the tier and the time at which the impulse began. `route` has the levels that this
+// branch of it has come through.
+data Wave { first: (Int, Int), trims: PerTier<Trim>, came_from: Int?, route: Set<Int> = Set() }
 data Tissue { wave: Wave? = none, started: Int = 0, crossed: Int = -1, recovered: Int = -1000 }
 
 data Heart {
   tissues: List<Tissue> = List.filled(4, Tissue {}),
   crossings: Set<((Int, Int), Int)> = Set(),
+  re_entrants: Set<(Int, Int)> = Set(),
   activations: List<(Int, Int, Int, Int, (Int, Int))> = [],
   stalls: List<(Int, Int)> = [],
 }
@@ -39,7 +42,10 @@ fn Heart.touch(edit self, rhythm: Rhythm, level: Int, now: Int, wave: Wave) {
   if rest < 400 { crossed += track.slowing * (400 - rest) / 400 }
   if level == 2 and (wave.came_from is none or wave.came_from == bypass) { crossed += 70 }
   recovered = crossed + (trim.recovery else track.recovery)
-  @tissues[level] = Tissue { wave, started: now, crossed, recovered }
+  if wave.route.has(level) { @re_entrants.add(wave.first) }
+  var onward = copy wave
+  onward.route.add(level)
+  @tissues[level] = Tissue { wave: onward, started: now, crossed, recovered }
   @activations.push((now, level, crossed, recovered, wave.first))
 }
 
@@ -100,6 +106,8 @@ fn expect_agreement(rhythm: Rhythm) {
 
   expect activations.sorted() == heart.activations
   expect timeline.stalls.map(it => (it.arrival.at, Int(it.arrival.tissue))).sorted() == heart.stalls
+  re_entrants = find_journeys(timeline).filter(it => it.re_enters())
+  expect Set.of(re_entrants.map(it => (Int(it.tier), it.at))) == heart.re_entrants
 }
 
 test "any rhythm is conducted as the plain heart conducts it" (rhythm: Rhythm) {

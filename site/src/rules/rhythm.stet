@@ -16,7 +16,7 @@ pub table tier_of(tissue: Tissue) -> Tier? {
   :atria      => some(:atria)
   :junction   => some(:junction)
   :ventricles => some(:ventricles)
-  :pathway => none
+  :pathway    => none
 }
 
 pub fn Tissue.place(self) -> Str { tier_of(self)?.place else "the pathway" }
@@ -64,10 +64,10 @@ pub table Gate | label: Str {
 
 // Which impulses the extra pathway takes.
 pub table Ways | label: Str {
-  off | "Off"
-  both_ways | "Both ways"
-  down_only | "Down only"
-  up_only | "Up only"
+  off          | "Off"
+  both_ways    | "Both ways"
+  down_only    | "Down only"
+  up_only      | "Up only"
 }
 
 // It joins the upper and lower chambers directly, and keeps its timing while it's off.

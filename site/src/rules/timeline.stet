@@ -74,8 +74,7 @@ pub type Timeline {
   // Recovery follows the crossing, and lasts just as long as the teacher said.
   claim every j, it in @activations {
     0 <= it.start < it.crossed < it.recovered
-      and it.recovered - it.crossed
-        == recovery_set(@rhythm, @activations, j)
+      and it.recovered - it.crossed == recovery_set(@rhythm, @activations, j)
   }
   // So does the crossing itself, apart from what tired tissue and the lower chambers' muscle add.
   claim every j, it in @activations {

@@ -19,7 +19,7 @@ fn row_for(number: Int, journey: Journey) -> Row {
     number,
     at: journey.at,
     impulse: journey.kind.label,
-    outcome: outcome(journey).label,
+    outcome: outcome(editor.timeline, journey).label,
     pr: journey.pr_interval().map(ms => "{ms}") else "–",
     resets: pacemakers_reset(journey),
     story: story(editor.timeline, editor.journeys, journey),
@@ -40,11 +40,12 @@ pub view Measurements() {
 }
 
 pub view OutcomeBadge(journey: Journey) {
-  live result = outcome(journey)
+  live result = outcome(editor.timeline, journey)
 
   <span
     class="badge"
     class.success={@result == :passes}
+    class.primary={@result == :re_enters}
     class.warning={@result is :one_way | :stalls_upward}
     class.danger={@result == :stalls}
   >
