@@ -8,6 +8,7 @@
   --large-squares: light-dark(#eba59c, #22494a);
   --trace: light-dark(#1c2226, #7df0c2);
   --stall: light-dark(#d1242f, #ff7b7b);
+  --pathway: light-dark(#0b7a4b, #5fd39a);
   --gutter: 6rem;
   --ladder-height: 232px;
   --lane-height: 16px;
@@ -17,6 +18,9 @@
 .atria { --tier: light-dark(#1f62c9, #7db4ff) }
 .junction { --tier: light-dark(#a85d00, #f5b556) }
 .ventricles { --tier: light-dark(#8a35b8, #d7a0f7) }
+
+/* No impulse begins in the pathway, so its color is only for its name and its recovery. */
+.pathway { --tier: var(--pathway) }
 
 @media screen {
   body { background: light-dark(#f2f5f5, #0f1415) }

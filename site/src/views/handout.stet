@@ -2,7 +2,7 @@
 // away.
 import icons { Icon }
 import ../rules/measurements { measure }
-import ../rules/rhythm { Tier, Track }
+import ../rules/rhythm { Pathway, Tier, Track }
 import ../state/editor
 import ./clocks { Clocks }
 import ./explanation { Explanation, Measurements }
@@ -64,6 +64,7 @@ view Answers() {
       <li><b>"{tier.label}: "</b>{describe(editor.rhythm.tracks.of(tier))}</li>
     }
     <li><b>"A–AV gate: "</b>"{editor.rhythm.gate.label.lower_ascii()}."</li>
+    <li><b>"Extra pathway: "</b>{describe_pathway(editor.rhythm.pathway)}</li>
   </ul>
   <Explanation can_select={false}/>
 }
@@ -72,6 +73,11 @@ fn describe(track: Track) -> Text {
   slowing = if track.slowing == 0 { "" } else { " (up to {track.slowing} ms more when tired)" }
   pacemaker = if track.has_pacemaker { "pacemaker waits {track.wait} ms" } else { "no pacemaker" }
   "delay {track.delay} ms{slowing}, recovery {track.recovery} ms, {pacemaker}."
+}
+
+fn describe_pathway(pathway: Pathway) -> Text {
+  if pathway.ways == :off { return "off." }
+  "{pathway.ways.label.lower_ascii()}, delay {pathway.delay} ms, recovery {pathway.recovery} ms."
 }
 
 view Strips() {

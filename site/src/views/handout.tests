@@ -120,6 +120,7 @@ test "with its explanation, the sheet has the ladder, the settings and a row for
     "Junction: delay 80 ms (up to 100 ms more when tired), recovery 300 ms, pacemaker waits 1400 ms.",
     "Lower chambers: delay 80 ms, recovery 280 ms, no pacemaker.",
     "A–AV gate: down only.",
+    "Extra pathway: off.",
   ]
 }
 

@@ -1,8 +1,8 @@
-// The settings of the three tracks.
+// The settings of the three tracks, and of the pathway.
 import ../rules/measurements { per_minute }
 import ../rules/rhythm {
-  Gate, Tier, Track, least_delay, least_recovery, least_wait, most_delay, most_recovery,
-  most_slowing, most_wait,
+  Gate, Pathway, Tier, Track, Ways, least_delay, least_recovery, least_wait, most_delay,
+  most_recovery, most_slowing, most_wait,
 }
 import ../rules/timeline { cycle }
 import ../state/editor
@@ -10,9 +10,12 @@ import ./slider { Slider }
 
 pub view Tracks() {
   <div class="tracks">
-    for tier in Tier.all {
-      <Settings tier={tier} track={editor.rhythm.tracks.of(tier)}/>
-    }
+    <div class="tiers">
+      for tier in Tier.all {
+        <Settings tier={tier} track={editor.rhythm.tracks.of(tier)}/>
+      }
+    </div>
+    <PathwaySettings pathway={editor.rhythm.pathway}/>
   </div>
 }
 
@@ -72,6 +75,39 @@ view Settings(tier: Tier, track: Track) {
       most={most_slowing}
       detail="up to"
       on.slide={slide("slowing", it => it.slowing = value)}
+    />
+  </section>
+}
+
+view PathwaySettings(pathway: Pathway) {
+  <section class="panel pathway" aria-label="Extra pathway">
+    <header>
+      <h2>"Extra pathway"</h2>
+      <select
+        aria-label="Extra pathway: Conducts"
+        value={pathway.ways}
+        on.change={editor.change(it => it.pathway.ways = value)}
+      >
+        for ways in Ways.all { <option value={ways.name}>{ways.label}</option> }
+      </select>
+    </header>
+    <Slider
+      label="Conduction delay"
+      owner="Extra pathway"
+      ms={pathway.delay}
+      least={least_delay}
+      most={most_delay}
+      is_disabled={pathway.ways == :off}
+      on.slide={editor.change(it => it.pathway.delay = value, run: "pathway delay")}
+    />
+    <Slider
+      label="Recovery period"
+      owner="Extra pathway"
+      ms={pathway.recovery}
+      least={least_recovery}
+      most={most_recovery}
+      is_disabled={pathway.ways == :off}
+      on.slide={editor.change(it => it.pathway.recovery = value, run: "pathway recovery")}
     />
   </section>
 }

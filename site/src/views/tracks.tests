@@ -1,8 +1,9 @@
 import test_tabs { BrowserTab, css, open_tab }
 import ../reading { beats, hold, open_healthy, open_with, peaks, stored_rhythm }
 import ../rules/conduction { conduct }
+import ../rules/examples { early_beats }
 import ../rules/model { settled_gap }
-import ../rules/rhythm { Rhythm }
+import ../rules/rhythm { Pathway, Rhythm }
 import ../rules/trace { waves }
 
 with test_tabs
@@ -137,7 +138,7 @@ test "one pull of a slider is one step to undo, and so is one spell of typing" {
 
 test "each hold of an arrow is one step to undo, on every slider that edits the rhythm" {
   set_time_limit(120s)
-  tab = open_tab("/")
+  tab = open_with(Rhythm { ..early_beats(), pathway: Pathway { ways: :down_only } })
   tab.press_in("3. Atrial ectopic at 2120 ms", "enter")
   tab.focus("Playhead")
   for _ in 0..tab.count(css("input[type=range]")) - 1 {
@@ -153,7 +154,7 @@ test "each hold of an arrow is one step to undo, on every slider that edits the 
     }
   }
 
-  expect tab.is_focused("Lower chambers: Slowing when tired")
+  expect tab.is_focused("Extra pathway: Recovery period")
 }
 
 test "the rhythm outlasts a reload, and Undo can't erase another tab's work" {

@@ -1,0 +1,98 @@
+// The extra pathway and re-entry, as the teacher meets them.
+import test_tabs { BrowserTab, css, open_tab }
+import ./reading { beats, drag, open_healthy, open_with, stored_rhythm }
+import ./rules/cases { tachycardia }
+import ./rules/rhythm { Pathway, Rhythm }
+
+with test_tabs
+
+fn outcomes(tab: BrowserTab) -> List<Text> { tab.texts(css("tbody .badge")) }
+fn readings(tab: BrowserTab) -> List<Text> { tab.texts(css(".measurements dd")) }
+
+test "the pathway starts off, and each of its controls changes what the beats do" {
+  tab = open_healthy()
+  expect tab.value("Extra pathway: Conducts") == "off"
+  for (slider, ms) in [("Conduction delay", "30"), ("Recovery period", "340")] {
+    expect tab.value("Extra pathway: {slider}") == ms and tab.is_disabled("Extra pathway: {slider}")
+  }
+
+  tab.type("Extra pathway: Conducts", "Both ways")
+  expect outcomes(tab) == List.filled(7, "Passes") and readings(tab)[2..4] == ["110 ms", "150 ms"]
+  tab.type("Extra pathway: Conduction delay", "80")
+  expect readings(tab)[2..4] == ["160 ms", "80 ms"]
+
+  tab.type("Extra pathway: Conduction delay", "30")
+  tab.type("Extra pathway: Conducts", "Up only")
+  expect beats(tab) == [800, 1870, 2940, 4010, 5080].map(at => "Sinus beat at {at}")
+  expect outcomes(tab) == List.filled(5, "Re-enters")
+  expect tab.texts(css(".resets")) == List.filled(5, "A, AV, V")
+}
+
+test "one early impulse makes a tachycardia with one row, until it comes 20 ms later" {
+  tab = open_healthy()
+  tab.type("Extra pathway: Conducts", "Both ways")
+  tab.type("Junction: Conduction delay", "100")
+  tab.type("Junction: Recovery period", "160")
+  tab.type("Junction: Slowing when tired", "100")
+  tab.type("Playhead", "1950")
+  tab.click("Place an impulse in the upper chambers")
+  expect stored_rhythm(tab) == tachycardia()
+  expect beats(tab) == ["Sinus beat at 800", "Sinus beat at 1600", "Atrial ectopic at 1950"]
+  expect tab.texts(css("tbody tr:nth-child(3 of :has(.kind)) td"))[3..5] == ["Re-enters", "257"]
+  expect readings(tab)[1] == "139/min" and readings(tab)[4] == "382–800 ms"
+
+  drag(tab, 1950, 2050, 20.0)
+  drag(tab, 2050, 1960, 20.0)
+  expect beats(tab)[2..] == ["Atrial ectopic at 1960"] and outcomes(tab)[2] == "Re-enters"
+  tab.press("right")
+  expect beats(tab)[2..4] == ["Atrial ectopic at 1970", "Sinus beat at 2770"]
+  expect outcomes(tab)[2] == "Passes"
+}
+
+fn broken_circuit() -> Rhythm { tachycardia(early: [1950, 3750]) }
+
+test "a reload, the library and a file keep the pathway" {
+  tab = open_with(broken_circuit())
+  stories = tab.texts(css(".story"))
+  tab.click("Save")
+  tab.click("Download")
+  file = tab.downloads()[0]
+  tab.reload()
+  expect tab.texts(css(".story")) == stories
+  tab.click("Library")
+  tab.click("New rhythm")
+  expect tab.value("Extra pathway: Conducts") == "off"
+  tab.click("Library")
+  tab.click("Open saved Untitled rhythm")
+  expect stored_rhythm(tab) == broken_circuit()
+
+  other = open_tab("/", browser: "other")
+  other.add_file(file.name, "application/json", file.body)
+  other.add_file("old.json", "application/json", `{"heart_rhythm":{"gate":"closed","pauses":[]}}`)
+  other.click("Library")
+  other.type(css("input[type=file]"), file.name)
+  expect stored_rhythm(other) == broken_circuit() and other.texts(css(".story")) == stories
+  other.click("Save")
+  other.click("Library")
+  other.type(css("input[type=file]"), "old.json")
+  expect stored_rhythm(other) == Rhythm { gate: :closed, pathway: Pathway { ways: :off } }
+}
+
+test "switching the pathway off keeps its timing, and each change is one step to undo" {
+  tab = open_with(broken_circuit())
+  tab.type("Extra pathway: Recovery period", "500")
+  tab.type("Extra pathway: Conducts", "Off")
+  tab.type("Extra pathway: Conducts", "Both ways")
+  expect tab.value("Extra pathway: Recovery period") == "500"
+  expect stored_rhythm(tab).pathway == Pathway { ways: :both_ways, recovery: 500 }
+  for _ in 0..3 { tab.click("Undo") }
+  expect stored_rhythm(tab) == broken_circuit() and tab.is_disabled("Undo")
+}
+
+test "the answer sheet gives the pathway's settings" {
+  tab = open_with(broken_circuit())
+  tab.click("Handout")
+  tab.click("With explanation")
+  expect tab.texts(css(".settings li"))[4]
+    == "Extra pathway: both ways, delay 30 ms, recovery 340 ms."
+}
