@@ -1,7 +1,7 @@
 // The extra pathway and re-entry, as the teacher meets them.
-import test_tabs { BrowserTab, css, open_tab }
-import ./reading { beats, drag, open_healthy, open_with, stored_rhythm }
-import ./rules/cases { tachycardia }
+import test_tabs { BrowserTab, css, open_tab, wait }
+import ./reading { beats, drag, ends, middles, open_healthy, open_with, starts, stored_rhythm }
+import ./rules/cases { fastest_circuit, series, tachycardia }
 import ./rules/rhythm { Pathway, Rhythm }
 
 with test_tabs
@@ -49,7 +49,49 @@ test "one early impulse makes a tachycardia with one row, until it comes 20 ms l
   expect outcomes(tab)[2] == "Passes"
 }
 
+test "a click on any lap selects the whole impulse, whose handles trim its first lap" {
+  tab = open_with(tachycardia())
+  drag(tab, 4157, 4157, 185.0)
+  expect tab.attribute("3. Atrial ectopic at 1950 ms", "aria-pressed") == "true"
+  expect stored_rhythm(tab) == tachycardia() and tab.count(css(".selected .crossing")) == 42
+  expect tab.texts(css(".delay")) == ["100", "100", "177"]
+  expect middles(tab, ".for-delay") == [2030, 2207, 2287]
+  expect middles(tab, ".for-recovery") == [2190, 2367, 2567]
+
+  drag(tab, 2207, 2307, 158.0)
+  expect tab.value("This impulse: AV delay") == "200"
+  expect starts(tab, ".selected .crossing.in-ventricles") == series(2307, 382, 10)
+}
+
+test "the fastest circuit has one short row, and can still be dragged and played" {
+  set_time_limit(120s)
+  tab = open_with(fastest_circuit())
+  expect beats(tab) == ["Sinus beat at 800"] and tab.texts(css(".story"))[0].size < 200
+  expect starts(tab, ".crossing.in-ventricles", length: 10_000) == series(840, 80, 115)
+  drag(tab, 5010, 4510, 185.0, length: 10_000)
+  expect beats(tab) == ["Atrial ectopic at 300"]
+
+  tab.set_frame_rate(10)
+  tab.type("Playhead", "5000")
+  tab.click("Play")
+  wait(1s)
+  expect 5400 <= starts(tab, ".playhead", length: 10_000)[0] <= 5500
+}
+
 fn broken_circuit() -> Rhythm { tachycardia(early: [1950, 3750]) }
+
+test "the pathway's crossings, recovery and stalls are drawn apart from the junction's" {
+  tab = open_with(broken_circuit())
+  crossings = [880, 1680] + series(2287, 382, 5) + [4630, 5430]
+  expect starts(tab, ".crossing.in-pathway") == crossings
+  expect ends(tab, ".recovery.in-pathway") == crossings.map(at => at + 370)
+  expect middles(tab, ".stall.in-pathway .cross") == [2030, 3830]
+  expect tab.count(css(".stall.in-pathway .bar, .stall.in-junction .cross")) == 0
+
+  // Impulse 4 stalls at both at once.
+  bar = tab.bounding_box(css(":nth-child(4 of .journey) .bar"))
+  expect tab.bounding_box(css(":nth-child(4 of .journey) .cross")).y > bar.y + 5.0
+}
 
 test "a reload, the library and a file keep the pathway" {
   tab = open_with(broken_circuit())

@@ -171,9 +171,14 @@ pub fn Journey.activation_of(self, tissue: Tissue) -> Activation? {
   @activations.first_where(it => it.tissue == tissue)
 }
 
+// Whether it had activated that tissue before.
+pub fn Journey.repeats(self, activation: Activation) -> Bool {
+  @activation_of(activation.tissue) != activation
+}
+
 // These are the ones that its trims and handles apply to.
 pub fn Journey.first_crossings(self) -> List<Activation> {
-  @activations.filter(it => @activation_of(it.tissue) == it)
+  @activations.filter(it => not @repeats(it))
 }
 
 pub fn Journey.count_of(self, tissue: Tissue) -> Int {

@@ -196,10 +196,10 @@ fn trims(timeline: Timeline, journey: Journey, tier: Tier) -> List<Text> {
 }
 
 fn slowed_by(timeline: Timeline, journey: Journey, tier: Tier, activation: Activation) -> Int {
-  delay = if journey.activation_of(tier.tissue) == activation {
-    delay_of(timeline.rhythm, journey.id, tier)
-  } else {
+  delay = if journey.repeats(activation) {
     timeline.rhythm.tracks.of(tier).delay
+  } else {
+    delay_of(timeline.rhythm, journey.id, tier)
   }
 
   muscle = detour(tier.tissue, timeline.came_from(activation.source))

@@ -14,7 +14,12 @@ pub table band(tier: Tier) -> Band {
 pub fn Band.middle(self) -> Int { (@top + @bottom) / 2 }
 
 // The pathway is drawn across the junction's tier.
-pub fn band_of(tissue: Tissue) -> Band { band(tier_of(tissue) else :junction) }
+fn band_of(tissue: Tissue) -> Band { band(tier_of(tissue) else :junction) }
+
+// The pathway's recovery is a narrow bar, so that the junction's shows above and below it.
+pub fn recovery_band(tissue: Tissue) -> Band {
+  if tissue == :pathway { Band { top: 98, bottom: 106 } } else { band_of(tissue) }
+}
 
 // Where an impulse that begins on a track starts.
 pub fn starting_point(tier: Tier) -> Int { entrance(tier.tissue, none) }

@@ -1,8 +1,14 @@
 // The ladder diagram: three tiers, the hatched recovery periods, and the lines of each journey.
+import ../rules/conduction { goes_on }
 import ../rules/journeys { Journey, Key }
 import ../rules/rhythm { Tier, Tissue }
 import ../rules/timeline { Activation, Stall, Timeline }
-import ./geometry { across, band, band_of, down, entrance, exits, is_downward, starting_point }
+import ./geometry {
+  Band, across, band, down, entrance, exits, is_downward, recovery_band, starting_point,
+}
+
+// With more laps than this, lines of the usual width would run together.
+const crowded_laps = 40
 
 // It draws only the journeys that it's given, which are the timeline's.
 pub view Ladder(timeline: Timeline, journeys: [Journey], selected: Key? = none, on.grab: Journey) {
@@ -26,7 +32,8 @@ pub view Ladder(timeline: Timeline, journeys: [Journey], selected: Key? = none, 
     <svg>
       for i, journey in journeys key i {
         for j, activation in journey.activations key j {
-          <Recovery activation={activation} length={@length} is_selected={journey.id == selected}/>
+          has_handle = journey.id == selected and not journey.repeats(activation)
+          <Recovery activation={activation} length={@length} is_selected={has_handle}/>
         }
       }
       for i, journey in journeys key i {
@@ -68,14 +75,15 @@ view Rails(length: Int) {
 
 view Recovery(activation: Activation, length: Int, is_selected: Bool) {
   Activation { tissue, start, recovered, .. } = activation
+  Band { top, bottom } = recovery_band(tissue)
 
   <rect
     class="recovery in-{tissue.name}"
     class.selected={is_selected}
     x="{across(start, length)}%"
     width="{across(recovered - start, length)}%"
-    y="{down(band_of(tissue).top)}%"
-    height="{down(band_of(tissue).bottom - band_of(tissue).top)}%"
+    y="{down(top)}%"
+    height="{down(bottom - top)}%"
     fill="url(#hatch)"
   />
 }
@@ -83,21 +91,25 @@ view Recovery(activation: Activation, length: Int, is_selected: Bool) {
 view Lines(timeline: Timeline, journey: Journey, is_selected: Bool, on.grab) {
   live length = timeline.rhythm.length.ms
 
-  <g on.pointerdown={on.grab()} class="journey {journey.tier.name}" class.selected={is_selected}>
+  <g
+    on.pointerdown={on.grab()}
+    class="journey {journey.tier.name}"
+    class.selected={is_selected}
+    class.crowded={journey.count_of(:junction) > crowded_laps}
+  >
     for i, activation in journey.activations key i {
       came_from = timeline.came_from(activation.source)
-      for exit in exits(activation.tissue, came_from) {
-        (x1, x2) = (across(activation.start, @length), across(activation.crossed, @length))
-        (y1, y2) = (down(entrance(activation.tissue, came_from)), down(exit))
-        <line
-          class="crossing in-{activation.tissue.name}"
-          x1="{x1}%"
-          y1="{y1}%"
-          x2="{x2}%"
-          y2="{y2}%"
-        />
-        <line class="reach" x1="{x1}%" y1="{y1}%" x2="{x2}%" y2="{y2}%"/>
-      }
+      <Crossing
+        activation={activation}
+        came_from={came_from}
+        turns={
+          activation.tissue is :atria | :ventricles
+            and came_from is not none
+            and goes_on(timeline, activation)
+        }
+        is_repeat={journey.repeats(activation)}
+        length={@length}
+      />
     }
     for i, stall in journey.stalls key i {
       if timeline.came_from(stall.arrival.source) is some(came_from) {
@@ -117,11 +129,42 @@ view Lines(timeline: Timeline, journey: Journey, is_selected: Bool, on.grab) {
   </g>
 }
 
+// A chamber's line ends at its far edge. If the impulse `turns` back there, for the junction or the
+// pathway, a thin line leads to where it goes on.
+view Crossing(
+  activation: Activation,
+  came_from: Tissue?,
+  turns: Bool,
+  is_repeat: Bool,
+  length: Int,
+) {
+  tissue = activation.tissue
+  (x1, x2) = (across(activation.start, length), across(activation.crossed, length))
+  y1 = down(entrance(tissue, came_from))
+
+  for exit in exits(tissue, came_from) {
+    y2 = down(exit)
+    <line
+      class="crossing in-{tissue.name}"
+      class.repeat={is_repeat}
+      x1="{x1}%"
+      y1="{y1}%"
+      x2="{x2}%"
+      y2="{y2}%"
+    />
+    <line class="reach" x1="{x1}%" y1="{y1}%" x2="{x2}%" y2="{y2}%"/>
+    if turns {
+      <line class="turn" x1="{x2}%" y1="{y2}%" x2="{x2}%" y2="{y1}%"/>
+      <line class="reach" x1="{x2}%" y1="{y2}%" x2="{x2}%" y2="{y1}%"/>
+    }
+  }
+}
+
 // A stall is drawn in the usual way, as a stub that ends in a bar. At the gate, the bar lies on the
-// rail.
+// rail. At the pathway, a longer stub ends in a cross, clear of a stall at the junction.
 view Stop(stall: Stall, came_from: Tissue, length: Int) {
   tissue = stall.arrival.tissue
-  depth = if stall.obstacle == :gate { 0 } else { 15 }
+  depth = if stall.obstacle == :gate { 0 } else if tissue == :pathway { 28 } else { 15 }
   reach = if is_downward(tissue, came_from) { depth } else { -depth }
 
   <svg
@@ -129,8 +172,13 @@ view Stop(stall: Stall, came_from: Tissue, length: Int) {
     x="{across(stall.arrival.at, length)}%"
     y="{down(entrance(tissue, came_from))}%"
   >
-    <path class="stub" d="M0 0L{depth / 4} {reach}"/>
-    <path class="bar" d="M{depth / 4 - 6} {reach}h12"/>
+    if tissue == :pathway {
+      <path class="stub" d="M0 0V{reach}"/>
+      <path class="cross" d="M-4 {reach - 4}l8 8m0 -8l-8 8"/>
+    } else {
+      <path class="stub" d="M0 0L{depth / 4} {reach}"/>
+      <path class="bar" d="M{depth / 4 - 6} {reach}h12"/>
+    }
   </svg>
 }
 

@@ -1,8 +1,9 @@
 import test_tabs { BrowserTab, css }
 import ../reading { open_with }
+import ../rules/cases { with_pathway }
 import ../rules/conduction { conduct }
 import ../rules/examples { examples }
-import ../rules/rhythm { Impulse, Rhythm }
+import ../rules/rhythm { Impulse, Rhythm, Track, Ways }
 import ../rules/timeline { Source, Timeline }
 
 with test_tabs
@@ -63,6 +64,7 @@ test "each track's name stands beside it" {
 data Marks {
   origins: List<List<Int>> = [],
   lines: List<List<Int>> = [],
+  turns: List<List<Int>> = [],
   stalls: List<List<Int>> = [],
   hatching: List<List<Int>> = [],
 }
@@ -71,6 +73,7 @@ fn Marks.in_order(self) -> Marks {
   Marks {
     origins: @origins.sorted(),
     lines: @lines.sorted(),
+    turns: @turns.sorted(),
     stalls: @stalls.sorted(),
     hatching: @hatching.sorted(),
   }
@@ -91,6 +94,10 @@ fn marks_drawn(tab: BrowserTab, length: Int) -> Marks {
   for journey in children(tab, ".ladder > svg", "journey") {
     for line in children(tab, journey, "crossing") {
       marks.lines.push(read_mark(tab, line, ["x1", "y1", "x2", "y2"], length))
+    }
+
+    for turn in children(tab, journey, "turn") {
+      marks.turns.push(read_mark(tab, turn, ["x1", "y1", "x2", "y2"], length))
     }
 
     for stall in children(tab, journey, "stall") {
@@ -131,7 +138,17 @@ fn marks_wanted(timeline: Timeline) -> Marks {
       if to != from { marks.lines.push([it.start, from, it.crossed, to]) }
     }
 
-    marks.hatching.push([it.start, top, it.recovered - it.start, bottom - top])
+    // An impulse that has come into a chamber turns back, if the other way out takes it.
+    wrong_way = if it.tissue == :atria { Ways.up_only } else { :down_only }
+    if level(it.tissue) != 1 and it.source is :conducted(parent) {
+      ways = timeline.rhythm.pathway.ways
+      if timeline.activations[parent].tissue == :pathway or (ways != :off and ways != wrong_way) {
+        marks.turns.push([it.crossed, top + bottom - from, it.crossed, from])
+      }
+    }
+
+    (y, height) = if it.tissue == :pathway { (98, 8) } else { (top, bottom - top) }
+    marks.hatching.push([it.start, y, it.recovered - it.start, height])
   }
 
   for stall in timeline.stalls {
@@ -157,9 +174,20 @@ fn odd_beats() -> Rhythm {
   rhythm
 }
 
+// This has what they lack of the pathway: an impulse that goes round from the junction and down the
+// pathway, one that stalls at it from below, and one that climbs it from where it starts.
+fn odd_circuits() -> Rhythm {
+  var rhythm = with_pathway(:both_ways)
+  rhythm.tracks.atria.has_pacemaker = false
+  rhythm.tracks.ventricles = Track { delay: 60, recovery: 40, wait: 2000 }
+  rhythm.impulses = [Impulse { tier: :junction, at: 100 }, Impulse { tier: :ventricles, at: 1200 }]
+  rhythm.impulses[0].trims.junction.recovery = 40
+  rhythm
+}
+
 test "the ladder has each of a timeline's marks in its place, and no others, on both screens" {
   set_time_limit(120s)
-  rhythms = examples + [odd_beats()]
+  rhythms = examples + [odd_beats(), odd_circuits()]
   rhythm = rhythms[each(0..rhythms.size)]
   wanted = marks_wanted(conduct(rhythm))
   tab = open_with(rhythm)
@@ -176,8 +204,13 @@ test "any rhythm has as many marks as its timeline, and a marker and a row for e
   wanted = marks_wanted(conduct(rhythm))
   tab = open_with(rhythm)
   for (selector, marks) in [
-    (".crossing", wanted.lines), (".stall", wanted.stalls), (".recovery", wanted.hatching),
-    (".origin", wanted.origins), (".marker", wanted.origins), (".story", wanted.origins),
+    (".crossing", wanted.lines),
+    (".stall", wanted.stalls),
+    (".recovery", wanted.hatching),
+    (".turn", wanted.turns),
+    (".origin", wanted.origins),
+    (".marker", wanted.origins),
+    (".story", wanted.origins),
   ] {
     expect tab.count(css(selector)) == marks.size
   }
