@@ -1,6 +1,6 @@
 // What each tissue and each pacemaker is doing at one moment of a timeline.
 import ./rhythm { Tier, Tissue }
-import ./timeline { Activation, Timeline }
+import ./timeline { Activation, Stall, Timeline }
 
 // How long the heart goes on showing a stall, which itself takes no time.
 const stall_shows_ms = 160
@@ -21,10 +21,12 @@ pub fn phase(timeline: Timeline, tissue: Tissue, time: Int) -> Phase {
   if time < activation.crossed { :conducting } else { :recovering }
 }
 
+pub fn recent_stalls(timeline: Timeline, time: Int) -> List<Stall> {
+  timeline.stalls.filter(it => 0 <= time - it.arrival.at < stall_shows_ms)
+}
+
 pub fn has_just_stalled(timeline: Timeline, tissue: Tissue, time: Int) -> Bool {
-  timeline.stalls.any(
-    it => it.arrival.tissue == tissue and 0 <= time - it.arrival.at < stall_shows_ms
-  )
+  recent_stalls(timeline, time).any(it => it.arrival.tissue == tissue)
 }
 
 // One spell of a pacemaker's waiting. It ends when the pacemaker fires, is reset, or runs out of

@@ -8,6 +8,7 @@
 .cavity { fill: var(--card); opacity: 0.72 }
 .fiber { fill: none; stroke: light-dark(#fff3c4, #e8d28a); stroke-width: 2.4; stroke-linecap: round }
 .node { fill: light-dark(#fff3c4, #5c5030); stroke: light-dark(#c9a24a, #e8d28a); stroke-width: 1.5 }
+.node.of-pathway { stroke: var(--pathway); stroke-width: 2.5 }
 .wave { fill: var(--tier) }
 .spark { fill: #ffe14d; stroke: #fff; stroke-width: 1.5 }
 

@@ -1,7 +1,7 @@
 // The schematic heart, seen from the front, at one moment of a timeline.
 import math { pi }
 import ../rules/journeys { kind_of }
-import ../rules/moment { busy_with, charge, has_just_stalled, progress }
+import ../rules/moment { busy_with, charge, progress, recent_stalls }
 import ../rules/rhythm { Tier, Tissue }
 import ../rules/timeline { Activation, Timeline }
 
@@ -19,6 +19,7 @@ const left_bundle = "M122 132C130 166 140 196 155 221C188 202 208 160 197 124"
 data Point { x: Int, y: Int }
 
 const av_node = Point { x: 120, y: 119 }
+const pathway_middle = Point { x: 190, y: 110 }
 
 table pacemaker_site(tier: Tier) -> Point {
   :atria      => Point { x: 66, y: 58 }
@@ -28,7 +29,8 @@ table pacemaker_site(tier: Tier) -> Point {
 
 // Where an activation spreads out from.
 fn spreads_from(timeline: Timeline, tier: Tier, activation: Activation) -> Point {
-  if activation.source is :conducted(_) {
+  if timeline.came_from(activation.source) is some(came_from) {
+    if came_from == :pathway { return pathway_middle }
     return if tier == :atria { av_node } else { Point { x: 130, y: 176 } }
   }
 
@@ -66,13 +68,17 @@ pub view Heart(timeline: Timeline, time: Int) {
       <path class="fiber" d={right_bundle}/>
       <path class="fiber" d={left_bundle}/>
     </Chambers>
-    <Junction timeline={timeline} time={time}/>
+    <Bridge timeline={timeline} time={time} tissue={:junction} middle={av_node} width={21}/>
+    if timeline.rhythm.pathway.ways != :off {
+      <Bridge timeline={timeline} time={time} tissue={:pathway} middle={pathway_middle} width={13}/>
+    }
     for tier in Tier.all {
       if charge(timeline, tier, time) is some(part) { <Pacemaker tier={tier} part={part}/> }
     }
-    <Sparks timeline={timeline} time={time}/>
-    for tier in Tier.all {
-      if has_just_stalled(timeline, tier.tissue, time) { <Barrier tier={tier}/> }
+    <Sparks timeline={timeline} time={time} tissue={:junction} middle={av_node}/>
+    <Sparks timeline={timeline} time={time} tissue={:pathway} middle={pathway_middle}/>
+    for (tissue, is_by_pathway) in barriers(timeline, time) key (tissue, is_by_pathway) {
+      <Barrier tissue={tissue} is_by_pathway={is_by_pathway}/>
     }
   </svg>
 }
@@ -95,7 +101,7 @@ view Chambers(
     <path class="muscle" d={outline}/>
     if @busy is some(activation) {
       from = spreads_from(timeline, tier, activation)
-      reach = if activation.source is :conducted(_) { 108.0 } else { 164.0 }
+      reach = if timeline.came_from(activation.source) == :junction { 108.0 } else { 164.0 }
       <circle
         class="wave {timeline.first_tier(activation).name}"
         clip-path="url(#outline-{Int(tier)})"
@@ -116,36 +122,39 @@ fn glow(activation: Activation, time: Int) -> F64 {
   (0.62 - 0.4 * progress(activation.crossed, activation.recovered, time)).round_to(2)
 }
 
-view Junction(timeline: Timeline, time: Int) {
-  <rect class="node" x="110" y="100" width="21" height="38" rx="10"/>
-  if busy_with(timeline, :junction, time) is some(activation) {
+// The junction or the pathway, each of which joins the chambers.
+view Bridge(timeline: Timeline, time: Int, tissue: Tissue, middle: Point, width: Int) {
+  (x, y) = (middle.x - width / 2, middle.y - 19)
+
+  <rect class="node of-{tissue.name}" x={x} y={y} width={width} height="38" rx={width / 2}/>
+  if busy_with(timeline, tissue, time) is some(activation) {
     <rect
-      class="wave {timeline.first_tier(activation).name}"
-      x="110"
-      y="100"
-      width="21"
+      class="wave in-{tissue.name} {timeline.first_tier(activation).name}"
+      x={x}
+      y={y}
+      width={width}
       height="38"
-      rx="10"
+      rx={width / 2}
       opacity={glow(activation, time)}
     />
   }
 }
 
-view Sparks(timeline: Timeline, time: Int) {
-  if busy_with(timeline, :junction, time) is some(activation) and time < activation.crossed {
+view Sparks(timeline: Timeline, time: Int, tissue: Tissue, middle: Point) {
+  if busy_with(timeline, tissue, time) is some(activation) and time < activation.crossed {
     part = progress(activation.start, activation.crossed, time)
-    for i, y in sparks(timeline.came_from(activation.source), part) key i {
-      <circle class="spark" cx="120.5" cy={y.round()} r="6"/>
+    for i, drop in sparks(timeline.came_from(activation.source), part) key i {
+      <circle class="spark" cx={F64(middle.x) + 0.5} cy={(F64(middle.y) + drop).round()} r="6"/>
     }
   }
 }
 
-// How far down the picture the impulse is, on its way through the junction.
+// How far below a bridge's middle the impulse is, on its way through.
 fn sparks(came_from: Tissue?, part: F64) -> List<F64> {
   match came_from {
-    none => [119.0 - 19.0 * part, 119.0 + 19.0 * part]
-    some(:atria) => [100.0 + 38.0 * part]
-    some(_) => [138.0 - 38.0 * part]
+    none => [-19.0 * part, 19.0 * part]
+    some(:atria) => [38.0 * part - 19.0]
+    some(_) => [19.0 - 38.0 * part]
   }
 }
 
@@ -164,12 +173,22 @@ view Pacemaker(tier: Tier, part: F64) {
   </g>
 }
 
-view Barrier(tier: Tier) {
-  y = match tier {
+// Each tissue where something has just stalled, and whether that was in or beside the pathway.
+fn barriers(timeline: Timeline, time: Int) -> Set<(Tissue, Bool)> {
+  Set.of(recent_stalls(timeline, time).map(it => {
+    tissue = it.arrival.tissue
+    (tissue, tissue == :pathway or timeline.came_from(it.arrival.source) == :pathway)
+  }))
+}
+
+view Barrier(tissue: Tissue, is_by_pathway: Bool) {
+  (x, width) = if is_by_pathway { (pathway_middle.x - 12, 25) } else { (av_node.x - 18, 37) }
+  y = match tissue {
     :atria => 84
     :junction => 100
-    :ventricles => 146
+    :pathway => pathway_middle.y
+    :ventricles => if is_by_pathway { 136 } else { 146 }
   }
 
-  <rect class="barrier at-{tier.name}" x="102" y={y - 4} width="37" height="8" rx="4"/>
+  <rect class="barrier at-{tissue.name}" x={x} y={y - 4} width={width} height="8" rx="4"/>
 }

@@ -1,7 +1,7 @@
-// The heart, what each of its tiers is doing, and the controls that play it.
+// The heart, what each of its tissues is doing, and the controls that play it.
 import icons { Icon }
 import ../rules/moment { has_just_stalled, phase }
-import ../rules/rhythm { Tier }
+import ../rules/rhythm { Tier, Tissue }
 import ../state/editor
 import ../state/playback { Speed }
 import ./geometry { across, time_under }
@@ -13,7 +13,8 @@ pub view Player() {
     <Heart timeline={editor.timeline} time={playback.now}/>
     <div class="readout">
       <p class="clock">"{playback.now} ms"</p>
-      for tier in Tier.all { <Phase tier={tier}/> }
+      for tier in Tier.all { <Phase tissue={tier.tissue} label={tier.label}/> }
+      if editor.rhythm.pathway.ways != :off { <Phase tissue={:pathway} label="Extra pathway"/> }
     </div>
     <input
       type="range"
@@ -28,14 +29,14 @@ pub view Player() {
   </section>
 }
 
-view Phase(tier: Tier) {
-  live now = phase(editor.timeline, tier.tissue, playback.now)
+view Phase(tissue: Tissue, label: Str) {
+  live now = phase(editor.timeline, tissue, playback.now)
 
-  <p class="phase {tier.name} is-{@now.name}">
-    <b>{tier.label}</b>
+  <p class="phase {tissue.name} is-{@now.name}">
+    <b>{label}</b>
     <span>
       {@now.label}
-      if has_just_stalled(editor.timeline, tier.tissue, playback.now) { <em>" · stall"</em> }
+      if has_just_stalled(editor.timeline, tissue, playback.now) { <em>" · stall"</em> }
     </span>
   </p>
 }

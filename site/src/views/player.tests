@@ -1,6 +1,6 @@
 import test_tabs { BrowserTab, css, open_tab, wait }
 import ../reading { ends, open_healthy, open_with, starts }
-import ../rules/cases { tachycardia }
+import ../rules/cases { tachycardia, with_pathway }
 import ../rules/rhythm { Impulse, Rhythm, Tier }
 
 with test_tabs
@@ -107,4 +107,41 @@ test "a wave spreads from the sinus node, unless it's ectopic" {
   expect tab.attribute(css(".pacemaker.atria"), "transform") == "translate(66 58) rotate(-90)"
   tab.type("Playhead", "2160")
   expect tab.attribute(css(".of-atria .wave"), "cx") == "192"
+}
+
+test "the heart has a pathway only when it's on, and the lower chambers' wave spreads from it" {
+  tab = open_healthy()
+  expect tab.count(css(".node.of-pathway")) == 0 and tab.count(css(".phase")) == 3
+  tab.type("Extra pathway: Conducts", "Both ways")
+  expect tab.count(css(".node.of-pathway")) == 1
+  expect phases_at(tab, 890) == ["Recovering", "Conducting", "Ready", "Conducting"]
+  expect tab.count(css(".spark")) == 2 and tab.count(css(".wave.in-pathway.atria")) == 1
+  expect phases_at(tab, 980) == ["Recovering", "Recovering", "Conducting · stall", "Recovering"]
+  expect tab.attribute(css(".of-ventricles .wave"), "cx") == "190"
+  expect tab.attribute(css(".barrier"), "x") == "102"
+}
+
+test "the heart plays a late lap, down the junction and up the pathway" {
+  tab = open_with(tachycardia())
+  expect phases_at(tab, 2040)[3] == "Recovering · stall"
+  expect tab.count(css(".barrier.at-pathway")) == 1 and tab.count(css(".barrier")) == 1
+
+  // This lap crosses the junction from 3925 to 4117, and the pathway from 4197 to 4227.
+  for (time, x, y) in [
+    (3930, "120.5", "101"), (4110, "120.5", "137"), (4200, "190.5", "125"), (4220, "190.5", "100"),
+  ] {
+    tab.type("Playhead", "{time}")
+    expect tab.attribute(css(".spark"), "cx") == x and tab.attribute(css(".spark"), "cy") == y
+  }
+
+  expect phases_at(tab, 4260) == ["Conducting", "Recovering", "Recovering", "Recovering"]
+  expect tab.attribute(css(".of-atria .wave.atria"), "cx") == "190"
+}
+
+test "an impulse that comes out of the pathway and stalls does so at the pathway's end" {
+  var rhythm = with_pathway(:up_only)
+  rhythm.tracks.atria.recovery = 200
+  tab = open_with(rhythm)
+  tab.type("Playhead", "1080")
+  expect tab.attribute(css(".barrier.at-atria"), "x") == "178"
 }
