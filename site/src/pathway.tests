@@ -131,6 +131,12 @@ test "switching the pathway off keeps its timing, and each change is one step to
   expect stored_rhythm(tab) == broken_circuit() and tab.is_disabled("Undo")
 }
 
+test "the help explains the pathway and re-entry" {
+  tab = open_healthy()
+  tab.click("Help")
+  expect tab.texts(css(".help p b"))[6..] == ["The extra pathway", "Re-entry."]
+}
+
 test "the answer sheet gives the pathway's settings" {
   tab = open_with(broken_circuit())
   tab.click("Handout")

@@ -47,7 +47,15 @@ view Model() {
     <b>"The gate "</b>
     "lies between the upper chambers and the junction. Make it one-way for a compensatory pause, or shut it for complete heart block."
   </p>
+  <p>
+    <b>"The extra pathway "</b>
+    "joins the upper and lower chambers directly, and ignores the gate. An impulse that has crossed a chamber goes on to both the junction and the pathway, except the one that it came from. A one-way pathway ignores impulses at its wrong end. The lower chambers take {muscle_delay} ms longer when they're entered from it, and that QRS begins with a delta wave."
+  </p>
+  <p>
+    <b>"Re-entry. "</b>
+    "An impulse that goes down one route and up the other can activate a track again, and circles until it stalls. It keeps one number and one row, and its trims apply only to its first crossing of each track."
+  </p>
   <p class="muted">
-    "This is a model for teaching, and not for diagnosis. It has no fusion beats, re-entry or accessory pathways."
+    "This is a model for teaching, and not for diagnosis. It has no fusion beats, and no re-entry within one track."
   </p>
 }

@@ -16,6 +16,21 @@ pub view Legend() {
       <Mark><rect class="hatched" x="1" y="1" width="20" height="16" fill="url(#hatch)"/></Mark>
       "Tissue is busy or recovering"
     </li>
+    <li><Mark><path class="line dashed" d="M9 1l4 16"/></Mark>"Conduction by the extra pathway"</li>
+    <li>
+      <Mark>
+        <path class="line dashed" d="M11 0v12"/><path class="cross" d="M7 9l8 8m0-8l-8 8"/>
+      </Mark>
+      "An impulse stalls at the pathway"
+    </li>
+    <li>
+      <Mark><rect class="pathway-bar" x="1" y="5" width="20" height="8"/></Mark>
+      "The pathway is busy or recovering"
+    </li>
+    <li>
+      <Mark><path class="line" d="M7 1l8 16"/><path class="turn" d="M15 17V1"/></Mark>
+      "An impulse leaves a chamber by the other route"
+    </li>
     <li>
       <Mark><path class="ramp" d="M1 16L21 4v12z"/></Mark>
       "A pacemaker waits"

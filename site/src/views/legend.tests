@@ -11,6 +11,10 @@ test "the key explains each kind of mark, in the editor and on the answer sheet"
     "An impulse stalls",
     "An impulse stalls where it's placed",
     "Tissue is busy or recovering",
+    "Conduction by the extra pathway",
+    "An impulse stalls at the pathway",
+    "The pathway is busy or recovering",
+    "An impulse leaves a chamber by the other route",
     "A pacemaker waits",
     "A pacemaker is paused",
   ]
