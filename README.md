@@ -20,7 +20,7 @@ only in Chromium.
   and the arrow keys move its end.
 - **Play** runs the heart and the trace together. Drag on the trace to look at one moment.
 - **Handout** prints an A4 worksheet with the trace and an empty ladder, or the full explanation.
-- **Library** has twelve examples and the rhythms that you save, which stay in this browser and are
+- **Library** has fourteen examples and the rhythms that you save, which stay in this browser and are
   told apart by their titles. To share one or keep it safe, download it as a file. A saved rhythm
   that can't be read always stays kept, with its warning.
 - **?** lists the keys, and explains the model.

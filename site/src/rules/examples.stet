@@ -1,10 +1,11 @@
 // The rhythms that come with the page. All are invented, and each is made with the same settings
 // that a teacher has.
-import ./rhythm { Focus, Impulse, Recovery, Rhythm, Tier, Time, Track }
+import ./rhythm { Focus, Impulse, Pathway, Recovery, Rhythm, Tier, Time, Track }
 
 pub const examples: List<Rhythm> = [
   early_beats(), sinus_rhythm(), first_degree_block(), wenckebach(), mobitz_two(), complete_block(),
   blocked_early_beat(), bigeminy(), sinus_arrest(), flutter(), fibrillation(), ventricular_run(),
+  pre_excitation(), re_entry(),
 ]
 
 fn placed(tier: Tier, times: [Time], focus: Focus = :ectopic) -> List<Impulse> {
@@ -153,5 +154,25 @@ fn ventricular_run() -> Rhythm {
   }
 
   rhythm.tracks.ventricles.recovery = 240
+  rhythm
+}
+
+fn pre_excitation() -> Rhythm {
+  Rhythm {
+    title: "Pre-excitation (WPW)",
+    note: "Each sinus beat reaches the lower chambers by the extra pathway, ahead of the junction. So the PR interval is short, and the QRS is wide and begins with a slurred upstroke, the delta wave.",
+    pathway: Pathway { ways: :both_ways },
+  }
+}
+
+fn re_entry() -> Rhythm {
+  var rhythm = Rhythm {
+    title: "Re-entry tachycardia (AVRT)",
+    note: "An early atrial impulse finds the pathway still recovering. It goes down the junction, up the pathway and round again, so one impulse makes five narrow beats. A second early impulse leaves the upper chambers recovering, which breaks the circuit, and the delta waves return.",
+    impulses: placed(:atria, [1950, 3750]),
+    pathway: Pathway { ways: :both_ways },
+  }
+
+  rhythm.tracks.junction = Track { delay: 100, recovery: 160, slowing: 100, wait: 1400 }
   rhythm
 }

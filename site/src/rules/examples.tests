@@ -1,4 +1,5 @@
 // Each example has to show what its title and its note say.
+import ./cases { tachycardia, with_pathway }
 import ./conduction { conduct }
 import ./journeys { Journey, find_journeys }
 import ./rhythm { Tissue }
@@ -37,6 +38,10 @@ expect pattern(sinus_arrest()) == "AAAJJ"
 expect starts(sinus_arrest(), :atria)[3..] == [3560, 4960]
 expect pattern(flutter()) == "Aaaa".repeat(7) + "a"
 expect pattern(ventricular_run()) == "AAVaVVaVVaAA"
+expect Rhythm { ..pre_excitation(), title: "", note: "" } == with_pathway(:both_ways)
+expect pr_intervals(pre_excitation()) == List.filled(7, 110)
+expect Rhythm { ..re_entry(), title: "", note: "" } == tachycardia(early: [1950, 3750])
+expect pattern(re_entry()) == "AAAaAA" and starts(re_entry(), :ventricles).size == 2 + 5 + 2
 
 test "in fibrillation, most waves stall and the beats are irregular" {
   beats = starts(fibrillation(), :ventricles)

@@ -29,7 +29,7 @@ pub view Legend() {
     </li>
     <li>
       <Mark><path class="line" d="M7 1l8 16"/><path class="turn" d="M15 17V1"/></Mark>
-      "An impulse leaves a chamber by the other route"
+      "An impulse turns back in a chamber"
     </li>
     <li>
       <Mark><path class="ramp" d="M1 16L21 4v12z"/></Mark>

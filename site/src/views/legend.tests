@@ -14,7 +14,7 @@ test "the key explains each kind of mark, in the editor and on the answer sheet"
     "Conduction by the extra pathway",
     "An impulse stalls at the pathway",
     "The pathway is busy or recovering",
-    "An impulse leaves a chamber by the other route",
+    "An impulse turns back in a chamber",
     "A pacemaker waits",
     "A pacemaker is paused",
   ]
