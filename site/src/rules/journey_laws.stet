@@ -2,6 +2,7 @@
 // teacher. Nothing here runs.
 import ./conduction { conduct }
 import ./journeys { Journey, Key, find_journeys }
+import ./laws { came_from_origin, came_through, circles, comes_back }
 import ./rhythm { Rhythm, tier_of }
 import ./timeline { Activation, Arrival, Stall, Timeline }
 
@@ -77,4 +78,55 @@ pub proof fn none_invented(rhythm: Rhythm) {
       }
     }
   }
+}
+
+// An impulse is said to re-enter just if it activates tissue that it has already come through.
+pub proof fn re_enters_truly(timeline: Timeline, journey: Journey, origin: Int) {
+  require journey.origin == origin and starts_truly(timeline, journey)
+  require journey.activations == timeline.activations.filter(it => it.origin == journey.origin)
+
+  spec beats = timeline.activations
+  claim journey.re_enters() == any j, it in beats { it.origin == origin and comes_back(beats, j) }
+
+  spec home = journey.tier.tissue
+  spec returns_home = any k in origin + 1..beats.size {
+    beats[k].origin == origin and beats[k].tissue == home
+  }
+
+  counts_returns(timeline, origin, beats.size)
+  prove journey.count_of(home) == beats.count(it => it.origin == origin and it.tissue == home)
+  prove journey.re_enters() == returns_home
+  prove every k in origin + 1..beats.size {
+    if beats[k].origin == origin and beats[k].tissue == home { comes_back(beats, k) }
+  } by {
+    came_from_origin(timeline, k)
+  }
+
+  prove every j, it in beats {
+    every i in 0..j {
+      if it.origin == origin and beats[i].tissue == it.tissue and came_through(beats, j, i) {
+        returns_home
+      }
+    }
+  } by {
+    circles(timeline, i, j)
+  }
+}
+
+// Among the first `count` activations, an impulse has more than one where it began just if it has
+// one there after its origin.
+proof fn counts_returns(timeline: Timeline, origin: Int, count: Int) {
+  require 0 <= origin < timeline.activations.size and 0 <= count <= timeline.activations.size
+  require timeline.activations[origin].source is not :conducted(_)
+
+  spec beats = timeline.activations
+  spec home = beats[origin].tissue
+  spec found = beats[..count].count(it => it.origin == origin and it.tissue == home)
+  claim (found > 0) == (count > origin)
+  claim (found > 1)
+    == any k in origin + 1..count { beats[k].origin == origin and beats[k].tissue == home }
+
+  decreases count
+
+  if count > 0 { counts_returns(timeline, origin, count - 1) }
 }

@@ -240,6 +240,101 @@ pub proof fn beats_once(timeline: Timeline, i: Int, j: Int) {
   claim if first.source is :placed(_) { first.source != second.source }
 }
 
+// Whether the line back from activation `later` passes through `earlier`.
+pub spec fn came_through(activations: [Activation], later: Int, earlier: Int) -> Bool {
+  require 0 <= later < activations.size
+
+  claim if result { earlier < later }
+
+  decreases later
+
+  activations[later].source is :conducted(parent)
+    and 0 <= parent < later
+    and (parent == earlier or came_through(activations, parent, earlier))
+}
+
+// Whether an activation is of tissue that its impulse has already come through.
+pub spec fn comes_back(activations: [Activation], index: Int) -> Bool {
+  require 0 <= index < activations.size
+
+  any earlier in 0..index {
+    activations[earlier].tissue == activations[index].tissue
+      and came_through(activations, index, earlier)
+  }
+}
+
+// An impulse comes back only by a whole circuit: since it was last there, it has been handed on to
+// both chambers, the junction and the pathway. And it always has somewhere to go next, where
+// `conduct` has it activate or stall.
+pub proof fn circles(timeline: Timeline, i: Int, j: Int) {
+  require 0 <= i < j < timeline.activations.size
+  require timeline.activations[i].tissue == timeline.activations[j].tissue
+  require came_through(timeline.activations, j, i)
+
+  spec beats = timeline.activations
+  claim every tissue: Tissue {
+    any k in i + 1..=j {
+      beats[k].tissue == tissue
+        and beats[k].origin == beats[j].origin
+        and beats[k].source is :conducted(_)
+        and (k == j or came_through(beats, j, k))
+    }
+  }
+
+  claim any next: Tissue { leads_to(timeline.rhythm, beats, j, next) }
+
+  // No impulse turns straight back, so any four steps in a row are in four different tissues.
+  one = parent_of(beats, j)
+  prove one > i and came_through(beats, j, one) and came_through(beats, one, i)
+  two = parent_of(beats, one)
+  prove two > i and came_through(beats, j, two) and came_through(beats, two, i)
+  three = parent_of(beats, two)
+  prove three > i and came_through(beats, j, three) and beats[three].source is :conducted(_)
+  prove every tissue: Tissue {
+    tissue == beats[j].tissue
+      or tissue == beats[one].tissue
+      or tissue == beats[two].tissue
+      or tissue == beats[three].tissue
+  }
+}
+
+spec fn parent_of(activations: [Activation], index: Int) -> Int {
+  if activations[index].source is :conducted(parent) { parent } else { index }
+}
+
+// An activation that was handed on has come through its origin.
+pub proof fn came_from_origin(timeline: Timeline, index: Int) {
+  require 0 <= index < timeline.activations.size
+
+  spec origin = timeline.activations[index].origin
+  claim origin == index or came_through(timeline.activations, index, origin)
+
+  decreases index
+
+  if timeline.activations[index].source is :conducted(parent) { came_from_origin(timeline, parent) }
+}
+
+// A pathway that's off is never reached, nor a one-way one from its wrong end, even to stall.
+// Nothing starts in it, and the gate never stops an impulse on its way in or out.
+pub proof fn keeps_to_its_ways(timeline: Timeline, source: Source) {
+  require is_answered(timeline, :pathway, source)
+
+  spec ways = timeline.rhythm.pathway.ways
+  claim source is :conducted(parent) and match timeline.activations[parent].tissue {
+    :atria => ways is :both_ways | :down_only
+    :ventricles => ways is :both_ways | :up_only
+    else => false
+  }
+
+  claim every it in timeline.stalls {
+    if it.obstacle == :gate {
+      it.arrival.tissue != :pathway
+        and it.arrival.source is :conducted(parent)
+        and timeline.activations[parent].tissue != :pathway
+    }
+  }
+}
+
 // A pacemaker is overdue just if there was a millisecond at which it was ready and not paused. So a
 // pause never excuses more than its own time.
 pub proof fn only_pauses_excuse(timeline: Timeline, count: Int, tier: Tier, at: Int) {
