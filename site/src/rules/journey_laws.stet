@@ -95,6 +95,9 @@ pub proof fn re_enters_truly(timeline: Timeline, journey: Journey, origin: Int) 
 
   counts_returns(timeline, origin, beats.size)
   prove journey.count_of(home) == beats.count(it => it.origin == origin and it.tissue == home)
+
+  // The code looks for a return to the first track. That's a coming back, and any other includes
+  // one.
   prove journey.re_enters() == returns_home
   prove every k in origin + 1..beats.size {
     if beats[k].origin == origin and beats[k].tissue == home { comes_back(beats, k) }
