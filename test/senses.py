@@ -7,7 +7,10 @@ MARKS = [".trace", ".small-squares", ".large-squares", ".crossing", ".stall .bar
          ".natural", ".placed", ".ramps"]
 
 # The ruling and the hatching are meant to be faint.
-FAINT = [".small-squares", ".large-squares", ".recovery", ".ramps"]
+FAINT = [".small-squares", ".large-squares", ".recovery", ".ramps", ".turn"]
+
+PATHWAY_MARKS = [".crossing.in-pathway", ".recovery.in-pathway", ".stall .cross", ".turn",
+                 ".crossing.repeat", ".stalled-diamond"]
 
 LOOKS = [("Editor", "screen", "light"), ("Editor", "screen", "dark"), ("Handout", "print", "dark")]
 TIERS = ["atria", "junction", "ventricles"]
@@ -110,6 +113,24 @@ def check_heart(browser, look, colors):
         assert math.dist(seen, colors[first]) < 10, (look, at, wave)
 
 
+def check_pathway(browser):
+    browser.visit()
+    browser.click("Library")
+    browser.click("Open Re-entry tachycardia (AVRT)")
+    for look in LOOKS:
+        show(browser, *look)
+        for mark in PATHWAY_MARKS + [".node.of-pathway"] * (look[0] == "Editor"):
+            count = len(pixels_drawn(browser, mark))
+            assert count >= 40, (look, mark, count)
+        dashed = browser.run("""[...document.querySelectorAll('.crossing')].every(it =>
+            it.matches('.in-pathway') == (getComputedStyle(it).strokeDasharray != 'none'))""")
+        assert dashed, ("Only the pathway's crossings are dashed, and all of them.", look)
+
+        # Every lap has the color of the track where the impulse began.
+        color = color_drawn(browser, ".tier-name:nth-child(1) b")
+        assert math.dist(color_drawn(browser, ".crossing.repeat"), color) < 10, look
+
+
 def check_printing(browser):
     browser.visit()
     browser.run("window.prints = 0; window.print = () => { window.prints += 1 }")
@@ -164,3 +185,6 @@ with computer() as start_browser, start_browser() as browser:
         colors = check_colors(browser, look)
         if look[0] == "Editor":
             check_heart(browser, look, colors)
+
+with computer() as start_browser, start_browser() as browser:
+    check_pathway(browser)
