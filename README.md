@@ -18,6 +18,8 @@ only in Chromium.
   periods. A placed impulse is trimmed alone, and a pacemaker's beat trims its whole track.
 - **Click a pause** on its pacemaker's lane, or reach it with Tab, to select it. Delete removes it,
   and the arrow keys move its end.
+- **Extra pathway,** under the tracks' settings, makes pre-excitation and re-entry. On the ladder its
+  crossings are dashed, its recovery is a green bar in the junction's tier, and a stall at it is a cross.
 - **Play** runs the heart and the trace together. Drag on the trace to look at one moment.
 - **Handout** prints an A4 worksheet with the trace and an empty ladder, or the full explanation.
 - **Library** has fourteen examples and the rhythms that you save, which stay in this browser and are
@@ -43,8 +45,9 @@ No physician has reviewed the model or the examples.
 - **Recovery begins when the impulse has crossed the track.** The track can't be activated during
   the crossing either, and can be from the very millisecond that recovery ends.
 - **A pacemaker that's due while its track is recovering holds back** until recovery ends.
-- **A tie goes to an impulse from above,** then one from below, then a placed one, and last the
-  pacemaker. In a chamber, the junction's impulse comes first, and then the pathway's.
+- **A tie for a chamber goes to the junction's impulse,** and then the pathway's. One for the junction
+  or the pathway goes to the impulse from above, and then the one from below. A placed impulse comes
+  after those, and the pacemaker last.
 - **A pacemaker's cycle is its settled, undisturbed time between beats:** the longer of its wait and
   its track's delay + slowing + recovery, with 70 ms more in the lower chambers. The rate beside its
   slider comes from that, with a note when recovery holds it down. So do its beats' names and waves:
@@ -113,17 +116,23 @@ lasts 6, 8 or 10 seconds, and has up to 120 placed impulses and 120 pauses.
 These are proved for every rhythm, about the timeline that the page draws from. Working it out
 always ends, without a panic.
 
-1. **No impulse activates tissue that is still recovering.** Each recovery period lasts just as long
-   as the teacher set, for the track or for that impulse. So does each delay, plus the track's
-   slowing when it's tired, and 70 ms in the lower chambers for an impulse that starts there.
+1. **No impulse activates tissue that is still recovering,** on any lap, and the pathway included.
+   Each recovery period lasts just as long as the teacher set, for the track, the pathway or that
+   impulse's first crossing. So does each delay, plus the track's slowing when it's tired, and 70 ms
+   in the lower chambers for an impulse that starts there or comes from the pathway.
 2. **Every beat leads back to exactly one originating impulse,** which was placed there or fired by
-   a pacemaker that's switched on. One impulse never activates a track twice.
+   a pacemaker that's switched on. With the pathway off, one impulse never activates a track twice.
+   With it on, **an impulse comes back to a track only by a whole circuit** through both chambers,
+   the junction and the pathway. It then always has somewhere to go next, so by rule 4 it circles
+   until it stalls or the strip ends.
 3. **A backup beat fires only after its full waiting time has passed without another activation**
    of its track, and never in a pause. It fires as soon as that has passed, the track has recovered
    and it isn't paused. The same goes for the sinus node.
 4. **No impulse is lost.** Until the strip ends, each one that's placed or handed on either
-   activates its track or stalls, once. It stalls only at busy tissue or a shut gate, and never
-   passes a shut gate. It never loses a tie that it should win, by the order above.
+   activates what it reaches or stalls, once. It stalls only at busy tissue or a shut gate, and never
+   passes a shut gate. It never loses a tie that it should win, by the order above. The gate never
+   stops it at the pathway, and nothing enters or stalls at a pathway that's off, or at the wrong end
+   of a one-way one.
 5. **An undisturbed pacemaker settles at its cycle.** While it has no pauses and nothing else
    activates its track, no gap after its second beat is longer than the cycle, and once a gap is that
    long they all are. Until then each beat crosses more slowly than the last, which the track's
@@ -136,13 +145,17 @@ controls ask only for such edits is tested.
 6. **The list of impulses behind the ladder and the table matches the timeline.** Each entry has the
    track, time, activations and stalls of its own impulse, and a key that no other has. They're in
    the order of time, and each activation is under exactly one. Each impulse that's placed on the
-   strip is listed just once, where it was placed, and one that's past the end isn't listed.
+   strip is listed just once, where it was placed, and one that's past the end isn't listed. An entry
+   counts as re-entering just if it activates tissue that it has already come through. That its row
+   then says "Re-enters" is only tested.
 7. **The trace has a wave for each thing that the chambers do, and no others.** An activation of the
    lower chambers gives one QRS that's just as wide as the crossing, and one T wave that ends with
    the recovery. One of the upper chambers gives one atrial wave. That's as wide as the crossing
    too, except that a flutter wave lasts for its pacemaker's cycle or until the upper chambers are
    next activated, and a fibrillation wave until recovery ends. Each is over by the time that the
-   next begins. A pacemaker's waves are flutter just when its cycle is 260 ms or less.
+   next begins. A pacemaker's waves are flutter just when its cycle is 260 ms or less. A QRS is of
+   the kind with a delta wave just if it came from the pathway, and a P wave is inverted just if it
+   came from below.
 8. **A pacemaker's lane marks just the beats that it fired,** each after a full wait.
 9. **Placing, moving, trimming and repeating change only what was taken hold of.** A click or a drag
    lands on the nearest 10 ms within the limits. Trimming a placed impulse changes one of its own
@@ -164,6 +177,8 @@ No proof says what a view draws, or which edit a control asks for. Page tests ch
   at.** That's compared, for generated tracks, with a plain model that runs for a minute.
 - **Each pause on the strip is on its lane and in the explanation,** and can be deleted by mouse or
   keyboard. Undo, a reload, the library and files keep it.
+- **A click on any lap selects its impulse,** whose handles are on its first crossings. Undo, a
+  reload, the library and files keep the pathway, and the answer sheet gives its settings.
 - **The paper can be measured.** A small square is 40 ms by 0.1 mV and a large one is 200 ms, and at
   true size a small one is 1 mm. A QRS measures what the answer sheet says, which leaves out the
   width of one that the strip's end cuts off. The trace stays on the paper.
@@ -184,6 +199,7 @@ The scripts in test/ check these in a real Chromium, and need Python 3.
 - **The library and the open rhythm outlast a browser that's killed.**
 - **The trace, its ruling, the ladder's marks and the lanes' ramps and pauses can be seen,** in
   light, in dark and in print. So can the heart's waves, in light and in dark.
+- **So can the pathway's crossings, recovery and stalls,** and its crossings are the only dashed ones.
 - **An impulse has the color of the track where it began,** on the ladder and in the heart, **and the
   three colors can be told apart.** That isn't checked for color blindness.
 - **The beep sounds at each QRS, Print asks the browser to print, and the worksheet is one A4 page.**
@@ -191,7 +207,8 @@ The scripts in test/ check these in a real Chromium, and need Python 3.
 These are only tested too.
 
 - That of two impulses placed on one spot, the first wins. All of conduction is compared, on
-  generated rhythms with and without pauses, with a plain model that looks at every millisecond.
+  generated rhythms with and without pauses and the pathway, with a plain model that looks at every
+  millisecond.
 - The curve of each wave, where a T wave begins and which way it points, and adding the waves up
   into a line.
 - The measurements, which are compared with those of the waves on generated rhythms.
@@ -207,8 +224,9 @@ that was edited by hand to have pauses that touch or overlap can't be read.
 ## The code
 
 - site/src/rules has plain functions. Start at timeline.stet, whose claims are the three rules of the
-  brief, and conduction.stet, which runs a rhythm. laws.stet, journey_laws.stet and edit_laws.stet
-  have the words in which the claims are stated.
+  brief, and conduction.stet, which runs a rhythm. A `Tier` is one of the three tracks, and a
+  `Tissue` is a tier or the pathway. laws.stet, journey_laws.stet and edit_laws.stet have the
+  words in which the claims are stated.
 - site/src/state has the vars, and site/src/views has the views, each beside its styles and tests.
 
 The page uses Stet's look, data table, undo, dialogs, toasts, tabs, tooltips, shortcuts, uploads and
