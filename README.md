@@ -225,8 +225,8 @@ that was edited by hand to have pauses that touch or overlap can't be read.
 
 - site/src/rules has plain functions. Start at timeline.stet, whose claims are the three rules of the
   brief, and conduction.stet, which runs a rhythm. A `Tier` is one of the three tracks, and a
-  `Tissue` is a tier or the pathway. laws.stet, journey_laws.stet and edit_laws.stet have the
-  words in which the claims are stated.
+  `Tissue` is a tier or the pathway. laws.stet, journey_laws.stet and edit_laws.stet have the words
+  in which the claims are stated.
 - site/src/state has the vars, and site/src/views has the views, each beside its styles and tests.
 
 The page uses Stet's look, data table, undo, dialogs, toasts, tabs, tooltips, shortcuts, uploads and

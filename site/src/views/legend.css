@@ -8,6 +8,6 @@ svg { flex: none; width: 22px; height: 18px }
 .dashed { stroke-dasharray: 4 2.5; stroke-linecap: butt }
 .cross { stroke: var(--stall); stroke-width: 2.4; stroke-linecap: round }
 .pathway-bar { fill: var(--pathway); opacity: 0.45 }
-.turn { stroke: var(--tier); opacity: 0.55 }
+.thin { stroke: var(--tier); opacity: 0.55 }
 .hatched { stroke: var(--border) }
 .ramp { fill: var(--tier); fill-opacity: 0.16; stroke: var(--tier) }

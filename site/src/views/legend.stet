@@ -28,7 +28,7 @@ pub view Legend() {
       "The pathway is busy or recovering"
     </li>
     <li>
-      <Mark><path class="line" d="M7 1l8 16"/><path class="turn" d="M15 17V1"/></Mark>
+      <Mark><path class="line" d="M7 1l8 16"/><path class="thin" d="M15 17V1"/></Mark>
       "An impulse turns back in a chamber"
     </li>
     <li>
