@@ -15,13 +15,15 @@ only in Chromium.
 - **Click a track** to place an impulse, and **drag** one to move it. Dragging a pacemaker's beat
   earlier places an ectopic impulse at the new time, and dragging it later pauses the pacemaker.
 - **Click a beat** to read what happens to it, and drag its handles to trim its delays and recovery
-  periods. A placed impulse is trimmed alone, and a pacemaker's beat trims its whole track.
+  periods. A placed impulse is trimmed alone, and a pacemaker's beat trims its whole track. Its
+  account has room for ten lines, and a longer one scrolls, so that the sliders stay put.
 - **Click a pause** on its pacemaker's lane, or reach it with Tab, to select it. Delete removes it,
   and the arrow keys move its end.
 - **Extra pathway,** under the tracks' settings, makes pre-excitation and re-entry. On the ladder its
   crossings are dashed, its recovery is a green bar in the junction's tier, and a stall at it is a cross.
 - **Play** runs the heart and the trace together. Drag on the trace to look at one moment.
 - **Handout** prints an A4 worksheet with the trace and an empty ladder, or the full explanation.
+  Both sheets carry a code, as in "Sheet K7M-4QX", which is on the rhythm's card in the library too.
 - **Library** has fourteen examples and the rhythms that you save, which stay in this browser and are
   told apart by their titles. To share one or keep it safe, download it as a file. A saved rhythm
   that can't be read always stays kept, with its warning.
@@ -29,9 +31,22 @@ only in Chromium.
 
 ## Open questions
 
-- **Is it re-entry when an impulse's two branches each activate the lower chambers?** That takes a
-  slow junction and a quick recovery. For now it isn't, since neither branch has come back to a track
-  that it came through. So the impulse "Passes", and its row says that it activates them twice.
+- **Should two rhythms with the same trace, but different ladders, have different codes?** For now
+  they share one, since a worksheet may depend only on its trace and its length. A code that told
+  them apart would tell students that something hidden differs. So a change that leaves the trace
+  alone, such as moving an impulse that stalls unseen, changes the answers and keeps the code.
+
+## The sheet's code
+
+- **A rhythm's worksheet, answer sheet and library card carry the same code.** It has six capitals or
+  digits with a hyphen in the middle, and never 0, O, 1, I or L.
+- **It's worked out from the trace as it's drawn, and its length, and from nothing else.** It isn't
+  stored, so older rhythms have one too, and it's the same after a reload, from the library and from
+  a file in another browser. The title, the note and "True size" don't change it.
+- **Different traces have different codes, except by chance.** There are 31⁶ = 887,503,681 codes, so
+  two given traces share one about 1 time in 890 million. That any two share one is about 1 in 13
+  million among a dozen traces, and 1 in 180,000 among a hundred.
+- **A card shows the code of the rhythm as it was saved,** and not of later edits.
 
 ## How the heart works
 
@@ -93,6 +108,9 @@ No physician has reviewed the model or the examples.
 - **An impulse re-enters when it activates a track that it has already come through.** That takes a
   whole circuit through the junction and the pathway. It goes on circling until it stalls or the
   strip ends.
+- **It doesn't re-enter just because both of its branches activate the same chamber,** as they can
+  with a slow junction and a quick recovery. It "Passes", and its row says that it activates that
+  chamber twice.
 - **Every activation restarts its track's wait, draws its waves and counts in the measurements.** PR
   runs only from an impulse's own P wave to its first QRS.
 - **An impulse's trims and handles apply to its earliest crossing of each track.** Any later one
