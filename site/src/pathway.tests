@@ -2,7 +2,9 @@
 import test_tabs { BrowserTab, css, open_tab, wait }
 import ./reading { beats, drag, ends, middles, open_healthy, open_with, starts, stored_rhythm }
 import ./rules/cases { fastest_circuit, series, tachycardia }
+import ./rules/conduction { conduct }
 import ./rules/rhythm { Pathway, Rhythm }
+import ./rules/trace { waves }
 
 with test_tabs
 
@@ -47,6 +49,22 @@ test "one early impulse makes a tachycardia with one row, until it comes 20 ms l
   tab.press("right")
   expect beats(tab)[2..4] == ["Atrial ectopic at 1970", "Sinus beat at 2770"]
   expect outcomes(tab)[2] == "Passes"
+}
+
+test "an impulse whose two branches each activate the lower chambers passes, and doesn't re-enter" {
+  tab = open_tab("/")
+  tab.click("Library")
+  tab.click("New rhythm")
+  tab.type("Extra pathway: Conducts", "Down only")
+  tab.type("Junction: Conduction delay", "400")
+  tab.type("Lower chambers: Recovery period", "200")
+  drawn = waves(conduct(stored_rhythm(tab))).filter(it => it.origin == 0)
+  expect drawn.map(it => it.shape) == [:sinus_p, :delta_qrs, :inverted_t, :narrow_qrs, :upright_t]
+  expect drawn[1].from == 910 and drawn[3].from == 1280
+  expect beats(tab)[0] == "Sinus beat at 800"
+  expect tab.texts(css("tbody tr:nth-child(1 of :has(.kind)) td"))[3..5] == ["Passes", "110"]
+  expect tab.texts(css(".story"))[0]
+    .contains("Activates the upper chambers once and the lower chambers twice.")
 }
 
 test "a click on any lap selects the whole impulse, whose handles trim its first lap" {
