@@ -7,6 +7,7 @@ p { margin: 0 }
 header { display: flex; align-items: end; gap: 2rem }
 h2 { margin: 0 auto 0 0; font-size: 1.4rem; overflow-wrap: anywhere }
 header :global(.measurements) { flex: none }
+.sheet-code { flex: none; font-size: 1rem }
 .note { font-size: 0.9375rem; white-space: pre-wrap; overflow-wrap: anywhere }
 
 .strips { break-inside: avoid }

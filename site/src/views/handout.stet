@@ -3,12 +3,13 @@
 import icons { Icon }
 import ../rules/measurements { measure }
 import ../rules/rhythm { Pathway, Tier, Track }
+import ../rules/sheet_code { sheet_code }
 import ../state/editor
 import ./clocks { Clocks }
 import ./explanation { Explanation, Measurements }
 import ./ladder { Ladder }
 import ./legend { Legend }
-import ./paper { Paper }
+import ./paper { Paper, outline }
 import ./strip
 
 // Real paper runs at 25 mm a second.
@@ -40,6 +41,7 @@ pub view Handout() {
 view Worksheet() {
   <header>
     <h2>"Read this rhythm"</h2>
+    <Code/>
     <p class="blank name">"Name"</p>
     <p class="blank">"Date"</p>
   </header>
@@ -54,6 +56,7 @@ view Worksheet() {
 view Answers() {
   <header>
     <h2 dir="auto">{editor.rhythm.name()}</h2>
+    <Code/>
     <Measurements/>
   </header>
   if not editor.rhythm.note.is_blank() { <p class="note" dir="auto">{editor.rhythm.note}</p> }
@@ -67,6 +70,10 @@ view Answers() {
     <li><b>"Extra pathway: "</b>{describe_pathway(editor.rhythm.pathway)}</li>
   </ul>
   <Explanation can_select={false}/>
+}
+
+view Code() {
+  <p class="sheet-code">"Sheet " <b>{sheet_code(outline(editor.timeline))}</b></p>
 }
 
 fn describe(track: Track) -> Text {

@@ -3,6 +3,7 @@ import test_tabs { BrowserTab, css, open_tab }
 import ../reading { corners, middles, open_with, peaks }
 import ../rules/examples { examples }
 import ../rules/rhythm { Impulse, Length, Rhythm }
+import ../rules/sheet_code { sheet_code }
 
 with test_tabs
 
@@ -38,10 +39,14 @@ fn elements(tab: BrowserTab, selector: Str) -> List<(Text?, Text?)> {
   found
 }
 
-// These are all the words that a worksheet may have.
-fn worksheet_words(length: Length) -> Text {
+fn code_of_line(tab: BrowserTab) -> Text {
+  sheet_code(tab.attribute(css(".trace"), "points") else panic("there's no trace"))
+}
+
+// These are all the words that a worksheet may have. Its code follows from the line that it shows.
+fn worksheet_words(tab: BrowserTab, length: Length) -> Text {
   [
-    "Read this rhythm Name Date",
+    "Read this rhythm Sheet {code_of_line(tab)} Name Date",
     "An invented example for teaching, not a patient's recording.",
     "A small square is 40 ms by 0.1 mV. Lead II",
     List.filled_by(length.ms / 1000, second => "{second} s").join(" "),
@@ -51,22 +56,23 @@ fn worksheet_words(length: Length) -> Text {
   ].join(" ")
 }
 
-test "apart from its trace, an example's worksheet is that of a healthy heart, mark for mark" {
+test "apart from its trace and code, an example's worksheet is that of a healthy heart, mark for mark" {
   set_time_limit(120s)
   rhythm = examples[each(0..examples.size)]
   healthy = elements(open_worksheet(Rhythm { length: rhythm.length }), ".desk")
   tab = open_worksheet(rhythm)
-  expect tab.texts(css(".handout")) == [worksheet_words(rhythm.length)]
+  expect tab.texts(css(".handout")) == [worksheet_words(tab, rhythm.length)]
   expect elements(tab, ".desk") == healthy
 }
 
 test "no rhythm adds a word or a mark to the worksheet, or to the page's title" (rhythm: Rhythm) {
   set_time_limit(120s)
   tab = open_worksheet(Rhythm { length: rhythm.length })
-  healthy = (tab.title(), tab.screen(), tab.count(css(".desk *")))
+  healthy = (tab.title(), tab.screen().replace(code_of_line(tab), ""), tab.count(css(".desk *")))
   tab.store(:unsent, "rhythm", json.encode(rhythm))
-  expect tab.texts(css(".handout")) == [worksheet_words(rhythm.length)]
-  expect (tab.title(), tab.screen(), tab.count(css(".desk *"))) == healthy
+  expect tab.texts(css(".handout")) == [worksheet_words(tab, rhythm.length)]
+  expect (tab.title(), tab.screen().replace(code_of_line(tab), ""), tab.count(css(".desk *")))
+    == healthy
 
   // This shows that the sheet really is of that rhythm.
   tab.click("With explanation")
