@@ -1,6 +1,8 @@
 // The code that pairs a worksheet with its answers, as the teacher meets it.
 import test_tabs { BrowserTab, css, open_tab }
 import ./reading { corners }
+import ./rules/examples { examples }
+import ./rules/sheet_code { example_codes }
 
 with test_tabs
 
@@ -34,20 +36,91 @@ fn printed_code(tab: BrowserTab) -> Text {
   code
 }
 
+// `card` is the label of its button.
+fn card_code(tab: BrowserTab, card: Str) -> Text {
+  tab.click("Library")
+  code = tab.texts(css("[aria-label='{card}'] .sheet-code"))[0]
+  expect tab.attribute(card, "aria-description") == "Sheet {code}"
+  tab.click("Close")
+  code
+}
+
+test "each example's card and sheets have one code, which is the same in a fresh browser" {
+  set_time_limit(120s)
+  tab = open_tab("/")
+  for i, rhythm in examples {
+    tab.click("Library")
+    tab.click("Open {rhythm.title}")
+    expect printed_code(tab) == example_codes[i]
+  }
+
+  for browser in [tab, open_tab("/", browser: "fresh")] {
+    browser.click("Library")
+    expect browser.texts(css(".tile b")) == examples.map(it => it.title)
+    expect browser.texts(css(".tile .sheet-code")) == example_codes
+  }
+}
+
+fn save_tuesday() -> BrowserTab {
+  tab = open_example("Wenckebach (Mobitz I)")
+  tab.type("Title", "Tuesday")
+  tab.type("Playhead", "7300")
+  tab.click("Place an impulse in the lower chambers")
+  tab.click("Save")
+  tab
+}
+
+test "a saved rhythm has one code on its card and its sheets, after a reload and from its file" {
+  tab = save_tuesday()
+  code = printed_code(tab)
+  expect card_code(tab, "Open saved Tuesday") == code
+  expect card_code(tab, "Open Wenckebach (Mobitz I)") != code
+  tab.click("Download")
+  expect printed_code(open_file(tab.downloads()[0].body)) == code
+  tab.reload()
+  expect printed_code(tab) == code and card_code(tab, "Open saved Tuesday") == code
+}
+
+test "its card keeps the old code until it's saved again" {
+  tab = save_tuesday()
+  saved = printed_code(tab)
+  tab.type("This impulse: Time", "7200")
+  moved = printed_code(tab)
+  expect moved != saved and card_code(tab, "Open saved Tuesday") == saved
+  tab.click("Save")
+  tab.click("Replace")
+  expect card_code(tab, "Open saved Tuesday") == moved
+}
+
+test "rhythms that an older build saved have codes, which stay with them when one is deleted" {
+  tab = open_tab("/")
+  tab.store(:local, "library", `{"rhythms":[{"title":"One","length":"ten"},{"title":"Two"}]}`)
+  tab.reload()
+  healthy = card_code(tab, "Open Normal sinus rhythm")
+  expect card_code(tab, "Open saved One") != healthy
+  tab.click("Library")
+  tab.click("Delete One")
+  tab.click(css("dialog.confirm .danger"))
+  expect tab.texts(css(".saved .sheet-code")) == [healthy]
+  tab.click("Open saved Two")
+  expect printed_code(tab) == healthy
+}
+
 test "moving a beat or changing the length gives a new code, and Undo brings the old one back" {
   tab = open_example("Two early beats")
   first = printed_code(tab)
   tab.press_in("3. Atrial ectopic at 2120 ms", "enter")
   tab.type("This impulse: Time", "2130")
   moved = printed_code(tab)
-  expect moved != first
+  expect moved != first and card_code(tab, "Open Two early beats") == first
   tab.click("Undo")
   expect printed_code(tab) == first
   tab.type("Length", "8 s")
   expect not [first, moved].has(printed_code(tab))
 }
 
-test "True size doesn't change the code, which is printed whole beside a long title" {
+test "True size doesn't change the code, which can be read whole beside a long title" {
+  set_time_limit(120s)
   tab = open_example("Atrial fibrillation")
   tab.type("Length", "10 s")
   code = printed_code(tab)
@@ -62,6 +135,16 @@ test "True size doesn't change the code, which is printed whole beside a long ti
       expect_readable(tab, ".handout header")
       tab.set_printing(false)
     }
+  }
+
+  tab.click("Save")
+  tab.click("Library")
+  expect tab.texts(css(".saved .sheet-code")) == [code]
+  for width in [1440, 390] {
+    tab.resize(width, 900)
+    expect_readable(tab, ".saved .name")
+    expect not tab.bounding_box(css(".delete"))
+      .overlaps(tab.bounding_box(css(".saved .sheet-code")))
   }
 }
 

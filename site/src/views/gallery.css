@@ -8,5 +8,8 @@ h3 { margin: 1rem 0 0; font-size: 0.9375rem }
 li { position: relative; margin: 0 }
 .tile { display: grid; grid-template-columns: minmax(0, 1fr); gap: 0; width: 100%; padding: 0; overflow: hidden; border: 1px solid var(--border); border-radius: 0.5rem; text-align: start }
 .tile:hover { border-color: var(--ring); box-shadow: 0 0 0 1px var(--ring) }
-.tile b { padding: 0.5rem 2.5rem 0.5rem 0.75rem; overflow: hidden; font-size: 0.875rem; text-overflow: ellipsis; white-space: nowrap }
+.name { display: flex; align-items: baseline; justify-content: space-between; gap: 0.5rem; padding: 0.5rem 0.75rem; white-space: nowrap }
+.saved .name { padding-right: 2.5rem }
+.name b { overflow: hidden; font-size: 0.875rem; text-overflow: ellipsis }
+.sheet-code { flex: none; color: var(--muted-foreground); font-size: 0.8125rem }
 .delete { position: absolute; right: 0.25rem; bottom: 0.25rem }

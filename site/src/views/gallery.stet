@@ -5,8 +5,9 @@ import widgets/dialog
 import ../rules/conduction { conduct }
 import ../rules/examples { examples }
 import ../rules/rhythm { Rhythm }
+import ../rules/sheet_code { sheet_code }
 import ../state/library
-import ./paper { Thumbnail }
+import ./paper { Thumbnail, outline }
 
 pub view Gallery() {
   <dialog.Dialog class="gallery" aria-label="Library" on.close={library.close()}>
@@ -65,8 +66,11 @@ pub view Gallery() {
 }
 
 view Card(rhythm: Rhythm, label: Str) {
-  <button class="plain tile" aria-label={label} on.click={library.open(rhythm)}>
-    <Thumbnail timeline={conduct(rhythm)}/>
-    <b dir="auto">{rhythm.name()}</b>
+  live line = outline(conduct(rhythm))
+  live code = sheet_code(@line)
+
+  <button class="plain tile" aria-label={label} aria-description="Sheet {@code}" on.click={library.open(rhythm)}>
+    <Thumbnail line={@line} length={rhythm.length.ms}/>
+    <span class="name"><b dir="auto">{rhythm.name()}</b><span class="sheet-code">{@code}</span></span>
   </button>
 }

@@ -56,14 +56,14 @@ pub view Paper(timeline: Timeline, highlighted: Journey? = none) {
   </svg>
 }
 
-pub view Thumbnail(timeline: Timeline) {
+pub view Thumbnail(line: Str, length: Int) {
   <svg
     class="paper thumbnail"
-    viewBox="0 0 {timeline.rhythm.length.ms} {paper_height}"
+    viewBox="0 0 {length} {paper_height}"
     preserveAspectRatio="none"
     aria-hidden="true"
   >
-    <polyline class="sketch" points={outline(timeline)}/>
+    <polyline class="sketch" points={line}/>
   </svg>
 }
 
