@@ -168,3 +168,10 @@ test "a file from before pauses and the pathway has a code, even if its trace is
   tab.type("Length", "8 s")
   expect printed_code(tab) != code
 }
+
+test "the help says what the code is for" {
+  tab = open_tab("/")
+  tab.click("Help")
+  expect tab.is_visible("The sheet's code")
+  expect tab.has_text(css(".help"), "pairs a worksheet with its answer sheet")
+}

@@ -16,6 +16,10 @@ pub view Help() {
         <shortcuts.Sheet commands={editor_commands}/>
         <h3>"On the ladder"</h3>
         <shortcuts.Sheet commands={ladder_commands}/>
+        <h3>"The sheet's code"</h3>
+        <p>
+          "A code such as K7M-4QX pairs a worksheet with its answer sheet, and with its rhythm's card in the library. It changes whenever the trace or its length does, so check that the two sheets match before you mark. Rhythms with the same trace share a code, even if their ladders differ."
+        </p>
       </div>
     </div>
     <footer><button on.click={commands.close_help()}>"Close"</button></footer>
