@@ -1,17 +1,10 @@
 // The code that pairs a worksheet with its answers, as the teacher meets it.
 import test_tabs { BrowserTab, css, open_tab }
-import ./reading { corners }
+import ./reading { corners, open_example }
 import ./rules/examples { examples }
 import ./rules/sheet_code { example_codes }
 
 with test_tabs
-
-fn open_example(title: Str) -> BrowserTab {
-  tab = open_tab("/")
-  tab.click("Library")
-  tab.click("Open {title}")
-  tab
-}
 
 fn open_file(contents: [u8]) -> BrowserTab {
   tab = open_tab("/", browser: "colleague")

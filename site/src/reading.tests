@@ -13,6 +13,13 @@ pub fn open_with(rhythm: Rhythm) -> BrowserTab {
 // Its sinus beats come every 800 ms, and take 80 ms to cross each tier.
 pub fn open_healthy() -> BrowserTab { open_with(Rhythm {}) }
 
+pub fn open_example(title: Str) -> BrowserTab {
+  tab = open_tab("/")
+  tab.click("Library")
+  tab.click("Open {title}")
+  tab
+}
+
 // The rhythm that's being edited, as the browser has it stored.
 pub fn stored_rhythm(tab: BrowserTab) -> Rhythm {
   json.decode<Rhythm>(tab.stored(:unsent, "rhythm") else panic("no rhythm is stored"))

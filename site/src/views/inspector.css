@@ -3,8 +3,9 @@ header { display: flex; align-items: center; justify-content: space-between; gap
 h2 { color: var(--tier, inherit) }
 p { margin: 0 }
 
-/* The account keeps its room as it changes, so the sliders stay under the pointer. */
-.account { height: 5.4lh; overflow-y: auto }
+/* The account keeps its room as it changes, so the sliders stay under the pointer. Ten lines are
+   as many as leave all of them in view in a window 900 px high. */
+.account { height: 10.4lh; overflow-y: auto }
 
 .tips { display: grid; gap: 0.5rem; margin: 0; padding: 0; list-style: none; font-size: 0.875rem }
 .pair { display: grid; grid-template-columns: minmax(0, 1fr) minmax(0, 1.15fr); gap: 0.75rem }

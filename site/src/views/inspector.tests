@@ -1,5 +1,5 @@
 import test_tabs { BrowserTab, css, open_tab }
-import ../reading { drag, open_with, peaks, stored_rhythm }
+import ../reading { drag, open_example, open_with, peaks, stored_rhythm }
 import ../rules/rhythm { Impulse, Rhythm, Tier, untrimmed }
 
 with test_tabs
@@ -71,6 +71,50 @@ test "a pacemaker's beat is explained, but can't be deleted" {
   tab.click("Select impulse 2, Sinus beat")
   expect tab.texts(css(".inspector h2")) == ["Sinus beat at 900 ms"]
     and not tab.is_visible("Delete")
+}
+
+// The pacemakers that were reset are the last words of the account.
+fn shows_whole_account(tab: BrowserTab) -> Bool {
+  room = tab.bounding_box(css(".inspector .account"))
+  last = tab.bounding_box(css(".inspector .account > .muted"))
+  room.y >= 0.0 and last.y + last.height <= room.y + room.height <= 900.0
+}
+
+test "at 1440 by 900, each account in the pathway's examples is shown in full" {
+  set_time_limit(120s)
+  (title, count) = each(("Pre-excitation (WPW)", 7), ("Re-entry tachycardia (AVRT)", 6))
+  tab = open_example(title)
+  tab.resize(1440, 900)
+  stories = tab.texts(css(".story"))
+  expect stories.size == count
+  for i, words in stories {
+    tab.press_in(css(":nth-child({i + 1} of .marker)"), "enter")
+    expect tab.has_text(css(".inspector .account"), words) and shows_whole_account(tab)
+  }
+}
+
+test "the sliders stay put while one is dragged and the account changes" {
+  set_time_limit(120s)
+  tab = open_example("Re-entry tachycardia (AVRT)")
+  tab.resize(1440, 900)
+  tab.press_in("3. Atrial ectopic at 1950 ms", "enter")
+  expect tab.has_text(css(".inspector .account"), "for lack of rest") and shows_whole_account(tab)
+  (account, sliders) =
+    (tab.texts(css(".inspector .account")), tab.bounding_boxes(css(".slider input")))
+
+  time = "This impulse: Time"
+  var x = tab.bounding_box(time).width * 1950.0 / 6000.0
+  tab.point_at(time, x, 10.0)
+  tab.pointer_down()
+  while (tab.value(time).to_int() else panic("it has no time")) < 2100 {
+    x += 0.5
+    tab.point_at(time, x, 10.0)
+    expect tab.bounding_boxes(css(".slider input")) == sliders
+  }
+
+  tab.pointer_up()
+  expect tab.value(time) == "2100" and tab.texts(css(".inspector .account")) != account
+  expect tab.bounding_boxes(css(".slider input")) == sliders and shows_whole_account(tab)
 }
 
 test "the inspector can be closed" {
