@@ -109,6 +109,8 @@ class Browser:
     def type(self, label, text):
         self.act(f"""{{
             const field = document.querySelector('[aria-label="{label}"]')
+                ?? [...document.querySelectorAll('label')]
+                    .find(it => it.textContent.startsWith({json.dumps(label)})).control
             field.value = {json.dumps(text)}
             for (const name of ['input', 'change']) field.dispatchEvent(new Event(name, {{ bubbles: true }}))
         }}""")

@@ -137,11 +137,49 @@ def check_printing(browser):
     browser.click("Handout")
     browser.click("Print")
     browser.wait_for("window.prints", 1)
+    check_one_page(browser)
 
-    # The worksheet is one A4 page on its side, which is 842 by 595 points.
+
+def check_one_page(browser):
+    """The worksheet is one A4 page on its side, which is 842 by 595 points."""
     pdf = base64.b64decode(browser.call("Page.printToPDF", preferCSSPageSize=True)["data"])
     pages = re.findall(rb"/MediaBox \[0 0 ([\d.]+) ([\d.]+)\]", pdf)
     assert [[round(float(side)) for side in page] for page in pages] == [[842, 595]], pages
+
+
+def check_printed_code(browser):
+    browser.visit()
+    browser.click("Library")
+    browser.click("Open Atrial fibrillation")
+    browser.type("Length", "ten")
+    browser.click("Handout")
+    browser.wait_for("document.querySelector('.paper').viewBox.baseVal.width", 10_000)
+    browser.call("Emulation.setEmulatedMedia", media="print",
+                 features=[{"name": "prefers-color-scheme", "value": "dark"}])
+    for is_true_size in [True, False]:
+        browser.act("document.querySelector('.options input').click()")
+        browser.wait_for("document.querySelector('.true-size') != null", is_true_size)
+        check_one_page(browser)
+        lightness, _, _ = color_drawn(browser, ".sheet-code b", 100)
+        assert lightness < 20, "The code is too pale for a photocopier."
+    browser.call("Emulation.setEmulatedMedia")
+
+
+def check_codes_elsewhere(browser):
+    """Browsers differ in the last digits of their cosines, so a code mustn't depend on those."""
+    def codes():
+        browser.visit()
+        browser.click("Library")
+        return browser.run("[...document.querySelectorAll('.sheet-code')].map(it => it.textContent)")
+
+    here = codes()
+    browser.call("Page.enable")
+    browser.call("Page.addScriptToEvaluateOnNewDocument", source="""
+        for (const name of ['cos', 'sin']) {
+            const exact = Math[name]
+            Math[name] = angle => exact(angle) * 0.9
+        }""")
+    assert codes() == here and len(here) == 14 and browser.run("Math.cos(0)") == 0.9, here
 
 
 def check_beeps(browser):
@@ -188,3 +226,7 @@ with computer() as start_browser, start_browser() as browser:
 
 with computer() as start_browser, start_browser() as browser:
     check_pathway(browser)
+
+with computer() as start_browser, start_browser() as browser:
+    check_printed_code(browser)
+    check_codes_elsewhere(browser)
