@@ -27,7 +27,7 @@ only in Chromium.
 - **Library** has fourteen examples and the rhythms that you save, which stay in this browser and are
   told apart by their titles. To share one or keep it safe, download it as a file. A saved rhythm
   that can't be read always stays kept, with its warning.
-- **?** lists the keys, and explains the model.
+- **?** lists the keys, and explains the model and the code.
 
 ## Open questions
 
@@ -45,7 +45,8 @@ only in Chromium.
   a file in another browser. The title, the note and "True size" don't change it.
 - **Different traces have different codes, except by chance.** There are 31⁶ = 887,503,681 codes, so
   two given traces share one about 1 time in 890 million. That any two share one is about 1 in 13
-  million among a dozen traces, and 1 in 180,000 among a hundred.
+  million among a dozen traces, and 1 in 180,000 among a hundred. These odds take the hash, which is
+  64-bit FNV-1a, to spread traces evenly.
 - **A card shows the code of the rhythm as it was saved,** and not of later edits.
 
 ## How the heart works
@@ -184,6 +185,12 @@ controls ask only for such edits is tested.
     pause, and moving any other earlier only places an impulse. One pacemaker's pauses never touch or
     overlap.
 
+This is proved about the sheet's code.
+
+11. **Whatever the trace, its code is six capitals or digits with a hyphen in the middle,** and none
+    is 0, O, 1, I or L. Making it from the drawn line never panics. Which line it's made from, and
+    that different lines get different codes, are only tested.
+
 ## What's only tested
 
 No proof says what a view draws, or which edit a control asks for. Page tests check these rules.
@@ -202,7 +209,13 @@ No proof says what a view draws, or which edit a control asks for. Page tests ch
   width of one that the strip's end cuts off. The trace stays on the paper.
 - **Without its explanation, the sheet depends only on the trace and its length.** Its words and the
   number of its marks are checked for generated rhythms, and two rhythms with the same trace are
-  compared as they're laid out for print.
+  compared as they're laid out for print. That includes the code.
+- **Both sheets and the card have one code,** for every example and a saved rhythm. A reload and a
+  file keep it, moving a beat on the trace changes it, and a long title doesn't hide it. The
+  examples' codes are written out in a test, since a change to how a trace is drawn would change
+  codes that are already printed.
+- **At 1440 by 900, each account in the two examples with a pathway is shown in full,** and no slider
+  moves while an impulse's Time is dragged.
 - **Each picture in the library is the trace that its rhythm opens with.**
 - **A control or a drag changes only the selected impulse, or its own track.** The selected
   impulse's controls can't be used during a drag.
@@ -220,7 +233,9 @@ The scripts in test/ check these in a real Chromium, and need Python 3.
 - **So can the pathway's crossings, recovery and stalls,** and its crossings are the only dashed ones.
 - **An impulse has the color of the track where it began,** on the ladder and in the heart, **and the
   three colors can be told apart.** That isn't checked for color blindness.
-- **The beep sounds at each QRS, Print asks the browser to print, and the worksheet is one A4 page.**
+- **The beep sounds at each QRS, Print asks the browser to print, and the worksheet is one A4 page,**
+  at true size too.
+- **The code prints dark, and doesn't depend on the browser's own sines and cosines.**
 
 These are only tested too.
 
