@@ -69,8 +69,15 @@ view Card(rhythm: Rhythm, label: Str) {
   live line = outline(conduct(rhythm))
   live code = sheet_code(@line)
 
-  <button class="plain tile" aria-label={label} aria-description="Sheet {@code}" on.click={library.open(rhythm)}>
+  <button
+    class="plain tile"
+    aria-label={label}
+    aria-description="Sheet {@code}"
+    on.click={library.open(rhythm)}
+  >
     <Thumbnail line={@line} length={rhythm.length.ms}/>
-    <span class="name"><b dir="auto">{rhythm.name()}</b><span class="sheet-code">{@code}</span></span>
+    <span class="name">
+      <b dir="auto">{rhythm.name()}</b><span class="sheet-code">{@code}</span>
+    </span>
   </button>
 }
