@@ -132,68 +132,74 @@ lasts 6, 8 or 10 seconds, and has up to 120 placed impulses and 120 pauses.
 
 ## The rules, and what's proved
 
-These are proved for every rhythm, about the timeline that the page draws from. Working it out
-always ends, without a panic.
+The proofs cover what the page works out. How it draws that, and which edit a click, a drag or a key
+asks for, are only tested.
+
+### The heart
+
+These hold for every rhythm. Working out its beats always ends, and never crashes.
 
 1. **No impulse activates tissue that is still recovering,** on any lap, and the pathway included.
-   Each recovery period lasts just as long as the teacher set, for the track, the pathway or that
-   impulse's first crossing. So does each delay, plus the track's slowing when it's tired, and 70 ms
-   in the lower chambers for an impulse that starts there or comes from the pathway.
-2. **Every beat leads back to exactly one originating impulse,** which was placed there or fired by
-   a pacemaker that's switched on. With the pathway off, one impulse never activates a track twice.
+   Each delay and recovery period lasts just as long as the teacher set. Only two things add to a
+   delay: a tired track's slowing, and 70 ms in the lower chambers for an impulse that starts there or
+   comes from the pathway.
+2. **Every beat leads back to exactly one originating impulse,** which the teacher placed or a
+   pacemaker that's switched on fired. With the pathway off, one impulse never activates a track twice.
    With it on, **an impulse comes back to a track only by a whole circuit** through both chambers,
-   the junction and the pathway. It then always has somewhere to go next, so by rule 4 it circles
-   until it stalls or the strip ends.
+   the junction and the pathway. It then circles until it stalls or the strip ends.
 3. **A backup beat fires only after its full waiting time has passed without another activation**
    of its track, and never in a pause. It fires as soon as that has passed, the track has recovered
    and it isn't paused. The same goes for the sinus node.
-4. **No impulse is lost.** Until the strip ends, each one that's placed or handed on either
-   activates what it reaches or stalls, once. It stalls only at busy tissue or a shut gate, and never
-   passes a shut gate. It never loses a tie that it should win, by the order above. The gate never
-   stops it at the pathway, and nothing enters or stalls at a pathway that's off, or at the wrong end
-   of a one-way one.
-5. **An undisturbed pacemaker settles at its cycle.** While it has no pauses and nothing else
-   activates its track, no gap after its second beat is longer than the cycle, and once a gap is that
-   long they all are. Until then each beat crosses more slowly than the last, which the track's
-   slowing limits. That the slider shows the cycle's rate is only tested.
+4. **No impulse is lost.** Until the strip ends, it either activates each tissue that it reaches or
+   stalls there. It stalls only at busy tissue or a shut gate, never passes a shut gate, and never
+   loses a tie that it should win. The pathway ignores the gate. Nothing enters or stalls at a pathway
+   that's off, or at the wrong end of a one-way one.
+5. **An undisturbed pacemaker settles at its cycle.** Undisturbed means that it has no pauses, and
+   nothing else activates its track. From its second beat on, no gap is longer than the cycle, and
+   once one is that long they all are. Until then each beat crosses more slowly than the last, up to
+   the track's limit of slowing.
 
-These are proved about the lists that the views are given, and about the edits. Making those lists
-never panics, and nor does an edit of an impulse that exists, with numbers up to a billion. That the
-controls ask only for such edits is tested.
+### What the ladder, the trace and the lanes are drawn from
 
-6. **The list of impulses behind the ladder and the table matches the timeline.** Each entry has the
-   track, time, activations and stalls of its own impulse, and a key that no other has. They're in
-   the order of time, and each activation is under exactly one. Each impulse that's placed on the
-   strip is listed just once, where it was placed, and one that's past the end isn't listed. An entry
-   counts as re-entering just if it activates tissue that it has already come through. That its row
-   then says "Re-enters" is only tested.
-7. **The trace has a wave for each thing that the chambers do, and no others.** An activation of the
-   lower chambers gives one QRS that's just as wide as the crossing, and one T wave that ends with
-   the recovery. One of the upper chambers gives one atrial wave. That's as wide as the crossing
-   too, except that a flutter wave lasts for its pacemaker's cycle or until the upper chambers are
-   next activated, and a fibrillation wave until recovery ends. Each is over by the time that the
-   next begins. A pacemaker's waves are flutter just when its cycle is 260 ms or less. A QRS is of
-   the kind with a delta wave just if it came from the pathway, and a P wave is inverted just if it
-   came from below.
-8. **A pacemaker's lane marks just the beats that it fired,** each after a full wait.
+Listing the impulses, the waves and the pacemakers' waits never crashes. That isn't proved of
+writing the table's rows, taking the measurements or adding the waves up into a line.
+
+6. **Each impulse is listed once, in the order of time, with its own activations and stalls.** A
+   placed one is listed where it was placed, unless that's past the strip's end. An impulse counts as
+   re-entering just if it activates tissue that it has already come through.
+7. **There's a wave for each thing that the chambers do, and no others.**
+   - Each activation of the lower chambers gives one QRS as wide as the crossing, and one T wave that
+     ends with the recovery. The QRS has a delta wave just if it came from the pathway.
+   - Each activation of the upper chambers gives one wave, which is over by the time that their next
+     begins. A P wave is as wide as the crossing, and is inverted just if it came from below.
+   - The sinus node's waves are flutter just when its cycle is 260 ms or less. A flutter wave lasts
+     for that cycle or until the upper chambers are next activated, and a fibrillation wave until
+     recovery ends.
+8. **A pacemaker's lane is given just the beats that it fired,** each after a full wait.
+
+### Edits
+
+These cover the edits made on the ladder, by the arrow keys, by an impulse's delay and recovery
+sliders, and by Repeat. None crashes, given an impulse that exists and numbers up to a billion.
+**Every other edit is only tested,** including the Time slider, the tracks' sliders and Delete.
+
 9. **Placing, moving, trimming and repeating change only what was taken hold of.** A click or a drag
    lands on the nearest 10 ms within the limits. Trimming a placed impulse changes one of its own
    settings, and trimming a pacemaker's beat changes one of its track's. Placing and repeating only
    add impulses, and Repeat fills each of its times that's free, unless the rhythm gets full.
-10. **Moving a pacemaker's beat later pauses just the time between, and changes nothing else,** unless
-    that would make 121 pauses. Moving one earlier from a pause's end only shortens or removes that
-    pause, and moving any other earlier only places an impulse. One pacemaker's pauses never touch or
-    overlap.
+10. **Moving a pacemaker's beat later only adds a pause, for just the time between,** unless that
+    would make 121 pauses. Moving one earlier from a pause's end only shortens or removes that pause,
+    and moving any other earlier only places an impulse. One pacemaker's pauses never touch or overlap.
 
-This is proved about the sheet's code.
+### The code on a sheet
 
 11. **Whatever the trace, its code is six capitals or digits with a hyphen in the middle,** and none
-    is 0, O, 1, I or L. Making it from the drawn line never panics. Which line it's made from, and
-    that different lines get different codes, are only tested.
+    is 0, O, 1, I or L. Making it from the drawn line never crashes. That the sheets and the card
+    share a code, and that different traces get different ones, are only tested.
 
 ## What's only tested
 
-No proof says what a view draws, or which edit a control asks for. Page tests check these rules.
+Page tests check these rules.
 
 - **The trace, the seconds, the ladder, the lanes and the pointer share one time axis,** on strips of
   6, 8 and 10 seconds, in the editor and on the handout. Each mark on the ladder is compared with
@@ -247,7 +253,7 @@ These are only tested too.
 - The measurements, which are compared with those of the waves on generated rhythms.
 - The name of each kind of impulse, its outcome and resets in the table, the wording of the
   explanation, and the heart.
-- Deleting, the other settings, Undo, saving and files.
+- The Time slider, deleting, the other settings, Undo, saving and files.
 
 A rhythm's limits are checked at run time, whenever one is read from storage or a file. So one
 that was edited by hand to have pauses that touch or overlap can't be read.
