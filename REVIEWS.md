@@ -47,3 +47,73 @@ No wrong beat, measurement or code was found. There's one bug, and it's small.
 4. **The limit on first waits can take over a whole strip.** In "Normal sinus rhythm", set the sinus
    node's wait to 1390. It's still faster than the junction's 1400, yet all four sinus beats stall, and
    every QRS is a junctional backup. README.md names this limit, and the help doesn't warn of it.
+
+## 2027-01-09, of de0e960
+
+This looks where the review above didn't, on the built page in Chromium. No wrong beat and no lost
+work was found. There are four bugs, in picking a beat, printing, touch and a shortcut.
+
+These were tried and were right: the heart and its readout against the ladder at 2,250 moments of the
+fourteen examples; real-time playback of 115 laps and of 219 impulses; an answer sheet of four pages;
+a library of 200; a library in the older storage with a damaged entry; files with a BOM or CRLF;
+downloads with slashes, Arabic and emoji in the title; Arabic digits in Repeat; and Undo from fields
+and selects.
+
+### Bug 1: a click on a beat's number takes hold of the next beat
+
+- **Input:** At 1440 by 900, open "Atrial fibrillation" and set the length to 10 s. Click the middle
+  of the number 2 on the ladder, and press Delete.
+- **Right answer:** Impulse 2, at 290 ms, is selected and deleted. README.md says to click a beat to
+  read about it and drag one to move it, and that number is in plain view.
+- **What it did:** It selected impulse 3, at 440 ms, and deleted that. A drag from the same spot moved
+  impulse 3 too. Of the strip's 36 beats, 22 select the next one when clicked in the middle.
+- **Smaller windows are worse.** At 1366 by 768, the middles of 13 of the 34 beats belong to a neighbor
+  at 8 s. At 1280 by 800, so do 48 of the 49 in "Atrial flutter, 4 to 1" at 10 s. No example does it
+  at its own length in those windows.
+
+### Bug 2: "True size" doesn't always print at 25 mm a second
+
+- **Input:** Open "Normal sinus rhythm", set the length to 10 s, tick "True size, 25 mm a second", and
+  print each sheet to an A4 PDF at 100%. Do it again with the browser's font size at 20 px (Large),
+  and at 24 px (Very large).
+- **Right answer:** The trace is 250 mm wide each time. README.md says that at true size a small
+  square is 1 mm, so a student may measure it with a ruler.
+- **What it did:** It printed these widths, as measured in the PDFs, with no warning.
+
+  | Font size | Worksheet | Answer sheet |
+  |-|-|-|
+  | 16 px, the default | 250.0 mm | **247.6 mm** |
+  | 20 px | **233.7 mm** | **247.0 mm** |
+  | 24 px | **194.8 mm** | **246.5 mm** |
+
+  By ruler, the worksheet's 75/min then reads as 80 or 96/min. The answer sheet is 1% small even with
+  the default font, so it doesn't line up with its worksheet. Counting squares still gives the right
+  answer.
+
+### Bug 3: a finger can't drag on the trace
+
+- **Input:** On a touch screen of 1024 by 768, where the whole strip fits, open "Normal sinus rhythm".
+  Drag a finger along the trace from 350 ms to 1740 ms. The touch screen was emulated.
+- **Right answer:** The playhead and the heart follow it to 1740 ms. README.md says "Drag on the trace
+  to look at one moment", and there's nothing to scroll sideways at this width.
+- **What it did:** The playhead stopped at 464 ms. Dragging a beat by its line also does nothing but
+  select it. Taps work, and so does dragging a beat by its number.
+
+### Bug 4: Redo's shortcut does nothing with an Arabic keyboard layout
+
+- **Input:** Place an impulse. With the standard Arabic layout, press Ctrl+Z and then Ctrl+Shift+Z.
+  The keys were sent as that layout types them, "ئ" and then "~", and not from a real keyboard.
+- **Right answer:** The impulse goes and comes back. The help lists both shortcuts, the page is for
+  teachers in Egypt, and its other letter shortcuts are made to work with that layout.
+- **What it did:** Undo worked, and Redo did nothing. The Redo shortcut works with a Latin layout.
+
+### For the owner to decide
+
+1. **A double click on the lower chambers' track places two impulses on one spot.** In "Normal sinus
+   rhythm", double-click the middle of that track at 2200 ms. One diamond covers the other, the table
+   gains a second "Ventricular ectopic" that stalls, and Delete leaves the beat on the trace. On the
+   upper chambers' track, a double click placed one.
+2. **Close beats hide each other's numbers.** In "Atrial fibrillation" at 10 s, the next diamond covers
+   much of the last digit of 12, 14, 16 and 19, though the table names impulses by those numbers.
+3. **A misspelled field in a file is dropped without a warning.** A file edited by hand to say
+   "impulse" for "impulses" opens as a rhythm with no placed impulses.
