@@ -1,6 +1,8 @@
 // A click, a drag or Delete changes only what the teacher pointed at.
 import test_tabs { BoundingBox, BrowserTab, css }
-import ./reading { beats, drag, open_example, stored_rhythm }
+import ./reading { beats, drag, open_example, open_with, stored_rhythm }
+import ./rules/examples { early_beats }
+import ./rules/rhythm { Impulse, Length, Pause, Rhythm, Tier, Track }
 
 with test_tabs
 
@@ -45,5 +47,103 @@ test "in the densest examples, a click on the middle of each number selects its 
     click_at(tab, x, y)
     expect selected_numbers(tab) == ["{i + 1}"]
     tab.press("escape")
+  }
+}
+
+// A healthy heart in which nothing fires but these impulses.
+fn only(impulses: List<Impulse>, length: Length = :six) -> Rhythm {
+  var rhythm = Rhythm { length, impulses }
+  for tier in Tier.all { rhythm.tracks.of(tier).has_pacemaker = false }
+  rhythm
+}
+
+// Numbers this far apart range from lying on one spot to just clearing each other.
+type Gap = Int where 0 <= it <= 300
+
+test "a click on any part of close numbers takes the nearest, and Delete removes just that" (
+  tier: Tier,
+  length: Length,
+  gaps: (Gap, Gap),
+  aim: Gap,
+) {
+  set_time_limit(120s)
+  impulses = [1000 - gaps.0, 1000, 1000 + gaps.1].map(at => Impulse { tier, at })
+  tab = open_with(only(impulses, length: length))
+  numbers = tab.bounding_boxes(css(".placed")).map(middle)
+
+  // The click is up to 9 px to either side of one number's middle.
+  x = numbers[aim % 3].0 + F64(aim % 19 - 9)
+  click_at(tab, x, numbers[0].1)
+  taken = (selected_numbers(tab)[0].to_int() else panic("it has no number")) - 1
+
+  // The pointer's time is known to a millisecond, which is under a fifth of a pixel.
+  expect numbers.all(it => (numbers[taken].0 - x).abs() <= (it.0 - x).abs() + 0.2)
+  expect tab.is_focused(css(".marker[aria-pressed=true]"))
+  expect tab.count(css(".marker:hover[aria-pressed=true]")) == 1
+
+  tab.press("delete")
+  var others = impulses
+  others.remove(taken)
+  expect stored_rhythm(tab).impulses == others
+}
+
+test "where a handle is beside another beat's number, each takes the clicks on itself" {
+  set_time_limit(120s)
+
+  // The first impulse's handle is at 1380, and the second's number is 8 or 12 px from it.
+  at = 1380 + each(-90, -60, 60, 90)
+  rhythm = only([Impulse { tier: :junction, at: 1000 }, Impulse { tier: :junction, at }])
+  tab = open_with(rhythm)
+  tab.resize(1280, 800)
+  drag(tab, 1000, 1000, 116.0)
+  drag(tab, at, at, 116.0)
+  expect selected_numbers(tab) == ["2"]
+
+  drag(tab, 1000, 1000, 116.0)
+  drag(tab, 1380, 1580, 116.0)
+  var wanted = rhythm
+  wanted.impulses[0].trims.junction.recovery = 500
+  expect stored_rhythm(tab) == wanted
+}
+
+// Each impulse passes, on lines that are a few pixels from the last one's.
+fn close_lines(gap: Int) -> Rhythm {
+  var rhythm = only([1000, 1000 + gap].map(at => Impulse { tier: :atria, at }), length: :ten)
+  for tier in Tier.all {
+    rhythm.tracks.of(tier) = Track { ..rhythm.tracks.of(tier), delay: 20, recovery: 40 }
+  }
+
+  rhythm
+}
+
+test "a click on a beat's line or its stall takes that beat, though another's line is close" {
+  set_time_limit(120s)
+  rhythm = each(close_lines(60), close_lines(80), Rhythm { ..early_beats(), length: :ten })
+  tab = open_with(rhythm)
+  for number in 1..=tab.count(css(".journey")) {
+    marks = css(":nth-child({number} of .journey) :is(.crossing.in-atria, .bar)")
+    for mark in tab.bounding_boxes(marks) {
+      (x, y) = middle(mark)
+      click_at(tab, x, y)
+      expect selected_numbers(tab) == ["{number}"]
+      tab.press("escape")
+    }
+  }
+}
+
+test "a click on a pause takes that pause, however short it is and however close the next" {
+  set_time_limit(120s)
+  (tier, ms, gap) = (each(Tier.atria, :ventricles), each(10, 50), each(30, 60))
+  pauses = List.filled_by(3, i => Pause {
+    tier,
+    from: 1000 + i * (ms + gap),
+    to: 1000 + i * (ms + gap) + ms,
+  })
+
+  tab = open_with(Rhythm { pauses })
+  for i, bar in tab.bounding_boxes(css(".pause")) {
+    (x, y) = middle(bar)
+    click_at(tab, x, y)
+    expect tab.texts(css(".inspector h2")) == ["Pause from {pauses[i].from} to {pauses[i].to} ms"]
   }
 }
