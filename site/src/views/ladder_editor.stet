@@ -1,6 +1,6 @@
 // The ladder with everything on it that can be pressed or dragged.
-import ../rules/edits { Grip, grip_on, nearest_time }
-import ../rules/journeys { Journey }
+import ../rules/edits { Grip, grip_on, nearest_journey, nearest_time }
+import ../rules/journeys { Journey, Key }
 import ../rules/rhythm { Tier, tier_of }
 import ../state/commands
 import ../state/editor
@@ -19,10 +19,24 @@ pub view LadderEditor() {
   var press: Press? = none
   var hovered: (Tier, Int)? = none
 
+  // Close beats' markers overlap. The nearest is raised, so that it gets the hover and the focus.
+  var raised: Key? = none
+
+  fn nearest_to(event: PointerEvent) -> Journey? {
+    nearest_journey(editor.journeys, tier_under(event), time_under(event, editor.length))
+  }
+
   fn grab(journey: Journey) {
     if editor.is_dragging { return }
     editor.select(journey.id)
     @grabbed = grip_on(journey)
+  }
+
+  // A finger doesn't hover first, so the marker that it lands on may not be the nearest.
+  fn grab_nearest(event: PointerEvent) {
+    journey = nearest_to(event) else return
+    @raised = journey.id
+    grab(journey)
   }
 
   fn begin(event: PointerEvent) {
@@ -35,6 +49,7 @@ pub view LadderEditor() {
 
   fn follow(event: PointerEvent) {
     time = time_under(event, editor.length)
+    if not editor.is_dragging { @raised = nearest_to(event)?.id }
     @hovered = if event.touch {
       none
     } else {
@@ -75,9 +90,11 @@ pub view LadderEditor() {
     if @hovered is some((tier, time)) and not editor.is_dragging {
       <Ghost tier={tier} time={time}/>
     }
-    for i, journey in editor.journeys key journey.id {
-      <Marker journey={journey} number={i + 1} on.grab={grab(journey)}/>
-    }
+    <div class="markers" on.pointerdown={grab_nearest(event)}>
+      for i, journey in editor.journeys key journey.id {
+        <Marker journey={journey} number={i + 1} is_raised={@raised == journey.id}/>
+      }
+    </div>
     if editor.selected is some(journey) { <Handles journey={journey} on.grab={@grabbed = value}/> }
   </div>
 }
@@ -94,14 +111,14 @@ view Ghost(tier: Tier, time: Int) {
   </div>
 }
 
-view Marker(journey: Journey, number: Int, on.grab) {
+view Marker(journey: Journey, number: Int, is_raised: Bool) {
   <button
     class="plain marker {journey.tier.name}"
+    class.raised={is_raised}
     aria-label="{number}. {journey.kind.label} at {journey.at} ms"
     aria-pressed={editor.selected?.id == journey.id}
     style.left="{across(journey.at, editor.length)}%"
     style.top="{down(starting_point(journey.tier))}%"
-    on.pointerdown={on.grab()}
     on.click={if event.click_count == 0 { editor.select(journey.id) }}
   ></button>
 }
