@@ -7,6 +7,8 @@ svg { display: block; width: 100%; height: 100%; max-width: none }
 .fired { position: absolute; top: 0; width: 7px; height: 7px; translate: -50% -50%; border: 2px solid var(--tier); border-radius: 50%; background: var(--card); pointer-events: none }
 .pause { position: absolute; inset-block: 0; border-inline: 2px solid var(--tier); background: linear-gradient(var(--tier) 0 0) center / 100% 4px no-repeat }
 
-/* The button overhangs its bar, so that a short pause can be hit. */
+/* The button overhangs its bar, so that a short pause can be hit. Each bar lies over the overhang
+   of its neighbors. */
 .pause button { position: absolute; inset: -2px -8px; width: auto; min-height: 0; padding: 0; border-radius: 4px; background: none }
+.pause button::before { content: ""; position: absolute; inset: 2px 6px; z-index: 1 }
 .pause button:hover, .pause button[aria-pressed="true"] { box-shadow: inset 0 0 0 2px color-mix(in srgb, var(--tier) 55%, transparent) }

@@ -34,5 +34,4 @@ text { font-size: 11px; font-variant-numeric: tabular-nums; dominant-baseline: c
 .false-start .placed { fill: var(--card); stroke: var(--stall); stroke-width: 2; stroke-dasharray: 4 2 }
 .false-start .placed + text { fill: var(--stall) }
 
-/* A thin line is hard to catch, so an unseen wide one lies over it. */
 .reach { stroke: transparent; stroke-width: 14 }

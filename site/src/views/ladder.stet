@@ -37,6 +37,9 @@ pub view Ladder(timeline: Timeline, journeys: [Journey], selected: Key? = none, 
         }
       }
       for i, journey in journeys key i {
+        <Reach on.grab={on.grab(journey)} timeline={timeline} journey={journey}/>
+      }
+      for i, journey in journeys key i {
         <Lines
           on.grab={on.grab(journey)}
           timeline={timeline}
@@ -88,6 +91,32 @@ view Recovery(activation: Activation, length: Int, is_selected: Bool) {
   />
 }
 
+// A thin line is hard to catch, so it has an unseen wide one. Those lie under all the lines that
+// are drawn, so that they take no click from another beat's.
+view Reach(timeline: Timeline, journey: Journey, on.grab) {
+  live length = timeline.rhythm.length.ms
+
+  <g class="reach" on.pointerdown={on.grab()}>
+    for i, activation in journey.activations key i {
+      came_from = timeline.came_from(activation.source)
+      (x1, x2) = (across(activation.start, @length), across(activation.crossed, @length))
+      y1 = down(entrance(activation.tissue, came_from))
+      for exit in exits(activation.tissue, came_from) {
+        <line x1="{x1}%" y1="{y1}%" x2="{x2}%" y2="{down(exit)}%"/>
+        if turns_back(timeline, activation) {
+          <line x1="{x2}%" y1="{down(exit)}%" x2="{x2}%" y2="{y1}%"/>
+        }
+      }
+    }
+  </g>
+}
+
+fn turns_back(timeline: Timeline, activation: Activation) -> Bool {
+  activation.tissue is :atria | :ventricles
+    and timeline.came_from(activation.source) is not none
+    and goes_on(timeline, activation)
+}
+
 view Lines(timeline: Timeline, journey: Journey, is_selected: Bool, on.grab) {
   live length = timeline.rhythm.length.ms
 
@@ -102,11 +131,7 @@ view Lines(timeline: Timeline, journey: Journey, is_selected: Bool, on.grab) {
       <Crossing
         activation={activation}
         came_from={came_from}
-        turns={
-          activation.tissue is :atria | :ventricles
-            and came_from is not none
-            and goes_on(timeline, activation)
-        }
+        turns={turns_back(timeline, activation)}
         is_repeat={journey.repeats(activation)}
         length={@length}
       />
@@ -152,10 +177,8 @@ view Crossing(
       x2="{x2}%"
       y2="{y2}%"
     />
-    <line class="reach" x1="{x1}%" y1="{y1}%" x2="{x2}%" y2="{y2}%"/>
     if turns {
       <line class="turn" x1="{x2}%" y1="{y2}%" x2="{x2}%" y2="{y1}%"/>
-      <line class="reach" x1="{x2}%" y1="{y2}%" x2="{x2}%" y2="{y1}%"/>
     }
   }
 }

@@ -1,5 +1,5 @@
 .ladder-editor { position: relative; isolation: isolate; outline: none; cursor: copy; user-select: none; -webkit-user-select: none }
-.ladder-editor :global(.journey), .marker { cursor: grab }
+.ladder-editor :global(:is(.journey, .reach)), .marker { cursor: grab }
 .dragging { cursor: ew-resize }
 
 .marker, .ghost-impulse { position: absolute; translate: -50% -50% }
@@ -22,7 +22,7 @@
 .ghost-impulse::before { content: ""; position: absolute; inset: 0; rotate: 45deg; border: 1.5px dashed var(--tier); border-radius: 2px }
 .ghost-impulse span { position: absolute; bottom: 16px; left: 50%; translate: -50%; padding: 0 4px; border-radius: 4px; background: var(--card); color: var(--tier); font-size: 0.6875rem; white-space: nowrap }
 .ladder-editor:has(.marker:hover, .handle:hover) .ghost-impulse,
-.ladder-editor:has(:global(.journey):hover) .ghost-impulse { display: none }
+.ladder-editor:has(:global(:is(.journey, .reach)):hover) .ghost-impulse { display: none }
 
 @media (pointer: coarse) {
   .handle { width: 28px; height: 36px; margin: -18px -14px }
