@@ -1,6 +1,7 @@
-import test_tabs { css, open_blank_tab, open_tab }
+import test_tabs { BrowserTab, css, open_blank_tab, open_tab }
 import ../reading {
-  drag, ends, middles, open_healthy, open_with, peaks, point_at_time, pull, starts,
+  beats, drag, ends, middles, open_example, open_healthy, open_with, peaks, point_at_time, pull,
+  starts,
 }
 import ../rules/rhythm { Impulse, Rhythm }
 
@@ -99,4 +100,42 @@ test "a full rhythm says why it takes no more" {
   drag(tab, 3000, 3000, 185.0)
   expect tab.is_visible("A rhythm can have at most 120 placed impulses.")
   expect tab.count(css(".placed")) == 120
+}
+
+fn double_click_at(tab: BrowserTab, time: Int, y: F64) {
+  point_at_time(tab, time, y)
+  tab.double_click(css("#ladder"))
+}
+
+fn ectopic_outcomes(tab: BrowserTab) -> List<Text> {
+  tab.texts(css("tr:has(.kind.ventricles) .badge"))
+}
+
+test "a double click places one impulse, and two single clicks place two" {
+  tab = open_example("Normal sinus rhythm")
+  tab.resize(1440, 900)
+  before = beats(tab)
+  double_click_at(tab, 2200, 185.0)
+  expect ectopic_outcomes(tab) == ["Stalls going up"]
+  expect tab.texts(css(".inspector h2")) == ["Ventricular ectopic at 2200 ms"]
+  tab.click("Undo")
+  expect beats(tab) == before
+
+  for time in [2200, 3000] { drag(tab, time, time, 185.0) }
+  expect middles(tab, ".placed") == [2200, 3000]
+}
+
+test "a file with two impulses on one spot keeps both, and a click takes the one that's on top" {
+  tab = open_healthy()
+  twin = `{"tier":"ventricles","at":2200}`
+  tab.add_file(
+    "twins.json",
+    "application/json",
+    `{"heart_rhythm":{"impulses":[` + "{twin},{twin}]}}",
+  )
+  tab.click("Library")
+  tab.type(css("input[type=file]"), "twins.json")
+  expect ectopic_outcomes(tab) == ["Stalls going up", "Stalls"]
+  drag(tab, 2200, 2200, 212.0)
+  expect tab.texts(css(".origin.selected")) == ["4"]
 }
