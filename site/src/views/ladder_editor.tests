@@ -1,9 +1,9 @@
-import test_tabs { BrowserTab, css, open_blank_tab, open_tab }
+import test_tabs { BrowserTab, css, open_blank_tab, open_tab, wait }
 import ../reading {
   beats, drag, ends, middles, open_example, open_healthy, open_with, peaks, point_at_time, pull,
-  starts,
+  starts, stored_rhythm,
 }
-import ../rules/rhythm { Impulse, Rhythm }
+import ../rules/rhythm { Impulse, Rhythm, Tier }
 
 with test_tabs
 
@@ -123,6 +123,47 @@ test "a double click places one impulse, and two single clicks place two" {
 
   for time in [2200, 3000] { drag(tab, time, time, 185.0) }
   expect middles(tab, ".placed") == [2200, 3000]
+}
+
+// These are near the top, in the middle and near the bottom of each track.
+const heights: List<(Tier, F64)> = [
+  (:atria, 22.0), (:atria, 47.0), (:atria, 72.0), (:junction, 76.0), (:junction, 116.0),
+  (:junction, 156.0), (:ventricles, 160.0), (:ventricles, 185.0), (:ventricles, 210.0),
+]
+
+type Doubling = double_click | unsteady_hand | double_tap
+
+fn tap_at(tab: BrowserTab, x: F64, y: F64) {
+  tab.finger_down(css("#ladder"), x, y)
+  tab.finger_up()
+}
+
+test "two presses in one place on any track make one selected impulse, and one step to undo" {
+  set_time_limit(120s)
+  doubling = each(Doubling.double_click, :unsteady_hand, :double_tap)
+  tab = open_healthy()
+  x = tab.bounding_box(css("#ladder")).width * 2200.0 / 6000.0
+  for (tier, y) in heights {
+    match doubling {
+      :double_click => double_click_at(tab, 2200, y)
+      :unsteady_hand => for time in [2200, 2180] { drag(tab, time, time, y) }
+      :double_tap => for slip in [0.0, -14.0] { tap_at(tab, x + slip, y) }
+    }
+
+    expect stored_rhythm(tab) == Rhythm { impulses: [Impulse { tier, at: 2200 }] }
+    expect tab.count(css(".selected .placed")) == 1
+    tab.click("Undo")
+    expect tab.is_disabled("Undo")
+  }
+}
+
+test "a tap that comes later or further away places another impulse" {
+  tab = open_healthy()
+  pixels = tab.bounding_box(css("#ladder")).width / 6000.0
+  tap_at(tab, 2200.0 * pixels, 185.0)
+  wait(1s)
+  for time in [2100.0, 3000.0] { tap_at(tab, time * pixels, 185.0) }
+  expect middles(tab, ".placed") == [2100, 2200, 3000]
 }
 
 test "a file with two impulses on one spot keeps both, and a click takes the one that's on top" {
