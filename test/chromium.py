@@ -106,6 +106,11 @@ class Browser:
         self.act(f"""[...document.querySelectorAll('button')]
             .find(it => (it.ariaLabel ?? it.textContent.trim()) == {json.dumps(label)}).click()""")
 
+    def open_example(self, title):
+        self.visit()
+        self.click("Library")
+        self.click(f"Open {title}")
+
     def type(self, label, text):
         self.act(f"""{{
             const field = document.querySelector('[aria-label="{label}"]')

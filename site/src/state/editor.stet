@@ -108,6 +108,15 @@ fn dragged(take version: Rhythm, drag: Drag) -> Rhythm {
 
 pub fn start_drag(grip: Grip) { @drag = Drag { grip } }
 
+// Turns the drag that has just begun to a placed impulse, and selects it. Returns false if there's
+// no drag, or that impulse has gone.
+pub fn retake(index: Int) -> Bool {
+  if not @is_dragging or index >= @saved.value.impulses.size { return false }
+  select(:placed(index))
+  start_drag(:placed(index))
+  true
+}
+
 pub fn drag_by(ms: Int) {
   if edit @drag is some(drag) { drag.ms = ms }
 }

@@ -10,13 +10,31 @@ import ./ladder { Ladder }
 // A press that wanders less than this many pixels is a click.
 const wobble = 4.0
 
-data Press { pointer: Int, x: F64, time: Int, has_moved: Bool = false }
+// The second press of a double tap comes within this many milliseconds and pixels of the first.
+const double_tap_ms = 500.0
+const double_tap_slip = 20.0
+
+// `placed` is the index of the impulse that a press on an empty spot adds.
+data Press { pointer: Int, x: F64, time: Int, placed: Int?, has_moved: Bool = false }
+
+// Where and when a press was let go, and the impulse that it left there.
+data Release { x: F64, y: F64, time_stamp: F64, placed: Int }
+
+// The browser counts a mouse's clicks at the teacher's own pace, but misses a pair that slips a
+// little, and doesn't count a finger's tap until it has lifted.
+fn Release.is_doubled_by(self, event: PointerEvent) -> Bool {
+  slip = if event.touch or event.pen { double_tap_slip } else { wobble }
+  event.time_stamp - @time_stamp <= double_tap_ms
+    and (event.x - @x).abs() <= slip
+    and (event.y - @y).abs() <= slip
+}
 
 // The outermost element follows the pointer, since what was pressed may vanish during the drag. A
 // piece hears the press first, and leaves its grip in `grabbed`.
 pub view LadderEditor() {
   var grabbed: Grip? = none
   var press: Press? = none
+  var release: Release? = none
   var hovered: (Tier, Int)? = none
 
   // Close beats' markers overlap. The nearest is raised, so that it gets the hover and the focus.
@@ -43,8 +61,16 @@ pub view LadderEditor() {
     time = time_under(event, editor.length)
     grip = @grabbed.take() else :space(tier_under(event), time)
     if event.button != 0 or event.ctrl or editor.is_dragging { return }
-    @press = Press { pointer: event.id, x: event.x, time }
+    placed = if grip is :space(_, _) { editor.rhythm.impulses.size } else { none }
+    @press = Press { pointer: event.id, x: event.x, time, placed }
     editor.start_drag(grip)
+    if @release is some(release) and release.is_doubled_by(event) { hold_placed() }
+  }
+
+  // The second press of a double click takes hold of what the first one placed, wherever it lands.
+  fn hold_placed() {
+    index = @release?.placed else return
+    if edit @press is some(press) and editor.retake(index) { press.placed = index }
   }
 
   fn follow(event: PointerEvent) {
@@ -64,7 +90,8 @@ pub view LadderEditor() {
 
   fn finish(event: PointerEvent) {
     if @press?.pointer != event.id { return }
-    @press = none
+    @release = @press.take()?.placed
+      .map(placed => Release { x: event.x, y: event.y, time_stamp: event.time_stamp, placed })
     editor.drop()
   }
 
@@ -74,6 +101,7 @@ pub view LadderEditor() {
     class.dragging={editor.is_dragging}
     tabindex="-1"
     on.pointerdown={begin(event)}
+    on.mousedown={if event.click_count > 1 { hold_placed() }}
     on.pointermove={follow(event)}
     on.pointerup={finish(event)}
     on.pointercancel={editor.cancel_drag()}
