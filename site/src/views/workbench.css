@@ -11,9 +11,14 @@ aside { display: grid; grid-template-columns: repeat(auto-fit, minmax(17rem, 1fr
 .title { flex: 1 1 16rem; width: auto; margin-left: -0.5rem; padding-inline: 0.5rem; background: none; box-shadow: none; font-size: 1.3rem; font-weight: 650 }
 .title:not(:hover, :focus) { border-color: transparent }
 
-.scroller { overflow-x: auto; margin-right: -1rem }
+.scroller { container-type: inline-size; overflow-x: auto; margin-right: -1rem }
 .strips { position: relative; min-width: 48rem; margin-right: 1rem }
 .timeline .alert { margin: 0.5rem 0 0 }
+
+/* Where the whole strip fits, there's nothing to scroll sideways, so a finger drags instead. */
+@container (min-width: 48rem) {
+  .strips :global(:is(#scrubber, #ladder)) { touch-action: pan-y pinch-zoom }
+}
 
 @media screen and (max-width: 40rem) {
   .strips { --gutter: 2.25rem; min-width: 42rem }
