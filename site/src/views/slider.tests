@@ -1,0 +1,43 @@
+import test_tabs { BrowserTab, css }
+import ../reading { beats, open_example }
+
+with test_tabs
+
+fn number(text: Text?) -> F64 { text?.to_float() else panic("a slider has no number") }
+
+// Where a slider's thumb is for some value. The thumb is 16 px wide.
+fn thumb_at(tab: BrowserTab, slider: Str, ms: F64) -> F64 {
+  (least, most) = (number(tab.attribute(slider, "min")), number(tab.attribute(slider, "max")))
+  8.0 + (tab.bounding_box(slider).width - 16.0) * (ms - least) / (most - least)
+}
+
+// Presses a slider's thumb and pulls it through some values, without letting go.
+fn expect_steady(tab: BrowserTab, slider: Str, values: [F64]) {
+  tab.point_at(slider, thumb_at(tab, slider, number(tab.value(slider))), 10.0)
+  before = tab.bounding_box(slider)
+  tab.pointer_down()
+  for ms in values {
+    tab.point_at(slider, thumb_at(tab, slider, ms), 10.0)
+    now = tab.bounding_box(slider)
+    expect (now.x - before.x).abs() <= 1.0 and (now.y - before.y).abs() <= 1.0
+  }
+}
+
+fn scroll_down(tab: BrowserTab, pixels: F64) { tab.scroll_by(css("h1"), 0.0, pixels) }
+
+test "an impulse's Time stays put while it's dragged, with the page scrolled down" {
+  tab = open_example("Re-entry tachycardia (AVRT)")
+  tab.resize(1440, 900)
+  tab.press_in("4. Atrial ectopic at 3750 ms", "enter")
+  scroll_down(tab, 600.0)
+  expect_steady(tab, "This impulse: Time", [3790.0, 3830.0, 3850.0])
+  expect beats(tab).has("Atrial ectopic at 3850")
+}
+
+test "so does a track's slider at the bottom of the page, and the table follows it" {
+  tab = open_example("Normal sinus rhythm")
+  tab.resize(1440, 900)
+  scroll_down(tab, 5000.0)
+  expect_steady(tab, "Upper chambers: Pacemaker waits", [900.0, 1050.0, 1250.0])
+  expect beats(tab) == [1250, 2500, 3750, 5000].map(at => "Sinus beat at {at}")
+}
