@@ -57,8 +57,7 @@ class Browser:
     def __enter__(self):
         target = self.call("Target.createTarget", url="about:blank")["targetId"]
         self.session = self.call("Target.attachToTarget", targetId=target, flatten=True)["sessionId"]
-        self.call("Emulation.setDeviceMetricsOverride",
-                  width=1280, height=900, deviceScaleFactor=1, mobile=False)
+        self.resize(1280, 900)
         return self
 
     def __exit__(self, *_):
@@ -92,6 +91,17 @@ class Browser:
         while (found := self.run(script)) != wanted:
             assert time.monotonic() < deadline, f"{script} gives {found!r}, and not {wanted!r}"
             time.sleep(0.05)
+
+    def resize(self, width, height):
+        self.call("Emulation.setDeviceMetricsOverride",
+                  width=width, height=height, deviceScaleFactor=1, mobile=False)
+
+    def box(self, selector):
+        return self.run(f"document.querySelector({json.dumps(selector)}).getBoundingClientRect().toJSON()")
+
+    def mouse(self, step, x, y, count=1):
+        self.call("Input.dispatchMouseEvent", type=step, x=x, y=y, button="left", clickCount=count)
+        self.act("")
 
     def visit(self):
         self.call("Page.navigate", url=self.address)

@@ -5,13 +5,12 @@ from chromium import computer
 
 with computer() as start_browser, start_browser() as browser:
     browser.open_example("Normal sinus rhythm")
-    ladder = browser.run("document.querySelector('#ladder').getBoundingClientRect().toJSON()")
-    spot = {"x": ladder["x"] + ladder["width"] * 2200 / 6000, "y": ladder["y"] + 185}
+    ladder = browser.box("#ladder")
+    x, y = ladder["x"] + ladder["width"] * 2200 / 6000, ladder["y"] + 185
     for count in [1, 2, 3]:
         time.sleep(0.8)
         for step in ["mousePressed", "mouseReleased"]:
-            browser.call("Input.dispatchMouseEvent", type=step, button="left", clickCount=count, **spot)
-        browser.act("")
+            browser.mouse(step, x, y, count)
         browser.wait_for("document.querySelectorAll('.placed').length", 1)
         browser.wait_for("document.querySelector('.inspector h2').textContent",
                          "Ventricular ectopic at 2200 ms")

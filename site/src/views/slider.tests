@@ -1,4 +1,4 @@
-import test_tabs { BrowserTab, css }
+import test_tabs { BrowserTab, css, open_tab }
 import ../reading { beats, open_example }
 
 with test_tabs
@@ -40,4 +40,14 @@ test "so does a track's slider at the bottom of the page, and the table follows 
   scroll_down(tab, 5000.0)
   expect_steady(tab, "Upper chambers: Pacemaker waits", [900.0, 1050.0, 1250.0])
   expect beats(tab) == [1250, 2500, 3750, 5000].map(at => "Sinus beat at {at}")
+}
+
+test "a slider stays put when its drag ends a warning above it" {
+  tab = open_tab("/")
+  tab.store(:unsent, "rhythm", "damaged")
+  tab.reload()
+  tab.resize(1440, 900)
+  expect tab.count(css(".timeline .alert")) == 1
+  expect_steady(tab, "Junction: Conduction delay", [200.0])
+  expect tab.count(css(".timeline .alert")) == 0
 }
