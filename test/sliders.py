@@ -6,7 +6,7 @@ from chromium import computer
 # panel that explains it. The tall windows have no scroll bar until the table grows.
 SCENES = [
     (1440, 900, "4. Atrial ectopic at 3750 ms"), (1440, 900, "6. Sinus beat at 5350 ms"),
-    (1024, 768, "6. Sinus beat at 5350 ms"), (390, 844, "4. Atrial ectopic at 3750 ms"),
+    (1024, 768, "6. Sinus beat at 5350 ms"), (320, 844, "4. Atrial ectopic at 3750 ms"),
     (1440, 1600, "Select nothing"), (900, 2400, "6. Sinus beat at 5350 ms"),
 ]
 THUMB = 16

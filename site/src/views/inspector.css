@@ -3,6 +3,9 @@ header { display: flex; align-items: center; justify-content: space-between; gap
 h2 { color: var(--tier, inherit) }
 p { margin: 0 }
 
+/* A heading that wraps is no taller than the button beside it. */
+.inspector header h2 { margin-block: -0.25rem; line-height: 1 }
+
 /* The account keeps its room as it changes, so the sliders stay under the pointer. Ten lines are
    as many as leave all of them in view in a window 900 px high. */
 .account { height: 10.4lh; overflow-y: auto }

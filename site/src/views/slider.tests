@@ -1,5 +1,6 @@
 import test_tabs { BrowserTab, css, open_tab }
-import ../reading { beats, open_example }
+import ../reading { beats, open_example, open_with }
+import ../rules/rhythm { Impulse, Rhythm }
 
 with test_tabs
 
@@ -50,4 +51,26 @@ test "a slider stays put when its drag ends a warning above it" {
   expect tab.count(css(".timeline .alert")) == 1
   expect_steady(tab, "Junction: Conduction delay", [200.0])
   expect tab.count(css(".timeline .alert")) == 0
+}
+
+test "Time stays put on a small phone, where a later time wraps the heading above it" {
+  tab = open_with(Rhythm { impulses: [Impulse { tier: :ventricles, at: 100 }] })
+  tab.resize(320, 1600)
+  tab.press_in("1. Ventricular ectopic at 100 ms", "enter")
+  one_line = tab.bounding_box(css(".inspector h2")).height
+  expect_steady(tab, "This impulse: Time", [4400.0])
+  expect tab.bounding_box(css(".inspector h2")).height > one_line
+}
+
+test "a slider stays put under a finger too, and the room that was kept goes when it lifts" {
+  tab = open_example("Normal sinus rhythm")
+  tab.resize(1440, 900)
+  scroll_down(tab, 5000.0)
+  slider = "Upper chambers: Pacemaker waits"
+  (before, height) = (tab.bounding_box(slider), tab.bounding_box(css("main")).height)
+  tab.finger_down(slider, thumb_at(tab, slider, 800.0), 10.0)
+  tab.finger_move(slider, thumb_at(tab, slider, 1250.0), 10.0)
+  expect beats(tab).size == 4 and tab.bounding_box(slider) == before
+  tab.finger_up()
+  expect tab.bounding_box(css("main")).height < height
 }

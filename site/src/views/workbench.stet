@@ -2,6 +2,7 @@
 import page
 import ../state/editor
 import ../state/playback
+import ../state/room
 import ./clocks { ClocksEditor }
 import ./explanation { Explanation, Measurements }
 import ./inspector { Inspector }
@@ -23,7 +24,13 @@ pub view Workbench() {
     }
   }
 
-  <div class="workbench">
+  <div
+    class="workbench"
+    class.keeps-room={room.kept is not none}
+    style.--timeline-height="{room.kept?.timeline else 0.0}px"
+    style.--inspector-height="{room.kept?.inspector else 0.0}px"
+    style.--explanation-height="{room.kept?.explanation else 0.0}px"
+  >
     <section class="panel timeline" aria-label="Timeline">
       <header>
         <input
