@@ -11,7 +11,9 @@ header :global(.measurements) { flex: none }
 .note { font-size: 0.9375rem; white-space: pre-wrap; overflow-wrap: anywhere }
 
 .strips { break-inside: avoid }
-.true-size { width: calc(var(--gutter) + var(--plot-width)) }
+
+/* This gutter leaves room on the right for the number of a beat at the strip's very end. */
+.true-size { --gutter: 23.5mm; width: calc(var(--gutter) + var(--plot-width)) }
 .scale { margin-bottom: 0.25rem; color: var(--muted-foreground); font-size: 0.6875rem; text-align: end }
 .settings { margin-bottom: 0; padding: 0; font-size: 0.75rem; list-style: none; break-inside: avoid }
 .settings li { margin: 0 }
@@ -27,4 +29,9 @@ header :global(.measurements) { flex: none }
 
 @media print {
   .options { display: none }
+
+  /* A browser shrinks the whole sheet if anything is wider than the page, even a table's padding.
+     So at true size nothing may be, and the words have the size that they're laid out for. */
+  .handout:has(.true-size) { overflow-x: clip }
+  :global(html):has(.true-size) { font-size: 16px }
 }
