@@ -26,15 +26,28 @@ only in Chromium.
   Both sheets carry a code, as in "Sheet K7M-4QX", which is on the rhythm's card in the library too.
 - **Library** has fourteen examples and the rhythms that you save, which stay in this browser and are
   told apart by their titles. To share one or keep it safe, download it as a file. A saved rhythm
-  that can't be read always stays kept, with its warning.
+  that can't be read stays kept, with its warning. But if the library can't be read at all, the
+  Library warns of that, and the next Save starts a new list.
 - **?** lists the keys, and explains the model and the code.
 
-## Open questions
+## Pointing, dragging and printing
 
-- **Should two rhythms with the same trace, but different ladders, have different codes?** For now
-  they share one, since a worksheet may depend only on its trace and its length. A code that told
-  them apart would tell students that something hidden differs. So a change that leaves the trace
-  alone, such as moving an impulse that stalls unseen, changes the answers and keeps the code.
+- **A click or a drag on a number takes that beat.** Close beats' numbers may overlap, and then it
+  takes the one whose middle is nearest. Of two on one spot, it takes the later, which is on top.
+- **Lines, handles and pauses have an unseen margin that makes them easier to hit.** A line's takes
+  no click from another beat's line, a handle's none from a number, and a pause's none from another
+  pause. A handle that's drawn over a number does take the clicks on itself.
+- **A double click or a double tap on a track places one impulse at most.** Its second press takes
+  hold of what the first placed. Two taps count as one within half a second and 20 px. A rhythm may
+  still have two impulses on one spot.
+- **A slider stays put while it's dragged,** however far the page is scrolled, and the table follows
+  it. The panels keep their room until it's let go, and the page may settle then.
+- **Where the whole strip fits, a finger's sideways drag does what the mouse's does.** Elsewhere it
+  scrolls the strip. An upward or downward swipe scrolls the page. On any screen, a finger that
+  starts on a number or a handle drags it, and doesn't scroll.
+- **At true size a second is 25 mm on both sheets,** printed on A4 at 100%, and the worksheet is one
+  page. The words then print at one size, whatever the browser's font size, though the sheet on the
+  screen follows that.
 
 ## The sheet's code
 
@@ -43,6 +56,9 @@ only in Chromium.
 - **It's worked out from the trace as it's drawn, and its length, and from nothing else.** It isn't
   stored, so older rhythms have one too, and it's the same after a reload, from the library and from
   a file in another browser. The title, the note and "True size" don't change it.
+- **Rhythms with the same trace share a code, even if their ladders or PR intervals differ,** since a
+  worksheet must give nothing away. So a change that leaves the trace alone, such as moving an impulse
+  that stalls unseen, changes the answers and keeps the code.
 - **Different traces have different codes, except by chance.** There are 31⁶ = 887,503,681 codes, so
   two given traces share one about 1 time in 890 million. That any two share one is about 1 in 13
   million among a dozen traces, and 1 in 180,000 among a hundred. These odds take the hash, which is
@@ -57,7 +73,8 @@ No physician has reviewed the model or the examples.
   So in complete block the junction escapes while the upper chambers go on beating.
 - **Every first wait begins at 0 ms.** This has a limit: a backup that's barely slower than the sinus
   node may fire once at the start, as when the sinus node waits 1350 ms and the junction 1400. If the
-  two are closer still, it may fire several times. Lengthening the backup's wait prevents it.
+  two are closer still, it may fire several times, or take over the whole strip, as at 1390 and
+  1400. Lengthening the backup's wait prevents it.
 - **Recovery begins when the impulse has crossed the track.** The track can't be activated during
   the crossing either, and can be from the very millisecond that recovery ends.
 - **A pacemaker that's due while its track is recovering holds back** until recovery ends.
@@ -80,6 +97,7 @@ No physician has reviewed the model or the examples.
 - **Moving a beat that fires at a pause's end moves that end.** Moving it back to the pause's start,
   or beyond, only removes the pause. Moving any other pacemaker's beat earlier places an ectopic
   impulse.
+- **Moving a pause's end always lands it on the strip,** even from beyond the strip's end.
 - **Pauses keep their times when anything else changes.** One pacemaker's pauses that touch or
   overlap become one. Undo, the library and files keep them, and older rhythms open with none.
 - **A pause shows on its pacemaker's lane,** where it can be selected and deleted, even when no beat
@@ -128,7 +146,8 @@ No physician has reviewed the model or the examples.
 ### Limits
 
 A track is one piece of tissue, so there are no fusion beats, and no re-entry within a track. A strip
-lasts 6, 8 or 10 seconds, and has up to 120 placed impulses and 120 pauses.
+lasts 6, 8 or 10 seconds, and has up to 120 placed impulses and 120 pauses. A file's unknown fields
+are ignored, so a misspelled one gets no warning.
 
 ## The rules, and what's proved
 
@@ -197,6 +216,12 @@ sliders, and by Repeat. None crashes, given an impulse that exists and numbers u
     is 0, O, 1, I or L. Making it from the drawn line never crashes. That the sheets and the card
     share a code, and that different traces get different ones, are only tested.
 
+### Close numbers
+
+12. **Given a track and a time, the beat that's picked begins on that track, and none there is
+    nearer.** One is picked whenever the track has any. Finding the track and the time under the
+    pointer, and whether the press was on a number at all, are only tested.
+
 ## What's only tested
 
 Page tests check these rules.
@@ -225,13 +250,18 @@ Page tests check these rules.
 - **Each picture in the library is the trace that its rhythm opens with.**
 - **A control or a drag changes only the selected impulse, or its own track.** The selected
   impulse's controls can't be used during a drag.
+- **A click takes the number, line, handle or pause that it's on,** however close the next one is.
+  That's checked for generated groups of numbers, and every number of the two densest examples.
+- **A double click or tap places one impulse,** at three heights on each track.
+- **A finger drags as the mouse does, or scrolls the strip,** on six widths of screen, and scrolls the
+  page on two. The touch screen is emulated.
 - **One hold of a key is one step to undo,** on the ladder or a slider, and places at most one impulse.
 - **The library warns if the browser refused a change to it, or it can't be read.**
 - **A damaged rhythm hides no other.** The library lists those that it can read, and says how many it
   can't. Saving and deleting keep all the others, and a damaged one keeps its text, even if another
   is saved under its title. This is checked for generated libraries.
 
-The scripts in test/ check these in a real Chromium, and need Python 3.
+The scripts in test/ check these in a real Chromium, and need Python 3.10 or later.
 
 - **The library and the open rhythm outlast a browser that's killed.**
 - **The trace, its ruling, the ladder's marks and the lanes' ramps and pauses can be seen,** in
@@ -241,6 +271,12 @@ The scripts in test/ check these in a real Chromium, and need Python 3.
   three colors can be told apart.** That isn't checked for color blindness.
 - **The beep sounds at each QRS, Print asks the browser to print, and the worksheet is one A4 page,**
   at true size too.
+- **At true size, the trace in a PDF is within 0.3 mm of its width, and no word is lost.** That's
+  checked on both sheets, at each length with fonts of 12, 16, 20 and 24 px, and at 10 s for every
+  example and a crowded rhythm.
+- **No slider moves by more than 1 px while it's dragged from end to end,** in windows from 320 to
+  1440 px wide, scrolled as far as they go with the slider in view.
+- **A slow double click places one impulse too.**
 - **The code prints dark, and doesn't depend on the browser's own sines and cosines.**
 
 These are only tested too.

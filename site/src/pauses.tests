@@ -216,3 +216,10 @@ test "a drag shows its pause at once, and Escape or Delete calls it off" {
   tab.pointer_up()
   expect stored_rhythm(tab) == paused(:atria, 2400, 2800) and tab.is_disabled("Undo")
 }
+
+test "moving a pause's end lands it on the strip, even from beyond the strip's end" {
+  tab = open_with(paused(:atria, 4000, 9000))
+  tab.press_in("Upper chambers: Pause from 4000 to 9000 ms", "enter")
+  tab.press("left")
+  expect stored_rhythm(tab) == paused(:atria, 4000, 5990)
+}

@@ -17,6 +17,7 @@ test "a rhythm reads back as it was written" (rhythm: Rhythm) {
 expect parse(`{"name":"something else"}`) is none
 expect parse(`{"heart_rhythm":{"impulses":[{"tier":"atria","at":5}]}}`) is not none
 expect parse(`{"heart_rhythm":{"impulses":[{"tier":"atria","at":-5}]}}`) is none
+expect parse(`{"heart_rhythm":{"impulse":[{"tier":"atria","at":5}]}}`) == Rhythm {}
 
 test "an older file has no pauses, and one whose pauses break a limit is refused" {
   expect parse(`{"heart_rhythm":{"title":"Old"}}`) == Rhythm { title: "Old", pauses: [] }
