@@ -250,8 +250,9 @@ Page tests check these rules.
 - **Each picture in the library is the trace that its rhythm opens with.**
 - **A control or a drag changes only the selected impulse, or its own track.** The selected
   impulse's controls can't be used during a drag.
-- **A click takes the number, line, handle or pause that it's on,** however close the next one is.
-  That's checked for generated groups of numbers, and every number of the two densest examples.
+- **A click takes the number, line or pause that it's on, and not a close one beside it.** That's
+  checked for generated groups of numbers, every number of the flutter and fibrillation examples,
+  and a few close lines, pauses and handles.
 - **A double click or tap places one impulse,** at three heights on each track.
 - **A finger drags as the mouse does, or scrolls the strip,** on six widths of screen, and scrolls the
   page on two. The touch screen is emulated.
