@@ -262,11 +262,9 @@ pub fn shift(edit rhythm: Rhythm, grip: Grip, ms: Int) -> ignorable Bool {
 pub fn nearest_journey(journeys: [Journey], tier: Tier, at: Int) -> Journey? {
   claim (result is none) == not journeys.any(it => it.tier == tier)
   claim if result is some(nearest) {
-    journeys.has(nearest)
-      and nearest.tier == tier
-      and every other in journeys {
-        other.tier != tier or (nearest.at - at).abs() <= (other.at - at).abs()
-      }
+    journeys.has(nearest) and nearest.tier == tier and every other in journeys {
+      other.tier != tier or (nearest.at - at).abs() <= (other.at - at).abs()
+    }
   }
 
   journeys.filter(it => it.tier == tier).reversed().min_by(it => (it.at - at).abs())
