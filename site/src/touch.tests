@@ -44,7 +44,9 @@ const starts: List<(Text, Int, F64)> = [
 const wide_screens = [840, 1024, 1366]
 const narrow_screens = [390, 780, 1160]
 
-fn strip_fits(tab: BrowserTab) -> Bool { not tab.overflows_horizontally(css("#scroller")) }
+fn strip_fits(tab: BrowserTab) -> Bool {
+  tab.bounding_box(css(".strips")).width <= tab.bounding_box(css("#scroller")).width
+}
 
 test "wherever the whole strip fits, a finger's sideways drag does what the mouse's does" {
   set_time_limit(120s)
