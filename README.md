@@ -147,7 +147,12 @@ No physician has reviewed the model or the examples.
 
 A track is one piece of tissue, so there are no fusion beats, and no re-entry within a track. A strip
 lasts 6, 8 or 10 seconds, and has up to 120 placed impulses and 120 pauses. A file's unknown fields
-are ignored, so a misspelled one gets no warning.
+are ignored, so a misspelled one gets no warning. These three limits are known too.
+
+- With an Arabic keyboard layout, Ctrl+Shift+Z doesn't redo. The Redo button does.
+- Pressing a slider beside its thumb while another slider has the focus, and then dragging, takes two
+  Undos.
+- A title that's too long for a file's name, such as 80 Chinese characters, may download nothing.
 
 ## The rules, and what's proved
 
