@@ -3,15 +3,12 @@ import test_tabs { BrowserTab, css, open_tab }
 import ./reading {
   beats, drag, ends, hold, open_healthy, open_with, point_at_time, pull, starts, stored_rhythm,
 }
-import ./rules/rhythm { Impulse, Pause, Rhythm, Tier, Time }
+import ./rules/cases { paused }
+import ./rules/rhythm { Impulse, Pause, Rhythm, Tier }
 
 with test_tabs
 
 fn sinus(times: [Int]) -> List<Text> { times.map(at => "Sinus beat at {at}") }
-
-fn paused(tier: Tier, from: Time, to: Time) -> Rhythm {
-  Rhythm { pauses: [Pause { tier, from, to }] }
-}
 
 test "dragging a sinus beat later postpones it, and dragging it back ends the pause" {
   tab = open_healthy()

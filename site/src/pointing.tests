@@ -1,6 +1,7 @@
 // A click, a drag or Delete changes only what the teacher pointed at.
 import test_tabs { BoundingBox, BrowserTab, css }
 import ./reading { beats, drag, open_example, open_with, stored_rhythm }
+import ./rules/cases { unpaced }
 import ./rules/examples { early_beats }
 import ./rules/rhythm { Impulse, Length, Pause, Rhythm, Tier, Track }
 
@@ -50,13 +51,6 @@ test "in the densest examples, a click on the middle of each number selects its 
   }
 }
 
-// A healthy heart in which nothing fires but these impulses.
-fn only(impulses: List<Impulse>, length: Length = :six) -> Rhythm {
-  var rhythm = Rhythm { length, impulses }
-  for tier in Tier.all { rhythm.tracks.of(tier).has_pacemaker = false }
-  rhythm
-}
-
 // Numbers this far apart range from lying on one spot to just clearing each other.
 type Gap = Int where 0 <= it <= 300
 
@@ -68,7 +62,7 @@ test "a click on any part of close numbers takes the nearest, and Delete removes
 ) {
   set_time_limit(120s)
   impulses = [1000 - gaps.0, 1000, 1000 + gaps.1].map(at => Impulse { tier, at })
-  tab = open_with(only(impulses, length: length))
+  tab = open_with(unpaced(impulses, length: length))
   numbers = tab.bounding_boxes(css(".placed")).map(middle)
 
   // The click is up to 9 px to either side of one number's middle.
@@ -92,7 +86,7 @@ test "where a handle is beside another beat's number, each takes the clicks on i
 
   // The first impulse's handle is at 1380, and the second's number is 8 or 12 px from it.
   at = 1380 + each(-90, -60, 60, 90)
-  rhythm = only([Impulse { tier: :junction, at: 1000 }, Impulse { tier: :junction, at }])
+  rhythm = unpaced([Impulse { tier: :junction, at: 1000 }, Impulse { tier: :junction, at }])
   tab = open_with(rhythm)
   tab.resize(1280, 800)
   drag(tab, 1000, 1000, 116.0)
@@ -108,7 +102,7 @@ test "where a handle is beside another beat's number, each takes the clicks on i
 
 // Each impulse passes, on lines that are a few pixels from the last one's.
 fn close_lines(gap: Int) -> Rhythm {
-  var rhythm = only([1000, 1000 + gap].map(at => Impulse { tier: :atria, at }), length: :ten)
+  var rhythm = unpaced([1000, 1000 + gap].map(at => Impulse { tier: :atria, at }), length: :ten)
   for tier in Tier.all {
     rhythm.tracks.of(tier) = Track { ..rhythm.tracks.of(tier), delay: 20, recovery: 40 }
   }

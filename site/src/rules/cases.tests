@@ -1,6 +1,18 @@
-// The rhythms with an extra pathway that several files' tests use. Each starts from a healthy
-// heart.
-import ./rhythm { Impulse, Pathway, Rhythm, Tier, Time, Track, Ways }
+// The rhythms that several files' tests use, each of which starts from a healthy heart, and two
+// ways to list times.
+import ./conduction { conduct }
+import ./rhythm { Impulse, Length, Pathway, Pause, Rhythm, Tier, Time, Tissue, Track, Ways }
+
+// Every pacemaker is off, so nothing fires but these impulses.
+pub fn unpaced(impulses: List<Impulse>, length: Length = :six) -> Rhythm {
+  var rhythm = Rhythm { length, impulses }
+  for tier in Tier.all { rhythm.tracks.of(tier).has_pacemaker = false }
+  rhythm
+}
+
+pub fn paused(tier: Tier, from: Time, to: Time) -> Rhythm {
+  Rhythm { pauses: [Pause { tier, from, to }] }
+}
 
 pub fn with_pathway(ways: Ways) -> Rhythm { Rhythm { pathway: Pathway { ways } } }
 
@@ -33,4 +45,9 @@ pub fn double_response() -> Rhythm {
 
 pub fn series(first: Int, gap: Int, count: Int) -> List<Int> {
   List.filled_by(count, i => first + gap * i)
+}
+
+// When each activation of this tissue begins.
+pub fn activated(rhythm: Rhythm, tissue: Tissue) -> List<Int> {
+  conduct(rhythm).activations.filter(it => it.tissue == tissue).map(it => it.start)
 }

@@ -1,9 +1,7 @@
-import ./cases { double_response, fastest_circuit, series, tachycardia, with_pathway }
-import ./rhythm { Impulse, Pause, Trim }
-
-fn starts(rhythm: Rhythm, tissue: Tissue) -> List<Int> {
-  conduct(rhythm).activations.filter(it => it.tissue == tissue).map(it => it.start)
+import ./cases {
+  activated, double_response, fastest_circuit, paused, series, tachycardia, unpaced, with_pathway,
 }
+import ./rhythm { Impulse, Trim }
 
 fn stalls(rhythm: Rhythm) -> List<(Tissue, Int)> {
   conduct(rhythm).stalls.map(it => (it.arrival.tissue, it.arrival.at))
@@ -12,13 +10,13 @@ fn stalls(rhythm: Rhythm) -> List<(Tissue, Int)> {
 fn with_one(tier: Tier, at: rhythm.Time) -> Rhythm { Rhythm { impulses: [Impulse { tier, at }] } }
 
 test "a healthy heart conducts every sinus beat, and its backups never fire" {
-  expect starts(Rhythm {}, :atria) == [800, 1600, 2400, 3200, 4000, 4800, 5600]
-  expect starts(Rhythm {}, :ventricles) == [960, 1760, 2560, 3360, 4160, 4960, 5760]
+  expect activated(Rhythm {}, :atria) == [800, 1600, 2400, 3200, 4000, 4800, 5600]
+  expect activated(Rhythm {}, :ventricles) == [960, 1760, 2560, 3360, 4160, 4960, 5760]
   expect stalls(Rhythm {}).is_empty()
 }
 
 test "an early atrial impulse resets the sinus node" {
-  expect starts(with_one(:atria, 2100), :atria) == [800, 1600, 2100, 2900, 3700, 4500, 5300]
+  expect activated(with_one(:atria, 2100), :atria) == [800, 1600, 2100, 2900, 3700, 4500, 5300]
 }
 
 test "tissue answers at the very millisecond that it has recovered, and not before" {
@@ -30,25 +28,25 @@ test "tissue answers at the very millisecond that it has recovered, and not befo
 }
 
 test "an impulse that stalls where it starts resets nothing" {
-  expect starts(with_one(:atria, 1039), :atria) == starts(Rhythm {}, :atria)
+  expect activated(with_one(:atria, 1039), :atria) == activated(Rhythm {}, :atria)
 }
 
 test "a ventricular impulse climbs to the upper chambers, unless the gate stops it" {
   var rhythm = with_one(:ventricles, 2130)
-  expect starts(rhythm, :atria)[..4] == [800, 1600, 2360, 3160]
+  expect activated(rhythm, :atria)[..4] == [800, 1600, 2360, 3160]
 
   rhythm.gate = :down_only
-  expect starts(rhythm, :atria) == starts(Rhythm {}, :atria)
+  expect activated(rhythm, :atria) == activated(Rhythm {}, :atria)
   expect stalls(rhythm) == [(Tissue.atria, 2360), (Tissue.junction, 2480)]
-  expect starts(rhythm, :ventricles)[..4] == [960, 1760, 2130, 3360]
+  expect activated(rhythm, :ventricles)[..4] == [960, 1760, 2130, 3360]
 }
 
 test "behind a closed gate the junction takes over, and without it the lower chambers do" {
   var rhythm = Rhythm { gate: :closed }
-  expect starts(rhythm, :ventricles) == [1480, 2880, 4280, 5680]
+  expect activated(rhythm, :ventricles) == [1480, 2880, 4280, 5680]
 
   rhythm.tracks.junction.has_pacemaker = false
-  expect starts(rhythm, :ventricles) == [2000, 4000]
+  expect activated(rhythm, :ventricles) == [2000, 4000]
 }
 
 test "an impulse that comes just as a pacemaker is due resets it" {
@@ -64,7 +62,7 @@ test "of two impulses in one place, the first that was placed fires" {
 test "a pacemaker that's due while its tissue is recovering holds back" {
   var rhythm = Rhythm {}
   rhythm.tracks.atria.recovery = 1000
-  expect starts(rhythm, :atria) == [800, 1880, 2960, 4040, 5120]
+  expect activated(rhythm, :atria) == [800, 1880, 2960, 4040, 5120]
 }
 
 test "a backup that's barely slower than the sinus node fires at the start, unless it waits longer" {
@@ -84,7 +82,7 @@ test "a junction that has had less rest is slower" {
   rhythm.tracks.junction.slowing = 200
 
   // The second beat finds 200 ms of rest and loses 100. The third finds 100, and loses 150.
-  expect starts(rhythm, :ventricles)[..3] == [960, 1860, 2710]
+  expect activated(rhythm, :ventricles)[..3] == [960, 1860, 2710]
 }
 
 test "a trim changes one impulse, and leaves the others alone" {
@@ -93,24 +91,18 @@ test "a trim changes one impulse, and leaves the others alone" {
 
   // The next sinus beat stalls, so the junction's own pacemaker fires at 1580, with the usual
   // delay.
-  expect starts(rhythm, :ventricles)[..2] == [380, 1660]
+  expect activated(rhythm, :ventricles)[..2] == [380, 1660]
   expect stalls(rhythm) == [(Tissue.junction, 980)]
 }
 
 test "a heart with no pacemakers and no impulses does nothing" {
-  var rhythm = Rhythm {}
-  for tier in Tier.all { rhythm.tracks.of(tier).has_pacemaker = false }
-  expect conduct(rhythm).activations.is_empty()
-}
-
-fn paused(tier: Tier, from: rhythm.Time, to: rhythm.Time) -> Rhythm {
-  Rhythm { pauses: [Pause { tier, from, to }] }
+  expect conduct(unpaced([])).activations.is_empty()
 }
 
 test "a pause holds a pacemaker from its first millisecond, and lets it fire as it ends" {
-  expect starts(paused(:atria, 2400, 2800), :atria) == [800, 1600, 2800, 3600, 4400, 5200]
+  expect activated(paused(:atria, 2400, 2800), :atria) == [800, 1600, 2800, 3600, 4400, 5200]
   for (from, to) in [(2401, 2800), (2000, 2400)] {
-    expect starts(paused(:atria, from, to), :atria) == starts(Rhythm {}, :atria)
+    expect activated(paused(:atria, from, to), :atria) == activated(Rhythm {}, :atria)
   }
 }
 
@@ -118,13 +110,13 @@ test "a pause stops no impulse, and one that passes restarts the wait" {
   expect conduct(paused(:junction, 0, 5000)).activations == conduct(Rhythm {}).activations
 
   rhythm = Rhythm { ..paused(:atria, 2400, 2800), impulses: [Impulse { tier: :atria, at: 2500 }] }
-  expect starts(rhythm, :atria) == [800, 1600, 2500, 3300, 4100, 4900, 5700]
+  expect activated(rhythm, :atria) == [800, 1600, 2500, 3300, 4100, 4900, 5700]
 }
 
 test "a backup that fires in a long pause resets the sinus node, unless the gate stops it" {
   rhythm = paused(:atria, 2400, 3400)
-  expect starts(rhythm, :atria) == [800, 1600, 3160, 3960, 4760, 5560]
-  expect starts(Rhythm { ..rhythm, gate: :down_only }, :atria)
+  expect activated(rhythm, :atria) == [800, 1600, 3160, 3960, 4760, 5560]
+  expect activated(Rhythm { ..rhythm, gate: :down_only }, :atria)
     == [800, 1600, 3400, 4200, 5000, 5800]
 }
 
@@ -164,8 +156,8 @@ test "the junction's impulse wins a tie for a chamber, and the one from above wi
 test "a beat that climbs the pathway resets the sinus node, if the upper chambers have recovered" {
   var rhythm = with_pathway(:up_only)
   sinus = series(800, 1070, 5)
-  expect starts(rhythm, :atria) == sinus.flat_map(at => [at, at + 270])
-  expect starts(rhythm, :pathway) == sinus.map(at => at + 240)
+  expect activated(rhythm, :atria) == sinus.flat_map(at => [at, at + 270])
+  expect activated(rhythm, :pathway) == sinus.map(at => at + 240)
   expect stalls(rhythm) == sinus.map(at => (Tissue.junction, at + 350))
 
   rhythm.tracks.atria.recovery = 200
@@ -175,38 +167,38 @@ test "a beat that climbs the pathway resets the sinus node, if the upper chamber
 test "an early impulse that the pathway blocks circles to the end, and is trimmed only once" {
   var rhythm = tachycardia()
   expect stalls(rhythm)[4..] == [(Tissue.pathway, 2030)]
-  expect starts(rhythm, :ventricles) == [910, 1710] + series(2207, 382, 10)
-  expect starts(rhythm, :atria) == [800, 1600, 1950] + series(2317, 382, 10)
+  expect activated(rhythm, :ventricles) == [910, 1710] + series(2207, 382, 10)
+  expect activated(rhythm, :atria) == [800, 1600, 1950] + series(2317, 382, 10)
 
   rhythm.impulses[0].trims.junction.delay = 200
-  expect starts(rhythm, :ventricles)[2..] == series(2307, 382, 10)
+  expect activated(rhythm, :ventricles)[2..] == series(2307, 382, 10)
 }
 
 test "a second early impulse breaks the circuit" {
   rhythm = tachycardia(early: [1950, 3750])
   expect stalls(rhythm)[5..8]
     == [(Tissue.junction, 3830), (Tissue.pathway, 3830), (Tissue.atria, 3845)]
-  expect starts(rhythm, :atria)[2..] == [1950] + series(2317, 382, 4) + [3750, 4550, 5350]
-  expect starts(rhythm, :ventricles)[2..] == series(2207, 382, 5) + [4660, 5460]
+  expect activated(rhythm, :atria)[2..] == [1950] + series(2317, 382, 4) + [3750, 4550, 5350]
+  expect activated(rhythm, :ventricles)[2..] == series(2207, 382, 5) + [4660, 5460]
 }
 
 test "nothing circles if the pathway has just recovered, or only leads down" {
-  expect starts(tachycardia(early: [1960]), :ventricles).size == 12
+  expect activated(tachycardia(early: [1960]), :ventricles).size == 12
 
   late = tachycardia(early: [1970])
-  expect starts(late, :pathway)[2] == 2050 and starts(late, :ventricles)[2..4] == [2222, 2880]
+  expect activated(late, :pathway)[2] == 2050 and activated(late, :ventricles)[2..4] == [2222, 2880]
   expect stalls(late)[4..6] == [(Tissue.ventricles, 2080), (Tissue.pathway, 2302)]
-  expect starts(late, :atria)[2..4] == [1970, 2770]
+  expect activated(late, :atria)[2..4] == [1970, 2770]
 
   var one_way = tachycardia()
   one_way.pathway.ways = :down_only
-  expect starts(one_way, :ventricles)[2..4] == [2207, 2860]
+  expect activated(one_way, :ventricles)[2..4] == [2207, 2860]
   expect stalls(one_way).filter(it => 1950 <= it.1 < 2750) == [(Tissue.pathway, 2030)]
-  expect starts(one_way, :atria)[2..4] == [1950, 2750]
+  expect activated(one_way, :atria)[2..4] == [1950, 2750]
 }
 
 test "the fastest circuit goes round 115 times" {
-  expect starts(fastest_circuit(), :ventricles) == series(840, 80, 115)
+  expect activated(fastest_circuit(), :ventricles) == series(840, 80, 115)
   expect conduct(fastest_circuit()).activations.all(it => it.origin == 0)
 }
 
