@@ -1,5 +1,5 @@
 import test_tabs { css, open_tab, wait }
-import ./reading { ends, middles, peaks, starts }
+import ./helpers/reading { ends, middles, peaks, starts }
 
 with test_tabs
 

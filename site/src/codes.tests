@@ -1,18 +1,11 @@
 // The code that pairs a worksheet with its answers, as the teacher meets it.
 import test_tabs { BrowserTab, css, open_tab }
-import ./reading { corners, open_example }
+import ./helpers/opening { open_elsewhere, open_example, open_from_library }
+import ./helpers/reading { corners }
 import ./rules/examples { examples }
 import ./rules/sheet_code { example_codes }
 
 with test_tabs
-
-fn open_file(contents: [u8]) -> BrowserTab {
-  tab = open_tab("/", browser: "colleague")
-  tab.add_file("rhythm.json", "application/json", contents)
-  tab.click("Library")
-  tab.type(css("input[type=file]"), "rhythm.json")
-  tab
-}
 
 // Expects both sheets to have one code, of the right form, and returns it.
 fn printed_code(tab: BrowserTab) -> Text {
@@ -42,8 +35,7 @@ test "each example's card and sheets have one code, which is the same in a fresh
   set_time_limit(120s)
   tab = open_tab("/")
   for i, rhythm in examples {
-    tab.click("Library")
-    tab.click("Open {rhythm.title}")
+    open_from_library(tab, "Open {rhythm.title}")
     expect printed_code(tab) == example_codes[i]
   }
 
@@ -69,7 +61,8 @@ test "a saved rhythm has one code on its card and its sheets, after a reload and
   expect card_code(tab, "Open saved Tuesday") == code
   expect card_code(tab, "Open Wenckebach (Mobitz I)") != code
   tab.click("Download")
-  expect printed_code(open_file(tab.downloads()[0].body)) == code
+  file = tab.downloads()[0]
+  expect printed_code(open_elsewhere(file.name, file.body)) == code
   tab.reload()
   expect printed_code(tab) == code and card_code(tab, "Open saved Tuesday") == code
 }
@@ -153,7 +146,10 @@ fn expect_readable(tab: BrowserTab, frame: Str) {
 test "a file from before pauses and the pathway has a code, even if its trace is flat" {
   track = `{"delay":80,"recovery":160,"slowing":0,"wait":800,"has_pacemaker":false}`
   tracks = ["atria", "junction", "ventricles"].map(tier => "\"{tier}\":{track}").join(",")
-  tab = open_file(`{"heart_rhythm":{"title":"Still","tracks":{` + tracks + `},"impulses":[]}}`)
+  tab = open_elsewhere(
+    "old.json",
+    `{"heart_rhythm":{"title":"Still","tracks":{` + tracks + `},"impulses":[]}}`,
+  )
   expect corners(tab, css(".trace")) == [(0, 660), (6000, 660)]
   code = printed_code(tab)
 

@@ -1,6 +1,8 @@
 // The extra pathway and re-entry, as the teacher meets them.
 import test_tabs { BrowserTab, css, open_tab, wait }
-import ./reading { beats, drag, ends, middles, open_healthy, open_with, starts, stored_rhythm }
+import ./helpers/acting { drag }
+import ./helpers/opening { open_elsewhere, open_file, open_from_library, open_healthy, open_with }
+import ./helpers/reading { beats, ends, middles, starts, stored_rhythm }
 import ./rules/cases { fastest_circuit, series, tachycardia }
 import ./rules/conduction { conduct }
 import ./rules/rhythm { Pathway, Rhythm }
@@ -53,8 +55,7 @@ test "one early impulse makes a tachycardia with one row, until it comes 20 ms l
 
 test "an impulse whose two branches each activate the lower chambers passes, and doesn't re-enter" {
   tab = open_tab("/")
-  tab.click("Library")
-  tab.click("New rhythm")
+  open_from_library(tab, "New rhythm")
   tab.type("Extra pathway: Conducts", "Down only")
   tab.type("Junction: Conduction delay", "400")
   tab.type("Lower chambers: Recovery period", "200")
@@ -119,22 +120,15 @@ test "a reload, the library and a file keep the pathway" {
   file = tab.downloads()[0]
   tab.reload()
   expect tab.texts(css(".story")) == stories
-  tab.click("Library")
-  tab.click("New rhythm")
+  open_from_library(tab, "New rhythm")
   expect tab.value("Extra pathway: Conducts") == "off"
-  tab.click("Library")
-  tab.click("Open saved Untitled rhythm")
+  open_from_library(tab, "Open saved Untitled rhythm")
   expect stored_rhythm(tab) == broken_circuit()
 
-  other = open_tab("/", browser: "other")
-  other.add_file(file.name, "application/json", file.body)
-  other.add_file("old.json", "application/json", `{"heart_rhythm":{"gate":"closed","pauses":[]}}`)
-  other.click("Library")
-  other.type(css("input[type=file]"), file.name)
+  other = open_elsewhere(file.name, file.body)
   expect stored_rhythm(other) == broken_circuit() and other.texts(css(".story")) == stories
   other.click("Save")
-  other.click("Library")
-  other.type(css("input[type=file]"), "old.json")
+  open_file(other, "old.json", `{"heart_rhythm":{"gate":"closed","pauses":[]}}`)
   expect stored_rhythm(other) == Rhythm { gate: :closed, pathway: Pathway { ways: :off } }
 }
 

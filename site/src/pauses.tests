@@ -1,8 +1,8 @@
 // Postponing a pacemaker's beat, from the drag or the key to all that shows it.
-import test_tabs { BrowserTab, css, open_tab }
-import ./reading {
-  beats, drag, ends, hold, open_healthy, open_with, point_at_time, pull, starts, stored_rhythm,
-}
+import test_tabs { BrowserTab, css }
+import ./helpers/acting { drag, hold, point_at_time, pull }
+import ./helpers/opening { open_elsewhere, open_from_library, open_healthy, open_with }
+import ./helpers/reading { beats, ends, starts, stored_rhythm }
 import ./rules/cases { paused }
 import ./rules/rhythm { Impulse, Pause, Rhythm, Tier }
 
@@ -29,18 +29,13 @@ test "a file and the library keep a pause" {
   tab = open_with(paused(:atria, 2400, 2800))
   tab.click("Download")
   file = tab.downloads()[0]
-  other = open_tab("/", browser: "colleague")
-  other.add_file(file.name, "application/json", file.body)
-  other.click("Library")
-  other.type(css("input[type=file]"), file.name)
+  other = open_elsewhere(file.name, file.body)
   expect beats(other) == sinus([800, 1600, 2800, 3600, 4400, 5200])
 
   other.click("Save")
-  other.click("Library")
-  other.click("New rhythm")
+  open_from_library(other, "New rhythm")
   other.reload()
-  other.click("Library")
-  other.click("Open saved Untitled rhythm")
+  open_from_library(other, "Open saved Untitled rhythm")
   expect stored_rhythm(other) == paused(:atria, 2400, 2800)
 }
 

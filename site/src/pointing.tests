@@ -1,6 +1,8 @@
 // A click, a drag or Delete changes only what the teacher pointed at.
 import test_tabs { BoundingBox, BrowserTab, css }
-import ./reading { beats, drag, open_example, open_with, stored_rhythm }
+import ./helpers/acting { drag }
+import ./helpers/opening { open_example, open_with }
+import ./helpers/reading { beats, stored_rhythm }
 import ./rules/cases { unpaced }
 import ./rules/examples { early_beats }
 import ./rules/rhythm { Impulse, Length, Pause, Rhythm, Tier, Track }

@@ -1,6 +1,7 @@
 // A finger drags sideways where the whole strip fits, and scrolls it where it doesn't.
 import test_tabs { BrowserTab, css, open_blank_tab }
-import ./reading { stored_rhythm }
+import ./helpers/opening { open_from_library }
+import ./helpers/reading { stored_rhythm }
 import ./rules/rhythm { Pause }
 
 with test_tabs
@@ -10,8 +11,7 @@ fn open_on_touch_screen(width: Int, height: Int, browser: Str = "tab") -> Browse
   tab.add_touch_screen()
   tab.resize(width, height)
   tab.visit("/")
-  tab.click("Library")
-  tab.click("Open Normal sinus rhythm")
+  open_from_library(tab, "Open Normal sinus rhythm")
   tab
 }
 

@@ -1,5 +1,7 @@
 import test_tabs { BrowserTab, css, open_tab, role }
-import ../reading { hold, middles, open_healthy, point_at_time, pull }
+import ../helpers/acting { hold, point_at_time, pull }
+import ../helpers/opening { open_healthy }
+import ../helpers/reading { middles }
 
 with test_tabs
 

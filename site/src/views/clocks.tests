@@ -1,5 +1,6 @@
 import test_tabs { BrowserTab, css, open_tab }
-import ../reading { middles, open_with }
+import ../helpers/opening { open_with }
+import ../helpers/reading { middles }
 import ../rules/rhythm { Impulse, Rhythm }
 
 with test_tabs

@@ -1,5 +1,5 @@
 import test_tabs { css, open_tab }
-import ../reading { open_healthy, open_with }
+import ../helpers/opening { open_healthy, open_with }
 import ../rules/examples { examples }
 import ../rules/rhythm { Impulse, PerTier, Rhythm, Track }
 

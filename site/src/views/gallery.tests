@@ -1,6 +1,10 @@
 import json
 import test_tabs { BrowserTab, TabStorageArea, css, open_blank_tab, open_tab }
-import ../reading { corners, hold, open_healthy, open_with, peaks }
+import ../helpers/acting { hold }
+import ../helpers/opening {
+  choose_file, open_elsewhere, open_from_library, open_healthy, open_with,
+}
+import ../helpers/reading { corners, peaks }
 import ../rules/examples { examples }
 import ../rules/rhythm { Impulse, Rhythm }
 
@@ -15,8 +19,7 @@ fn saved_names(tab: BrowserTab) -> List<Text> {
 
 test "an example opens at once, and Undo goes back" {
   tab = open_tab("/")
-  tab.click("Library")
-  tab.click("Open Wenckebach (Mobitz I)")
+  open_from_library(tab, "Open Wenckebach (Mobitz I)")
   expect tab.value("Title") == "Wenckebach (Mobitz I)" and not tab.is_visible("New rhythm")
   expect tab.texts(css(".delay"))[..4] == ["100", "232", "311", "100"]
   tab.click("Undo")
@@ -26,15 +29,13 @@ test "an example opens at once, and Undo goes back" {
 test "unsaved work isn't replaced without asking" {
   tab = open_tab("/")
   tab.type("Title", "Lesson 4")
-  tab.click("Library")
-  tab.click("New rhythm")
+  open_from_library(tab, "New rhythm")
   expect tab.is_visible("Leave “Lesson 4” without saving?")
   tab.click("Cancel")
   tab.click("Close")
   expect tab.value("Title") == "Lesson 4"
 
-  tab.click("Library")
-  tab.click("New rhythm")
+  open_from_library(tab, "New rhythm")
   tab.click("Leave it")
   expect tab.value("Title") == "" and tab.count(css(".placed")) == 0
 }
@@ -43,8 +44,7 @@ test "work that was left unsaved can still be undone to after a long hold of a s
   set_time_limit(120s)
   tab = open_tab("/")
   tab.type("Title", "Lesson 4")
-  tab.click("Library")
-  tab.click("New rhythm")
+  open_from_library(tab, "New rhythm")
   tab.click("Leave it")
   tab.focus("Upper chambers: Pacemaker waits")
   hold(tab, "right", 200)
@@ -59,11 +59,9 @@ test "a saved rhythm outlasts a reload, and opens as it was" {
   tab.type("Junction: Conduction delay", "200")
   tab.click("Save")
   expect tab.is_disabled("Saved")
-  tab.click("Library")
-  tab.click("Open Normal sinus rhythm")
+  open_from_library(tab, "Open Normal sinus rhythm")
   tab.reload()
-  tab.click("Library")
-  tab.click("Open saved إحصار القلب")
+  open_from_library(tab, "Open saved إحصار القلب")
   expect peaks(tab)[0] == 1116
 }
 
@@ -306,13 +304,9 @@ test "a downloaded rhythm opens in another browser, and any other file is refuse
   file = tab.downloads()[0]
   expect file.name == "Slow.rhythm.json"
 
-  other = open_tab("/", browser: "colleague")
-  other.add_file("list.json", "application/json", `{"milk":2}`)
-  other.add_file(file.name, "application/json", file.body)
-  other.click("Library")
-  other.type(css("input[type=file]"), "list.json")
+  other = open_elsewhere("list.json", `{"milk":2}`)
   expect other.is_visible("“list.json” isn't a rhythm from this page.")
-  other.type(css("input[type=file]"), file.name)
+  choose_file(other, file.name, file.body)
   expect other.value("Title") == "Slow" and peaks(other)[0] == 1116
 }
 

@@ -1,6 +1,7 @@
 import json
 import test_tabs { BrowserTab, css, open_tab }
-import ../reading { corners, middles, open_with, peaks }
+import ../helpers/opening { open_with }
+import ../helpers/reading { corners, middles, peaks }
 import ../rules/examples { examples }
 import ../rules/rhythm { Impulse, Length, Rhythm }
 import ../rules/sheet_code { sheet_code }

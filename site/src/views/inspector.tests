@@ -1,5 +1,7 @@
 import test_tabs { BrowserTab, css, open_tab }
-import ../reading { drag, open_example, open_with, peaks, stored_rhythm }
+import ../helpers/acting { drag }
+import ../helpers/opening { open_example, open_with }
+import ../helpers/reading { peaks, stored_rhythm }
 import ../rules/rhythm { Impulse, Rhythm, Tier, untrimmed }
 
 with test_tabs

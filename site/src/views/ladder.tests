@@ -1,5 +1,5 @@
 import test_tabs { BrowserTab, css }
-import ../reading { open_with }
+import ../helpers/opening { open_with }
 import ../rules/cases { unpaced, with_pathway }
 import ../rules/conduction { conduct }
 import ../rules/examples { examples }

@@ -1,8 +1,7 @@
 import test_tabs { BrowserTab, css, open_blank_tab, open_tab, wait }
-import ../reading {
-  beats, drag, ends, middles, open_example, open_healthy, open_with, peaks, point_at_time, pull,
-  starts, stored_rhythm,
-}
+import ../helpers/acting { drag, point_at_time, pull }
+import ../helpers/opening { open_example, open_file, open_healthy, open_with }
+import ../helpers/reading { beats, ends, middles, peaks, starts, stored_rhythm }
 import ../rules/rhythm { Impulse, Rhythm, Tier }
 
 with test_tabs
@@ -169,13 +168,7 @@ test "a tap that comes later or further away places another impulse" {
 test "a file with two impulses on one spot keeps both, and a click takes the one that's on top" {
   tab = open_healthy()
   twin = `{"tier":"ventricles","at":2200}`
-  tab.add_file(
-    "twins.json",
-    "application/json",
-    `{"heart_rhythm":{"impulses":[` + "{twin},{twin}]}}",
-  )
-  tab.click("Library")
-  tab.type(css("input[type=file]"), "twins.json")
+  open_file(tab, "twins.json", `{"heart_rhythm":{"impulses":[` + "{twin},{twin}]}}")
   expect ectopic_outcomes(tab) == ["Stalls going up", "Stalls"]
   drag(tab, 2200, 2200, 212.0)
   expect tab.texts(css(".origin.selected")) == ["4"]

@@ -1,6 +1,7 @@
 // Students measure by counting squares, so these tests do too.
 import test_tabs { BrowserTab, css }
-import ../reading { corners, ends, open_healthy, open_with, parse_points, starts }
+import ../helpers/opening { open_healthy, open_with }
+import ../helpers/reading { corners, ends, parse_points, starts }
 import ../rules/conduction { conduct }
 import ../rules/rhythm { Impulse, Length, Rhythm, Track }
 

@@ -1,5 +1,6 @@
 import test_tabs { BrowserTab, css, open_tab, wait }
-import ../reading { ends, open_healthy, open_with, starts }
+import ../helpers/opening { open_healthy, open_with }
+import ../helpers/reading { ends, starts }
 import ../rules/cases { tachycardia, with_pathway }
 import ../rules/rhythm { Impulse, Rhythm, Tier }
 

@@ -1,5 +1,6 @@
 import test_tabs { BrowserTab, css, open_tab }
-import ../reading { beats, open_example, open_with }
+import ../helpers/opening { open_example, open_with }
+import ../helpers/reading { beats }
 import ../rules/rhythm { Impulse, Rhythm }
 
 with test_tabs

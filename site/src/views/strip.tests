@@ -1,6 +1,8 @@
 // On a strip of any length, whatever happens at one time is drawn at one place across the page.
 import test_tabs { BrowserTab, css, wait }
-import ../reading { drag, ends, middles, open_with, peaks, point_at_time, starts }
+import ../helpers/acting { drag, point_at_time }
+import ../helpers/opening { open_with }
+import ../helpers/reading { ends, middles, peaks, starts }
 import ../rules/rhythm { Impulse, Length, Rhythm }
 
 with test_tabs

@@ -1,5 +1,7 @@
 import test_tabs { BrowserTab, css, open_tab }
-import ../reading { beats, hold, open_healthy, open_with, peaks, stored_rhythm }
+import ../helpers/acting { hold }
+import ../helpers/opening { open_healthy, open_with }
+import ../helpers/reading { beats, peaks, stored_rhythm }
 import ../rules/conduction { conduct }
 import ../rules/examples { early_beats }
 import ../rules/model { settled_gap }

@@ -1,24 +1,7 @@
-// Helpers that open the page, and read its drawings back as times in milliseconds.
+// Reads back what the page stores and shows. Places in its drawings come back as milliseconds.
 import json
-import test_tabs { BrowserTab, css, open_tab }
-import ./rules/rhythm { Rhythm }
-
-pub fn open_with(rhythm: Rhythm) -> BrowserTab {
-  tab = open_tab("/")
-  tab.store(:unsent, "rhythm", json.encode(rhythm))
-  tab.reload()
-  tab
-}
-
-// Its sinus beats come every 800 ms, and take 80 ms to cross each tier.
-pub fn open_healthy() -> BrowserTab { open_with(Rhythm {}) }
-
-pub fn open_example(title: Str) -> BrowserTab {
-  tab = open_tab("/")
-  tab.click("Library")
-  tab.click("Open {title}")
-  tab
-}
+import test_tabs { BrowserTab, css }
+import ../rules/rhythm { Rhythm }
 
 // The rhythm that's being edited, as the browser has it stored.
 pub fn stored_rhythm(tab: BrowserTab) -> Rhythm {
@@ -79,33 +62,4 @@ pub fn peaks(tab: BrowserTab) -> List<Int> {
   }
 
   found
-}
-
-// Moves the pointer to the place on the ladder that's under a time on the paper. `y` is in pixels,
-// and the middles of the three tiers are at 47, 116 and 185.
-pub fn point_at_time(tab: BrowserTab, time: Int, y: F64, length: Int = 6000) {
-  strip = tab.bounding_box(css(".paper .ground"))
-  x = strip.x + strip.width * F64(time) / F64(length)
-  tab.point_at(css("#ladder"), x - tab.bounding_box(css("#ladder")).x, y)
-}
-
-// Presses at one time and moves to another, without letting go.
-pub fn pull(tab: BrowserTab, from: Int, to: Int, y: F64, length: Int = 6000) {
-  point_at_time(tab, from, y, length: length)
-  tab.pointer_down()
-  point_at_time(tab, (from + to) / 2, y, length: length)
-  point_at_time(tab, to, y, length: length)
-}
-
-pub fn drag(tab: BrowserTab, from: Int, to: Int, y: F64, length: Int = 6000) {
-  pull(tab, from, to, y, length: length)
-  tab.pointer_up()
-}
-
-// Holds keys such as "shift+left" until the last of them has repeated this many times.
-pub fn hold(tab: BrowserTab, keys: Str, repeats: Int) {
-  parts = keys.split('+').list()
-  for key in parts { tab.key_down(key) }
-  for _ in 0..repeats { tab.key_repeat(parts[parts.size - 1]) }
-  for key in reverse parts { tab.key_up(key) }
 }
