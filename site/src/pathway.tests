@@ -1,6 +1,6 @@
 // The extra pathway and re-entry, as the teacher meets them.
 import test_tabs { BrowserTab, css, open_tab, wait }
-import ./helpers/acting { drag }
+import ./helpers/acting { drag, junction, lower, upper }
 import ./helpers/opening { open_elsewhere, open_file, open_from_library, open_healthy, open_with }
 import ./helpers/reading { beats, ends, middles, starts, stored_rhythm }
 import ./rules/cases { fastest_circuit, series, tachycardia }
@@ -45,8 +45,8 @@ test "one early impulse makes a tachycardia with one row, until it comes 20 ms l
   expect tab.texts(css("tbody tr:nth-child(3 of :has(.kind)) td"))[3..5] == ["Re-enters", "257"]
   expect readings(tab)[1] == "139/min" and readings(tab)[4] == "382–800 ms"
 
-  drag(tab, 1950, 2050, 20.0)
-  drag(tab, 2050, 1960, 20.0)
+  drag(tab, 1950, 2050, upper.top)
+  drag(tab, 2050, 1960, upper.top)
   expect beats(tab)[2..] == ["Atrial ectopic at 1960"] and outcomes(tab)[2] == "Re-enters"
   tab.press("right")
   expect beats(tab)[2..4] == ["Atrial ectopic at 1970", "Sinus beat at 2770"]
@@ -70,14 +70,14 @@ test "an impulse whose two branches each activate the lower chambers passes, and
 
 test "a click on any lap selects the whole impulse, whose handles trim its first lap" {
   tab = open_with(tachycardia())
-  drag(tab, 4157, 4157, 185.0)
+  drag(tab, 4157, 4157, lower.middle)
   expect tab.attribute("3. Atrial ectopic at 1950 ms", "aria-pressed") == "true"
   expect stored_rhythm(tab) == tachycardia() and tab.count(css(".selected .crossing")) == 42
   expect tab.texts(css(".delay")) == ["100", "100", "177"]
   expect middles(tab, ".for-delay") == [2030, 2207, 2287]
   expect middles(tab, ".for-recovery") == [2190, 2367, 2567]
 
-  drag(tab, 2207, 2307, 158.0)
+  drag(tab, 2207, 2307, junction.bottom)
   expect tab.value("This impulse: AV delay") == "200"
   expect starts(tab, ".selected .crossing.in-ventricles") == series(2307, 382, 10)
 }
@@ -87,7 +87,7 @@ test "the fastest circuit has one short row, and can still be dragged and played
   tab = open_with(fastest_circuit())
   expect beats(tab) == ["Sinus beat at 800"] and tab.texts(css(".story"))[0].size < 200
   expect starts(tab, ".crossing.in-ventricles", length: 10_000) == series(840, 80, 115)
-  drag(tab, 5010, 4510, 185.0, length: 10_000)
+  drag(tab, 5010, 4510, lower.middle, length: 10_000)
   expect beats(tab) == ["Atrial ectopic at 300"]
 
   tab.set_frame_rate(10)

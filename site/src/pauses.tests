@@ -1,6 +1,6 @@
 // Postponing a pacemaker's beat, from the drag or the key to all that shows it.
 import test_tabs { BrowserTab, css }
-import ./helpers/acting { drag, hold, point_at_time, pull }
+import ./helpers/acting { drag, hold, junction, point_at_time, pull, upper }
 import ./helpers/opening { open_elsewhere, open_from_library, open_healthy, open_with }
 import ./helpers/reading { beats, ends, starts, stored_rhythm }
 import ./rules/cases { paused }
@@ -12,14 +12,14 @@ fn sinus(times: [Int]) -> List<Text> { times.map(at => "Sinus beat at {at}") }
 
 test "dragging a sinus beat later postpones it, and dragging it back ends the pause" {
   tab = open_healthy()
-  drag(tab, 2400, 2800, 20.0)
+  drag(tab, 2400, 2800, upper.top)
   expect beats(tab) == sinus([800, 1600, 2800, 3600, 4400, 5200])
   expect tab.texts(css(".measurements dd"))[4] == "800–1200 ms"
   tab.reload()
   expect beats(tab) == sinus([800, 1600, 2800, 3600, 4400, 5200])
-  drag(tab, 2800, 2600, 20.0)
+  drag(tab, 2800, 2600, upper.top)
   expect beats(tab) == sinus([800, 1600, 2600, 3400, 4200, 5000, 5800])
-  drag(tab, 2600, 2200, 20.0)
+  drag(tab, 2600, 2200, upper.top)
   expect stored_rhythm(tab) == Rhythm {}
   tab.click("Undo")
   expect stored_rhythm(tab) == paused(:atria, 2400, 2600)
@@ -55,7 +55,7 @@ test "the arrows make one pause, in which a placed impulse passes and restarts t
 test "a postponed backup lets the one below it fire, and keeps its name" {
   tab = open_healthy()
   tab.type("A–AV gate", "Neither way")
-  drag(tab, 2800, 3600, 116.0)
+  drag(tab, 2800, 3600, junction.middle)
   expect beats(tab).filter(it => not it.starts_with("Sinus")) == [
     "Junctional backup at 1400",
     "Ventricular backup at 3480",
@@ -70,15 +70,15 @@ test "a postponed backup lets the one below it fire, and keeps its name" {
 test "the limits on pauses and on placed impulses each refuse only their own kind" {
   pauses = List.filled_by(120, i => Pause { tier: :junction, from: 20 * i, to: 20 * i + 10 })
   tab = open_with(Rhythm { pauses })
-  drag(tab, 2400, 2800, 20.0)
+  drag(tab, 2400, 2800, upper.top)
   expect tab.is_visible("A rhythm can have at most 120 pauses.") and tab.is_disabled("Undo")
 
   crowded = open_with(Rhythm { impulses: List.filled(120, Impulse { tier: :atria, at: 9000 }) })
-  drag(crowded, 2400, 2800, 20.0)
-  drag(crowded, 2800, 2600, 20.0)
+  drag(crowded, 2400, 2800, upper.top)
+  drag(crowded, 2800, 2600, upper.top)
   expect crowded.count(css(".toast")) == 0
   expect stored_rhythm(crowded).pauses == paused(:atria, 2400, 2600).pauses
-  drag(crowded, 1600, 1500, 20.0)
+  drag(crowded, 1600, 1500, upper.top)
   expect crowded.is_visible("A rhythm can have at most 120 placed impulses.")
 }
 
@@ -93,7 +93,7 @@ fn bars(tab: BrowserTab, tier: Tier, length: Int = 6000) -> List<(Int, Int)> {
 test "a pause that no beat ends is on its lane, in the key and in the explanation" {
   tab = open_healthy()
   expect tab.is_visible("A pacemaker is paused") and tab.count(css(".pause, .pauses")) == 0
-  drag(tab, 2400, 3400, 20.0)
+  drag(tab, 2400, 3400, upper.top)
   expect beats(tab)
     == sinus([800, 1600]) + ["Junctional backup at 3080"] + sinus([3960, 4760, 5560])
   expect bars(tab, :atria) == [(2400, 3400)] and tab.count(css(".pause")) == 1
@@ -149,7 +149,7 @@ test "shortening the strip cuts a pause's bar off, and keeps one that's past the
 
 test "a pause that no beat ends can be deleted with the keyboard alone" {
   tab = open_healthy()
-  drag(tab, 2400, 3400, 20.0)
+  drag(tab, 2400, 3400, upper.top)
   tab.type("A–AV gate", "Down only")
   tab.click("Undo")
   tab.press("escape")
@@ -198,10 +198,10 @@ test "the arrows move a selected pause's end, and place nothing once it's gone" 
 
 test "a drag shows its pause at once, and Escape or Delete calls it off" {
   tab = open_with(paused(:atria, 2400, 2800))
-  pull(tab, 2800, 2900, 20.0)
+  pull(tab, 2800, 2900, upper.top)
   expect tab.texts(css(".inspector h2")) == ["Sinus beat at 2900 ms"]
   expect tab.texts(css(".inspector p"))[1].contains("It ends a pause.")
-  point_at_time(tab, 3400, 20.0)
+  point_at_time(tab, 3400, upper.top)
   expect bars(tab, :atria) == [(2400, 3400)]
   expect tab.texts(css(".inspector h2")) == ["Pause from 2400 to 3400 ms"]
   tab.press(each("escape", "delete"))

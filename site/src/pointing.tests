@@ -1,6 +1,6 @@
 // A click, a drag or Delete changes only what the teacher pointed at.
 import test_tabs { BoundingBox, BrowserTab, css }
-import ./helpers/acting { drag }
+import ./helpers/acting { drag, junction, upper }
 import ./helpers/opening { open_example, open_with }
 import ./helpers/reading { beats, stored_rhythm }
 import ./rules/cases { unpaced }
@@ -25,11 +25,11 @@ test "Delete and a drag take the beat whose number was pressed, and not the next
   tab = open_example("Atrial fibrillation")
   tab.resize(1440, 900)
   tab.type("Length", "10 s")
-  drag(tab, 290, 290, 20.0, length: 10_000)
+  drag(tab, 290, 290, upper.top, length: 10_000)
   tab.press("delete")
   expect beats(tab)[..3] == [100, 440, 660].map(at => "Fibrillation wave at {at}")
   tab.click("Undo")
-  drag(tab, 290, 340, 20.0, length: 10_000)
+  drag(tab, 290, 340, upper.top, length: 10_000)
   expect stored_rhythm(tab).impulses[..3].map(it => Int(it.at)) == [100, 340, 440]
 }
 
@@ -91,12 +91,12 @@ test "where a handle is beside another beat's number, each takes the clicks on i
   rhythm = unpaced([Impulse { tier: :junction, at: 1000 }, Impulse { tier: :junction, at }])
   tab = open_with(rhythm)
   tab.resize(1280, 800)
-  drag(tab, 1000, 1000, 116.0)
-  drag(tab, at, at, 116.0)
+  drag(tab, 1000, 1000, junction.middle)
+  drag(tab, at, at, junction.middle)
   expect selected_numbers(tab) == ["2"]
 
-  drag(tab, 1000, 1000, 116.0)
-  drag(tab, 1380, 1580, 116.0)
+  drag(tab, 1000, 1000, junction.middle)
+  drag(tab, 1380, 1580, junction.middle)
   var wanted = rhythm
   wanted.impulses[0].trims.junction.recovery = 500
   expect stored_rhythm(tab) == wanted

@@ -1,5 +1,6 @@
 // A finger drags sideways where the whole strip fits, and scrolls it where it doesn't.
 import test_tabs { BrowserTab, css, open_blank_tab }
+import ./helpers/acting { junction, lower, x_of }
 import ./helpers/opening { open_from_library }
 import ./helpers/reading { stored_rhythm }
 import ./rules/rhythm { Pause }
@@ -15,10 +16,6 @@ fn open_on_touch_screen(width: Int, height: Int, browser: Str = "tab") -> Browse
   tab
 }
 
-fn x_of(tab: BrowserTab, time: Int) -> F64 {
-  tab.bounding_box(css("#ladder")).width * F64(time) / 6000.0
-}
-
 // `rise` is how many pixels the finger moves up.
 fn swipe(tab: BrowserTab, target: Str, from: Int, to: Int, y: F64, rise: F64 = 0.0) {
   tab.finger_down(css(target), x_of(tab, from), y)
@@ -31,13 +28,15 @@ test "on a tablet, a finger drags the playhead along the trace, and a beat by it
   swipe(tab, "#scrubber", 350, 1740, 50.0)
   expect tab.texts(css(".clock")) == ["1740 ms"]
   expect tab.texts(css(".phase span")) == ["Recovering", "Conducting", "Ready"]
-  swipe(tab, "#ladder", 1720, 2020, 116.0)
+  swipe(tab, "#ladder", 1720, 2020, junction.middle)
   expect stored_rhythm(tab).pauses == [Pause { tier: :atria, from: 1600, to: 1900 }]
 }
 
 // A swipe starts on the trace, an empty spot or a beat's line.
-const starts: List<(Text, Int, F64)> = [
-  ("#scrubber", 2000, 50.0), ("#ladder", 2200, 185.0), ("#ladder", 1720, 116.0),
+const spots: List<(Text, Int, F64)> = [
+  ("#scrubber", 2000, 50.0),
+  ("#ladder", 2200, lower.middle),
+  ("#ladder", 1720, junction.middle),
 ]
 
 // The side column makes the strip narrower at 1160 than at 1024.
@@ -51,7 +50,7 @@ fn strip_fits(tab: BrowserTab) -> Bool {
 test "wherever the whole strip fits, a finger's sideways drag does what the mouse's does" {
   set_time_limit(120s)
   width = wide_screens[each(0..wide_screens.size)]
-  (target, from, y) = starts[each(0..starts.size)]
+  (target, from, y) = spots[each(0..spots.size)]
   tab = open_on_touch_screen(width, 768)
   expect strip_fits(tab)
   untouched = tab.screen()
@@ -72,7 +71,7 @@ test "wherever the whole strip fits, a finger's sideways drag does what the mous
 test "wherever it doesn't fit, that drag scrolls the strip and changes nothing" {
   set_time_limit(120s)
   tab = open_on_touch_screen(narrow_screens[each(0..narrow_screens.size)], 844)
-  (target, from, y) = starts[each(0..starts.size)]
+  (target, from, y) = spots[each(0..spots.size)]
   expect not strip_fits(tab)
   (rhythm, before) = (stored_rhythm(tab), tab.bounding_box(css(".paper")))
   swipe(tab, target, from, from - 1000, y)
@@ -83,7 +82,7 @@ test "on any screen, an upward swipe on the strip scrolls the page and changes n
   set_time_limit(120s)
   (width, height) = each((390, 844), (1024, 768))
   tab = open_on_touch_screen(width, height)
-  (target, from, y) = starts[each(0..starts.size)]
+  (target, from, y) = spots[each(0..spots.size)]
   (rhythm, before) = (stored_rhythm(tab), tab.bounding_box(css(".paper")))
   swipe(tab, target, from, from + 50, y, rise: 120.0)
   expect tab.bounding_box(css(".paper")).y < before.y - 50.0 and stored_rhythm(tab) == rhythm

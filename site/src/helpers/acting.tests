@@ -1,12 +1,24 @@
 // Uses the pointer on the ladder, and holds keys.
 import test_tabs { BrowserTab, css }
 
-// Moves the pointer to the place on the ladder that's under a time on the paper. `y` is in pixels,
-// and the middles of the three tiers are at 47, 116 and 185.
+// How many pixels down the ladder each track lies. These are written out, and not taken from
+// geometry.stet, so that a slip there fails a test.
+pub data Depths { top: F64, middle: F64, bottom: F64 }
+
+// A beat's number is at the top of the upper chambers, the middle of the junction, or the bottom of
+// the lower chambers.
+pub const upper = Depths { top: 20.0, middle: 47.0, bottom: 74.0 }
+pub const junction = Depths { top: 74.0, middle: 116.0, bottom: 158.0 }
+pub const lower = Depths { top: 158.0, middle: 185.0, bottom: 212.0 }
+
+// How many pixels across the ladder the place is that's under a time on the paper.
+pub fn x_of(tab: BrowserTab, time: Int, length: Int = 6000) -> F64 {
+  paper = tab.bounding_box(css(".paper .ground"))
+  paper.x + paper.width * F64(time) / F64(length) - tab.bounding_box(css("#ladder")).x
+}
+
 pub fn point_at_time(tab: BrowserTab, time: Int, y: F64, length: Int = 6000) {
-  strip = tab.bounding_box(css(".paper .ground"))
-  x = strip.x + strip.width * F64(time) / F64(length)
-  tab.point_at(css("#ladder"), x - tab.bounding_box(css("#ladder")).x, y)
+  tab.point_at(css("#ladder"), x_of(tab, time, length: length), y)
 }
 
 // Presses at one time and moves to another, without letting go.

@@ -1,5 +1,5 @@
 import test_tabs { BrowserTab, css, open_tab, role }
-import ../helpers/acting { hold, point_at_time, pull }
+import ../helpers/acting { hold, junction, point_at_time, pull, upper }
 import ../helpers/opening { open_healthy }
 import ../helpers/reading { middles }
 
@@ -65,10 +65,10 @@ test "a held shortcut acts once, unless it moves an impulse, undoes or redoes" {
 test "Escape calls off a drag, and so does Undo" {
   tab = open_tab("/")
   for key in ["escape", "ctrl+z"] {
-    pull(tab, 2120, 1900, 20.0)
+    pull(tab, 2120, 1900, upper.top)
     expect middles(tab, ".placed") == [1900, 4300]
     tab.press(key)
-    point_at_time(tab, 1800, 20.0)
+    point_at_time(tab, 1800, upper.top)
     tab.pointer_up()
     expect middles(tab, ".placed") == [2120, 4300] and tab.is_disabled("Undo")
   }
@@ -76,9 +76,9 @@ test "Escape calls off a drag, and so does Undo" {
 
 test "deleting a beat in the middle of its drag leaves the others where they were" {
   tab = open_tab("/")
-  pull(tab, 2120, 1900, 20.0)
+  pull(tab, 2120, 1900, upper.top)
   tab.press("delete")
-  point_at_time(tab, 1800, 20.0)
+  point_at_time(tab, 1800, upper.top)
   tab.pointer_up()
   expect middles(tab, ".placed") == [4300]
 }
@@ -108,7 +108,7 @@ test "P plays, and the help opens and closes" {
 test "Delete and the arrows don't reach the old selection while a new impulse is dragged in" {
   tab = open_tab("/")
   tab.click("3. Atrial ectopic at 2120 ms")
-  pull(tab, 300, 400, 116.0)
+  pull(tab, 300, 400, junction.middle)
   tab.press("left")
   tab.press("delete")
   tab.pointer_up()

@@ -1,5 +1,5 @@
 import test_tabs { BrowserTab, css, open_tab }
-import ../helpers/acting { drag }
+import ../helpers/acting { drag, junction, lower, upper, x_of }
 import ../helpers/opening { open_example, open_with }
 import ../helpers/reading { peaks, stored_rhythm }
 import ../rules/rhythm { Impulse, Rhythm, Tier, untrimmed }
@@ -174,13 +174,13 @@ test "each control changes its own setting of the selected impulse, and nothing 
 test "so does each drag of its marker or its handles" {
   var wanted = three_impulses()
   tab = open_with(wanted)
-  drag(tab, 3000, 3100, 20.0, length: 8000)
+  drag(tab, 3000, 3100, upper.top, length: 8000)
   wanted.impulses[1].at = 3100
   expect stored_rhythm(tab) == wanted
-  drag(tab, 3360, 3460, 212.0, length: 8000)
+  drag(tab, 3360, 3460, lower.bottom, length: 8000)
   wanted.impulses[1].trims.ventricles.delay = 200
   expect stored_rhythm(tab) == wanted
-  drag(tab, 3340, 3440, 47.0, length: 8000)
+  drag(tab, 3340, 3440, upper.middle, length: 8000)
   wanted.impulses[1].trims.atria.recovery = 260
   expect stored_rhythm(tab) == wanted
 }
@@ -196,7 +196,7 @@ test "Repeat says so when the rhythm fills up before the strip ends" {
 test "a second finger can't use the controls of an impulse that's still being dragged in" {
   tab = open_with(Rhythm {})
   tab.resize(1280, 1200)
-  tab.finger_down(css("#ladder"), tab.bounding_box(css("#ladder")).width / 20.0, 116.0)
+  tab.finger_down(css("#ladder"), x_of(tab, 300), junction.middle)
   (side, slider) = (tab.bounding_box(css("aside")), tab.bounding_boxes(css(".inspector input"))[0])
   (x, y) = (slider.x + slider.width / 2.0 - side.x, slider.y + slider.height / 2.0 - side.y)
   tab.finger_down(css("aside"), x, y, finger: 2)

@@ -1,4 +1,5 @@
 import test_tabs { BrowserTab, css }
+import ../helpers/acting { junction, lower, upper }
 import ../helpers/opening { open_with }
 import ../rules/cases { unpaced, with_pathway }
 import ../rules/conduction { conduct }
@@ -42,9 +43,10 @@ test "two impulses that meet head on each stall just inside the other's track" {
     Impulse { tier: :atria, at: 100 },
     Impulse { tier: :ventricles, at: 100 },
   ]))
-  top = tab.bounding_box(css(".ladder .tick:first-of-type")).y - 20.0
-  expect (tab.bounding_box(css(".atria .stall .bar")).y - top).round() == 158.0 + 15.0
-  expect (tab.bounding_box(css(".ventricles .stall .bar")).y - top).round() == 158.0 - 15.0
+  top = tab.bounding_box(css(".ladder .tick:first-of-type")).y - upper.top
+  expect (tab.bounding_box(css(".atria .stall .bar")).y - top).round() == junction.bottom + 15.0
+  expect (tab.bounding_box(css(".ventricles .stall .bar")).y - top).round()
+    == junction.bottom - 15.0
 }
 
 test "each track's name stands beside it" {
@@ -52,7 +54,7 @@ test "each track's name stands beside it" {
   top = tab.bounding_box(css(".ladder")).y
   expect tab.texts(css(".tier-name span")) == ["Upper chambers", "Junction", "Lower chambers"]
   expect tab.bounding_boxes(css(".tier-name")).map(it => (it.y + it.height / 2.0 - top).round())
-    == [47.0, 116.0, 185.0]
+    == [upper.middle, junction.middle, lower.middle]
 }
 
 // Each mark is a list of a time and a depth in pixels. A line then has those of its other end, and

@@ -1,4 +1,5 @@
 import test_tabs { BrowserTab, css, open_tab, wait }
+import ../helpers/acting { x_of }
 import ../helpers/opening { open_healthy, open_with }
 import ../helpers/reading { ends, starts }
 import ../rules/cases { tachycardia, with_pathway }
@@ -79,7 +80,7 @@ test "the playhead stays on a strip that's shortened under it" {
 test "a press on the trace pauses, and moves the playhead there" {
   tab = open_healthy()
   tab.click("Play")
-  tab.point_at(css("#scrubber"), tab.bounding_box(css("#scrubber")).width / 2.0, 50.0)
+  tab.point_at(css("#scrubber"), x_of(tab, 3000), 50.0)
   tab.pointer_down()
   tab.pointer_up()
   tab.point_at(css("#scrubber"), 10.0, 50.0)

@@ -1,6 +1,6 @@
 // On a strip of any length, whatever happens at one time is drawn at one place across the page.
 import test_tabs { BrowserTab, css, wait }
-import ../helpers/acting { drag, point_at_time }
+import ../helpers/acting { drag, junction, lower, point_at_time, upper, x_of }
 import ../helpers/opening { open_with }
 import ../helpers/reading { ends, middles, peaks, starts }
 import ../rules/rhythm { Impulse, Length, Rhythm }
@@ -98,15 +98,15 @@ test "a click places an impulse at the time that's above it, and a drag keeps it
   length = each(Length.six, :eight, :ten)
   end = length.ms
   tab = open_with(Rhythm { ..slow_rhythm(length), impulses: [] })
-  point_at_time(tab, end - 500, 47.0, length: end)
+  point_at_time(tab, end - 500, upper.middle, length: end)
   expect tab.texts(css(".ghost-impulse")) == ["{end - 500} ms"]
   expect middles(tab, ".ghost-impulse", length: end) == [end - 500]
 
-  drag(tab, end - 500, end - 500, 47.0, length: end)
+  drag(tab, end - 500, end - 500, upper.middle, length: end)
   expect tab.texts(css(".inspector h2")) == ["Atrial ectopic at {end - 500} ms"]
-  drag(tab, end - 500, end - 1200, 20.0, length: end)
+  drag(tab, end - 500, end - 1200, upper.top, length: end)
   expect tab.texts(css(".inspector h2")) == ["Atrial ectopic at {end - 1200} ms"]
-  drag(tab, end - 1200, end + 100, 20.0, length: end)
+  drag(tab, end - 1200, end + 100, upper.top, length: end)
   expect tab.texts(css(".inspector h2")) == ["Atrial ectopic at {end - 10} ms"]
 }
 
@@ -114,10 +114,10 @@ test "the handles stand at the ends of their lines, and trim by as much as they'
   length = each(Length.six, :eight, :ten)
   (end, early) = (length.ms, length.ms - 1000)
   tab = open_with(slow_rhythm(length))
-  drag(tab, early, early, 212.0, length: end)
+  drag(tab, early, early, lower.bottom, length: end)
   expect middles(tab, ".for-delay", length: end) == [early + 150, early + 230]
   expect middles(tab, ".for-recovery", length: end) == [early + 430, early + 530]
-  drag(tab, early + 530, early + 830, 116.0, length: end)
+  drag(tab, early + 530, early + 830, junction.middle, length: end)
   expect tab.value("This impulse: AV recovery") == "600"
 
   tab.type("This impulse: Time", "{end - 10}")
@@ -128,11 +128,10 @@ test "the playhead follows the pointer along the trace, and plays to the very en
   length = each(Length.six, :eight, :ten)
   end = length.ms
   tab = open_with(slow_rhythm(length))
-  width = tab.bounding_box(css(".paper .ground")).width
-  tab.point_at(css("#scrubber"), width / 2.0, 50.0)
+  tab.point_at(css("#scrubber"), x_of(tab, end / 2, length: end), 50.0)
   tab.pointer_down()
   expect tab.texts(css(".clock")) == ["{end / 2} ms"]
-  tab.point_at(css("#scrubber"), width * F64(end - 900) / F64(end), 50.0)
+  tab.point_at(css("#scrubber"), x_of(tab, end - 900, length: end), 50.0)
   tab.pointer_up()
   expect tab.texts(css(".clock")) == ["{end - 900} ms"]
   expect starts(tab, ".playhead", length: end) == [end - 900]
