@@ -1,7 +1,14 @@
 """Reads as much of one of Chromium's PDFs as it takes to measure a sheet and find its words."""
-import re, unicodedata, zlib
+import base64, re, unicodedata, zlib
 
 MM_PER_POINT = 25.4 / 72
+
+# A4 on its side, in points.
+A4 = [842, 595]
+
+
+def print_to_pdf(browser):
+    return Pdf(base64.b64decode(browser.call("Page.printToPDF", preferCSSPageSize=True)["data"]))
 
 
 class Pdf:

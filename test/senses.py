@@ -1,7 +1,8 @@
 #!/usr/bin/env -S python3 -B
 """The drawings and their colors can be seen, the beep sounds at each QRS, and Print prints."""
-import base64, itertools, math, re, statistics
+import itertools, math, statistics
 from chromium import computer
+from pdf import A4, print_to_pdf
 
 MARKS = [".trace", ".small-squares", ".large-squares", ".crossing", ".stall .bar", ".recovery",
          ".natural", ".placed", ".ramps"]
@@ -114,9 +115,7 @@ def check_heart(browser, look, colors):
 
 
 def check_pathway(browser):
-    browser.visit()
-    browser.click("Library")
-    browser.click("Open Re-entry tachycardia (AVRT)")
+    browser.open_example("Re-entry tachycardia (AVRT)")
     for look in LOOKS:
         show(browser, *look)
         for mark in PATHWAY_MARKS + [".node.of-pathway"] * (look[0] == "Editor"):
@@ -141,16 +140,12 @@ def check_printing(browser):
 
 
 def check_one_page(browser):
-    """The worksheet is one A4 page on its side, which is 842 by 595 points."""
-    pdf = base64.b64decode(browser.call("Page.printToPDF", preferCSSPageSize=True)["data"])
-    pages = re.findall(rb"/MediaBox \[0 0 ([\d.]+) ([\d.]+)\]", pdf)
-    assert [[round(float(side)) for side in page] for page in pages] == [[842, 595]], pages
+    pages = print_to_pdf(browser).pages
+    assert pages == [A4], pages
 
 
 def check_printed_code(browser):
-    browser.visit()
-    browser.click("Library")
-    browser.click("Open Atrial fibrillation")
+    browser.open_example("Atrial fibrillation")
     browser.type("Length", "ten")
     browser.click("Handout")
     browser.wait_for("document.querySelector('.paper').viewBox.baseVal.width", 10_000)

@@ -1,14 +1,14 @@
 #!/usr/bin/env -S python3 -B
 """At true size, both sheets print at 25 mm a second with all their words, whatever the font size."""
-import base64, collections, json
+import collections, json
 from chromium import computer
-from pdf import Pdf
+from pdf import A4, print_to_pdf
 
 LENGTHS = {"six": 150, "eight": 200, "ten": 250}
 WORKSHEET, ANSWERS = "Without explanation", "With explanation"
 
-# A4 on its side, in points, and the pixels between its margins.
-A4, PRINTED_WIDTH = [842, 595], 1047
+# The pixels between the margins of A4 on its side.
+PRINTED_WIDTH = 1047
 
 # Each word on the sheet, and whether it's between the margins. An AV delay is left out,
 # since the strip's end cuts it off with the lines that it stands beside.
@@ -53,7 +53,7 @@ def open_file(browser, rhythm):
 
 def faults_of(browser, sheet, width):
     browser.click(sheet)
-    pdf = Pdf(base64.b64decode(browser.call("Page.printToPDF", preferCSSPageSize=True)["data"]))
+    pdf = print_to_pdf(browser)
     [printed] = pdf.traces
     if abs(printed - width) > 0.3:
         yield f"the trace is {printed:.1f} mm wide"

@@ -2,6 +2,7 @@
 import test_tabs { BrowserTab, css, open_tab }
 import ./helpers/opening { open_elsewhere, open_example, open_from_library }
 import ./helpers/reading { corners }
+import ./helpers/saving { delete_card }
 import ./rules/examples { examples }
 import ./rules/sheet_code { example_codes }
 
@@ -85,8 +86,7 @@ test "rhythms that an older build saved have codes, which stay with them when on
   healthy = card_code(tab, "Open Normal sinus rhythm")
   expect card_code(tab, "Open saved One") != healthy
   tab.click("Library")
-  tab.click("Delete One")
-  tab.click(css("dialog.confirm .danger"))
+  delete_card(tab, "One")
   expect tab.texts(css(".saved .sheet-code")) == [healthy]
   tab.click("Open saved Two")
   expect printed_code(tab) == healthy

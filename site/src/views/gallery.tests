@@ -5,17 +5,11 @@ import ../helpers/opening {
   choose_file, open_elsewhere, open_from_library, open_healthy, open_with,
 }
 import ../helpers/reading { corners, peaks }
+import ../helpers/saving { Listing, delete_card, delete_saved, listing, replace_if_asked, save_as }
 import ../rules/examples { examples }
 import ../rules/rhythm { Impulse, Rhythm }
 
 with test_tabs
-
-fn saved_names(tab: BrowserTab) -> List<Text> {
-  tab.click("Library")
-  names = tab.texts(css(".saved b"))
-  tab.click("Close")
-  names
-}
 
 test "an example opens at once, and Undo goes back" {
   tab = open_tab("/")
@@ -70,20 +64,17 @@ test "what an older build stored is carried over, and stays deleted once it's de
   tab.store(:local, "rhythm", `{"title":"Draft"}`)
   tab.store(:local, "library", `{"rhythms":[{"title":"One"},{"title":"Two"}]}`)
   tab.visit("/")
-  expect tab.value("Title") == "Draft" and saved_names(tab) == ["One", "Two"]
+  expect tab.value("Title") == "Draft" and listing(tab).titles == ["One", "Two"]
   tab.type("Length", "8 s")
   tab.click("Save")
   tab.reload()
-  expect tab.value("Length") == "eight" and saved_names(tab) == ["Draft", "One", "Two"]
+  expect tab.value("Length") == "eight" and listing(tab).titles == ["Draft", "One", "Two"]
 
   tab.click("Library")
-  for name in ["Draft", "One", "Two"] {
-    tab.click("Delete {name}")
-    tab.click(css("dialog.confirm .danger"))
-  }
+  for name in ["Draft", "One", "Two"] { delete_card(tab, name) }
 
   tab.reload()
-  expect saved_names(tab).is_empty()
+  expect listing(tab).titles.is_empty()
 }
 
 test "saving over a title asks first, and so does deleting" {
@@ -94,24 +85,18 @@ test "saving over a title asks first, and so does deleting" {
   tab.click("Cancel")
   tab.click("Save")
   tab.click("Replace")
-  tab.type("Title", "Second")
-  tab.click("Save")
-  expect saved_names(tab) == ["Second", "Untitled rhythm"]
+  save_as(tab, "Second")
+  expect listing(tab).titles == ["Second", "Untitled rhythm"]
 
-  tab.click("Library")
-  tab.click("Delete Second")
-  tab.click(css("dialog.confirm .danger"))
-  tab.click("Close")
-  expect saved_names(tab) == ["Untitled rhythm"] and tab.is_enabled("Save")
+  delete_saved(tab, "Second")
+  expect listing(tab).titles == ["Untitled rhythm"] and tab.is_enabled("Save")
 }
 
 test "two tabs that save keep each other's rhythms" {
   (first, second) = (open_tab("/"), open_tab("/"))
-  first.type("Title", "One")
-  first.click("Save")
-  second.type("Title", "Two")
-  second.click("Save")
-  expect saved_names(first) == ["Two", "One"]
+  save_as(first, "One")
+  save_as(second, "Two")
+  expect listing(first).titles == ["Two", "One"]
 }
 
 test "a save that the browser refuses isn't called saved" {
@@ -122,7 +107,7 @@ test "a save that the browser refuses isn't called saved" {
   tab.set_storage_full(false)
   tab.click("Save")
   tab.reload()
-  expect saved_names(tab) == ["Untitled rhythm"]
+  expect listing(tab).titles == ["Untitled rhythm"]
 }
 
 test "nor is it passed off as saved in the library" {
@@ -141,31 +126,9 @@ test "a library that can't be read isn't passed off as empty" {
   area = each(TabStorageArea.unsent, :local)
   tab.store(area, "library", `{"rhythms":[{"title":"Good"},{"len`)
   tab.reload()
-  tab.click("Library")
-  expect tab.texts(css(".gallery p")) == [
+  expect listing(tab).remarks == [
     "The rhythms that were saved here can't be read. They may be from another version of this page. Saving one now starts a new list.",
   ]
-}
-
-fn save_as(tab: BrowserTab, title: Str) {
-  tab.type("Title", title)
-  tab.click("Save")
-  if tab.count(css("dialog.confirm")) > 0 { tab.click("Replace") }
-}
-
-fn delete_saved(tab: BrowserTab, title: Str) {
-  tab.click("Library")
-  tab.click("Delete {title}")
-  tab.click(css("dialog.confirm .danger"))
-  tab.click("Close")
-}
-
-// The titles that the library lists, and what it says above them.
-fn listing(tab: BrowserTab) -> (List<Text>, List<Text>) {
-  tab.click("Library")
-  found = (tab.texts(css(".saved b")), tab.texts(css(".gallery p")))
-  tab.click("Close")
-  found
 }
 
 // Its wait of 5 ms is out of limits.
@@ -177,12 +140,12 @@ test "a damaged rhythm doesn't hide the others, and is kept through saving and d
   tab.store(area, "library", `{"rhythms":[{"title":"A"},` + damaged + `,{"title":"C"}]}`)
   tab.reload()
   warning = "1 saved rhythm can't be read, and may be from another version of this page. What can't be read is kept, whatever else you save or delete."
-  expect listing(tab) == (["A", "C"], [warning])
+  expect listing(tab) == Listing { titles: ["A", "C"], remarks: [warning] }
 
   save_as(tab, "D")
   delete_saved(tab, "A")
   tab.reload()
-  expect listing(tab) == (["D", "C"], [warning])
+  expect listing(tab) == Listing { titles: ["D", "C"], remarks: [warning] }
   expect (tab.stored(:unsent, "library") else "").contains(damaged)
 }
 
@@ -223,6 +186,7 @@ test "whatever is stored, saving and deleting leave every other entry as it was"
         saved = (some(copy title), json.encode(Rhythm { title, length: :eight }))
         if wanted.has(saved) { continue }
         save_as(tab, title)
+        replace_if_asked(tab)
         wanted.retain(it => it.0 != title)
         wanted.insert(0, saved)
       }
@@ -236,7 +200,7 @@ test "whatever is stored, saving and deleting leave every other entry as it was"
 
   tab.reload()
   expect contents(tab.stored(:unsent, "library") else "") == contents(shelf_text(wanted))
-  (titles, remarks) = listing(tab)
+  Listing { titles, remarks } = listing(tab)
   expect titles == wanted.filter_map(it => it.0)
   expect remarks.filter_map(it => it.cut(' ').0.to_int()).sum() == wanted.count(it => it.0 is none)
   expect remarks.has("Rhythms that you save will be here.") == wanted.is_empty()
@@ -260,23 +224,17 @@ type Chore = add | replace | delete
 test "whichever changes the browser refuses, the library warns just when a reload would alter it" {
   set_time_limit(120s)
   tab = open_tab("/")
-  for title in ["One", "Two"] {
-    tab.type("Title", title)
-    tab.click("Save")
-  }
+  for title in ["One", "Two"] { save_as(tab, title) }
 
   for length in ["8 s", "10 s"] {
     tab.set_storage_full(each(false, true))
     chore = each(Chore.add, :replace, :delete)
     if chore == :delete {
-      tab.click("Library")
-      tab.click(css(".saved li:first-child .delete"))
-      tab.click(css("dialog.confirm .danger"))
-      tab.click("Close")
+      delete_saved(tab, listing(tab).titles[0])
     } else {
       tab.type(if chore == :add { "Title" } else { "Length" }, length)
       tab.click("Save")
-      if tab.count(css("dialog.confirm")) > 0 { tab.click("Replace") }
+      replace_if_asked(tab)
     }
   }
 
