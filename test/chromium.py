@@ -99,8 +99,9 @@ class Browser:
     def box(self, selector):
         return self.run(f"document.querySelector({json.dumps(selector)}).getBoundingClientRect().toJSON()")
 
-    def mouse(self, step, x, y, count=1):
-        self.call("Input.dispatchMouseEvent", type=step, x=x, y=y, button="left", clickCount=count)
+    def mouse(self, step, x, y, count=1, button="left", **details):
+        self.call("Input.dispatchMouseEvent",
+                  type=step, x=x, y=y, button=button, clickCount=count, **details)
         self.act("")
 
     def visit(self):

@@ -1,8 +1,8 @@
 // A click, a drag or Delete changes only what the teacher pointed at.
 import test_tabs { BoundingBox, BrowserTab, css }
-import ./helpers/acting { drag, junction, upper }
+import ./helpers/acting { drag, junction, lower, upper, x_of }
 import ./helpers/opening { open_example, open_with }
-import ./helpers/reading { beats, stored_rhythm }
+import ./helpers/reading { beats, middles, stored_rhythm }
 import ./rules/cases { unpaced }
 import ./rules/examples { early_beats }
 import ./rules/rhythm { Impulse, Length, Pause, Rhythm, Tier, Track }
@@ -125,6 +125,38 @@ test "a click on a beat's line or its stall takes that beat, though another's li
       tab.press("escape")
     }
   }
+}
+
+fn click_right_of(tab: BrowserTab, time: Int, y: F64, pixels: F64) {
+  tab.point_at(css("#ladder"), x_of(tab, time) + pixels, y)
+  tab.pointer_down()
+  tab.pointer_up()
+}
+
+test "a thin line that turns back takes a click 5 px away, and leaves one 12 px away to its track" {
+  tab = open_example("Re-entry tachycardia (AVRT)")
+  tab.resize(1440, 900)
+  before = stored_rhythm(tab)
+  expect middles(tab, ".turn").has(2669)
+  click_right_of(tab, 2669, lower.middle, 5.0)
+  expect selected_numbers(tab) == ["3"] and stored_rhythm(tab) == before
+
+  tab.press("escape")
+  click_right_of(tab, 2669, lower.middle, 12.0)
+  expect stored_rhythm(tab).impulses.map(it => it.tier) == [:atria, :atria, :ventricles]
+}
+
+test "so does each of the two lines of an impulse that starts in the junction" {
+  before = Rhythm { impulses: [Impulse { tier: :junction, at: 300 }] }
+  tab = open_with(before)
+  tab.resize(1440, 900)
+  y = (junction.middle + each(junction.top, junction.bottom)) / 2.0
+  click_right_of(tab, 340, y, 5.0)
+  expect selected_numbers(tab) == ["1"] and stored_rhythm(tab) == before
+
+  tab.press("escape")
+  click_right_of(tab, 340, y, 12.0)
+  expect stored_rhythm(tab).impulses.map(it => it.tier) == [:junction, :junction]
 }
 
 test "a click on a pause takes that pause, however short it is and however close the next" {

@@ -2,9 +2,9 @@ import json
 import test_tabs { BrowserTab, TabStorageArea, css, open_blank_tab, open_tab }
 import ../helpers/acting { hold }
 import ../helpers/opening {
-  choose_file, open_elsewhere, open_from_library, open_healthy, open_with,
+  choose_file, open_elsewhere, open_example, open_file, open_from_library, open_healthy, open_with,
 }
-import ../helpers/reading { corners, peaks }
+import ../helpers/reading { corners, peaks, stored_rhythm }
 import ../helpers/saving { Listing, delete_card, delete_saved, listing, replace_if_asked, save_as }
 import ../rules/examples { examples }
 import ../rules/rhythm { Impulse, Rhythm }
@@ -90,6 +90,15 @@ test "saving over a title asks first, and so does deleting" {
 
   delete_saved(tab, "Second")
   expect listing(tab).titles == ["Untitled rhythm"] and tab.is_enabled("Save")
+}
+
+test "spaces round a title don't make it another title" {
+  tab = open_healthy()
+  save_as(tab, "Week 1")
+  save_as(tab, "  Week 1 ")
+  expect tab.is_visible("Replace the saved “Week 1”?")
+  tab.click("Replace")
+  expect listing(tab).titles == ["Week 1"]
 }
 
 test "two tabs that save keep each other's rhythms" {
@@ -266,6 +275,16 @@ test "a downloaded rhythm opens in another browser, and any other file is refuse
   expect other.is_visible("“list.json” isn't a rhythm from this page.")
   choose_file(other, file.name, file.body)
   expect other.value("Title") == "Slow" and peaks(other)[0] == 1116
+}
+
+test "a file of 1,000,000 bytes opens, and one that's a byte larger is refused" {
+  tab = open_example("Normal sinus rhythm")
+  big = `{"heart_rhythm":{"title":"Big"}}`
+  open_file(tab, "big.json", big.pad_end(1_000_001))
+  expect tab.is_visible("“big.json” isn't a rhythm from this page.")
+  expect stored_rhythm(tab).title == "Normal sinus rhythm"
+  choose_file(tab, "big.json", big.pad_end(1_000_000))
+  expect tab.value("Title") == "Big"
 }
 
 // Opens a card of the library, and expects the editor to draw the trace that the card showed.

@@ -2,6 +2,7 @@ import test_tabs { BrowserTab, css, open_tab }
 import ../helpers/acting { drag, junction, lower, upper, x_of }
 import ../helpers/opening { open_example, open_with }
 import ../helpers/reading { peaks, stored_rhythm }
+import ../rules/cases { series }
 import ../rules/rhythm { Impulse, Rhythm, Tier, untrimmed }
 
 with test_tabs
@@ -55,6 +56,20 @@ test "Repeat needs a sensible gap, and pressing it twice adds nothing" {
   expect tab.is_visible("4. Atrial ectopic at 2100 ms")
   tab.click("Undo")
   expect tab.count(css(".placed")) == 1
+}
+
+test "Repeat takes a gap from 100 to 5000 ms" {
+  tab = open_selected()
+  for (gap, is_refused) in [(99, true), (100, false), (5001, true), (5000, false)] {
+    tab.type("Gap between repeats", "{gap}")
+    expect tab.is_disabled("Repeat") == is_refused
+    expect tab.is_visible("Give a gap from 100 to 5000 ms.") == is_refused
+  }
+
+  (ms, count) = each((5000, 2), (100, 59))
+  tab.type("Gap between repeats", "{ms}")
+  tab.click("Repeat")
+  expect stored_rhythm(tab).impulses.map(it => Int(it.at)) == series(100, ms, count)
 }
 
 test "deleting an impulse doesn't pass the selection to another" {

@@ -126,6 +126,27 @@ test "a double click places one impulse, and two single clicks place two" {
   expect middles(tab, ".placed") == [2200, 3000]
 }
 
+test "the second press of a double click can drag what the first placed, as a step of its own" {
+  tab = open_example("Normal sinus rhythm")
+  tab.resize(1440, 900)
+  drag(tab, 2200, 2200, lower.middle)
+  drag(tab, 2200, 3000, lower.middle)
+  expect stored_rhythm(tab).impulses == [Impulse { tier: :ventricles, at: 3000 }]
+  expect tab.texts(css(".inspector h2")) == ["Ventricular ectopic at 3000 ms"]
+  tab.click("Undo")
+  expect stored_rhythm(tab).impulses == [Impulse { tier: :ventricles, at: 2200 }]
+  tab.click("Undo")
+  expect stored_rhythm(tab).impulses == []
+}
+
+test "if what the first press placed has been undone, the second places another" {
+  tab = open_with(Rhythm { impulses: [Impulse { tier: :atria, at: 100 }] })
+  drag(tab, 2200, 2200, lower.middle)
+  tab.press("ctrl+z")
+  drag(tab, 2200, 2200, lower.middle)
+  expect middles(tab, ".placed") == [100, 2200]
+}
+
 // These are near the top, in the middle and near the bottom of each track.
 fn heights() -> List<(Tier, F64)> {
   [(Tier.atria, upper), (Tier.junction, junction), (Tier.ventricles, lower)].flat_map(

@@ -1,6 +1,6 @@
 import test_tabs { BrowserTab, css, open_tab, wait }
 import ../helpers/acting { x_of }
-import ../helpers/opening { open_healthy, open_with }
+import ../helpers/opening { open_example, open_from_library, open_healthy, open_with }
 import ../helpers/reading { ends, starts }
 import ../rules/cases { tachycardia, with_pathway }
 import ../rules/rhythm { Impulse, Rhythm, Tier }
@@ -67,6 +67,27 @@ test "playing keeps to the chosen speed, pauses, and starts over at the end" {
   tab.click("Play")
   wait(1s)
   expect 400 <= clock(tab) <= 500
+}
+
+test "playing stops in its place for the handout, and goes back to 0 for another rhythm" {
+  tab = open_example("Normal sinus rhythm")
+  tab.set_frame_rate(20)
+  tab.type("Playhead", "3000")
+  tab.click("Play")
+  wait(1s)
+  reached = clock(tab)
+  tab.click("Handout")
+  wait(1s)
+  tab.click("Editor")
+  wait(1s)
+  expect reached > 3000 and clock(tab) == reached and tab.is_visible("Play")
+
+  tab.click("Play")
+  wait(1s)
+  expect clock(tab) > reached
+  open_from_library(tab, "Open Complete heart block")
+  wait(1s)
+  expect clock(tab) == 0 and tab.is_visible("Play")
 }
 
 test "the playhead stays on a strip that's shortened under it" {

@@ -1,6 +1,6 @@
 import test_tabs { BrowserTab, css, open_tab }
 import ../helpers/acting { hold }
-import ../helpers/opening { open_healthy, open_with }
+import ../helpers/opening { open_example, open_healthy, open_with }
 import ../helpers/reading { beats, peaks, stored_rhythm }
 import ../rules/conduction { conduct }
 import ../rules/examples { early_beats }
@@ -157,6 +157,15 @@ test "each hold of an arrow is one step to undo, on every slider that edits the 
   }
 
   expect tab.is_focused("Extra pathway: Recovery period")
+}
+
+test "Undo goes back 200 steps" {
+  set_time_limit(120s)
+  tab = open_example("Normal sinus rhythm")
+  slider = "Upper chambers: Pacemaker waits"
+  for ms in 810..=2850 by 10 { tab.type(slider, "{ms}") }
+  for _ in 0..200 { tab.click("Undo") }
+  expect tab.is_disabled("Undo") and tab.value(slider) == "850"
 }
 
 test "the rhythm outlasts a reload, and Undo can't erase another tab's work" {
