@@ -1,6 +1,7 @@
 // Reads back what the page stores and shows. Places in its drawings come back as milliseconds.
 import json
 import test_tabs { BrowserTab, css }
+import ../rules/outline { parse_points }
 import ../rules/rhythm { Rhythm }
 
 // The rhythm that's being edited, as the browser has it stored.
@@ -37,13 +38,6 @@ pub fn ends(tab: BrowserTab, selector: Str, length: Int = 6000) -> List<Int> {
 // The corners of a trace's line, each as a time and a distance from the top of the paper.
 pub fn corners(tab: BrowserTab, target: Str) -> List<(Int, Int)> {
   parse_points(tab.attribute(target, "points") else panic("there's no trace"))
-}
-
-pub fn parse_points(points: Str) -> List<(Int, Int)> {
-  points.split(' ').list().map(point => {
-    (x, y) = point.cut(',')
-    (x.to_int() else panic("bad x"), y?.to_int() else panic("bad y"))
-  })
 }
 
 // When each tall peak of the trace comes. That's 36 ms into a narrow QRS of 80 ms, and 60 ms into a

@@ -1,8 +1,19 @@
 // The code that pairs a worksheet with its answers and its card in the library. A change here, or
-// to how a trace is drawn, means that sheets already printed no longer match their cards.
+// to the line that outline.stet gives, means that sheets already printed no longer match their
+// cards.
 import fnv
+import ./outline { outline }
+import ./timeline { Timeline }
 
 const symbols = "23456789ABCDEFGHJKMNPQRSTUVWXYZ"
+
+// A card shows both, so the line comes with its code and needn't be worked out again.
+pub data CodedTrace { line: Text, code: Text }
+
+pub fn coded_trace(timeline: Timeline) -> CodedTrace {
+  line = outline(timeline)
+  CodedTrace { code: sheet_code(line), line }
+}
 
 spec fn survives_copying(symbol: u8) -> Bool {
   symbol is 'A'..='Z' | '0'..='9' and symbol is not '0' | 'O' | '1' | 'I' | 'L'

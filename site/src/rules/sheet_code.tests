@@ -1,10 +1,9 @@
-import ../views/paper { outline }
 import ./conduction { conduct }
 import ./examples { examples }
 import ./rhythm { Impulse, Rhythm }
 import ./trace { waves }
 
-fn code_of(rhythm: Rhythm) -> Text { sheet_code(outline(conduct(rhythm))) }
+fn code_of(rhythm: Rhythm) -> Text { coded_trace(conduct(rhythm)).code }
 
 // These get printed, so they mustn't change.
 pub const example_codes: List<Text> = [

@@ -5,9 +5,9 @@ import widgets/dialog
 import ../rules/conduction { conduct }
 import ../rules/examples { examples }
 import ../rules/rhythm { Rhythm }
-import ../rules/sheet_code { sheet_code }
+import ../rules/sheet_code { coded_trace }
 import ../state/library
-import ./paper { Thumbnail, outline }
+import ./paper { Thumbnail }
 
 pub view Gallery() {
   <dialog.Dialog class="gallery" aria-label="Library" on.close={library.close()}>
@@ -66,18 +66,17 @@ pub view Gallery() {
 }
 
 view Card(rhythm: Rhythm, label: Str) {
-  live line = outline(conduct(rhythm))
-  live code = sheet_code(@line)
+  live trace = coded_trace(conduct(rhythm))
 
   <button
     class="plain tile"
     aria-label={label}
-    aria-description="Sheet {@code}"
+    aria-description="Sheet {@trace.code}"
     on.click={library.open(rhythm)}
   >
-    <Thumbnail line={@line} length={rhythm.length.ms}/>
+    <Thumbnail line={@trace.line} length={rhythm.length.ms}/>
     <span class="name">
-      <b dir="auto">{rhythm.name()}</b><span class="sheet-code">{@code}</span>
+      <b dir="auto">{rhythm.name()}</b><span class="sheet-code">{@trace.code}</span>
     </span>
   </button>
 }

@@ -3,13 +3,13 @@
 import icons { Icon }
 import ../rules/measurements { measure }
 import ../rules/rhythm { Pathway, Tier, Track }
-import ../rules/sheet_code { sheet_code }
+import ../rules/sheet_code { coded_trace }
 import ../state/editor
 import ./clocks { Clocks }
 import ./explanation { Explanation, Measurements }
 import ./ladder { Ladder }
 import ./legend { Legend }
-import ./paper { Paper, outline }
+import ./paper { Paper }
 import ./strip
 
 // Real paper runs at 25 mm a second.
@@ -73,7 +73,7 @@ view Answers() {
 }
 
 view Code() {
-  <p class="sheet-code">"Sheet " <b>{sheet_code(outline(editor.timeline))}</b></p>
+  <p class="sheet-code">"Sheet " <b>{coded_trace(editor.timeline).code}</b></p>
 }
 
 fn describe(track: Track) -> Text {

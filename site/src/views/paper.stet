@@ -1,28 +1,11 @@
-// The trace on its ruled paper. One unit across is a millisecond, and the squares are the usual
-// ones: a small square is 40 ms wide and 0.1 mV high.
+// The trace on its ruled paper, in the units of outline.stet.
 import ../rules/journeys { Journey }
+import ../rules/outline { outline, paper_height, small_square }
 import ../rules/rhythm { Tier }
 import ../rules/timeline { Timeline }
 import ../rules/trace { Shape, Wave }
 
-pub const paper_height = 1000
-const baseline = 660.0
-const small_square = 40
-const large_square = 200
-
-pub fn height_of(microvolts: F64) -> F64 { baseline - microvolts * F64(small_square) / 100.0 }
-
-pub fn outline(timeline: Timeline) -> Text {
-  samples = trace.samples(trace.waves(timeline), timeline.rhythm.length.ms)
-  heights = samples.map(microvolts => height_of(microvolts).round().to_int_clamped())
-  var points = List<Text>()
-  for i, height in heights {
-    is_level = 0 < i < heights.size - 1 and heights[i - 1] == height == heights[i + 1]
-    if not is_level { points.push("{i},{height}") }
-  }
-
-  points.join(" ")
-}
+const large_square = 5 * small_square
 
 fn ruling(length: Int, gap: Int) -> Text {
   var path = ""

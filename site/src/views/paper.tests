@@ -1,9 +1,8 @@
 // Students measure by counting squares, so these tests do too.
 import test_tabs { BrowserTab, css }
 import ../helpers/opening { open_healthy, open_with }
-import ../helpers/reading { corners, ends, parse_points, starts }
-import ../rules/conduction { conduct }
-import ../rules/rhythm { Impulse, Length, Rhythm, Track }
+import ../helpers/reading { corners, ends, starts }
+import ../rules/rhythm { Length, Rhythm }
 
 // Each straight line of a ruling, as it's written in the path, such as "40 0V1000".
 fn ruled_lines(tab: BrowserTab, selector: Str) -> List<Text> {
@@ -91,37 +90,4 @@ test "a QRS measures on the paper just what the answer sheet says" with test_tab
   // Each of the four beats has a P wave, a QRS and a T wave.
   widths = wave_widths(tab)
   expect widths.size == 12 and [1, 4, 7, 10].all(i => widths[i] == width)
-}
-
-test "the line passes through the trace's height at every millisecond" (rhythm: Rhythm) {
-  set_time_limit(120s)
-  timeline = conduct(rhythm)
-
-  // The line may leave out a point only where it runs level.
-  var heights = List<Int>()
-  for (time, height) in parse_points(outline(timeline)) {
-    if time != heights.size { expect time > heights.size and heights.last() == height }
-    while heights.size <= time { heights.push(height) }
-  }
-
-  expect heights.size == rhythm.length.ms + 1
-  for time, microvolts in trace.samples(trace.waves(timeline), rhythm.length.ms) {
-    expect (F64(heights[0] - heights[time]) - 0.4 * microvolts).abs() < 0.501
-  }
-}
-
-fn points_off_the_paper(rhythm: Rhythm) -> Int {
-  parse_points(outline(conduct(rhythm))).count(point => not (0 <= point.1 <= 1000))
-}
-
-test "flutter that's reset from below, during a deep T wave, stays on the paper" {
-  var rhythm = Rhythm { impulses: [Impulse { tier: :ventricles, at: 90 }] }
-  rhythm.tracks.atria = Track { delay: 40, recovery: 40, wait: 260 }
-  rhythm.tracks.junction.delay = 140
-  expect points_off_the_paper(rhythm) == 0
-}
-
-test "any rhythm's trace stays on the paper" (rhythm: Rhythm) {
-  set_time_limit(120s)
-  expect points_off_the_paper(rhythm) == 0
 }
