@@ -10,9 +10,11 @@ import ./geometry {
 // With more laps than this, lines of the usual width would run together.
 const crowded_laps = 40
 
-// It draws only the journeys that it's given, which are the timeline's.
+// It draws only the journeys that it's given, which are the timeline's. What's drawn later takes a
+// click first, and ladder_editor.css gives that order in full.
 pub view Ladder(timeline: Timeline, journeys: [Journey], selected: Key? = none, on.grab: Journey) {
   live length = timeline.rhythm.length.ms
+  live lines = journeys.map(journey => lines_of(timeline, journey))
 
   <svg class="ladder" role="img" aria-label="The ladder" class.has-selection={selected is not none}>
     <defs>
@@ -37,13 +39,14 @@ pub view Ladder(timeline: Timeline, journeys: [Journey], selected: Key? = none, 
         }
       }
       for i, journey in journeys key i {
-        <Reach on.grab={on.grab(journey)} timeline={timeline} journey={journey}/>
+        <Reach on.grab={on.grab(journey)} lines={@lines[i]}/>
       }
       for i, journey in journeys key i {
-        <Lines
+        <Route
           on.grab={on.grab(journey)}
           timeline={timeline}
           journey={journey}
+          lines={@lines[i]}
           is_selected={journey.id == selected}
         />
       }
@@ -91,24 +94,30 @@ view Recovery(activation: Activation, length: Int, is_selected: Bool) {
   />
 }
 
-// A thin line is hard to catch, so it has an unseen wide one. Those lie under all the lines that
-// are drawn, so that they take no click from another beat's.
-view Reach(timeline: Timeline, journey: Journey, on.grab) {
-  live length = timeline.rhythm.length.ms
+// A line crosses some tissue, and `is_repeat` if its impulse has crossed that before. A chamber's
+// ends at its far edge, and if the impulse goes on from there, a thin one turns back to the rail.
+type Stroke = crossing(tissue: Tissue, is_repeat: Bool) | turn
 
-  <g class="reach" on.pointerdown={on.grab()}>
-    for i, activation in journey.activations key i {
-      came_from = timeline.came_from(activation.source)
-      (x1, x2) = (across(activation.start, @length), across(activation.crossed, @length))
-      y1 = down(entrance(activation.tissue, came_from))
-      for exit in exits(activation.tissue, came_from) {
-        <line x1="{x1}%" y1="{y1}%" x2="{x2}%" y2="{down(exit)}%"/>
-        if turns_back(timeline, activation) {
-          <line x1="{x2}%" y1="{down(exit)}%" x2="{x2}%" y2="{y1}%"/>
-        }
+// Its ends are percentages of the ladder.
+data Line { stroke: Stroke, x1: F64, y1: F64, x2: F64, y2: F64 }
+
+fn lines_of(timeline: Timeline, journey: Journey) -> List<Line> {
+  length = timeline.rhythm.length.ms
+  var lines = List<Line>()
+  for activation in journey.activations {
+    (tissue, came_from) = (activation.tissue, timeline.came_from(activation.source))
+    (x1, x2) = (across(activation.start, length), across(activation.crossed, length))
+    y1 = down(entrance(tissue, came_from))
+    for exit in exits(tissue, came_from) {
+      y2 = down(exit)
+      lines.push(Line { stroke: :crossing(tissue, journey.repeats(activation)), x1, y1, x2, y2 })
+      if turns_back(timeline, activation) {
+        lines.push(Line { stroke: :turn, x1: x2, y1: y2, x2, y2: y1 })
       }
     }
-  </g>
+  }
+
+  lines
 }
 
 fn turns_back(timeline: Timeline, activation: Activation) -> Bool {
@@ -117,7 +126,17 @@ fn turns_back(timeline: Timeline, activation: Activation) -> Bool {
     and goes_on(timeline, activation)
 }
 
-view Lines(timeline: Timeline, journey: Journey, is_selected: Bool, on.grab) {
+// A thin line is hard to catch, so each has an unseen wide one.
+view Reach(lines: [Line], on.grab) {
+  <g class="reach" on.pointerdown={on.grab()}>
+    for i, it in lines key i {
+      <line x1="{it.x1}%" y1="{it.y1}%" x2="{it.x2}%" y2="{it.y2}%"/>
+    }
+  </g>
+}
+
+// What's seen of a journey: its lines, its stalls and its delay in the junction.
+view Route(timeline: Timeline, journey: Journey, lines: [Line], is_selected: Bool, on.grab) {
   live length = timeline.rhythm.length.ms
 
   <g
@@ -126,14 +145,14 @@ view Lines(timeline: Timeline, journey: Journey, is_selected: Bool, on.grab) {
     class.selected={is_selected}
     class.crowded={journey.count_of(:junction) > crowded_laps}
   >
-    for i, activation in journey.activations key i {
-      came_from = timeline.came_from(activation.source)
-      <Crossing
-        activation={activation}
-        came_from={came_from}
-        turns={turns_back(timeline, activation)}
-        is_repeat={journey.repeats(activation)}
-        length={@length}
+    for i, it in lines key i {
+      <line
+        class={if it.stroke is :crossing(tissue, _) { "crossing in-{tissue.name}" } else { "turn" }}
+        class.repeat={it.stroke is :crossing(_, true)}
+        x1="{it.x1}%"
+        y1="{it.y1}%"
+        x2="{it.x2}%"
+        y2="{it.y2}%"
       />
     }
     for i, stall in journey.stalls key i {
@@ -154,41 +173,12 @@ view Lines(timeline: Timeline, journey: Journey, is_selected: Bool, on.grab) {
   </g>
 }
 
-// A chamber's line ends at its far edge. If the impulse `turns` back there, for the junction or the
-// pathway, a thin line leads to where it goes on.
-view Crossing(
-  activation: Activation,
-  came_from: Tissue?,
-  turns: Bool,
-  is_repeat: Bool,
-  length: Int,
-) {
-  tissue = activation.tissue
-  (x1, x2) = (across(activation.start, length), across(activation.crossed, length))
-  y1 = down(entrance(tissue, came_from))
-
-  for exit in exits(tissue, came_from) {
-    y2 = down(exit)
-    <line
-      class="crossing in-{tissue.name}"
-      class.repeat={is_repeat}
-      x1="{x1}%"
-      y1="{y1}%"
-      x2="{x2}%"
-      y2="{y2}%"
-    />
-    if turns {
-      <line class="turn" x1="{x2}%" y1="{y2}%" x2="{x2}%" y2="{y1}%"/>
-    }
-  }
-}
-
 // A stall is drawn in the usual way, as a stub that ends in a bar. At the gate, the bar lies on the
 // rail. At the pathway, a longer stub ends in a cross, clear of a stall at the junction.
 view Stop(stall: Stall, came_from: Tissue, length: Int) {
   tissue = stall.arrival.tissue
   depth = if stall.obstacle == :gate { 0 } else if tissue == :pathway { 28 } else { 15 }
-  reach = if is_downward(tissue, came_from) { depth } else { -depth }
+  tip = if is_downward(tissue, came_from) { depth } else { -depth }
 
   <svg
     class="stall in-{tissue.name}"
@@ -196,11 +186,11 @@ view Stop(stall: Stall, came_from: Tissue, length: Int) {
     y="{down(entrance(tissue, came_from))}%"
   >
     if tissue == :pathway {
-      <path class="stub" d="M0 0V{reach}"/>
-      <path class="cross" d="M-4 {reach - 4}l8 8m0 -8l-8 8"/>
+      <path class="stub" d="M0 0V{tip}"/>
+      <path class="cross" d="M-4 {tip - 4}l8 8m0 -8l-8 8"/>
     } else {
-      <path class="stub" d="M0 0L{depth / 4} {reach}"/>
-      <path class="bar" d="M{depth / 4 - 6} {reach}h12"/>
+      <path class="stub" d="M0 0L{depth / 4} {tip}"/>
+      <path class="bar" d="M{depth / 4 - 6} {tip}h12"/>
     }
   </svg>
 }
