@@ -1,4 +1,5 @@
 // The rhythm that's being edited, what follows from it, and the steps that can be undone.
+import json
 import storage
 import extra/undo
 import widgets/toasts
@@ -7,12 +8,11 @@ import ../rules/edits { Grip }
 import ../rules/examples
 import ../rules/journeys { Key, find_journeys }
 import ../rules/rhythm { Pause, Rhythm, Tier, most_impulses, most_pauses }
+import ./inherited { inherited_slot }
 
-// Older builds kept the rhythm here. It's only read, and stands in until the first change.
-live inherited = storage.slot("rhythm", examples.early_beats())
+live inherited = inherited_slot("rhythm", examples.early_beats(), json.try_decode<Rhythm>)
 
-// This area outlasts a crash. If another tab changes the rhythm, undoing a step here would erase
-// that tab's work.
+// If another tab changes the rhythm, undoing a step here would erase that tab's work.
 live saved =
   storage.slot("rhythm", @inherited.value, area: :unsent, on.outside_change: forget_steps())
 
@@ -34,7 +34,7 @@ pub live rhythm = if @drag is some(drag) { dragged(@saved.value, drag) } else { 
 pub live length = @rhythm.length.ms
 pub live timeline = conduct(@rhythm)
 pub live journeys = find_journeys(@timeline)
-pub live is_unreadable = @saved.is_unreadable or (@saved.found is none and @inherited.is_unreadable)
+pub live is_unreadable = @inherited.is_unreadable_with(@saved)
 pub live is_dragging = @drag is not none
 
 // What a drag makes is selected before it's dropped.

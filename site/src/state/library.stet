@@ -8,22 +8,21 @@ import ../rules/rhythm { Rhythm }
 import ../rules/rhythm_file
 import ../rules/shelf { Shelf, parse, write }
 import ./editor
+import ./inherited { inherited_slot }
 import ./playback
 
 // The largest rhythm is a small part of this, so a bigger file isn't worth reading.
 const most_file_bytes = 1_000_000
 
-// Older builds kept the library here. It's only read, and stands in until the first change.
-live inherited = storage.slot("library", Shelf(), from_text: parse, to_text: write)
+live inherited = inherited_slot("library", Shelf(), parse)
 
-// This area outlasts a crash.
 live shelf =
   storage.slot("library", @inherited.value, from_text: parse, to_text: write, area: :unsent)
 
 pub var is_open = false
 pub live rhythms = @shelf.value.rhythms
 pub live unreadable_count = @shelf.value.unreadable.size
-pub live is_unreadable = @shelf.is_unreadable or (@shelf.found is none and @inherited.is_unreadable)
+pub live is_unreadable = @inherited.is_unreadable_with(@shelf)
 pub live was_refused = @shelf.has_failed
 pub live is_saved = @rhythms.has(editor.rhythm) and not @shelf.has_failed
 

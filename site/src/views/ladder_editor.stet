@@ -70,7 +70,8 @@ pub view LadderEditor() {
   // The second press of a double click takes hold of what the first one placed, wherever it lands.
   fn hold_placed() {
     index = @release?.placed else return
-    if edit @press is some(press) and editor.retake(index) { press.placed = index }
+    if @press is none or not editor.retake(index) { return }
+    if edit @press is some(press) { press.placed = index }
   }
 
   fn follow(event: PointerEvent) {
