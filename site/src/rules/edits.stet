@@ -13,14 +13,21 @@ import ./rhythm {
 // Whatever is placed or dragged lands on a multiple of this many milliseconds.
 pub const step = 10
 
-// What a drag or an arrow key takes hold of. `space` is an empty spot on a track, and `natural` is
-// a pacemaker's beat. `delay` and `recovery` are the handles that an impulse has in each tier.
+// What a drag or an arrow key takes hold of. `space` is an empty spot on a track. `natural` is a
+// moment at which a pacemaker may fire, which is one of its beats or the end of one of its pauses.
+// `delay` and `recovery` are the handles that an impulse has in each tier.
 pub type Grip =
   | space(Tier, Int)
   | natural(Tier, Time)
   | placed(Int)
   | delay(Key, Tier)
   | recovery(Key, Tier)
+
+// An edit that needs room returns the limit that stopped it, or none if it fitted.
+pub table Limit | most: Int     | things: Str {
+  impulses      | most_impulses | "placed impulses"
+  pauses        | most_pauses   | "pauses"
+}
 
 fn snapped(ms: Int) -> Int { (ms + step / 2).floor_div(step) * step }
 
@@ -39,19 +46,19 @@ fn has_impulse(rhythm: Rhythm, id: Key) -> Bool {
 // This is far beyond any drag, and only keeps the sums from overflowing.
 fn is_in_reach(ms: Int) -> Bool { -1_000_000_000 <= ms <= 1_000_000_000 }
 
-// Returns false if the rhythm is full.
-pub fn place(edit rhythm: Rhythm, tier: Tier, at: Int) -> Bool {
+pub fn place(edit rhythm: Rhythm, tier: Tier, at: Int) -> Limit? {
   claim is_placed(old rhythm, rhythm, tier, at)
 
-  if is_full(rhythm) { return false }
+  if is_full(rhythm) { return :impulses }
   rhythm.impulses.push(Impulse { tier, at: nearest_time(rhythm, at) })
-  true
+  none
 }
 
-// The new pause takes in any that it meets. Returns false if it meets none and there's no room.
-fn add_pause(edit rhythm: Rhythm, pause: Pause) -> Bool {
+// The new pause takes in any that it meets. It needs room only if it meets none.
+fn add_pause(edit rhythm: Rhythm, pause: Pause) -> Limit? {
   claim never panics
-  claim result or identical(rhythm, old rhythm)
+  claim result is none or identical(rhythm, old rhythm)
+  claim result is none or (result == :pauses and rhythm.pauses.size == 120)
   claim is_beat_postponed(old rhythm, rhythm, pause.tier, pause.from, pause.to)
 
   var joined = pause, others = List<Pause>()
@@ -76,23 +83,24 @@ fn add_pause(edit rhythm: Rhythm, pause: Pause) -> Bool {
     }
   }
 
-  if others.size == most_pauses { return false }
+  if others.size == most_pauses { return :pauses }
   others.insert(others.count(other => other.from < joined.from), joined)
   rhythm.pauses = others
-  true
+  none
 }
 
 // A beat that's moved later pauses its pacemaker.
-fn postpone(edit rhythm: Rhythm, tier: Tier, at: Time, to: Time) -> Bool {
+fn postpone(edit rhythm: Rhythm, tier: Tier, at: Time, to: Time) -> Limit? {
   claim is_beat_postponed(old rhythm, rhythm, tier, at, to)
 
   // A beat in the strip's last step has nowhere later to land.
-  to <= at or add_pause(edit rhythm, Pause { tier, from: at, to })
+  if to <= at { return none }
+  add_pause(edit rhythm, Pause { tier, from: at, to })
 }
 
 // A pacemaker can't be made to fire early, so an impulse is placed instead, unless the beat only
 // has a pause to shorten.
-fn advance(edit rhythm: Rhythm, tier: Tier, at: Time, to: Time) -> Bool {
+fn advance(edit rhythm: Rhythm, tier: Tier, at: Time, to: Time) -> Limit? {
   proved require to < at or at == 0
 
   claim is_beat_advanced(old rhythm, rhythm, tier, at, to)
@@ -105,12 +113,12 @@ fn advance(edit rhythm: Rhythm, tier: Tier, at: Time, to: Time) -> Bool {
     _ = rhythm.pauses.remove(index)
   }
 
-  true
+  none
 }
 
 // Copies an impulse at regular gaps to the end of the strip, except where that track has one
-// already. Returns false if it had to stop because the rhythm was full.
-pub fn repeat(edit rhythm: Rhythm, index: Int, gap: Int) -> Bool {
+// already. It stops early if the rhythm gets full.
+pub fn repeat(edit rhythm: Rhythm, index: Int, gap: Int) -> Limit? {
   require has_impulse(rhythm, :placed(index)) and gap > 0 and is_in_reach(gap)
 
   claim never panics
@@ -122,12 +130,12 @@ pub fn repeat(edit rhythm: Rhythm, index: Int, gap: Int) -> Bool {
       and not is_taken(rhythm.impulses[..i], first.tier, rhythm.impulses[i].at)
   }
 
-  claim if result {
+  claim if result is none {
     every at in first.at..rhythm.length.ms {
       if (at - first.at) % gap == 0 { is_taken(rhythm.impulses, first.tier, at) }
     }
   } else {
-    rhythm.impulses.size == 120
+    result == :impulses and rhythm.impulses.size == 120
   }
 
   original = copy rhythm.impulses[index]
@@ -135,11 +143,11 @@ pub fn repeat(edit rhythm: Rhythm, index: Int, gap: Int) -> Bool {
     invariant at > first.at and (at - first.at) % gap == 0
 
     if rhythm.impulses.any(other => other.tier == original.tier and other.at == at) { continue }
-    if is_full(rhythm) { return false }
+    if is_full(rhythm) { return :impulses }
     rhythm.impulses.push(Impulse { ..original, at })
   }
 
-  true
+  none
 }
 
 pub fn delay_of(rhythm: Rhythm, id: Key, tier: Tier) -> Delay {
@@ -186,9 +194,8 @@ pub fn set_recovery(edit rhythm: Rhythm, id: Key, tier: Tier, recovery: Recovery
   }
 }
 
-// Moves what's gripped by some milliseconds. Returns false if that needs an impulse or a pause for
-// which there's no room.
-pub fn shift(edit rhythm: Rhythm, grip: Grip, ms: Int) -> ignorable Bool {
+// Moves what's gripped by some milliseconds. That may need room for an impulse or a pause.
+pub fn shift(edit rhythm: Rhythm, grip: Grip, ms: Int) -> ignorable Limit? {
   require is_in_reach(ms) and match grip {
     :space(_, at) => is_in_reach(at)
     :natural(_, _) => true
@@ -229,9 +236,12 @@ pub fn shift(edit rhythm: Rhythm, grip: Grip, ms: Int) -> ignorable Bool {
     }
   }
 
-  claim result or identical(rhythm, before)
+  // A move that's refused changes nothing, and the limit that it names has been reached.
+  claim result is none or identical(rhythm, before)
+  claim if result == :impulses { before.impulses.size == 120 }
+  claim if result == :pauses { before.pauses.size == 120 }
 
-  if snapped(ms) == 0 and grip is not :space(_, _) { return true }
+  if snapped(ms) == 0 and grip is not :space(_, _) { return none }
   match grip {
     :space(tier, at) => return place(edit rhythm, tier, at + ms)
     :natural(tier, at) => {
@@ -254,7 +264,7 @@ pub fn shift(edit rhythm: Rhythm, grip: Grip, ms: Int) -> ignorable Bool {
     }
   }
 
-  true
+  none
 }
 
 // Of the impulses that begin on a track, the one that's nearest to a time. A tie goes to the last,
@@ -274,3 +284,7 @@ pub fn nearest_journey(journeys: [Journey], tier: Tier, at: Int) -> Journey? {
 pub fn grip_on(journey: Journey) -> Grip {
   if journey.id is :placed(index) { :placed(index) } else { :natural(journey.tier, journey.at) }
 }
+
+// Moving a beat that fires at a pause's end moves that end. `shift` goes by the time alone, so the
+// same grip moves it when no beat fires there.
+pub fn grip_on_end(pause: Pause) -> Grip { :natural(pause.tier, pause.to) }

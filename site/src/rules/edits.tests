@@ -39,15 +39,15 @@ test "a handle stops at its limits" {
 
 test "repeating copies the trims, and doing it twice adds nothing" {
   var rhythm = shifted(:delay(:placed(0), :junction), 50)
-  expect repeat(edit rhythm, 0, 1000) and repeat(edit rhythm, 0, 1000)
+  expect repeat(edit rhythm, 0, 1000) is none and repeat(edit rhythm, 0, 1000) is none
   expect times(rhythm) == [2000, 3000, 4000, 5000]
   expect rhythm.impulses[3].trims.junction.delay == 130
 }
 
 test "a full rhythm takes no more" {
   var rhythm = one_impulse
-  expect not repeat(edit rhythm, 0, 10)
-  expect not place(edit rhythm, :junction, 0)
+  expect repeat(edit rhythm, 0, 10) == :impulses
+  expect place(edit rhythm, :junction, 0) == :impulses
   expect rhythm.impulses.size == 120 and rhythm.impulses.all(it => it.tier == :atria)
 }
 
@@ -94,7 +94,7 @@ test "with 120 pauses there's no room for another, but one can still grow" {
   }
 
   var rhythm = copy full
-  expect not shift(edit rhythm, :natural(:atria, 3200), 100) and rhythm == full
-  expect shift(edit rhythm, :natural(:atria, 2390), 100)
+  expect shift(edit rhythm, :natural(:atria, 3200), 100) == :pauses and rhythm == full
+  expect shift(edit rhythm, :natural(:atria, 2390), 100) is none
   expect rhythm.pauses[119..] == [Pause { tier: :atria, from: 2380, to: 2490 }]
 }

@@ -1,6 +1,6 @@
 // The keyboard's shortcuts.
 import widgets/shortcuts { Command }
-import ../rules/edits { grip_on, step }
+import ../rules/edits { grip_on, grip_on_end, step }
 import ../rules/rhythm { Tier }
 import ./editor
 import ./library
@@ -100,6 +100,6 @@ fn nudge(ms: Int) {
   if editor.selected is some(journey) {
     editor.shift(grip_on(journey), ms, run: "nudge")
   } else if editor.selected_pause is some(pause) {
-    editor.shift(:natural(pause.tier, pause.to), ms, run: "nudge")
+    editor.shift(grip_on_end(pause), ms, run: "nudge")
   }
 }

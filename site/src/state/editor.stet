@@ -4,10 +4,10 @@ import storage
 import extra/undo
 import widgets/toasts
 import ../rules/conduction { conduct }
-import ../rules/edits { Grip }
+import ../rules/edits { Grip, Limit }
 import ../rules/examples
 import ../rules/journeys { Key, find_journeys }
-import ../rules/rhythm { Pause, Rhythm, Tier, most_impulses, most_pauses }
+import ../rules/rhythm { Pause, Rhythm, Tier }
 import ./inherited { inherited_slot }
 
 live inherited = inherited_slot("rhythm", examples.early_beats(), json.try_decode<Rhythm>)
@@ -129,9 +129,9 @@ pub fn cancel_drag() { @drag = none }
 
 pub fn shift(grip: Grip, ms: Int, run: Str? = none) {
   before = copy @saved.value
-  var did_fit = true
-  change(it => did_fit = edits.shift(edit it, grip, ms), run: run)
-  if not did_fit { report_full(of_pauses: grip is :natural(_, _) and ms > 0) }
+  var met: Limit? = none
+  change(it => met = edits.shift(edit it, grip, ms), run: run)
+  if met is some(limit) { report(limit) }
   @chosen = choice_since(before)
 }
 
@@ -152,12 +152,11 @@ pub fn remove_selected() {
 }
 
 pub fn repeat(index: Int, gap: Int) {
-  var did_fit = true
-  change(it => did_fit = edits.repeat(edit it, index, gap))
-  if not did_fit { report_full() }
+  var met: Limit? = none
+  change(it => met = edits.repeat(edit it, index, gap))
+  if met is some(limit) { report(limit) }
 }
 
-fn report_full(of_pauses: Bool = false) {
-  most = if of_pauses { "{most_pauses} pauses" } else { "{most_impulses} placed impulses" }
-  toasts.show("A rhythm can have at most {most}.", kind: :warning)
+fn report(limit: Limit) {
+  toasts.show("A rhythm can have at most {limit.most} {limit.things}.", kind: :warning)
 }
