@@ -2,10 +2,12 @@
 import widgets/shortcuts { Command }
 import ../rules/edits { grip_on, grip_on_end, step }
 import ../rules/rhythm { Tier }
+import ./drag
 import ./editor
 import ./library
 import ./playback
 import ./screen
+import ./selection
 
 pub type Action =
   | play
@@ -85,7 +87,7 @@ pub fn run(action: Action) {
       Window.focus("ladder")
     }
     :delete => editor.remove_selected()
-    :let_go => if editor.is_dragging { editor.cancel_drag() } else { editor.select(none) }
+    :let_go => if editor.is_dragging { drag.cancel() } else { selection.clear() }
     :undo => editor.undo()
     :redo => editor.redo()
     :save => library.save()

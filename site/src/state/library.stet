@@ -10,6 +10,7 @@ import ../rules/shelf { Shelf, parse, write }
 import ./editor
 import ./inherited { inherited_slot }
 import ./playback
+import ./selection
 
 // The largest rhythm is a small part of this, so a bigger file isn't worth reading.
 const most_file_bytes = 1_000_000
@@ -77,7 +78,7 @@ pub action open(rhythm: Rhythm) {
     if not await dialog.confirm(question, detail: detail, accept: "Leave it") { return }
   }
 
-  editor.select(none)
+  selection.clear()
   editor.change(it => it = copy rhythm)
   playback.seek(0)
   close()

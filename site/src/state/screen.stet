@@ -1,5 +1,5 @@
 // Which of the page's two screens is showing.
-import ./editor
+import ./drag
 import ./playback
 
 pub table Screen | label: Str {
@@ -10,7 +10,7 @@ pub table Screen | label: Str {
 pub var current = Screen.editor
 
 pub fn show(screen: Screen) {
-  editor.cancel_drag()
+  drag.cancel()
   playback.pause()
   @current = screen
 }

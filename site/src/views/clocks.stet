@@ -5,6 +5,7 @@ import ../rules/rhythm { Pause, Tier }
 import ../rules/timeline { Timeline }
 import ../state/commands
 import ../state/editor
+import ../state/selection
 import ./geometry { across }
 
 const full = 100
@@ -66,7 +67,7 @@ view PauseBar(pause: Pause, length: Int, can_select: Bool) {
         class="plain"
         aria-label="{pause.tier.label}: Pause from {pause.from} to {pause.to} ms"
         aria-pressed={editor.selected_pause == pause}
-        on.click={editor.select_pause(pause)}
+        on.click={selection.select_pause(pause)}
       ></button>
     }
   </span>

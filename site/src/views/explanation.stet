@@ -5,6 +5,7 @@ import ../rules/journeys { Journey }
 import ../rules/measurements { measure }
 import ../rules/story { Outcome, describe_pause, outcome, resets, story }
 import ../state/editor
+import ../state/selection
 
 data Row { number: Int, at: Int, impulse: Text, outcome: Text, pr: Text, resets: Text, story: Text }
 Row is fields.Fields
@@ -91,7 +92,7 @@ pub view Explanation(can_select: Bool) {
           class="plain row-link kind {journey.tier.name}"
           aria-label="Select impulse {row.number}, {row.impulse}"
           aria-current={editor.selected?.id == journey.id}
-          on.click={editor.select(journey.id)}
+          on.click={selection.select(journey.id)}
         >
           {row.impulse}
         </button>

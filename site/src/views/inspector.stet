@@ -8,6 +8,7 @@ import ../rules/rhythm {
 import ../rules/story { describe_pause, story }
 import ../state/commands
 import ../state/editor
+import ../state/selection
 import ./explanation { OutcomeBadge, pacemakers_reset }
 import ./legend { Legend }
 import ./slider { Slider }
@@ -60,7 +61,7 @@ view Welcome() {
 view Heading(tier: Tier, children: view()) {
   <header class={tier.name}>
     <h2>children()</h2>
-    <button class="ghost icon small" aria-label="Select nothing" on.click={editor.select(none)}>
+    <button class="ghost icon small" aria-label="Select nothing" on.click={selection.clear()}>
       <Icon name={icons.x}/>
     </button>
   </header>

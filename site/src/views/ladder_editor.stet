@@ -3,7 +3,9 @@ import ../rules/edits { Grip, grip_on, nearest_journey, nearest_time }
 import ../rules/journeys { Journey, Key }
 import ../rules/rhythm { Tier, tier_of }
 import ../state/commands
+import ../state/drag
 import ../state/editor
+import ../state/selection
 import ./geometry { across, band, down, exits, starting_point, tier_under, time_under }
 import ./ladder { Ladder }
 
@@ -46,7 +48,7 @@ pub view LadderEditor() {
 
   fn grab(journey: Journey) {
     if editor.is_dragging { return }
-    editor.select(journey.id)
+    selection.select(journey.id)
     @grabbed = grip_on(journey)
   }
 
@@ -63,7 +65,7 @@ pub view LadderEditor() {
     if event.button != 0 or event.ctrl or editor.is_dragging { return }
     placed = if grip is :space(_, _) { editor.rhythm.impulses.size } else { none }
     @press = Press { pointer: event.id, x: event.x, time, placed }
-    editor.start_drag(grip)
+    drag.start(grip)
     if @release is some(release) and release.is_doubled_by(event) { hold_placed() }
   }
 
@@ -85,7 +87,7 @@ pub view LadderEditor() {
 
     if edit @press is some(press) and press.pointer == event.id {
       if (event.x - press.x).abs() >= wobble { press.has_moved = true }
-      if press.has_moved { editor.drag_by(time - press.time) }
+      if press.has_moved { drag.move_by(time - press.time) }
     }
   }
 
@@ -105,7 +107,7 @@ pub view LadderEditor() {
     on.mousedown={if event.click_count > 1 { hold_placed() }}
     on.pointermove={follow(event)}
     on.pointerup={finish(event)}
-    on.pointercancel={editor.cancel_drag()}
+    on.pointercancel={drag.cancel()}
     on.keydown={commands.hear_ladder(event)}
     on.keyup={editor.end_run()}
     on.pointerleave={@hovered = none}
@@ -148,7 +150,7 @@ view Marker(journey: Journey, number: Int, is_raised: Bool) {
     aria-pressed={editor.selected?.id == journey.id}
     style.left="{across(journey.at, editor.length)}%"
     style.top="{down(starting_point(journey.tier))}%"
-    on.click={if event.click_count == 0 { editor.select(journey.id) }}
+    on.click={if event.click_count == 0 { selection.select(journey.id) }}
   ></button>
 }
 
