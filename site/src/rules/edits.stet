@@ -267,19 +267,6 @@ pub fn shift(edit rhythm: Rhythm, grip: Grip, ms: Int) -> ignorable Limit? {
   none
 }
 
-// Of the impulses that begin on a track, the one that's nearest to a time. A tie goes to the last,
-// whose number is drawn on top.
-pub fn nearest_journey(journeys: [Journey], tier: Tier, at: Int) -> Journey? {
-  claim (result is none) == not journeys.any(it => it.tier == tier)
-  claim if result is some(nearest) {
-    journeys.has(nearest) and nearest.tier == tier and every other in journeys {
-      other.tier != tier or (nearest.at - at).abs() <= (other.at - at).abs()
-    }
-  }
-
-  journeys.filter(it => it.tier == tier).reversed().min_by(it => (it.at - at).abs())
-}
-
 // What's taken hold of when an impulse is picked up.
 pub fn grip_on(journey: Journey) -> Grip {
   if journey.id is :placed(index) { :placed(index) } else { :natural(journey.tier, journey.at) }

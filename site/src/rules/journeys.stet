@@ -200,3 +200,16 @@ pub fn Journey.pr_interval(self) -> Int? {
   if @tier != :atria or @kind is :flutter | :fibrillation { return none }
   (try @activation_of(:ventricles)).start - @at
 }
+
+// Of the impulses that begin on a track, the one that's nearest to a time. A tie goes to the last,
+// whose number is drawn on top.
+pub fn nearest_journey(journeys: [Journey], tier: Tier, at: Int) -> Journey? {
+  claim (result is none) == not journeys.any(it => it.tier == tier)
+  claim if result is some(nearest) {
+    journeys.has(nearest) and nearest.tier == tier and every other in journeys {
+      other.tier != tier or (nearest.at - at).abs() <= (other.at - at).abs()
+    }
+  }
+
+  journeys.filter(it => it.tier == tier).reversed().min_by(it => (it.at - at).abs())
+}

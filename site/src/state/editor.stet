@@ -25,6 +25,9 @@ pub live is_unreadable = @draft.is_unreadable
 pub live can_undo = @draft.can_undo
 pub live can_redo = @draft.can_redo
 
+// The index that the next placed impulse will have. One that's being dragged into place has it too.
+pub live next_index = @draft.rhythm.impulses.size
+
 // What a drag makes is selected before it's dropped.
 live choice = selection.after_move(@draft.rhythm, @rhythm, @journeys)
 
@@ -63,15 +66,6 @@ fn let_go() {
   selection.clear()
 }
 
-// Turns the drag that has just begun to a placed impulse, and selects it. Returns false if there's
-// no drag, or that impulse has gone.
-pub fn retake(index: Int) -> Bool {
-  if not @is_dragging or index >= @draft.rhythm.impulses.size { return false }
-  selection.select(:placed(index))
-  drag.start(:placed(index))
-  true
-}
-
 pub fn drop() {
   if copy drag.current is some(held) { shift(held.grip, held.ms) }
 }
@@ -95,8 +89,8 @@ fn change_within_limits(make_change: fn(edit Rhythm) -> Limit?, run: Str? = none
 
 // A pause that's being dragged, or an impulse that's being dragged into place, isn't in the draft.
 // So all that there is to remove is the drag.
-live is_only_in_drag = @is_dragging
-  and (@selected_pause is not none or @selected?.id == Key.placed(@draft.rhythm.impulses.size))
+live is_only_in_drag =
+  @is_dragging and (@selected_pause is not none or @selected?.id == Key.placed(@next_index))
 
 pub fn remove_selected() {
   if @is_only_in_drag {
