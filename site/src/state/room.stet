@@ -11,7 +11,7 @@ fn measure() -> Room? {
   Room {
     timeline: try page.rect(".panel.timeline")?.height,
     inspector: try page.rect(".panel.inspector")?.height,
-    explanation: try page.rect(".panel.account")?.height,
+    explanation: try page.rect(".explanation-panel")?.height,
   }
 }
 

@@ -5,9 +5,9 @@ import ../rules/measurements { measure }
 import ../rules/rhythm { Pathway, Tier, Track }
 import ../rules/sheet_code { coded_trace }
 import ../state/editor
-import ./clocks { Clocks }
 import ./explanation { Explanation, Measurements }
 import ./ladder { Ladder }
+import ./lanes { Lanes }
 import ./legend { Legend }
 import ./paper { Paper }
 import ./strip
@@ -111,7 +111,7 @@ view Strips() {
     if @has_explanation {
       <strip.Row>
         view label() { <strip.Caption>"Pacemakers waiting"</strip.Caption> }
-        <Clocks timeline={editor.timeline}/>
+        <Lanes timeline={editor.timeline}/>
       </strip.Row>
     }
   </div>

@@ -14,7 +14,7 @@ test "without its explanation, the sheet has the same trace and gives nothing el
   tab.click("Select impulse 3, Atrial ectopic")
   tab.click("Handout")
   expect peaks(tab) == on_screen and tab.count(css(".rail")) == 4
-  expect tab.count(css(".origin, .crossing, .recovery, .stall, .clocks, .highlight")) == 0
+  expect tab.count(css(".origin, .crossing, .recovery, .stall, .lanes, .highlight")) == 0
 
   secrets = ["Two early beats", "sinus node", "ectopic", "/min", "Stalls"]
   expect secrets.all(secret => not tab.screen().contains(secret))

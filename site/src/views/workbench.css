@@ -4,7 +4,7 @@ aside { display: grid; grid-template-columns: repeat(auto-fit, minmax(17rem, 1fr
 @media (min-width: 72rem) {
   .workbench { grid-template: auto 1fr auto / minmax(0, 1fr) 21rem }
   aside { grid-area: 1 / 2 / 3; grid-template: auto 1fr / minmax(0, 1fr) }
-  .account { grid-column: 1 / -1 }
+  .explanation-panel { grid-column: 1 / -1 }
 }
 
 .timeline > header { display: flex; flex-wrap: wrap; align-items: center; gap: 0.5rem 1rem; margin-bottom: 0.25rem }
@@ -25,15 +25,15 @@ aside { display: grid; grid-template-columns: repeat(auto-fit, minmax(17rem, 1fr
   .strips :global(:is(.caption, .tier-name span)) { display: none }
 }
 
-.account { display: grid; grid-template-columns: minmax(0, 1fr); gap: 0.75rem }
-.account > header { display: flex; flex-wrap: wrap; align-items: center; justify-content: space-between; gap: 0.5rem 2rem }
-.account textarea { min-height: 2.5rem }
+.explanation-panel { display: grid; grid-template-columns: minmax(0, 1fr); gap: 0.75rem }
+.explanation-panel > header { display: flex; flex-wrap: wrap; align-items: center; justify-content: space-between; gap: 0.5rem 2rem }
+.explanation-panel textarea { min-height: 2.5rem }
 
 /* The table is below every slider, so it may still grow. */
 .keeps-room { overflow-anchor: none }
 .keeps-room .timeline { height: var(--timeline-height) }
 .keeps-room :global(.inspector) { height: var(--inspector-height); overflow: clip }
-.keeps-room .account { min-height: var(--explanation-height); align-content: start }
+.keeps-room .explanation-panel { min-height: var(--explanation-height); align-content: start }
 
 /* The handout is what's meant for paper, but the browser's menu can print this screen too. */
 @media print {

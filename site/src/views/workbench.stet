@@ -3,10 +3,10 @@ import page
 import ../state/editor
 import ../state/playback
 import ../state/room
-import ./clocks { ClocksEditor }
 import ./explanation { Explanation, Measurements }
 import ./inspector { Inspector }
 import ./ladder_editor { LadderEditor }
+import ./lanes { LanesEditor }
 import ./player { Player, Playhead, ScrubbablePaper }
 import ./strip
 import ./tracks { GateChoice, LengthChoice, Tracks }
@@ -59,7 +59,7 @@ pub view Workbench() {
           </strip.Row>
           <strip.Row>
             view label() { <strip.Caption>"Pacemakers waiting"</strip.Caption> }
-            <ClocksEditor/>
+            <LanesEditor/>
           </strip.Row>
           <Playhead/>
         </div>
@@ -85,7 +85,7 @@ pub view Workbench() {
       <Inspector/>
     </aside>
     <Tracks/>
-    <section class="panel account" aria-label="Explanation">
+    <section class="panel explanation-panel" aria-label="Explanation">
       <header><h2>"Explanation"</h2><Measurements/></header>
       <textarea
         aria-label="Teacher's note"

@@ -1,4 +1,4 @@
-.clocks { display: grid; gap: 5px; padding-block: 4px; outline: none }
+.lanes { display: grid; gap: 5px; padding-block: 4px; outline: none }
 .lane { position: relative; height: var(--lane-height); border-top: 1px dotted var(--border); font-size: 0.6875rem; line-height: var(--lane-height) }
 .lane b { position: absolute; right: calc(100% + 4px); color: var(--tier) }
 .off { position: absolute; left: 0.5rem; color: var(--muted-foreground) }

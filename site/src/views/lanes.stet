@@ -10,8 +10,8 @@ import ./geometry { across }
 
 const full = 100
 
-pub view Clocks(timeline: Timeline) {
-  <div class="clocks" role="img" aria-label="How long each pacemaker has waited">
+pub view Lanes(timeline: Timeline) {
+  <div class="lanes" role="img" aria-label="How long each pacemaker has waited">
     for tier in Tier.all {
       <Lane timeline={timeline} tier={tier} can_select={false}/>
     }
@@ -19,9 +19,9 @@ pub view Clocks(timeline: Timeline) {
 }
 
 // Here a pause can be selected, and then answers the ladder's keys.
-pub view ClocksEditor() {
+pub view LanesEditor() {
   <div
-    class="clocks"
+    class="lanes"
     role="group"
     aria-label="How long each pacemaker has waited"
     tabindex="-1"
