@@ -24,9 +24,6 @@
 
 @media screen {
   body { background: light-dark(#f2f5f5, #0f1415) }
-
-  /* A scroll bar that came with a longer table would move the slider that's being dragged. */
-  html { scrollbar-gutter: stable }
 }
 
 .panel { padding: 0.75rem 1rem; border: 1px solid var(--border); border-radius: 0.75rem; background: var(--card) }

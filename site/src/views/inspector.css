@@ -3,12 +3,7 @@ header { display: flex; align-items: center; justify-content: space-between; gap
 h2 { color: var(--tier, inherit) }
 p { margin: 0 }
 
-/* A heading that wraps is no taller than the button beside it. */
-.inspector header h2 { margin-block: -0.25rem; line-height: 1 }
-
-/* The account keeps its room as it changes, so the sliders stay under the pointer. Ten lines are
-   as many as leave all of them in view in a window 900 px high. */
-.account { height: 10.4lh; overflow-y: auto }
+/* steady.css sets the heights of the heading and the account. */
 
 .tips { display: grid; gap: 0.5rem; margin: 0; padding: 0; list-style: none; font-size: 0.875rem }
 .pair { display: grid; grid-template-columns: minmax(0, 1fr) minmax(0, 1.15fr); gap: 0.75rem }

@@ -1,6 +1,6 @@
 // A slider for a number of milliseconds. One pull of it, or one hold of a key, is one step to undo.
 import ../state/editor
-import ../state/room
+import ./steady
 
 // `owner` completes the name for a screen reader, since several sliders share each label. An empty
 // `note` keeps its line, so that the sliders below stay under the pointer when it has words.
@@ -38,7 +38,7 @@ pub view Slider(
       step="10"
       disabled={is_disabled}
       value={ms}
-      on.pointerdown={if event.button == 0 { room.keep_until_release() }}
+      on.pointerdown={if event.button == 0 { steady.keep_room_until_release() }}
       on.input={on.slide(value.clamp(least, most))}
       on.change={if not @is_key_down { let_go() }}
       on.keydown={@is_key_down = true}

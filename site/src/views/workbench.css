@@ -29,12 +29,6 @@ aside { display: grid; grid-template-columns: repeat(auto-fit, minmax(17rem, 1fr
 .explanation-panel > header { display: flex; flex-wrap: wrap; align-items: center; justify-content: space-between; gap: 0.5rem 2rem }
 .explanation-panel textarea { min-height: 2.5rem }
 
-/* The table is below every slider, so it may still grow. */
-.keeps-room { overflow-anchor: none }
-.keeps-room .timeline { height: var(--timeline-height) }
-.keeps-room :global(.inspector) { height: var(--inspector-height); overflow: clip }
-.keeps-room .explanation-panel { min-height: var(--explanation-height); align-content: start }
-
 /* The handout is what's meant for paper, but the browser's menu can print this screen too. */
 @media print {
   .workbench { display: block }

@@ -2,12 +2,12 @@
 import page
 import ../state/editor
 import ../state/playback
-import ../state/room
 import ./explanation { Explanation, Measurements }
 import ./inspector { Inspector }
 import ./ladder_editor { LadderEditor }
 import ./lanes { LanesEditor }
 import ./player { Player, Playhead, ScrubbablePaper }
+import ./steady
 import ./strip
 import ./tracks { GateChoice, LengthChoice, Tracks }
 
@@ -24,13 +24,7 @@ pub view Workbench() {
     }
   }
 
-  <div
-    class="workbench"
-    class.keeps-room={room.kept is not none}
-    style.--timeline-height="{room.kept?.timeline else 0.0}px"
-    style.--inspector-height="{room.kept?.inspector else 0.0}px"
-    style.--explanation-height="{room.kept?.explanation else 0.0}px"
-  >
+  <steady.Frame class="workbench">
     <section class="panel timeline" aria-label="Timeline">
       <header>
         <input
@@ -98,7 +92,7 @@ pub view Workbench() {
       ></textarea>
       <Explanation can_select={true}/>
     </section>
-  </div>
+  </steady.Frame>
 }
 
 // On a narrow screen the strip scrolls sideways, and is turned like a page as the playhead leaves.
