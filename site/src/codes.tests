@@ -1,8 +1,9 @@
 // The code that pairs a worksheet with its answers, as the teacher meets it.
 import test_tabs { BrowserTab, css, open_tab }
 import ./helpers/opening { open_elsewhere, open_example, open_from_library }
-import ./helpers/reading { corners }
-import ./helpers/saving { delete_card }
+import ./helpers/reading { beats, corners }
+import ./helpers/saving { delete_card, save_as }
+import ./rules/cases { series }
 import ./rules/examples { examples }
 import ./rules/sheet_code { example_codes }
 
@@ -156,6 +157,27 @@ test "a file from before pauses and the pathway has a code, even if its trace is
   // Only its length tells one flat strip from another.
   tab.type("Length", "8 s")
   expect printed_code(tab) != code
+}
+
+test "the README's example runs as it's shown" {
+  tab = open_example("Normal sinus rhythm")
+  expect beats(tab) == series(800, 800, 7).map(at => "Sinus beat at {at}")
+  tab.click("3. Sinus beat at 2400 ms")
+  for _ in 0..3 { tab.press("shift+left") }
+  expect tab.texts(css(".inspector :is(h2, .badge)")) == ["Atrial ectopic at 2100 ms", "Passes"]
+  expect beats(tab)[3] == "Sinus beat at 2900"
+
+  for _ in 0..2 { tab.press("shift+left") }
+  expect beats(tab)[2..4] == ["Atrial ectopic at 1900", "Sinus beat at 2700"]
+  stall = "Stalls at the junction, 80 ms before recovery from impulse 2 ends"
+  expect tab.has_text(css(".account"), stall)
+
+  save_as(tab, "Blocked beat")
+  expect printed_code(tab) == "9Q3-4RB" and card_code(tab, "Open saved Blocked beat") == "9Q3-4RB"
+  tab.click("Handout")
+  tab.click("With explanation")
+  expect beats(tab).size == 8
+  expect tab.texts(css(".measurements dd"))[2..] == ["160 ms", "80 ms", "800–1100 ms"]
 }
 
 test "the help says what the code is for" {
